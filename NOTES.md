@@ -1,0 +1,24 @@
+# Notes
+
+## Open questions
+SPEC.md is a brief, so these were decided here. Each could go the other way.
+
+- **Does pressure ever beat distance?** No. A fallback goes to "the nearest node with room", so
+  pressure only chooses among nodes that are equally good, and orders the nodes of a striped block.
+- **Does a rebalance make the moves, or only suggest them?** It makes them, and returns what it did.
+- **Is a striped request one block or many?** One block, with one handle, whose bytes are dealt to
+  its nodes a stripe at a time. It never moves, since the caller asked for that spread.
+- **How far ahead does a saving look?** It assumes that the counted uses happen once more. Counts
+  halve at each rebalance, so steady use is worth just under two periods. A block that would need
+  longer to repay its copy stays put, unless the caller rebalances less often.
+
+## Rules that must always hold
+1. A bound block never leaves its node.
+2. A preferred request gets its node if that has room, and otherwise the nearest node with room. It
+   is refused only when no node has room.
+3. A block moves only when its estimated saving exceeds its copying cost.
+4. A block's handle and contents stay the same until I free it, whatever moves or is allocated. No
+   two blocks share a byte, and a freed block's handle never works again.
+5. No memory is lost. What I free can be used again, and a call that is refused changes nothing.
+6. A block's counters take the same few bytes, however many nodes use it and however often.
+7. Small counters may cost me a good move, but what they forget never talks me into a bad one.
