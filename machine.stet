@@ -1,0 +1,58 @@
+// Describes the simulated machine: how much memory each node has, and what it costs to reach.
+
+// Memory is handed out, and costs are counted, in cache lines of this many bytes.
+pub const line_size = 64
+
+// A block's counters name a node in one byte, and a pool numbers its lines in 32 bits.
+pub const max_nodes = 256
+pub const max_node_size = 0xffff_ffff * line_size
+
+// One socket, with its workers and its memory.
+pub data Node {
+  size: Int,  // In bytes, and a whole number of lines. It's 0 for a socket that has no memory.
+  costs: List<Int>,  // What a worker here pays to use one line on each node, from 0 to 65,535.
+}
+
+// The number in each case but the first is the node's.
+pub type BadMachine = node_count(Int) | node_size(Int) | cost_count(Int) | cost_range(Int)
+
+BadMachine is Shown {
+  fn text(self) -> Text {
+    match self {
+      :node_count(count) => "a machine has 1 to {max_nodes} nodes, and not {count}"
+      :node_size(node) => "node {node}'s size must be a multiple of {line_size}, under 256 GiB"
+      :cost_count(node) => "node {node} must have one cost for each node"
+      :cost_range(node) => "node {node}'s costs must be from 0 to 65535"
+    }
+  }
+}
+
+pub type Machine {
+  pub readonly capacities: List<u32>,  // In lines.
+  costs: List<List<u16>>,
+}
+
+pub fn Machine.new(nodes: [Node]) -> Machine fails BadMachine {
+  if not 1 <= nodes.size <= max_nodes { fail :node_count(nodes.size) }
+  for number, node in nodes {
+    if not 0 <= node.size <= max_node_size or node.size % line_size != 0 { fail :node_size(number) }
+    if node.costs.size != nodes.size { fail :cost_count(number) }
+    if node.costs.any(cost => u16.of(cost) is none) { fail :cost_range(number) }
+  }
+
+  Machine {
+    capacities: nodes.map(node => u32(node.size / line_size)),
+    costs: nodes.map(node => node.costs.map(cost => u16(cost))),
+  }
+}
+
+// What a worker on one node pays to use a line whose home is another, or the same.
+pub fn Machine.cost(self, worker: Int, home: Int) -> u16 { @costs[worker][home] }
+
+// The lines that hold `size` bytes. An empty block takes one, so that it still has a home.
+pub fn lines_for(size: Size) -> Size {
+  claim result >= 1 and result * line_size >= size
+  claim result == 1 or (result - 1) * line_size < size
+
+  max(1, size.ceil_div(line_size))
+}
