@@ -1,0 +1,65 @@
+// Nodes in a row, where each step away costs 10 more.
+fn row(sizes: [Int]) -> Allocator {
+  Allocator.new(List.filled_by(sizes.size, worker => Node {
+    size: sizes[worker],
+    costs: List.filled_by(sizes.size, home => 10 + 10 * (worker - home).abs()),
+  }))
+}
+
+fn Allocator.used(self) -> List<Int> { @stats().map(node => node.used) }
+
+test "a bound block is on its node, and holds what was stored" {
+  var memory = row([256, 256])
+  block = memory.allocate_bound(5, 1)
+  memory.store(block, 1, "abc")
+  expect memory.contents(block) == [0, 'a', 'b', 'c', 0]
+  expect memory.locate(block, 2) == Location { node: 1, address: 258 }
+  expect memory.stats()[1] == NodeStats { size: 256, used: 64, longest_free: 192 }
+}
+
+test "a bound request is refused when its node is full, though another has room" {
+  var memory = row([128, 1024])
+  _ = memory.allocate_bound(65, 0)
+  expect memory.allocate_bound(each(0, 1, 1 << 56), 0) fails :no_room
+  expect memory.allocate_bound(1, 2) fails :no_such_node(2)
+  expect memory.allocate_bound(1, -1) fails :no_such_node(-1)
+  expect memory.used() == [128, 0]
+}
+
+test "a freed block leaves neither its handle nor its bytes to the next one" {
+  var memory = row([64])
+  first = memory.allocate_bound(6, 0)
+  memory.store(first, 0, "secret")
+  memory.free(first)
+  second = memory.allocate_bound(6, 0)
+  expect memory.contents(second) == [0, 0, 0, 0, 0, 0]
+  expect memory.store(first, 0, "x") fails :stale_handle
+  expect memory.contents(first) fails :stale_handle
+  expect memory.locate(first) fails :stale_handle
+  expect memory.free(first) fails :stale_handle
+  expect memory.used() == [64]
+}
+
+test "nothing is read or written outside a block, even in part" {
+  var memory = row([128]), out = [u8(7); 2]
+  block = memory.allocate_bound(4, 0)
+  offset = each(-1, 3, 4, Int.max_value(), Int.min_value())
+  expect memory.store(block, offset, "ab") fails :out_of_bounds
+  expect memory.load(block, offset, edit out) fails :out_of_bounds
+  expect memory.locate(block, 4) fails :out_of_bounds
+  expect memory.contents(block) == [0, 0, 0, 0] and out == [7, 7]
+}
+
+test "an empty block has a home" {
+  var memory = row([64, 64])
+  block = memory.allocate_bound(0, 1)
+  expect memory.locate(block).node == 1 and memory.contents(block).is_empty()
+}
+
+test "a slot is retired before its generation can wrap around" {
+  var memory = row([64])
+  memory.free(memory.allocate_bound(1, 0))
+  memory.blocks[0].generation = last_generation - 1
+  memory.free(memory.allocate_bound(1, 0))
+  expect memory.allocate_bound(1, 0).slot == 1
+}
