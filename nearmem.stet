@@ -6,6 +6,7 @@
 pub module
 
 import ./machine { Machine, line_size, lines_for }
+import ./placement
 import ./pool { Pool, RunId }
 
 pub type Node = machine.Node
@@ -44,7 +45,7 @@ pub data NodeStats { size: Int, used: Int, longest_free: Int }
 // A run of lines that a node's pool has reserved.
 type Extent { node: u8, run: RunId, start: u32 }
 
-type Layout = vacant | bound(Extent)
+type Layout = vacant | bound(Extent) | movable(Extent)
 
 // The generation counts the blocks that have been freed from this slot.
 type Block { generation: u32, size: Size, layout: Layout }
@@ -76,16 +77,25 @@ pub fn Allocator.new(nodes: [Node]) -> Allocator fails BadMachine {
 // Returns a block of zeros that stays on `node` for as long as it lives.
 pub fn Allocator.allocate_bound(edit self, size: Size, node: Int) -> Handle fails Refusal {
   home = @checked_node(node)
-  if lines_for(size) > @pools[home].longest_free { fail :no_room }
+  if not @pools[home].has_room(lines_for(size)) { fail :no_room }
   slot = @take_slot()
   @fill_slot(slot, size, :bound(@reserve_zeros(home, size)))
+}
+
+// Returns a block of zeros on `node` if that has room, and otherwise on the nearest node that has.
+pub fn Allocator.allocate_preferred(edit self, size: Size, node: Int) -> Handle fails Refusal {
+  preferred = @checked_node(node)
+  home =
+    placement.nearest_with_room(@machine, @pools, preferred, lines_for(size)) else fail :no_room
+  slot = @take_slot()
+  @fill_slot(slot, size, :movable(@reserve_zeros(u8(home), size)))
 }
 
 pub fn Allocator.free(edit self, handle: Handle) fails Refusal {
   slot = @live_slot(handle)
   edit block = @blocks[slot]
   match replace(edit block.layout, :vacant) {
-    :bound(extent) => @pools[extent.node].release(extent.run)
+    :bound(extent) | :movable(extent) => @pools[extent.node].release(extent.run)
     :vacant => panic("a live slot has a block")
   }
 
@@ -200,7 +210,7 @@ fn Allocator.address_of(self, extent: Extent) -> Int {
 fn Allocator.piece_at(self, slot: u32, offset: Int) -> Piece {
   block = @blocks[slot]
   match block.layout {
-    :bound(extent) => {
+    :bound(extent) | :movable(extent) => {
       Piece { node: extent.node, address: @address_of(extent) + offset, size: block.size - offset }
     }
     :vacant => panic("a live slot has a block")

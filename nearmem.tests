@@ -63,3 +63,40 @@ test "a slot is retired before its generation can wrap around" {
   memory.free(memory.allocate_bound(1, 0))
   expect memory.allocate_bound(1, 0).slot == 1
 }
+
+fn Allocator.preferred_home(edit self, size: Size, node: Int) -> Int {
+  @locate(@allocate_preferred(size, node)).node
+}
+
+test "preferred requests fill their node, and then the others from near to far" {
+  var memory = row([64, 64, 64, 64])
+  for home in [3, 2, 1, 0] { expect memory.preferred_home(64, 3) == home }
+  expect memory.allocate_preferred(1, 3) fails :no_room
+  expect memory.allocate_preferred(1, 4) fails :no_such_node(4)
+}
+
+test "of two nodes that are equally near, the one with the smaller fraction in use is chosen" {
+  var memory = row([256, 0, 1024])
+  _ = memory.allocate_bound(64, 0)
+  _ = memory.allocate_bound(192, 2)
+  expect memory.preferred_home(64, 1) == 2
+  expect memory.preferred_home(64, 1) == 0  // Both were a quarter full.
+}
+
+test "free bytes that aren't together don't count as room" {
+  var memory = row([192, 128])
+  first = memory.allocate_bound(64, 0)
+  _ = memory.allocate_bound(64, 0)
+  memory.free(first)
+  expect memory.preferred_home(128, 0) == 1
+}
+
+test "distance is what the preferred node's workers pay, and that node comes first regardless" {
+  var memory = Allocator.new([
+    Node { size: 64, costs: [50, 30, 20] },
+    Node { size: 64, costs: [11, 10, 40] },
+    Node { size: 64, costs: [99, 40, 10] },
+  ])
+
+  for home in [0, 2, 1] { expect memory.preferred_home(64, 0) == home }
+}

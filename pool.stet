@@ -58,6 +58,13 @@ pub fn Pool.new(capacity: u32) -> Pool {
   pool
 }
 
+pub fn Pool.has_room(self, lines: Size) -> Bool { lines <= @longest_free }
+
+// Compares pressure, which is the fraction of a pool that's in use.
+pub fn Pool.is_emptier_than(self, other: Pool) -> Bool {
+  u64(@used) * u64(other.capacity) < u64(other.used) * u64(@capacity)
+}
+
 // Takes lines from the start of the shortest free run that has enough.
 pub fn Pool.reserve(edit self, lines: u32) -> Reserved {
   require 1 <= lines <= @longest_free
