@@ -5,9 +5,10 @@
 
 pub module
 
-import ./machine { Machine, line_size, lines_for }
+import ./machine { Machine, line_size, lines_for, max_nodes }
 import ./placement
 import ./pool { Pool, RunId }
+import ./stripes { StripeSize }
 
 pub type Node = machine.Node
 pub type BadMachine = machine.BadMachine
@@ -22,13 +23,24 @@ pub type Handle { slot: u32, generation: u32 }
 Handle is Equal
 
 // Why a call was refused. A call that's refused changes nothing.
-pub type Refusal = no_room | no_such_node(Int) | stale_handle | out_of_bounds | no_handles_left
+pub type Refusal =
+  | no_room
+  | no_such_node(Int)
+  | no_nodes
+  | repeated_node(Int)
+  | bad_stripe_size(Int)
+  | stale_handle
+  | out_of_bounds
+  | no_handles_left
 
 Refusal is Shown {
   fn text(self) -> Text {
     match self {
       :no_room => "no node that may hold the block has room for it"
       :no_such_node(node) => "the machine has no node {node}"
+      :no_nodes => "a striped block needs at least one node"
+      :repeated_node(node) => "node {node} is listed twice"
+      :bad_stripe_size(size) => "a stripe can't have {size} bytes"
       :stale_handle => "the block has been freed"
       :out_of_bounds => "those bytes aren't all inside the block"
       :no_handles_left => "all 2^32 handles are in use"
@@ -45,7 +57,9 @@ pub data NodeStats { size: Int, used: Int, longest_free: Int }
 // A run of lines that a node's pool has reserved.
 type Extent { node: u8, run: RunId, start: u32 }
 
-type Layout = vacant | bound(Extent) | movable(Extent)
+type Striped { stripe_size: StripeSize, lanes: List<Extent> }
+
+type Layout = vacant | bound(Extent) | movable(Extent) | striped(Striped)
 
 // The generation counts the blocks that have been freed from this slot.
 type Block { generation: u32, size: Size, layout: Layout }
@@ -91,11 +105,32 @@ pub fn Allocator.allocate_preferred(edit self, size: Size, node: Int) -> Handle 
   @fill_slot(slot, size, :movable(@reserve_zeros(u8(home), size)))
 }
 
+// Returns a block of zeros whose bytes are dealt to `nodes` in turn, a stripe at a time, starting
+// with the node that's under least pressure. It never moves.
+pub fn Allocator.allocate_striped(
+  edit self,
+  size: Size,
+  nodes: [Int],
+  stripe_size: Int = 4096,
+) -> Handle fails Refusal {
+  @check_distinct(nodes)
+  if nodes.is_empty() { fail :no_nodes }
+  if stripe_size < 1 { fail :bad_stripe_size(stripe_size) }
+  sizes = stripes.lane_sizes(size, stripe_size, nodes.size)
+  homes = placement.spread(@pools, nodes, sizes) else fail :no_room
+  slot = @take_slot()
+
+  var lanes = List<Extent>()
+  for lane, home in homes { lanes.push(@reserve_zeros(u8(home), sizes[lane])) }
+  @fill_slot(slot, size, :striped(Striped { stripe_size, lanes }))
+}
+
 pub fn Allocator.free(edit self, handle: Handle) fails Refusal {
   slot = @live_slot(handle)
   edit block = @blocks[slot]
   match replace(edit block.layout, :vacant) {
     :bound(extent) | :movable(extent) => @pools[extent.node].release(extent.run)
+    :striped(striped) => for lane in striped.lanes { @pools[lane.node].release(lane.run) }
     :vacant => panic("a live slot has a block")
   }
 
@@ -163,6 +198,13 @@ fn Allocator.checked_node(self, node: Int) -> u8 fails Refusal {
   u8(node)
 }
 
+fn Allocator.check_distinct(self, nodes: [Int]) fails Refusal {
+  var is_listed = [false; max_nodes]
+  for node in nodes {
+    if replace(edit is_listed[@checked_node(node)], true) { fail :repeated_node(node) }
+  }
+}
+
 fn Allocator.live_slot(self, handle: Handle) -> u32 fails Refusal {
   block = @blocks.get(handle.slot) else fail :stale_handle
   if block.generation != handle.generation or block.layout is :vacant { fail :stale_handle }
@@ -212,6 +254,15 @@ fn Allocator.piece_at(self, slot: u32, offset: Int) -> Piece {
   match block.layout {
     :bound(extent) | :movable(extent) => {
       Piece { node: extent.node, address: @address_of(extent) + offset, size: block.size - offset }
+    }
+    :striped(striped) => {
+      position = stripes.position(offset, striped.stripe_size, striped.lanes.size)
+      lane = striped.lanes[position.lane]
+      Piece {
+        node: lane.node,
+        address: @address_of(lane) + position.offset,
+        size: min(position.left_in_stripe, block.size - offset),
+      }
     }
     :vacant => panic("a live slot has a block")
   }

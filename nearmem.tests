@@ -100,3 +100,38 @@ test "distance is what the preferred node's workers pay, and that node comes fir
 
   for home in [0, 2, 1] { expect memory.preferred_home(64, 0) == home }
 }
+
+test "a striped block takes its nodes in turn, and reads as one run of bytes" {
+  var memory = row([256, 256, 256])
+  block = memory.allocate_striped(10, [2, 0], stripe_size: 3)
+  memory.store(block, 1, "abcdefgh")
+  expect memory.contents(block) == "\0abcdefgh\0".bytes
+  expect List.filled_by(10, at => memory.locate(block, at).node) == [2, 2, 2, 0, 0, 0, 2, 2, 2, 0]
+  expect memory.used() == [64, 0, 64]
+  memory.free(block)
+  expect memory.used() == [0, 0, 0]
+}
+
+test "small striped blocks don't pile up on the first node" {
+  var memory = row([1024, 1024, 1024])
+  for _ in 0..6 { _ = memory.allocate_striped(64, [0, 1, 2]) }
+  expect memory.used() == [128, 128, 128]
+}
+
+test "the larger lane goes to the fuller node if it only fits there" {
+  var memory = row([64, 256])
+  _ = memory.allocate_bound(64, 1)
+  _ = memory.allocate_striped(192, [0, 1], stripe_size: 64)
+  expect memory.used() == [64, 192]
+}
+
+test "a striped request that's refused takes nothing" {
+  var memory = row([1024, 64, 1024])
+  expect memory.allocate_striped(256, [0, 1], stripe_size: 64) fails :no_room
+  expect memory.allocate_striped(1 << 56, [0, 2]) fails :no_room
+  expect memory.allocate_striped(64, []) fails :no_nodes
+  expect memory.allocate_striped(64, [0, 2, 0]) fails :repeated_node(0)
+  expect memory.allocate_striped(64, [0, 3]) fails :no_such_node(3)
+  expect memory.allocate_striped(64, [0], stripe_size: 0) fails :bad_stripe_size(0)
+  expect memory.used() == [0, 0, 0]
+}

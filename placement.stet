@@ -1,6 +1,6 @@
 // Chooses a home for a new block, by distance and then by pressure.
 
-import ./machine { Machine }
+import ./machine { Machine, lines_for }
 import ./pool { Pool }
 
 // Returns the preferred node if it has room, and otherwise the nearest one that has. Of those that
@@ -17,6 +17,31 @@ pub fn nearest_with_room(machine: Machine, pools: [Pool], preferred: Int, lines:
     }
 
     best = node
+  }
+
+  best
+}
+
+// Gives each lane of a striped block a different one of `nodes`: that under least pressure of those
+// with room, and on a tie the first listed. The largest lanes come first, and a node with room for
+// one has room for all that follow, so this finds an arrangement whenever there is one.
+pub fn spread(pools: [Pool], nodes: [Int], lane_sizes: [Size]) -> List<Int>? {
+  var unused = copy nodes, homes = List<Int>()
+  for size in lane_sizes {
+    at = try find_emptiest_with_room(pools, unused, lines_for(size))
+    homes.push(unused.remove(at))
+  }
+
+  homes
+}
+
+// Returns a position in `nodes`.
+fn find_emptiest_with_room(pools: [Pool], nodes: [Int], lines: Size) -> Int? {
+  var best: Int? = none
+  for at, node in nodes {
+    if not pools[node].has_room(lines) { continue }
+    if best is some(rival) and not pools[node].is_emptier_than(pools[nodes[rival]]) { continue }
+    best = at
   }
 
   best
