@@ -1,0 +1,45 @@
+fn Usage.count_for(self, node: Int) -> Int {
+  if @nodes.find(u8(node)) is some(at) { @counts[at] } else { 0 }
+}
+
+test "four users are counted exactly, whatever their numbers" {
+  var usage = Usage.new()
+  for node in [200, 3, 255, 0, 3, 200] { usage.record(u8(node), 5) }
+  expect [200, 3, 255, 0].map(node => usage.count_for(node)) == [10, 10, 5, 5]
+  expect usage.forgotten_rounds == 0
+}
+
+type Worker = u8 where it < 9
+
+test "every use is counted or in a forgotten round, and no node loses more than one a round" (
+  reports: List<(Worker, u8)>,
+) {
+  var usage = Usage.new(), exact = [0; 9]
+  for (node, uses) in reports {
+    usage.record(node, uses)
+    exact[node] += uses
+  }
+
+  for node, uses in exact {
+    expect 0 <= uses - usage.count_for(node) <= usage.forgotten_rounds
+  }
+
+  counted = usage.counts.sum(count => Int(count))
+  expect counted + Int(usage.forgotten_rounds) * nodes_per_round == exact.sum()
+}
+
+test "a report too large to count keeps the nodes in proportion" {
+  var usage = Usage.new()
+  usage.record(1, 1 << 31)
+  usage.record(2, 1 << 40)
+  expect usage.count_for(2) == 1 << 31 and usage.count_for(1) == 1 << 22
+}
+
+test "no reports overflow a counter, and halving ends in an idle block" (
+  reports: List<(Worker, Size)>,
+) {
+  var usage = Usage.new()
+  for (node, uses) in reports { usage.record(node, uses) }
+  for _ in 0..32 { usage.halve() }
+  expect usage.is_idle()
+}
