@@ -1,5 +1,8 @@
 // Describes the simulated machine: how much memory each node has, and what it costs to reach.
 
+import sorted
+import ./usage { nodes_per_round }
+
 // Memory is handed out, and costs are counted, in cache lines of this many bytes.
 pub const line_size = 64
 
@@ -30,6 +33,7 @@ BadMachine is Shown {
 pub type Machine {
   pub readonly capacities: List<u32>,  // In lines.
   costs: List<List<u16>>,
+  least_round_savings: List<List<i32>>,
 }
 
 pub fn Machine.new(nodes: [Node]) -> Machine fails BadMachine {
@@ -40,14 +44,28 @@ pub fn Machine.new(nodes: [Node]) -> Machine fails BadMachine {
     if node.costs.any(cost => u16.of(cost) is none) { fail :cost_range(number) }
   }
 
+  costs = nodes.map(node => node.costs.map(cost => u16(cost)))
   Machine {
     capacities: nodes.map(node => u32(node.size / line_size)),
-    costs: nodes.map(node => node.costs.map(cost => u16(cost))),
+    least_round_savings: List.filled_by(nodes.size, from => {
+      List.filled_by(nodes.size, to => find_least_round_saving(costs, from, to))
+    }),
+    costs,
   }
 }
 
 // What a worker on one node pays to use a line whose home is another, or the same.
 pub fn Machine.cost(self, worker: Int, home: Int) -> u16 { @costs[worker][home] }
+
+// The least that a move can save on one round of forgotten uses. It's negative if they could lose.
+pub fn Machine.least_round_saving(self, from: Int, to: Int) -> i32 {
+  @least_round_savings[from][to]
+}
+
+fn find_least_round_saving(costs: [List<u16>], from: Int, to: Int) -> i32 {
+  savings = costs.map(row => i32(row[from]) - i32(row[to]))
+  i32(sorted.smallest(savings, nodes_per_round, (a, b) => a < b).sum())
+}
 
 // The lines that hold `size` bytes. An empty block takes one, so that it still has a home.
 pub fn lines_for(size: Size) -> Size {

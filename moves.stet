@@ -1,0 +1,60 @@
+// Decides whether a block is worth moving, and to where.
+
+import ./machine { Machine }
+import ./pool { Pool }
+import ./usage { Usage, counters }
+
+pub data Plan { to: Size, saving: Int, copy_cost: Int }
+
+pub fn Plan.net_saving(self) -> Int { @saving - @copy_cost }
+
+// Returns the move with the largest net saving, among the nodes that `is_open` accepts, or none if
+// no saving exceeds its cost. On a tie it takes the node under least pressure, and then the lowest.
+pub fn best_plan(
+  machine: Machine,
+  pools: [Pool],
+  usage: Usage,
+  home: Size,
+  lines: u32,
+  is_open: fn(Pool) -> Bool,
+) -> Plan? {
+  var best: Plan? = none
+  for to, target in pools {
+    if to == home or not is_open(target) { continue }
+    plan = Plan {
+      to,
+      saving: estimated_saving(machine, usage, home, to),
+      copy_cost: copy_cost(machine, lines, home, to),
+    }
+
+    if plan.saving <= plan.copy_cost { continue }
+    if best is some(rival) {
+      lead = plan.net_saving() - rival.net_saving()
+      if lead < 0 or (lead == 0 and not target.is_emptier_than(pools[rival.to])) { continue }
+    }
+
+    best = plan
+  }
+
+  best
+}
+
+// How much less the recorded uses would have cost at `to`. Forgotten uses are taken to be by the
+// nodes that the move suits least, so this is never more than exact counts would give.
+fn estimated_saving(machine: Machine, usage: Usage, from: Size, to: Size) -> Int {
+  var saving = Int(usage.forgotten_rounds) * machine.least_round_saving(from, to)
+  for at in 0..counters {
+    // An unused counter may name a node that the machine doesn't have.
+    if usage.counts[at] == 0 { continue }
+    worker = usage.nodes[at]
+    saving += Int(usage.counts[at])
+      * (Int(machine.cost(worker, from)) - Int(machine.cost(worker, to)))
+  }
+
+  saving
+}
+
+// A worker at the new home reads each line from the old one, and writes it locally.
+fn copy_cost(machine: Machine, lines: u32, from: Size, to: Size) -> Int {
+  Int(lines) * (Int(machine.cost(to, from)) + Int(machine.cost(to, to)))
+}
