@@ -5,10 +5,13 @@
 
 pub module
 
+import bitset { BitSet }
 import ./machine { Machine, line_size, lines_for, max_nodes }
+import ./moves { Plan }
 import ./placement
 import ./pool { Pool, RunId }
 import ./stripes { StripeSize }
+import ./usage { Usage }
 
 pub type Node = machine.Node
 pub type BadMachine = machine.BadMachine
@@ -54,12 +57,16 @@ pub data Location { node: Int, address: Int }
 // A node's memory, in bytes. It has room for a block of up to `longest_free`.
 pub data NodeStats { size: Int, used: Int, longest_free: Int }
 
+// A move that a rebalance made. The saving is what the block's recent uses would have saved at its
+// new home, before paying for the copy. Both are in the units of the machine's costs.
+pub data Move { handle: Handle, from: Int, to: Int, saving: Int, copy_cost: Int }
+
 // A run of lines that a node's pool has reserved.
 type Extent { node: u8, run: RunId, start: u32 }
 
 type Striped { stripe_size: StripeSize, lanes: List<Extent> }
 
-type Layout = vacant | bound(Extent) | movable(Extent) | striped(Striped)
+type Layout = vacant | bound(Extent) | movable(Extent, Usage) | striped(Striped)
 
 // The generation counts the blocks that have been freed from this slot.
 type Block { generation: u32, size: Size, layout: Layout }
@@ -74,6 +81,7 @@ pub type Allocator {
   pools: List<Pool>,
   blocks: List<Block> = [],
   vacant_slots: List<u32> = [],
+  active: BitSet = BitSet.new(),  // The slots of the movable blocks that have uses on record.
 }
 
 pub fn Allocator.new(nodes: [Node]) -> Allocator fails BadMachine {
@@ -97,12 +105,13 @@ pub fn Allocator.allocate_bound(edit self, size: Size, node: Int) -> Handle fail
 }
 
 // Returns a block of zeros on `node` if that has room, and otherwise on the nearest node that has.
+// A rebalance may move it.
 pub fn Allocator.allocate_preferred(edit self, size: Size, node: Int) -> Handle fails Refusal {
   preferred = @checked_node(node)
   home =
     placement.nearest_with_room(@machine, @pools, preferred, lines_for(size)) else fail :no_room
   slot = @take_slot()
-  @fill_slot(slot, size, :movable(@reserve_zeros(u8(home), size)))
+  @fill_slot(slot, size, :movable(@reserve_zeros(u8(home), size), Usage.new()))
 }
 
 // Returns a block of zeros whose bytes are dealt to `nodes` in turn, a stripe at a time, starting
@@ -129,13 +138,45 @@ pub fn Allocator.free(edit self, handle: Handle) fails Refusal {
   slot = @live_slot(handle)
   edit block = @blocks[slot]
   match replace(edit block.layout, :vacant) {
-    :bound(extent) | :movable(extent) => @pools[extent.node].release(extent.run)
+    :bound(extent) | :movable(extent, _) => @pools[extent.node].release(extent.run)
     :striped(striped) => for lane in striped.lanes { @pools[lane.node].release(lane.run) }
     :vacant => panic("a live slot has a block")
   }
 
+  @active.remove(slot)
   block.generation += 1
   if block.generation < last_generation { @vacant_slots.push(slot) }
+}
+
+// Records that a worker on node `worker` made `uses` accesses to a block, each of one line. A bound
+// or striped block keeps no counts, since it can't move.
+pub fn Allocator.report_use(edit self, handle: Handle, worker: Int, uses: Size = 1) fails Refusal {
+  slot = @live_slot(handle)
+  node = @checked_node(worker)
+  if edit @blocks[slot].layout is :movable(_, counts) {
+    counts.record(node, uses)
+    @active.add(slot)
+  }
+}
+
+// Moves the blocks whose estimated saving exceeds their copying cost, and returns the moves in the
+// order that it made them. Then it halves every count, so that old uses fade. Call it periodically.
+pub fn Allocator.rebalance(edit self) -> List<Move> {
+  var made = List<Move>(), waiting = @worth_moving()
+
+  // A block that finds no room gets a second turn, since others may have left by then. Going on
+  // until nothing moves would take quadratic time when two full nodes trade blocks.
+  for _ in 0..2 {
+    var refused = List<u32>()
+    for slot in waiting {
+      if @move_if_worthwhile(slot) is some(move) { made.push(move) } else { refused.push(slot) }
+    }
+
+    waiting = refused
+  }
+
+  @halve_counts()
+  made
 }
 
 // Copies `bytes` into a block, starting at `offset`.
@@ -191,6 +232,54 @@ pub fn Allocator.stats(self) -> List<NodeStats> {
     used: Int(node_pool.used) * line_size,
     longest_free: Int(node_pool.longest_free) * line_size,
   })
+}
+
+// Returns the slots of the blocks that would move if there were room. Those with the most to gain
+// come first, so that they get what room there is.
+fn Allocator.worth_moving(self) -> List<u32> {
+  var gains = List<(u32, Int)>()
+  for slot in @active.iter() {
+    if @plan_for(u32(slot), _ => true) is some(plan) { gains.push((u32(slot), plan.net_saving())) }
+  }
+
+  gains.sort_by_int(((_, gain)) => -gain)
+  gains.map(((slot, _)) => slot)
+}
+
+fn Allocator.plan_for(self, slot: u32, is_open: fn(Pool) -> Bool) -> Plan? {
+  block = @blocks[slot]
+  :movable(extent, counts) = block.layout else return none
+  moves.best_plan(@machine, @pools, counts, extent.node, u32(lines_for(block.size)), is_open)
+}
+
+fn Allocator.move_if_worthwhile(edit self, slot: u32) -> Move? {
+  size = @blocks[slot].size
+  :movable(source, counts) = @blocks[slot].layout else return none
+  plan = try @plan_for(slot, target => target.has_room(lines_for(size)))
+
+  destination = @reserve(u8(plan.to), size)
+  @region.copy_items(@address_of(source), @address_of(destination), size)
+  @pools[source.node].release(source.run)
+  @blocks[slot].layout = :movable(destination, counts)
+  Move {
+    handle: Handle { slot, generation: @blocks[slot].generation },
+    from: source.node,
+    to: plan.to,
+    saving: plan.saving,
+    copy_cost: plan.copy_cost,
+  }
+}
+
+fn Allocator.halve_counts(edit self) {
+  var still_active = BitSet.new()
+  for slot in @active.iter() {
+    if edit @blocks[slot].layout is :movable(_, counts) {
+      counts.halve()
+      if not counts.is_idle() { still_active.add(slot) }
+    }
+  }
+
+  @active = still_active
 }
 
 fn Allocator.checked_node(self, node: Int) -> u8 fails Refusal {
@@ -252,7 +341,7 @@ fn Allocator.address_of(self, extent: Extent) -> Int {
 fn Allocator.piece_at(self, slot: u32, offset: Int) -> Piece {
   block = @blocks[slot]
   match block.layout {
-    :bound(extent) | :movable(extent) => {
+    :bound(extent) | :movable(extent, _) => {
       Piece { node: extent.node, address: @address_of(extent) + offset, size: block.size - offset }
     }
     :striped(striped) => {

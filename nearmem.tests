@@ -135,3 +135,82 @@ test "a striped request that's refused takes nothing" {
   expect memory.allocate_striped(64, [0], stripe_size: 0) fails :bad_stripe_size(0)
   expect memory.used() == [0, 0, 0]
 }
+
+test "a block follows its worker, with the same handle and contents" {
+  var memory = row([256, 256])
+  block = memory.allocate_preferred(5, 0)
+  memory.store(block, 0, "hello")
+  memory.report_use(block, 1, 100)
+  expect memory.rebalance() == [Move { handle: block, from: 0, to: 1, saving: 1000, copy_cost: 30 }]
+  expect memory.locate(block).node == 1 and memory.contents(block) == "hello".bytes
+  expect memory.used() == [0, 64] and memory.rebalance().is_empty()
+}
+
+test "bound and striped blocks stay, however much they're used from afar" {
+  var memory = row([256, 256, 256])
+  for block in [memory.allocate_bound(64, 0), memory.allocate_striped(64, [0, 1])] {
+    memory.report_use(block, 2, 1 << 56)
+  }
+
+  expect memory.rebalance().is_empty() and memory.used() == [64, 64, 0]
+}
+
+test "the last room goes to the block with most to gain, and the other gets the next best" {
+  var memory = row([256, 256, 64])
+  warm = memory.allocate_preferred(64, 0)
+  hot = memory.allocate_preferred(64, 0)
+  memory.report_use(warm, 2, 100)
+  memory.report_use(hot, 2, 200)
+  expect memory.rebalance().map(move => (move.handle, move.to)) == [(hot, 2), (warm, 1)]
+}
+
+test "a block takes the room that a later move leaves" {
+  var memory = row([64, 64, 64])
+  hot = memory.allocate_preferred(64, 0)
+  warm = memory.allocate_preferred(64, 1)
+  memory.report_use(hot, 1, 200)
+  memory.report_use(warm, 2, 100)
+  expect memory.rebalance().map(move => (move.handle, move.to)) == [(warm, 2), (hot, 1)]
+}
+
+test "light use adds up over a few periods, but a trickle never does" {
+  var memory = row([1024, 1024]), moved = List<(Int, Handle)>()
+  light = memory.allocate_preferred(256, 0)  // It takes 13 uses to repay a copy.
+  trickle = memory.allocate_preferred(256, 0)
+  for period in 0..100 {
+    memory.report_use(light, 1, 8)
+    memory.report_use(trickle, 1, 6)
+    for move in memory.rebalance() { moved.push((period, move.handle)) }
+  }
+
+  expect moved == [(2, light)]
+}
+
+test "a block doesn't bounce between workers whose turns are too short to repay a copy" {
+  var memory = row([1024, 1024])
+  block = memory.allocate_preferred(256, 0)
+  for period in 0..100 {
+    memory.report_use(block, period % 2, 12)
+    expect memory.rebalance().is_empty()
+  }
+}
+
+test "a new block doesn't inherit a freed one's uses, and an idle one is no longer visited" {
+  var memory = row([256, 256])
+  first = memory.allocate_preferred(64, 0)
+  memory.report_use(first, 1, 1000)
+  memory.free(first)
+  second = memory.allocate_preferred(64, 0)
+  expect memory.report_use(first, 1) fails :stale_handle
+  expect memory.report_use(second, 2) fails :no_such_node(2)
+  memory.report_use(second, 0)
+  expect memory.rebalance().is_empty() and memory.active.is_empty()
+}
+
+test "the last node of the largest machine is reached" {
+  set_time_limit(120s)
+  var memory = row(List.filled(256, 64))
+  block = memory.allocate_preferred(64, 0)
+  memory.report_use(block, 255, 10)
+  expect memory.rebalance().map(move => move.to) == [255]
+}
