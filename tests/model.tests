@@ -1,0 +1,206 @@
+// Runs the allocator beside a plain version, which has a flag for each line and a counter for each
+// node, and searches for everything. It's told where a block was put, and judges that choice.
+
+import nearmem { Allocator, Handle, Move, Node }
+import random { Rng }
+
+type Block { handle: Handle, bytes: List<u8>, lines: List<Int>, can_move: Bool, uses: List<Int> }
+
+type Model {
+  costs: List<List<Int>>,
+  node_of_line: List<Int>,
+  is_taken: List<Bool>,
+  blocks: List<Block> = [],
+}
+
+fn line_count(size: Int) -> Int { max(1, (size + 63) / 64) }
+
+fn Model.nodes(self) -> List<Int> { List.filled_by(@costs.size, node => node) }
+
+fn Model.home(self, block: Block) -> Int { @node_of_line[block.lines[0]] }
+
+fn Model.has_room(self, node: Int, size: Int) -> Bool {
+  var streak = 0
+  for line, owner in @node_of_line {
+    streak = if owner == node and not @is_taken[line] { streak + 1 } else { 0 }
+    if streak == line_count(size) { return true }
+  }
+
+  false
+}
+
+fn Model.lines_used(self, node: Int) -> Int {
+  var used = 0
+  for line, owner in @node_of_line { used += Int(owner == node and @is_taken[line]) }
+  used
+}
+
+fn Model.pressure(self, node: Int) -> F64 {
+  F64(@lines_used(node)) / F64(@node_of_line.count(owner => owner == node))
+}
+
+fn Model.home_for(self, preferred: Int, size: Int) -> Int? {
+  @nodes()
+    .filter(node => @has_room(node, size))
+    .min_by(node => (node != preferred, @costs[preferred][node], @pressure(node)))
+}
+
+// Tries every way of giving each lane a node of its own.
+fn Model.can_spread(self, lanes: [Int], nodes: [Int]) -> Bool {
+  size = lanes.first() else return true
+  nodes.any(node => @has_room(node, size) and @can_spread(lanes[1..], nodes.filter(n => n != node)))
+}
+
+fn Model.move_to(self, block: Block, to: Int) -> Move {
+  from = @home(block)
+  saving = @nodes().sum(node => block.uses[node] * (@costs[node][from] - @costs[node][to]))
+  copy_cost = line_count(block.bytes.size) * (@costs[to][from] + @costs[to][to])
+  Move { handle: block.handle, from, to, saving, copy_cost }
+}
+
+fn Model.worthwhile_moves(self, block: Block) -> List<Move> {
+  @nodes()
+    .filter(to => block.can_move and @has_room(to, block.bytes.size))
+    .map(to => @move_to(block, to))
+    .filter(move => move.saving > move.copy_cost)
+}
+
+// Every line that a block touches has to have been free, and on the node that the allocator names.
+fn Model.take_lines(edit self, memory: Allocator, handle: Handle, size: Int) -> List<Int> {
+  var lines = List<Int>(), addresses = Set<Int>()
+  for offset in 0..max(1, size) {
+    location = memory.locate(handle, offset)
+    expect @node_of_line[location.address / 64] == location.node and addresses.add(location.address)
+    lines.push_unique(location.address / 64)
+  }
+
+  for line in lines { expect not replace(edit @is_taken[line], true) }
+  lines
+}
+
+fn Model.add(edit self, memory: Allocator, handle: Handle, size: Int, can_move: Bool) {
+  lines = @take_lines(memory, handle, size)
+  uses = List.filled(@costs.size, 0)
+  @blocks.push(Block { handle, bytes: List.filled(size, u8(0)), lines, can_move, uses })
+}
+
+fn try_bound(edit memory: Allocator, edit model: Model, size: Int, node: Int) {
+  if not model.has_room(node, size) {
+    expect memory.allocate_bound(size, node) fails :no_room
+    return
+  }
+
+  handle = memory.allocate_bound(size, node)
+  expect memory.locate(handle).node == node
+  model.add(memory, handle, size, false)
+}
+
+fn try_preferred(edit memory: Allocator, edit model: Model, size: Int, node: Int) {
+  home = model.home_for(node, size) else {
+    expect memory.allocate_preferred(size, node) fails :no_room
+    return
+  }
+
+  handle = memory.allocate_preferred(size, node)
+  expect memory.locate(handle).node == home
+  model.add(memory, handle, size, true)
+}
+
+fn try_striped(edit memory: Allocator, edit model: Model, size: Int, nodes: [Int], stripe: Int) {
+  var dealt = List.filled(nodes.size, 0)
+  for offset in 0..max(1, size) { dealt[offset / stripe % nodes.size] += 1 }
+  lanes = dealt.filter(bytes => bytes > 0)
+  if not model.can_spread(lanes, nodes) {
+    expect memory.allocate_striped(size, nodes, stripe) fails :no_room
+    return
+  }
+
+  handle = memory.allocate_striped(size, nodes, stripe)
+  homes = List.filled_by(lanes.size, lane => memory.locate(handle, lane * stripe).node)
+  expect Set.of(homes).size == lanes.size and homes.all(home => nodes.has(home))
+  for offset in 0..size {
+    expect memory.locate(handle, offset).node == homes[offset / stripe % nodes.size]
+  }
+
+  model.add(memory, handle, size, false)
+}
+
+// Each move has to be the best that its block had at the time, and no block may be left out if a
+// worthwhile move was open to it all along.
+fn try_rebalance(edit memory: Allocator, edit model: Model) {
+  var overlooked = model.blocks.filter(block => not model.worthwhile_moves(block).is_empty())
+  for move in memory.rebalance() {
+    at = model.blocks.find_where(block => block.handle == move.handle) else panic("unknown handle")
+    options = model.worthwhile_moves(model.blocks[at])
+    expect options.min_by(one => (one.copy_cost - one.saving, model.pressure(one.to))) == move
+    expect memory.locate(move.handle).node == move.to
+
+    lines = model.take_lines(memory, move.handle, model.blocks[at].bytes.size)
+    for line in replace(edit model.blocks[at].lines, lines) { model.is_taken[line] = false }
+    overlooked.retain(block => {
+      block.handle != move.handle and not model.worthwhile_moves(block).is_empty()
+    })
+  }
+
+  expect overlooked.is_empty()
+  for edit block in model.blocks { block.uses = block.uses.map(uses => uses / 2) }
+}
+
+fn try_block(edit memory: Allocator, edit model: Model, edit rng: Rng) {
+  at = rng.below(model.blocks.size)
+  edit block = model.blocks[at]
+  match rng.below(4) {
+    0 => {
+      memory.free(block.handle)
+      expect memory.free(block.handle) fails :stale_handle
+      for line in model.blocks.remove(at).lines { model.is_taken[line] = false }
+    }
+    1 => {
+      offset = rng.below(block.bytes.size + 1)
+      bytes = rng.bytes(rng.below(block.bytes.size - offset + 1))
+      memory.store(block.handle, offset, bytes)
+      block.bytes[offset..offset + bytes.size].copy_from(bytes)
+    }
+    else => {
+      // Only the last four nodes have workers, so that the estimates are exact.
+      worker = block.uses.size - 1 - rng.below(min(4, block.uses.size))
+      uses = rng.below(40)
+      memory.report_use(block.handle, worker, uses)
+      block.uses[worker] += uses
+    }
+  }
+}
+
+test "it agrees with a plain version on a small, crowded machine" (seed: u32) {
+  set_time_limit(120s)
+  var rng = random.new(seed), node_of_line = List<Int>()
+  count = 1 + rng.below(6)
+  costs = List.filled_by(count, _ => List.filled_by(count, _ => 10 * rng.below(4)))
+  nodes = costs.map(row => Node { size: 64 * rng.below(16), costs: row })
+  for number, node in nodes { node_of_line.grow_by(node.size / 64, number) }
+  var memory = Allocator.new(nodes)
+  var model = Model { costs, is_taken: List.filled(node_of_line.size, false), node_of_line }
+
+  for _ in 0..150 {
+    size = rng.below(260)
+    match rng.below(16) {
+      0 => try_bound(edit memory, edit model, size, rng.below(count))
+      1 | 2 => try_preferred(edit memory, edit model, size, rng.below(count))
+      3 => {
+        chosen = rng.sample(model.nodes(), 1 + rng.below(count))
+        try_striped(edit memory, edit model, size, chosen, 1 + rng.below(100))
+      }
+      4 | 5 => try_rebalance(edit memory, edit model)
+      else => if not model.blocks.is_empty() { try_block(edit memory, edit model, edit rng) }
+    }
+
+    for number, node in memory.stats() { expect node.used == model.lines_used(number) * 64 }
+    for block in model.blocks {
+      expect memory.contents(block.handle) == block.bytes
+      expect memory.locate(block.handle).address / 64 == block.lines[0]
+    }
+  }
+
+  for block in model.blocks { memory.free(block.handle) }
+  expect memory.stats().all(node => node.used == 0 and node.longest_free == node.size)
+}
