@@ -37,6 +37,12 @@ pub type Machine {
 }
 
 pub fn Machine.new(nodes: [Node]) -> Machine fails BadMachine {
+  claim if succeeds {
+    every worker, node in nodes {
+      every home, cost in node.costs { result.cost(worker, home) == cost }
+    }
+  }
+
   if not 1 <= nodes.size <= max_nodes { fail :node_count(nodes.size) }
   for number, node in nodes {
     if not 0 <= node.size <= max_node_size or node.size % line_size != 0 { fail :node_size(number) }

@@ -18,6 +18,23 @@ pub fn best_plan(
   lines: u32,
   is_open: fn(Pool) -> Bool,
 ) -> Plan? {
+  claim if result is some(plan) {
+    plan.to < pools.size and plan.to != home and plan.saving > plan.copy_cost
+  }
+
+  claim if result is some(plan) {
+    plan.saving == estimated_saving(machine, usage, home, plan.to)
+      and plan.copy_cost == lines * (machine.cost(plan.to, home) + machine.cost(plan.to, plan.to))
+  }
+
+  // No better move is overlooked.
+  claim every to in 0..pools.size {
+    if to != home and is_open(pools[to]) {
+      estimated_saving(machine, usage, home, to) - copy_cost(machine, lines, home, to)
+        <= if result is some(plan) { plan.saving - plan.copy_cost } else { 0 }
+    }
+  }
+
   var best: Plan? = none
   for to, target in pools {
     if to == home or not is_open(target) { continue }

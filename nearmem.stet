@@ -83,6 +83,14 @@ pub type Allocator {
   vacant_slots: List<u32> = [],
   active: BitSet = BitSet.new(),  // The slots of the movable blocks that have uses on record.
 }
+  claim every slot in @vacant_slots { slot < @blocks.size and @blocks[slot].layout is :vacant }
+  claim every j in 0..@vacant_slots.size {
+    every i in 0..j { @vacant_slots[i] != @vacant_slots[j] }
+  }
+  // A bound block never leaves its node. Only `free` ends a block, and it has a claim of its own.
+  claim every pub method except [free] {
+    every handle: Handle { @keeps(old self, handle) }
+  }
 
 pub fn Allocator.new(nodes: [Node]) -> Allocator fails BadMachine {
   checked = Machine.new(nodes)
@@ -98,6 +106,8 @@ pub fn Allocator.new(nodes: [Node]) -> Allocator fails BadMachine {
 
 // Returns a block of zeros that stays on `node` for as long as it lives.
 pub fn Allocator.allocate_bound(edit self, size: Size, node: Int) -> Handle fails Refusal {
+  claim if succeeds { @bound_node(result) == node and @live_size(result) == size }
+
   home = @checked_node(node)
   if not @pools[home].has_room(lines_for(size)) { fail :no_room }
   slot = @take_slot()
@@ -107,6 +117,14 @@ pub fn Allocator.allocate_bound(edit self, size: Size, node: Int) -> Handle fail
 // Returns a block of zeros on `node` if that has room, and otherwise on the nearest node that has.
 // A rebalance may move it.
 pub fn Allocator.allocate_preferred(edit self, size: Size, node: Int) -> Handle fails Refusal {
+  claim if 0 <= node < old @pools.size {
+    (fails :no_room) == every each in old @pools { each.longest_free < lines_for(size) }
+  }
+
+  claim if succeeds {
+    @home(result) == placement.nearest_with_room(@machine, old @pools, node, lines_for(size))
+  }
+
   preferred = @checked_node(node)
   home =
     placement.nearest_with_room(@machine, @pools, preferred, lines_for(size)) else fail :no_room
@@ -135,6 +153,9 @@ pub fn Allocator.allocate_striped(
 }
 
 pub fn Allocator.free(edit self, handle: Handle) fails Refusal {
+  claim @live_size(handle) is none
+  claim every other: Handle { other == handle or @keeps(old self, other) }
+
   slot = @live_slot(handle)
   edit block = @blocks[slot]
   match replace(edit block.layout, :vacant) {
@@ -162,6 +183,13 @@ pub fn Allocator.report_use(edit self, handle: Handle, worker: Int, uses: Size =
 // Moves the blocks whose estimated saving exceeds their copying cost, and returns the moves in the
 // order that it made them. Then it halves every count, so that old uses fade. Call it periodically.
 pub fn Allocator.rebalance(edit self) -> List<Move> {
+  claim every move in result { move.saving > move.copy_cost and move.from != move.to }
+
+  // A block that isn't in the list hasn't moved.
+  claim every handle: Handle {
+    result.any(move => move.handle == handle) or @home(handle) == (old self).home(handle)
+  }
+
   var made = List<Move>(), waiting = @worth_moving()
 
   // A block that finds no room gets a second turn, since others may have left by then. Going on
@@ -215,11 +243,16 @@ pub fn Allocator.contents(self, handle: Handle) -> List<u8> fails Refusal {
 }
 
 pub fn Allocator.size_of(self, handle: Handle) -> Size fails Refusal {
+  claim if @live_size(handle) is some(size) { succeeds and result == size } else { fails }
+
   @blocks[@live_slot(handle)].size
 }
 
 // Says where the byte at `offset` is now. Offset 0 is accepted even if the block is empty.
 pub fn Allocator.locate(self, handle: Handle, offset: Int = 0) -> Location fails Refusal {
+  claim if succeeds and @bound_node(handle) is some(node) { result.node == node }
+  claim if succeeds and @home(handle) is some(node) { result.node == node }
+
   slot = @slot_with_range(handle, offset, if offset == 0 { 0 } else { 1 })
   piece = @piece_at(slot, offset)
   Location { node: piece.node, address: piece.address }
@@ -253,6 +286,17 @@ fn Allocator.plan_for(self, slot: u32, is_open: fn(Pool) -> Bool) -> Plan? {
 }
 
 fn Allocator.move_if_worthwhile(edit self, slot: u32) -> Move? {
+  // The bytes at the new address are those that were at the old one.
+  claim if result is some(move) {
+    (old @blocks)[slot].layout is :movable(before, _)
+      and @blocks[slot].layout is :movable(after, _)
+      and move.from == before.node
+      and move.to == after.node
+      and every offset in 0..@blocks[slot].size {
+        @region[@address_of(after) + offset] == (old @region)[@address_of(before) + offset]
+      }
+  }
+
   size = @blocks[slot].size
   :movable(source, counts) = @blocks[slot].layout else return none
   plan = try @plan_for(slot, target => target.has_room(lines_for(size)))
@@ -314,6 +358,8 @@ fn Allocator.take_slot(edit self) -> u32 fails Refusal {
 }
 
 fn Allocator.fill_slot(edit self, slot: u32, size: Size, take layout: Layout) -> Handle {
+  proved require not @vacant_slots.has(slot)
+
   edit block = @blocks[slot]
   block.size = size
   block.layout = layout
@@ -355,4 +401,36 @@ fn Allocator.piece_at(self, slot: u32, offset: Int) -> Piece {
     }
     :vacant => panic("a live slot has a block")
   }
+}
+
+// The claims above are written in terms of these definitions, which are never compiled.
+
+spec fn Allocator.is_live(self, handle: Handle) -> Bool {
+  handle.slot < @blocks.size
+    and @blocks[handle.slot].generation == handle.generation
+    and @blocks[handle.slot].layout is not :vacant
+}
+
+pub spec fn Allocator.live_size(self, handle: Handle) -> Int? {
+  if @is_live(handle) { @blocks[handle.slot].size } else { none }
+}
+
+// The node of a live block that isn't striped.
+pub spec fn Allocator.home(self, handle: Handle) -> Int? {
+  if not @is_live(handle) { return none }
+  match @blocks[handle.slot].layout {
+    :bound(extent) | :movable(extent, _) => Int(extent.node)
+    :striped(_) | :vacant => none
+  }
+}
+
+pub spec fn Allocator.bound_node(self, handle: Handle) -> Int? {
+  if @is_live(handle) and @blocks[handle.slot].layout is :bound(_) { @home(handle) } else { none }
+}
+
+// A handle that worked before still does, and if its block was bound, it's still on that node.
+pub spec fn Allocator.keeps(self, before: Allocator, handle: Handle) -> Bool {
+  before.live_size(handle) is none
+    or (@live_size(handle) == before.live_size(handle)
+      and @bound_node(handle) == before.bound_node(handle))
 }

@@ -6,6 +6,21 @@ import ./pool { Pool }
 // Returns the preferred node if it has room, and otherwise the nearest one that has. Of those that
 // are equally near, it takes the one under least pressure, and then the lowest number.
 pub fn nearest_with_room(machine: Machine, pools: [Pool], preferred: Int, lines: Size) -> Int? {
+  require 0 <= preferred < pools.size
+
+  claim (result is none) == every each in pools { each.longest_free < lines }
+  claim if pools[preferred].longest_free >= lines { result == preferred }
+  claim if result is some(home) { 0 <= home < pools.size and pools[home].longest_free >= lines }
+
+  // A fallback never passes over a nearer node that has room.
+  claim if result is some(home) and home != preferred {
+    every node, other in pools {
+      if other.longest_free >= lines {
+        machine.cost(preferred, home) <= machine.cost(preferred, node)
+      }
+    }
+  }
+
   if pools[preferred].has_room(lines) { return preferred }
 
   var best: Int? = none
