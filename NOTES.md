@@ -11,6 +11,8 @@ SPEC.md is a brief, so these were decided here. Each could go the other way.
 - **How far ahead does a saving look?** It assumes that the counted uses happen once more. Counts
   halve at each rebalance, so steady use is worth just under two periods. A block that would need
   longer to repay its copy stays put, unless the caller rebalances less often.
+- **Is it better to miss a good move than to risk a bad one?** Yes (rule 7). The price is that a
+  block which five or more nodes share about evenly may stay far from all of them.
 
 ## Rules that must always hold
 1. A bound block never leaves its node.
@@ -22,3 +24,20 @@ SPEC.md is a brief, so these were decided here. Each could go the other way.
 5. No memory is lost. What I free can be used again, and a call that is refused changes nothing.
 6. A block's counters take the same few bytes, however many nodes use it and however often.
 7. Small counters may cost me a good move, but what they forget never talks me into a bad one.
+
+## Other rules that a user would notice
+- A block takes whole 64-byte lines, and so does each node's part of a striped block. An empty block
+  takes one line.
+- "Nearest" goes by the preferred node's own row of costs. The table needn't be symmetric, and the
+  preferred node comes first even if another is cheaper from there.
+- If distance and pressure both tie, the lowest node wins, or for a striped block the first listed.
+- A striped block starts on the listed node under least pressure, and goes on to the fuller ones. It
+  never falls back to other nodes, and is refused whole if its parts can't all fit.
+- A block that fell back doesn't return to its preferred node by itself. Only reported use moves it.
+- In a rebalance, the blocks with most to gain go first, and each takes its best node with room. One
+  that finds none gets a second turn. No block moves twice, and none is evicted to make room, so two
+  full nodes can't trade blocks.
+- Nodes aren't compacted, so one can have enough free bytes and still no room.
+- Uses of a bound or striped block are accepted, and ignored.
+- A block keeps its counts when it moves. If a report could take one past 32 bits, that block's
+  counts and the report are halved until it fits.
