@@ -52,7 +52,7 @@ Calls fail with a `Refusal`, and `Allocator.new` with a `BadMachine`. A machine 
 For every call that returns:
 - A bound block is given the node that was asked for, and no later call changes its node.
 - A preferred request gets its own node if that has room, and otherwise no node with room is nearer than the one it gets. It's refused for lack of room only when no node has any. This goes by each node's record of its longest free run, and that record is only tested.
-- Every move that a rebalance returns has an estimated saving above its copying cost, and a block that isn't in the list keeps its node.
+- Every move that a rebalance returns has an estimated saving above its copying cost, and a preferred block that isn't in the list keeps its node.
 - Nothing but its own `free` stops a handle from working, or changes its block's size.
 - A move leaves the same bytes at the new address as were at the old one.
 
