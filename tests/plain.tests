@@ -1,0 +1,327 @@
+// A plain version of the whole allocator, which shares no code with the real one. It keeps each
+// block's bytes in a list of their own, and searches for everything. The two have to give exactly
+// the same answers, down to addresses, ties and the order of moves.
+
+import nearmem { Allocator, Handle, Location, Move, Node, NodeStats }
+import random { Rng }
+
+// Runs are kept in address order. `freed_at` says which free run is the newest.
+data Run { number: Int, start: Int, lines: Int, freed_at: Int? }
+
+type PlainPool {
+  base: Int,
+  capacity: Int,
+  runs: List<Run>,
+  spare_numbers: List<Int> = [],
+  clock: Int = 0,
+}
+
+fn PlainPool.used(self) -> Int {
+  @runs.sum(run => if run.freed_at is none { run.lines } else { 0 })
+}
+
+fn PlainPool.pressure(self) -> F64 { F64(@used()) / F64(@capacity) }
+
+fn PlainPool.longest_free(self) -> Int {
+  @runs.map(run => if run.freed_at is none { 0 } else { run.lines }).max() else 0
+}
+
+// Of the shortest runs that fit, it takes the newest, or from 4,096 lines the lowest number.
+fn PlainPool.reserve(edit self, lines: Int) -> Int {
+  run = @runs
+      .filter(one => one.freed_at is not none and one.lines >= lines)
+      .min_by(
+        one => (one.lines, if one.lines < 4096 { -(one.freed_at else 0) } else { one.number })
+      )
+    else panic("the caller found room")
+
+  at = @runs.find(run) else panic("it came from the list")
+  @runs[at] = Run { ..run, lines, freed_at: none }
+  if run.lines > lines {
+    @clock += 1
+    number = @spare_numbers.pop() else (@runs.size + 1)
+    @runs.insert(at + 1, Run {
+      number,
+      start: run.start + lines,
+      lines: run.lines - lines,
+      freed_at: @clock,
+    })
+  }
+
+  @base + run.start * 64
+}
+
+fn PlainPool.release(edit self, address: Int) {
+  at = @runs.find_where(run => @base + run.start * 64 == address) else panic("it was reserved")
+  @clock += 1
+  @runs[at].freed_at = @clock
+  for first in [at, at - 1] {
+    if @runs.slice(first, first + 2) is some(pair) and pair.all(run => run.freed_at is not none) {
+      second = @runs.remove(first + 1)
+      @spare_numbers.push(second.number)
+      @runs[first].lines += second.lines
+      @runs[first].freed_at = @clock
+    }
+  }
+}
+
+data Counter { node: Int, count: Int }
+
+type Counts {
+  counters: List<Counter> = List.filled_by(4, node => Counter { node, count: 0 }),
+  rounds: Int = 0,
+}
+
+fn Counts.halve(edit self) {
+  for edit counter in @counters { counter.count /= 2 }
+  @rounds /= 2
+}
+
+fn Counts.record(edit self, node: Int, uses: Int) {
+  if @rounds + uses >= 1 << 32 or @counters.any(counter => counter.count + uses >= 1 << 32) {
+    @halve()
+    @record(node, uses / 2)
+  } else if @counters.find_where(counter => counter.node == node) is some(at) {
+    @counters[at].count += uses
+  } else if @counters.find_min_by(counter => counter.count) is some(least) {
+    rounds = min(uses, @counters[least].count)
+    @rounds += rounds
+    for edit counter in @counters { counter.count -= rounds }
+    if uses > rounds { @counters[least] = Counter { node, count: uses - rounds } }
+  }
+}
+
+// A block that isn't striped has one lane.
+type Block {
+  handle: Handle,
+  bytes: List<u8>,
+  lanes: List<Location>,
+  stripe: Int,
+  can_move: Bool,
+  counts: Counts = Counts {},
+}
+
+fn Block.locate(self, offset: Int) -> Location {
+  lane = @lanes[offset / @stripe % @lanes.size]
+  Location {
+    ..lane,
+    address: lane.address + offset / @stripe / @lanes.size * @stripe + offset % @stripe,
+  }
+}
+
+type PlainAllocator {
+  costs: List<List<Int>>,
+  pools: List<PlainPool>,
+  blocks: List<Block?> = [],
+  vacant_slots: List<Int> = [],
+}
+
+fn PlainAllocator.new(nodes: [Node]) -> PlainAllocator {
+  pools = List.filled_by(nodes.size, at => PlainPool {
+    base: nodes[..at].sum(node => node.size),
+    capacity: nodes[at].size / 64,
+    runs: [Run { number: 1, start: 0, lines: nodes[at].size / 64, freed_at: 0 }],
+  })
+
+  PlainAllocator { costs: nodes.map(node => node.costs), pools }
+}
+
+fn line_count(size: Int) -> Int { max(1, (size + 63) / 64) }
+
+fn PlainAllocator.nodes(self) -> List<Int> { List.filled_by(@pools.size, node => node) }
+
+fn PlainAllocator.with_room(self, nodes: [Int], size: Int) -> List<Int> {
+  nodes.filter(node => @pools[node].longest_free() >= line_count(size))
+}
+
+fn PlainAllocator.reserve(edit self, node: Int, size: Int) -> Location {
+  Location { node, address: @pools[node].reserve(line_count(size)) }
+}
+
+fn PlainAllocator.place_near(edit self, size: Int, preferred: Int, nodes: [Int]) -> Location? {
+  home = try @with_room(nodes, size)
+    .min_by(node => (node != preferred, @costs[preferred][node], @pools[node].pressure()))
+
+  @reserve(home, size)
+}
+
+fn PlainAllocator.spread(edit self, size: Int, nodes: [Int], stripe: Int) -> List<Location>? {
+  var dealt = List.filled(nodes.size, 0), homes = List<Int>()
+  for turn in 0..max(1, size).ceil_div(stripe) {
+    dealt[turn % nodes.size] += min(stripe, max(1, size) - turn * stripe)
+  }
+
+  for bytes in dealt.filter(bytes => bytes > 0) {
+    open = @with_room(nodes.filter(node => not homes.has(node)), bytes)
+    homes.push(try open.min_by(node => @pools[node].pressure()))
+  }
+
+  List.filled_by(homes.size, lane => @reserve(homes[lane], dealt[lane]))
+}
+
+fn PlainAllocator.add(edit self, take block: Block) {
+  if @vacant_slots.pop() is some(slot) { @blocks[slot] = block } else { @blocks.push(block) }
+}
+
+fn PlainAllocator.worthwhile_moves(self, block: Block, nodes: [Int]) -> List<Move> {
+  from = block.lanes[0].node
+  options = nodes.map(to => {
+    savings = @costs.map(row => row[from] - row[to])
+    saving = block.counts.rounds * savings[..].sorted().first_items(5).sum()
+      + block.counts.counters.filter(one => one.count > 0).sum(one => one.count * savings[one.node])
+
+    copy_cost = line_count(block.bytes.size) * (@costs[to][from] + @costs[to][to])
+    Move { handle: block.handle, from, to, saving, copy_cost }
+  })
+
+  options.filter(move => block.can_move and move.saving > move.copy_cost)
+}
+
+fn PlainAllocator.rebalance(edit self) -> List<Move> {
+  var order = List<(Int, Int)>(), made = List<Move>()
+  for slot, entry in @blocks {
+    block = entry else continue
+    losses = @worthwhile_moves(block, @nodes()).map(move => move.copy_cost - move.saving)
+    if losses.min() is some(loss) { order.push((loss, slot)) }
+  }
+
+  for (_, slot) in order.sorted().repeat(2) {
+    block = @blocks[slot] else continue
+    if made.any(move => move.handle == block.handle) { continue }
+    move = @worthwhile_moves(block, @with_room(@nodes(), block.bytes.size))
+        .min_by(one => (one.copy_cost - one.saving, @pools[one.to].pressure()))
+      else continue
+
+    @blocks[slot] = Block { ..block, lanes: [@reserve(move.to, block.bytes.size)] }
+    @pools[move.from].release(block.lanes[0].address)
+    made.push(move)
+  }
+
+  for edit entry in @blocks {
+    if edit entry is some(block) { block.counts.halve() }
+  }
+
+  made
+}
+
+// Makes the same random calls on both versions. Sizes are mostly whole units, so that they tie.
+type Pair { real: Allocator, plain: PlainAllocator, rng: Rng, unit: Size }
+
+fn Pair.new(seed: u32, unit: Size) -> Pair {
+  var rng = random.new(seed)
+  count = 1 + rng.below(9)
+  step = [1, 10, 21_845][rng.below(3)]
+  nodes = List.filled_by(count, _ => Node {
+    size: unit * rng.below(40),
+    costs: List.filled_by(count, _ => step * rng.below(4)),
+  })
+
+  Pair { real: Allocator.new(nodes), plain: PlainAllocator.new(nodes), rng, unit }
+}
+
+fn Pair.pick_size(edit self) -> Size {
+  if @rng.below(4) == 0 { @rng.below(@unit * 4) } else { @unit * @rng.below(3) }
+}
+
+fn Pair.allocate(edit self, can_move: Bool) {
+  (size, node) = (@pick_size(), @rng.below(@plain.pools.size))
+  lane = @plain.place_near(size, node, @plain.nodes().filter(one => can_move or one == node)) else {
+    expect @real.allocate_bound(size, node) fails :no_room
+    if can_move { expect @real.allocate_preferred(size, node) fails :no_room }
+    return
+  }
+
+  handle = if can_move {
+    @real.allocate_preferred(size, node)
+  } else {
+    @real.allocate_bound(size, node)
+  }
+
+  @plain.add(Block { handle, bytes: List.filled(size, u8(0)), lanes: [lane], stripe: 1, can_move })
+}
+
+fn Pair.allocate_striped(edit self) {
+  (size, stripe) = (@pick_size(), @unit / 64 + @rng.below(@unit))
+  nodes = @rng.sample(@plain.nodes(), 1 + @rng.below(@plain.pools.size))
+  lanes = @plain.spread(size, nodes, stripe) else {
+    expect @real.allocate_striped(size, nodes, stripe) fails :no_room
+    return
+  }
+
+  handle = @real.allocate_striped(size, nodes, stripe)
+  @plain.add(Block { handle, bytes: List.filled(size, u8(0)), lanes, stripe, can_move: false })
+}
+
+// Returns an offset and a size. Short ranges are as likely as long ones.
+fn pick_range(edit rng: Rng, size: Size) -> (Int, Int) {
+  if rng.below(8) == 0 { return (0, size) }
+  offset = rng.below(size + 1)
+  (offset, rng.below(size - offset + 1) >> rng.below(8))
+}
+
+fn Pair.use_block(edit self, slot: Int) {
+  edit block = @plain.blocks[slot] else return
+  (offset, size) = pick_range(edit @rng, block.bytes.size)
+  match @rng.below(6) {
+    0 => {
+      expect @real.contents(block.handle) == block.bytes
+      @real.store(block.handle, 0, List.filled(block.bytes.size, u8(0xee)))
+      @real.free(block.handle)
+      expect @real.report_use(block.handle, 0) fails :stale_handle
+      for lane in block.lanes { @plain.pools[lane.node].release(lane.address) }
+      @plain.blocks[slot] = none
+      @plain.vacant_slots.push(slot)
+    }
+    1 | 2 => {
+      bytes = @rng.bytes(37).repeat(size / 37 + 1)
+      @real.store(block.handle, offset, bytes[..size])
+      block.bytes[offset..offset + size].copy_from(bytes[..size])
+    }
+    3 => {
+      var out = List.filled(size, u8(0xdd))
+      @real.load(block.handle, offset, edit out)
+      expect out == block.bytes[offset..offset + size]
+      if size > 0 {
+        expect @real.locate(block.handle, offset) == block.locate(offset)
+      }
+    }
+    else => for _ in 0..@rng.below(8) {
+      worker = @rng.below(@plain.pools.size)
+      uses = if @rng.below(20) == 0 { 1 << @rng.below(40) } else { @rng.below(4) * @unit / 16 }
+      @real.report_use(block.handle, worker, uses)
+      block.counts.record(worker, uses)
+    }
+  }
+}
+
+fn Pair.step(edit self) {
+  match @rng.below(24) {
+    0 => @allocate_striped()
+    1 => expect @real.rebalance() == @plain.rebalance()
+    2..=6 => @allocate(can_move: @rng.below(4) > 0)
+    else => if not @plain.blocks.is_empty() { @use_block(@rng.below(@plain.blocks.size)) }
+  }
+}
+
+fn Pair.compare(self) {
+  expect @real.stats() == @plain.pools.map(pool => NodeStats {
+    size: pool.capacity * 64,
+    used: pool.used() * 64,
+    longest_free: pool.longest_free() * 64,
+  })
+
+  for entry in @plain.blocks {
+    block = entry else continue
+    expect @real.locate(block.handle) == block.lanes[0]
+    expect @real.contents(block.handle) == block.bytes
+  }
+}
+
+test "every answer is the plain version's" (seed: u32) {
+  set_time_limit(120s)
+  var pair = Pair.new(seed, unit: [64, 64, 320, 1024, 4160, 128 * 1024][seed % 6])
+  for _ in 0..4 {
+    for _ in 0..100 { pair.step() }
+    pair.compare()
+  }
+}
