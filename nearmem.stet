@@ -5,7 +5,7 @@
 
 pub module
 
-import bitset { BitSet }
+import ./ledger { Ledger }
 import ./machine { Machine, line_size, lines_for, max_nodes }
 import ./moves { Plan }
 import ./placement
@@ -66,13 +66,16 @@ type Extent { node: u8, run: RunId, start: u32 }
 
 type Striped { stripe_size: StripeSize, lanes: List<Extent> }
 
-type Layout = vacant | bound(Extent) | movable(Extent, Usage) | striped(Striped)
+type Layout = vacant | bound(Extent) | movable(Extent) | striped(Striped)
 
 // The generation counts the blocks that have been freed from this slot.
 type Block { generation: u32, size: Size, layout: Layout }
 
 // Bytes of a block that lie together, on one node.
 type Piece { node: u8, address: Int, size: Int }
+
+// A block that's worth moving, with the counts that it had at the end of the period.
+type Candidate { slot: u32, counts: Usage, gain: Int }
 
 pub type Allocator {
   machine: Machine,
@@ -81,7 +84,7 @@ pub type Allocator {
   pools: List<Pool>,
   blocks: List<Block> = [],
   vacant_slots: List<u32> = [],
-  active: BitSet = BitSet.new(),  // The slots of the movable blocks that have uses on record.
+  ledger: Ledger = Ledger.new(),
 }
   claim every slot in @vacant_slots { slot < @blocks.size and @blocks[slot].layout is :vacant }
   claim every j in 0..@vacant_slots.size {
@@ -129,7 +132,7 @@ pub fn Allocator.allocate_preferred(edit self, size: Size, node: Int) -> Handle 
   home =
     placement.nearest_with_room(@machine, @pools, preferred, lines_for(size)) else fail :no_room
   slot = @take_slot()
-  @fill_slot(slot, size, :movable(@reserve_zeros(u8(home), size), Usage.new()))
+  @fill_slot(slot, size, :movable(@reserve_zeros(u8(home), size)))
 }
 
 // Returns a block of zeros whose bytes are dealt to `nodes` in turn, a stripe at a time, starting
@@ -159,25 +162,22 @@ pub fn Allocator.free(edit self, handle: Handle) fails Refusal {
   slot = @live_slot(handle)
   edit block = @blocks[slot]
   match replace(edit block.layout, :vacant) {
-    :bound(extent) | :movable(extent, _) => @pools[extent.node].release(extent.run)
+    :bound(extent) | :movable(extent) => @pools[extent.node].release(extent.run)
     :striped(striped) => for lane in striped.lanes { @pools[lane.node].release(lane.run) }
     :vacant => panic("a live slot has a block")
   }
 
-  @active.remove(slot)
+  @ledger.reset(slot)
   block.generation += 1
   if block.generation < last_generation { @vacant_slots.push(slot) }
 }
 
-// Records that a worker on node `worker` made `uses` accesses to a block, each of one line. A bound
-// or striped block keeps no counts, since it can't move.
+// Records that a worker on node `worker` made `uses` accesses to a block, each of one line. That
+// has no effect on a bound or striped block, which can't move.
 pub fn Allocator.report_use(edit self, handle: Handle, worker: Int, uses: Size = 1) fails Refusal {
   slot = @live_slot(handle)
   node = @checked_node(worker)
-  if edit @blocks[slot].layout is :movable(_, counts) {
-    counts.record(node, uses)
-    @active.add(slot)
-  }
+  @ledger.record(slot, node, uses)
 }
 
 // Moves the blocks whose estimated saving exceeds their copying cost, and returns the moves in the
@@ -190,20 +190,23 @@ pub fn Allocator.rebalance(edit self) -> List<Move> {
     result.any(move => move.handle == handle) or @home(handle) == (old self).home(handle)
   }
 
-  var made = List<Move>(), waiting = @worth_moving()
+  var made = List<Move>(), waiting = @end_period()
 
   // A block that finds no room gets a second turn, since others may have left by then. Going on
   // until nothing moves would take quadratic time when two full nodes trade blocks.
   for _ in 0..2 {
-    var refused = List<u32>()
-    for slot in waiting {
-      if @move_if_worthwhile(slot) is some(move) { made.push(move) } else { refused.push(slot) }
+    var refused = List<Candidate>()
+    for candidate in waiting {
+      if @move_if_worthwhile(candidate.slot, candidate.counts) is some(move) {
+        made.push(move)
+      } else {
+        refused.push(candidate)
+      }
     }
 
     waiting = refused
   }
 
-  @halve_counts()
   made
 }
 
@@ -267,29 +270,34 @@ pub fn Allocator.stats(self) -> List<NodeStats> {
   })
 }
 
-// Returns the slots of the blocks that would move if there were room. Those with the most to gain
-// come first, so that they get what room there is.
-fn Allocator.worth_moving(self) -> List<u32> {
-  var gains = List<(u32, Int)>()
-  for slot in @active.iter() {
-    if @plan_for(u32(slot), _ => true) is some(plan) { gains.push((u32(slot), plan.net_saving())) }
-  }
+// Returns the blocks that would move if there were room, and halves the ledger's counts. Those with
+// the most to gain come first, so that they get what room there is.
+fn Allocator.end_period(edit self) -> List<Candidate> {
+  var candidates = @ledger.end_period((slot, counts) => {
+    plan = try plan_for(@machine, @pools, @blocks[slot], counts, _ => true)
+    Candidate { slot, counts, gain: plan.net_saving() }
+  })
 
-  gains.sort_by_int(((_, gain)) => -gain)
-  gains.map(((slot, _)) => slot)
+  candidates.sort_by_int(candidate => -candidate.gain)
+  candidates
 }
 
-fn Allocator.plan_for(self, slot: u32, is_open: fn(Pool) -> Bool) -> Plan? {
-  block = @blocks[slot]
-  :movable(extent, counts) = block.layout else return none
-  moves.best_plan(@machine, @pools, counts, extent.node, u32(lines_for(block.size)), is_open)
+fn plan_for(
+  costs: Machine,
+  pools: [Pool],
+  block: Block,
+  counts: Usage,
+  is_open: fn(Pool) -> Bool,
+) -> Plan? {
+  :movable(extent) = block.layout else return none
+  moves.best_plan(costs, pools, counts, extent.node, u32(lines_for(block.size)), is_open)
 }
 
-fn Allocator.move_if_worthwhile(edit self, slot: u32) -> Move? {
+fn Allocator.move_if_worthwhile(edit self, slot: u32, counts: Usage) -> Move? {
   // The bytes at the new address are those that were at the old one.
   claim if result is some(move) {
-    (old @blocks)[slot].layout is :movable(before, _)
-      and @blocks[slot].layout is :movable(after, _)
+    (old @blocks)[slot].layout is :movable(before)
+      and @blocks[slot].layout is :movable(after)
       and move.from == before.node
       and move.to == after.node
       and every offset in 0..@blocks[slot].size {
@@ -298,13 +306,19 @@ fn Allocator.move_if_worthwhile(edit self, slot: u32) -> Move? {
   }
 
   size = @blocks[slot].size
-  :movable(source, counts) = @blocks[slot].layout else return none
-  plan = try @plan_for(slot, target => target.has_room(lines_for(size)))
+  :movable(source) = @blocks[slot].layout else return none
+  plan = try plan_for(
+    @machine,
+    @pools,
+    @blocks[slot],
+    counts,
+    target => target.has_room(lines_for(size)),
+  )
 
   destination = @reserve(u8(plan.to), size)
   @region.copy_items(@address_of(source), @address_of(destination), size)
   @pools[source.node].release(source.run)
-  @blocks[slot].layout = :movable(destination, counts)
+  @blocks[slot].layout = :movable(destination)
   Move {
     handle: Handle { slot, generation: @blocks[slot].generation },
     from: source.node,
@@ -312,18 +326,6 @@ fn Allocator.move_if_worthwhile(edit self, slot: u32) -> Move? {
     saving: plan.saving,
     copy_cost: plan.copy_cost,
   }
-}
-
-fn Allocator.halve_counts(edit self) {
-  var still_active = BitSet.new()
-  for slot in @active.iter() {
-    if edit @blocks[slot].layout is :movable(_, counts) {
-      counts.halve()
-      if not counts.is_idle() { still_active.add(slot) }
-    }
-  }
-
-  @active = still_active
 }
 
 fn Allocator.checked_node(self, node: Int) -> u8 fails Refusal {
@@ -353,6 +355,7 @@ fn Allocator.slot_with_range(self, handle: Handle, offset: Int, count: Size) -> 
 fn Allocator.take_slot(edit self) -> u32 fails Refusal {
   if @vacant_slots.pop() is some(slot) { return slot }
   slot = u32.of(@blocks.size) else fail :no_handles_left
+  @ledger.add_slot()
   @blocks.push(Block { generation: 0, size: 0, layout: :vacant })
   slot
 }
@@ -387,7 +390,7 @@ fn Allocator.address_of(self, extent: Extent) -> Int {
 fn Allocator.piece_at(self, slot: u32, offset: Int) -> Piece {
   block = @blocks[slot]
   match block.layout {
-    :bound(extent) | :movable(extent, _) => {
+    :bound(extent) | :movable(extent) => {
       Piece { node: extent.node, address: @address_of(extent) + offset, size: block.size - offset }
     }
     :striped(striped) => {
@@ -419,7 +422,7 @@ pub spec fn Allocator.live_size(self, handle: Handle) -> Int? {
 pub spec fn Allocator.home(self, handle: Handle) -> Int? {
   if not @is_live(handle) { return none }
   match @blocks[handle.slot].layout {
-    :bound(extent) | :movable(extent, _) => Int(extent.node)
+    :bound(extent) | :movable(extent) => Int(extent.node)
     :striped(_) | :vacant => none
   }
 }

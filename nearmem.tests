@@ -204,7 +204,8 @@ test "a new block doesn't inherit a freed one's uses, and an idle one is no long
   expect memory.report_use(first, 1) fails :stale_handle
   expect memory.report_use(second, 2) fails :no_such_node(2)
   memory.report_use(second, 0)
-  expect memory.rebalance().is_empty() and memory.active.is_empty()
+  expect memory.rebalance().is_empty()
+  expect memory.ledger.end_period((slot, _) => u32.of(slot)).is_empty()
 }
 
 test "the last node of the largest machine is reached" {

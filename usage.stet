@@ -17,10 +17,35 @@ pub type Usage {
 
 pub fn Usage.new() -> Usage { Usage {} }
 
-pub fn Usage.is_idle(self) -> Bool { @largest() == 0 }
+pub fn Usage.is_idle(self) -> Bool { @all_bits() == 0 }
 
 // If a counter could overflow, this first halves everything, which keeps the nodes in proportion.
-pub fn Usage.record(edit self, node: u8, uses: Size) {
+pub inline fn Usage.record(edit self, node: u8, uses: Size) {
+  count = if uses <= u32.max_value() - @all_bits() { u32(uses) } else { @make_room_for(uses) }
+
+  // This finds the node's counter without a branch that would be hard to predict.
+  var at = counters
+  for each in 0..counters { at -= Int(@nodes[each] == node) * (counters - each) }
+  if at < counters {
+    @counts[at] += count
+    return
+  }
+
+  // The low bits say which counter it is, so the first one wins a tie.
+  var least = Int.max_value()
+  for each in 0..counters { least = min(least, Int(@counts[each]) * counters + each) }
+
+  rounds = min(count, u32(least / counters))
+  for each in 0..counters { @counts[each] -= rounds }
+  @forgotten_rounds += rounds
+  if count > rounds {
+    @nodes[least % counters] = node
+    @counts[least % counters] = count - rounds
+  }
+}
+
+// Halves the counts and `uses` until they can be added, and returns what's left of `uses`.
+fn Usage.make_room_for(edit self, uses: Size) -> u32 {
   var scaled = uses
   while scaled > u32.max_value() - @largest() {
     decreases scaled
@@ -29,26 +54,7 @@ pub fn Usage.record(edit self, node: u8, uses: Size) {
     scaled /= 2
   }
 
-  count = u32(scaled)
-  for at in 0..counters {
-    if @nodes[at] == node {
-      @counts[at] += count
-      return
-    }
-  }
-
-  var least = 0
-  for at in 1..counters {
-    if @counts[at] < @counts[least] { least = at }
-  }
-
-  rounds = min(count, @counts[least])
-  for at in 0..counters { @counts[at] -= rounds }
-  @forgotten_rounds += rounds
-  if count > rounds {
-    @nodes[least] = node
-    @counts[least] = count - rounds
-  }
+  u32(scaled)
 }
 
 // Makes the uses so far count for half as much as those to come.
@@ -61,4 +67,11 @@ fn Usage.largest(self) -> u32 {
   var largest = @forgotten_rounds
   for count in @counts { largest = max(largest, count) }
   largest
+}
+
+// This is at least the largest count, and quicker to find.
+fn Usage.all_bits(self) -> u32 {
+  var bits = @forgotten_rounds
+  for count in @counts { bits |= count }
+  bits
 }
