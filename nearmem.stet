@@ -10,20 +10,15 @@ import ./machine { Machine, line_size, lines_for, max_nodes }
 import ./moves { Plan }
 import ./placement
 import ./pool { Pool, RunId }
+import ./slots { Slots }
 import ./stripes { StripeSize }
 import ./usage { Usage }
 
 pub type Node = machine.Node
 pub type BadMachine = machine.BadMachine
 
-// A slot that reaches this generation is never used again, since starting over at 0 would revive
-// its old handles.
-const last_generation: u32 = 0xffff_ffff
-
 // Names a block until it's freed. Use it only with the allocator that it came from.
-pub type Handle { slot: u32, generation: u32 }
-
-Handle is Equal
+pub type Handle = slots.Handle
 
 // Why a call was refused. A call that's refused changes nothing.
 pub type Refusal =
@@ -68,8 +63,7 @@ type Striped { stripe_size: StripeSize, lanes: List<Extent> }
 
 type Layout = vacant | bound(Extent) | movable(Extent) | striped(Striped)
 
-// The generation counts the blocks that have been freed from this slot.
-type Block { generation: u32, size: Size, layout: Layout }
+type Block { size: Size, layout: Layout }
 
 // Bytes of a block that lie together, on one node.
 type Piece { node: u8, address: Int, size: Int }
@@ -83,13 +77,9 @@ pub type Allocator {
   bases: List<Int>,  // The address at which each node begins.
   pools: List<Pool>,
   blocks: List<Block> = [],
-  vacant_slots: List<u32> = [],
+  slots: Slots = Slots.new(),
   ledger: Ledger = Ledger.new(),
 }
-  claim every slot in @vacant_slots { slot < @blocks.size and @blocks[slot].layout is :vacant }
-  claim every j in 0..@vacant_slots.size {
-    every i in 0..j { @vacant_slots[i] != @vacant_slots[j] }
-  }
   // A bound block never leaves its node. Only `free` ends a block, and it has a claim of its own.
   claim every pub method except [free] {
     every handle: Handle { @keeps(old self, handle) }
@@ -113,8 +103,8 @@ pub fn Allocator.allocate_bound(edit self, size: Size, node: Int) -> Handle fail
 
   home = @checked_node(node)
   if not @pools[home].has_room(lines_for(size)) { fail :no_room }
-  slot = @take_slot()
-  @fill_slot(slot, size, :bound(@reserve_zeros(home, size)))
+  handle = @new_handle()
+  @fill_slot(handle, size, :bound(@reserve_zeros(home, size)))
 }
 
 // Returns a block of zeros on `node` if that has room, and otherwise on the nearest node that has.
@@ -131,8 +121,8 @@ pub fn Allocator.allocate_preferred(edit self, size: Size, node: Int) -> Handle 
   preferred = @checked_node(node)
   home =
     placement.nearest_with_room(@machine, @pools, preferred, lines_for(size)) else fail :no_room
-  slot = @take_slot()
-  @fill_slot(slot, size, :movable(@reserve_zeros(u8(home), size)))
+  handle = @new_handle()
+  @fill_slot(handle, size, :movable(@reserve_zeros(u8(home), size)))
 }
 
 // Returns a block of zeros whose bytes are dealt to `nodes` in turn, a stripe at a time, starting
@@ -148,11 +138,11 @@ pub fn Allocator.allocate_striped(
   if stripe_size < 1 { fail :bad_stripe_size(stripe_size) }
   sizes = stripes.lane_sizes(size, stripe_size, nodes.size)
   homes = placement.spread(@pools, nodes, sizes) else fail :no_room
-  slot = @take_slot()
+  handle = @new_handle()
 
   var lanes = List<Extent>()
   for lane, home in homes { lanes.push(@reserve_zeros(u8(home), sizes[lane])) }
-  @fill_slot(slot, size, :striped(Striped { stripe_size, lanes }))
+  @fill_slot(handle, size, :striped(Striped { stripe_size, lanes }))
 }
 
 pub fn Allocator.free(edit self, handle: Handle) fails Refusal {
@@ -168,8 +158,7 @@ pub fn Allocator.free(edit self, handle: Handle) fails Refusal {
   }
 
   @ledger.reset(slot)
-  block.generation += 1
-  if block.generation < last_generation { @vacant_slots.push(slot) }
+  @slots.revoke(handle)
 }
 
 // Records that a worker on node `worker` made `uses` accesses to a block, each of one line. That
@@ -320,7 +309,7 @@ fn Allocator.move_if_worthwhile(edit self, slot: u32, counts: Usage) -> Move? {
   @pools[source.node].release(source.run)
   @blocks[slot].layout = :movable(destination)
   Move {
-    handle: Handle { slot, generation: @blocks[slot].generation },
+    handle: @slots.handle_of(slot),
     from: source.node,
     to: plan.to,
     saving: plan.saving,
@@ -341,8 +330,7 @@ fn Allocator.check_distinct(self, nodes: [Int]) fails Refusal {
 }
 
 fn Allocator.live_slot(self, handle: Handle) -> u32 fails Refusal {
-  block = @blocks.get(handle.slot) else fail :stale_handle
-  if block.generation != handle.generation or block.layout is :vacant { fail :stale_handle }
+  if not @slots.is_live(handle) { fail :stale_handle }
   handle.slot
 }
 
@@ -352,21 +340,19 @@ fn Allocator.slot_with_range(self, handle: Handle, offset: Int, count: Size) -> 
   slot
 }
 
-fn Allocator.take_slot(edit self) -> u32 fails Refusal {
-  if @vacant_slots.pop() is some(slot) { return slot }
-  slot = u32.of(@blocks.size) else fail :no_handles_left
-  @ledger.add_slot()
-  @blocks.push(Block { generation: 0, size: 0, layout: :vacant })
-  slot
+fn Allocator.new_handle(edit self) -> Handle fails Refusal {
+  handle = @slots.issue() else fail :no_handles_left
+  if handle.slot == @blocks.size {
+    @ledger.add_slot()
+    @blocks.push(Block { size: 0, layout: :vacant })
+  }
+
+  handle
 }
 
-fn Allocator.fill_slot(edit self, slot: u32, size: Size, take layout: Layout) -> Handle {
-  proved require not @vacant_slots.has(slot)
-
-  edit block = @blocks[slot]
-  block.size = size
-  block.layout = layout
-  Handle { slot, generation: block.generation }
+fn Allocator.fill_slot(edit self, handle: Handle, size: Size, take layout: Layout) -> Handle {
+  @blocks[handle.slot] = Block { size, layout }
+  handle
 }
 
 // The bytes are cleared, so that one job never sees what another left behind.
@@ -408,19 +394,13 @@ fn Allocator.piece_at(self, slot: u32, offset: Int) -> Piece {
 
 // The claims above are written in terms of these definitions, which are never compiled.
 
-spec fn Allocator.is_live(self, handle: Handle) -> Bool {
-  handle.slot < @blocks.size
-    and @blocks[handle.slot].generation == handle.generation
-    and @blocks[handle.slot].layout is not :vacant
-}
-
 pub spec fn Allocator.live_size(self, handle: Handle) -> Int? {
-  if @is_live(handle) { @blocks[handle.slot].size } else { none }
+  if @slots.is_live(handle) { @blocks[handle.slot].size } else { none }
 }
 
 // The node of a live block that isn't striped.
 pub spec fn Allocator.home(self, handle: Handle) -> Int? {
-  if not @is_live(handle) { return none }
+  if not @slots.is_live(handle) { return none }
   match @blocks[handle.slot].layout {
     :bound(extent) | :movable(extent) => Int(extent.node)
     :striped(_) | :vacant => none
@@ -428,7 +408,11 @@ pub spec fn Allocator.home(self, handle: Handle) -> Int? {
 }
 
 pub spec fn Allocator.bound_node(self, handle: Handle) -> Int? {
-  if @is_live(handle) and @blocks[handle.slot].layout is :bound(_) { @home(handle) } else { none }
+  if @slots.is_live(handle) and @blocks[handle.slot].layout is :bound(_) {
+    @home(handle)
+  } else {
+    none
+  }
 }
 
 // A handle that worked before still does, and if its block was bound, it's still on that node.

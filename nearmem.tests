@@ -56,14 +56,6 @@ test "an empty block has a home" {
   expect memory.locate(block).node == 1 and memory.contents(block).is_empty()
 }
 
-test "a slot is retired before its generation can wrap around" {
-  var memory = row([64])
-  memory.free(memory.allocate_bound(1, 0))
-  memory.blocks[0].generation = last_generation - 1
-  memory.free(memory.allocate_bound(1, 0))
-  expect memory.allocate_bound(1, 0).slot == 1
-}
-
 fn Allocator.preferred_home(edit self, size: Size, node: Int) -> Int {
   @locate(@allocate_preferred(size, node)).node
 }

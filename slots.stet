@@ -1,0 +1,67 @@
+// Issues handles, and knows which of them are live.
+//
+// Every call checks a handle, at a random slot. One byte for each slot is nearly always enough to
+// do that, and a table that small stays in the cache.
+
+// A slot that reaches this generation is never used again, since starting over at 0 would revive
+// its old handles.
+const last_generation: u32 = 0xffff_ffff
+
+const vacant_tag: u8 = 0
+const high_tag: u8 = 255
+
+// The generation counts the blocks that have been freed from this slot.
+pub type Handle { internal slot: u32, generation: u32 }
+
+Handle is Equal
+
+pub type Slots {
+  tags: List<u8> = [],               // One more than a live slot's generation, up to high_tag.
+  high_generations: List<u32> = [],  // This is only read for the slots that have high_tag.
+  vacant: List<Handle> = [],         // The next handle of each slot that can be used again.
+}
+  claim every next in @vacant { next.slot < @tags.size and @tags[next.slot] == vacant_tag }
+  claim every j in 0..@vacant.size {
+    every i in 0..j { @vacant[i].slot != @vacant[j].slot }
+  }
+
+pub fn Slots.new() -> Slots { Slots {} }
+
+pub inline fn Slots.is_live(self, handle: Handle) -> Bool {
+  tag = @tags.get(handle.slot) else return false
+  if tag < high_tag { return tag == Int(handle.generation) + 1 }
+  @high_generations[handle.slot] == handle.generation
+}
+
+// Returns the handle of a slot that's in use.
+pub fn Slots.handle_of(self, slot: u32) -> Handle {
+  tag = @tags[slot]
+  Handle { slot, generation: if tag < high_tag { u32(tag - 1) } else { @high_generations[slot] } }
+}
+
+// Takes the slot that was freed last, or else a new one. Returns none if there are no more.
+pub inline fn Slots.issue(edit self) -> Handle? {
+  handle = @vacant.pop() else {
+    slot = try u32.of(@tags.size)
+    @tags.push(1)
+    return Handle { slot, generation: 0 }
+  }
+
+  if handle.generation < high_tag - 1 {
+    @tags[handle.slot] = u8(handle.generation + 1)
+  } else {
+    @tags[handle.slot] = high_tag
+    if handle.slot >= @high_generations.size { @high_generations.grow_to(Int(handle.slot) + 1, 0) }
+    @high_generations[handle.slot] = handle.generation
+  }
+
+  handle
+}
+
+pub inline fn Slots.revoke(edit self, handle: Handle) {
+  require @is_live(handle)
+
+  @tags[handle.slot] = vacant_tag
+  next = Handle { ..handle, generation: handle.generation + 1 }
+  if next.generation < last_generation { @vacant.push(next) }
+}
