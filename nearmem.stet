@@ -5,13 +5,16 @@
 
 pub module
 
+import ./block { Block }
 import ./ledger { Ledger }
 import ./machine { Machine, line_size, lines_for, max_nodes }
 import ./moves { Plan }
 import ./placement
-import ./pool { Pool, RunId }
+import ./pool { Pool }
+import ./region { Region }
 import ./slots { Slots }
-import ./stripes { StripeSize }
+import ./striped { Striped }
+import ./stripes
 import ./usage { Usage }
 
 pub type Node = machine.Node
@@ -56,27 +59,15 @@ pub data NodeStats { size: Int, used: Int, longest_free: Int }
 // new home, before paying for the copy. Both are in the units of the machine's costs.
 pub data Move { handle: Handle, from: Int, to: Int, saving: Int, copy_cost: Int }
 
-// A run of lines that a node's pool has reserved.
-type Extent { node: u8, run: RunId, start: u32 }
-
-type Striped { stripe_size: StripeSize, lanes: List<Extent> }
-
-type Layout = vacant | bound(Extent) | movable(Extent) | striped(Striped)
-
-type Block { size: Size, layout: Layout }
-
-// Bytes of a block that lie together, on one node.
-type Piece { node: u8, address: Int, size: Int }
-
 // A block that's worth moving, with the counts that it had at the end of the period.
 type Candidate { slot: u32, counts: Usage, gain: Int }
 
 pub type Allocator {
   machine: Machine,
-  region: List<u8>,
-  bases: List<Int>,  // The address at which each node begins.
+  region: Region,
   pools: List<Pool>,
-  blocks: List<Block> = [],
+  blocks: List<Block> = [],  // By slot. A vacant slot still has the record of its last block.
+  striped_blocks: Map<u32, Striped> = Map(),
   slots: Slots = Slots.new(),
   ledger: Ledger = Ledger.new(),
 }
@@ -87,14 +78,8 @@ pub type Allocator {
 
 pub fn Allocator.new(nodes: [Node]) -> Allocator fails BadMachine {
   checked = Machine.new(nodes)
-  var bases = List<Int>(), end = 0
-  for node in nodes {
-    bases.push(end)
-    end += node.size
-  }
-
   pools = checked.capacities.map(lines => Pool.new(lines))
-  Allocator { machine: checked, region: List.filled(end, u8(0)), bases, pools }
+  Allocator { machine: checked, region: Region.new(checked.capacities), pools }
 }
 
 // Returns a block of zeros that stays on `node` for as long as it lives.
@@ -104,7 +89,8 @@ pub fn Allocator.allocate_bound(edit self, size: Size, node: Int) -> Handle fail
   home = @checked_node(node)
   if not @pools[home].has_room(lines_for(size)) { fail :no_room }
   handle = @new_handle()
-  @fill_slot(handle, size, :bound(@reserve_zeros(home, size)))
+  @blocks[handle.slot] = @reserve_zeros(:bound, home, size)
+  handle
 }
 
 // Returns a block of zeros on `node` if that has room, and otherwise on the nearest node that has.
@@ -122,7 +108,8 @@ pub fn Allocator.allocate_preferred(edit self, size: Size, node: Int) -> Handle 
   home =
     placement.nearest_with_room(@machine, @pools, preferred, lines_for(size)) else fail :no_room
   handle = @new_handle()
-  @fill_slot(handle, size, :movable(@reserve_zeros(u8(home), size)))
+  @blocks[handle.slot] = @reserve_zeros(:movable, u8(home), size)
+  handle
 }
 
 // Returns a block of zeros whose bytes are dealt to `nodes` in turn, a stripe at a time, starting
@@ -140,9 +127,11 @@ pub fn Allocator.allocate_striped(
   homes = placement.spread(@pools, nodes, sizes) else fail :no_room
   handle = @new_handle()
 
-  var lanes = List<Extent>()
-  for lane, home in homes { lanes.push(@reserve_zeros(u8(home), sizes[lane])) }
-  @fill_slot(handle, size, :striped(Striped { stripe_size, lanes }))
+  var lanes = List<Block>()
+  for lane, home in homes { lanes.push(@reserve_zeros(:bound, u8(home), sizes[lane])) }
+  @blocks[handle.slot] = Block.striped()
+  @striped_blocks[handle.slot] = Striped { size, stripe_size, lanes }
+  handle
 }
 
 pub fn Allocator.free(edit self, handle: Handle) fails Refusal {
@@ -150,11 +139,11 @@ pub fn Allocator.free(edit self, handle: Handle) fails Refusal {
   claim every other: Handle { other == handle or @keeps(old self, other) }
 
   slot = @live_slot(handle)
-  edit block = @blocks[slot]
-  match replace(edit block.layout, :vacant) {
-    :bound(extent) | :movable(extent) => @pools[extent.node].release(extent.run)
-    :striped(striped) => for lane in striped.lanes { @pools[lane.node].release(lane.run) }
-    :vacant => panic("a live slot has a block")
+  if @blocks[slot].kind is :striped {
+    freed = @striped_blocks.swap_remove(slot) else panic("a striped block has lanes")
+    for lane in freed.lanes { lane.release(edit @pools) }
+  } else {
+    @blocks[slot].release(edit @pools)
   }
 
   @ledger.reset(slot)
@@ -202,28 +191,21 @@ pub fn Allocator.rebalance(edit self) -> List<Move> {
 // Copies `bytes` into a block, starting at `offset`.
 pub fn Allocator.store(edit self, handle: Handle, offset: Int, bytes: [u8]) fails Refusal {
   slot = @slot_with_range(handle, offset, bytes.size)
-  var done = 0
-  while done < bytes.size {
-    decreases bytes.size - done
-
-    piece = @piece_at(slot, offset + done)
-    count = min(piece.size, bytes.size - done)
-    @region[piece.address..piece.address + count].copy_from(bytes[done..done + count])
-    done += count
+  if @blocks[slot].kind is :striped {
+    edit whole = @striped_blocks.get(slot) else panic("a striped block has lanes")
+    whole.write(edit @region, offset, bytes)
+  } else {
+    @region.write(@blocks[slot], offset, bytes)
   }
 }
 
 // Fills `out` with a block's bytes, starting at `offset`.
 pub fn Allocator.load(self, handle: Handle, offset: Int, edit out: [u8]) fails Refusal {
   slot = @slot_with_range(handle, offset, out.size)
-  var done = 0
-  while done < out.size {
-    decreases out.size - done
-
-    piece = @piece_at(slot, offset + done)
-    count = min(piece.size, out.size - done)
-    out[done..done + count].copy_from(@region[piece.address..piece.address + count])
-    done += count
+  if @blocks[slot].kind is :striped {
+    @striped_at(slot).read(@region, offset, edit out)
+  } else {
+    @region.read(@blocks[slot], offset, edit out)
   }
 }
 
@@ -237,7 +219,7 @@ pub fn Allocator.contents(self, handle: Handle) -> List<u8> fails Refusal {
 pub fn Allocator.size_of(self, handle: Handle) -> Size fails Refusal {
   claim if @live_size(handle) is some(size) { succeeds and result == size } else { fails }
 
-  @blocks[@live_slot(handle)].size
+  @size_at(@live_slot(handle))
 }
 
 // Says where the byte at `offset` is now. Offset 0 is accepted even if the block is empty.
@@ -246,8 +228,10 @@ pub fn Allocator.locate(self, handle: Handle, offset: Int = 0) -> Location fails
   claim if succeeds and @home(handle) is some(node) { result.node == node }
 
   slot = @slot_with_range(handle, offset, if offset == 0 { 0 } else { 1 })
-  piece = @piece_at(slot, offset)
-  Location { node: piece.node, address: piece.address }
+  if @blocks[slot].kind is not :striped { return @location_in(@blocks[slot], offset) }
+  whole = @striped_at(slot)
+  at = whole.position(offset)
+  @location_in(whole.lanes[at.lane], at.offset)
 }
 
 // Describes each node's memory, in the order of the nodes.
@@ -274,40 +258,30 @@ fn Allocator.end_period(edit self) -> List<Candidate> {
 fn plan_for(
   costs: Machine,
   pools: [Pool],
-  block: Block,
+  record: Block,
   counts: Usage,
   is_open: fn(Pool) -> Bool,
 ) -> Plan? {
-  :movable(extent) = block.layout else return none
-  moves.best_plan(costs, pools, counts, extent.node, u32(lines_for(block.size)), is_open)
+  if record.kind is not :movable { return none }
+  moves.best_plan(costs, pools, counts, record.node, record.lines, is_open)
 }
 
 fn Allocator.move_if_worthwhile(edit self, slot: u32, counts: Usage) -> Move? {
   // The bytes at the new address are those that were at the old one.
   claim if result is some(move) {
-    (old @blocks)[slot].layout is :movable(before)
-      and @blocks[slot].layout is :movable(after)
-      and move.from == before.node
-      and move.to == after.node
-      and every offset in 0..@blocks[slot].size {
-        @region[@address_of(after) + offset] == (old @region)[@address_of(before) + offset]
+    move.from == (old @blocks)[slot].node
+      and move.to == @blocks[slot].node
+      and every offset in 0..@blocks[slot].size() {
+        @region.byte_of(@blocks[slot], offset) == (old @region).byte_of((old @blocks)[slot], offset)
       }
   }
 
-  size = @blocks[slot].size
-  :movable(source) = @blocks[slot].layout else return none
-  plan = try plan_for(
-    @machine,
-    @pools,
-    @blocks[slot],
-    counts,
-    target => target.has_room(lines_for(size)),
-  )
+  source = @blocks[slot]
+  plan = try plan_for(@machine, @pools, source, counts, target => target.has_room(source.lines))
 
-  destination = @reserve(u8(plan.to), size)
-  @region.copy_items(@address_of(source), @address_of(destination), size)
-  @pools[source.node].release(source.run)
-  @blocks[slot].layout = :movable(destination)
+  @blocks[slot] = Block.reserve(edit @pools, :movable, u8(plan.to), source.size())
+  @region.copy_block(source, @blocks[slot])
+  source.release(edit @pools)
   Move {
     handle: @slots.handle_of(slot),
     from: source.node,
@@ -336,7 +310,7 @@ fn Allocator.live_slot(self, handle: Handle) -> u32 fails Refusal {
 
 fn Allocator.slot_with_range(self, handle: Handle, offset: Int, count: Size) -> u32 fails Refusal {
   slot = @live_slot(handle)
-  if not 0 <= offset <= @blocks[slot].size - count { fail :out_of_bounds }
+  if not 0 <= offset <= @size_at(slot) - count { fail :out_of_bounds }
   slot
 }
 
@@ -344,75 +318,44 @@ fn Allocator.new_handle(edit self) -> Handle fails Refusal {
   handle = @slots.issue() else fail :no_handles_left
   if handle.slot == @blocks.size {
     @ledger.add_slot()
-    @blocks.push(Block { size: 0, layout: :vacant })
+    @blocks.push(Block.striped())
   }
 
   handle
 }
 
-fn Allocator.fill_slot(edit self, handle: Handle, size: Size, take layout: Layout) -> Handle {
-  @blocks[handle.slot] = Block { size, layout }
-  handle
+fn Allocator.reserve_zeros(edit self, kind: block.Kind, node: u8, size: Size) -> Block {
+  reserved = Block.reserve(edit @pools, kind, node, size)
+  @region.clear(reserved)
+  reserved
 }
 
-// The bytes are cleared, so that one job never sees what another left behind.
-fn Allocator.reserve_zeros(edit self, node: u8, size: Size) -> Extent {
-  extent = @reserve(node, size)
-  address = @address_of(extent)
-  @region[address..address + size].fill(0)
-  extent
+inline fn Allocator.size_at(self, slot: u32) -> Size {
+  if @blocks[slot].kind is :striped { @striped_at(slot).size } else { @blocks[slot].size() }
 }
 
-fn Allocator.reserve(edit self, node: u8, size: Size) -> Extent {
-  reserved = @pools[node].reserve(u32(lines_for(size)))
-  Extent { node, run: reserved.run, start: reserved.start }
+fn Allocator.striped_at(self, slot: u32) -> read Striped {
+  @striped_blocks.get(slot) else panic("a striped block has lanes")
 }
 
-fn Allocator.address_of(self, extent: Extent) -> Int {
-  @bases[extent.node] + Int(extent.start) * line_size
-}
-
-// Returns the longest piece that begins at `offset`.
-fn Allocator.piece_at(self, slot: u32, offset: Int) -> Piece {
-  block = @blocks[slot]
-  match block.layout {
-    :bound(extent) | :movable(extent) => {
-      Piece { node: extent.node, address: @address_of(extent) + offset, size: block.size - offset }
-    }
-    :striped(striped) => {
-      position = stripes.position(offset, striped.stripe_size, striped.lanes.size)
-      lane = striped.lanes[position.lane]
-      Piece {
-        node: lane.node,
-        address: @address_of(lane) + position.offset,
-        size: min(position.left_in_stripe, block.size - offset),
-      }
-    }
-    :vacant => panic("a live slot has a block")
-  }
+fn Allocator.location_in(self, record: Block, offset: Int) -> Location {
+  Location { node: record.node, address: @region.address_of(record) + offset }
 }
 
 // The claims above are written in terms of these definitions, which are never compiled.
 
 pub spec fn Allocator.live_size(self, handle: Handle) -> Int? {
-  if @slots.is_live(handle) { @blocks[handle.slot].size } else { none }
+  if @slots.is_live(handle) { @size_at(handle.slot) } else { none }
 }
 
 // The node of a live block that isn't striped.
 pub spec fn Allocator.home(self, handle: Handle) -> Int? {
   if not @slots.is_live(handle) { return none }
-  match @blocks[handle.slot].layout {
-    :bound(extent) | :movable(extent) => Int(extent.node)
-    :striped(_) | :vacant => none
-  }
+  if @blocks[handle.slot].kind is :striped { none } else { Int(@blocks[handle.slot].node) }
 }
 
 pub spec fn Allocator.bound_node(self, handle: Handle) -> Int? {
-  if @slots.is_live(handle) and @blocks[handle.slot].layout is :bound(_) {
-    @home(handle)
-  } else {
-    none
-  }
+  if @slots.is_live(handle) and @blocks[handle.slot].kind is :bound { @home(handle) } else { none }
 }
 
 // A handle that worked before still does, and if its block was bound, it's still on that node.
