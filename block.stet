@@ -13,6 +13,7 @@ pub type Block {
   slack: u8 = 0,  // The bytes of its last line that aren't the block's.
   pub readonly node: u8 = 0,
   pub readonly kind: Kind,
+  pub written: u8 = 0,  // A bit for each part that has been written to (see region.stet).
 }
 
 pub fn Block.striped() -> Block { Block { kind: :striped } }

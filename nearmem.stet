@@ -89,7 +89,7 @@ pub fn Allocator.allocate_bound(edit self, size: Size, node: Int) -> Handle fail
   home = @checked_node(node)
   if not @pools[home].has_room(lines_for(size)) { fail :no_room }
   handle = @new_handle()
-  @blocks[handle.slot] = @reserve_zeros(:bound, home, size)
+  @blocks[handle.slot] = Block.reserve(edit @pools, :bound, home, size)
   handle
 }
 
@@ -108,7 +108,7 @@ pub fn Allocator.allocate_preferred(edit self, size: Size, node: Int) -> Handle 
   home =
     placement.nearest_with_room(@machine, @pools, preferred, lines_for(size)) else fail :no_room
   handle = @new_handle()
-  @blocks[handle.slot] = @reserve_zeros(:movable, u8(home), size)
+  @blocks[handle.slot] = Block.reserve(edit @pools, :movable, u8(home), size)
   handle
 }
 
@@ -128,7 +128,10 @@ pub fn Allocator.allocate_striped(
   handle = @new_handle()
 
   var lanes = List<Block>()
-  for lane, home in homes { lanes.push(@reserve_zeros(:bound, u8(home), sizes[lane])) }
+  for lane, home in homes {
+    lanes.push(Block.reserve(edit @pools, :bound, u8(home), sizes[lane]))
+  }
+
   @blocks[handle.slot] = Block.striped()
   @striped_blocks[handle.slot] = Striped { size, stripe_size, lanes }
   handle
@@ -195,7 +198,7 @@ pub fn Allocator.store(edit self, handle: Handle, offset: Int, bytes: [u8]) fail
     edit whole = @striped_blocks.get(slot) else panic("a striped block has lanes")
     whole.write(edit @region, offset, bytes)
   } else {
-    @region.write(@blocks[slot], offset, bytes)
+    @region.write(edit @blocks[slot], offset, bytes)
   }
 }
 
@@ -280,7 +283,7 @@ fn Allocator.move_if_worthwhile(edit self, slot: u32, counts: Usage) -> Move? {
   plan = try plan_for(@machine, @pools, source, counts, target => target.has_room(source.lines))
 
   @blocks[slot] = Block.reserve(edit @pools, :movable, u8(plan.to), source.size())
-  @region.copy_block(source, @blocks[slot])
+  @region.copy_block(source, edit @blocks[slot])
   source.release(edit @pools)
   Move {
     handle: @slots.handle_of(slot),
@@ -322,12 +325,6 @@ fn Allocator.new_handle(edit self) -> Handle fails Refusal {
   }
 
   handle
-}
-
-fn Allocator.reserve_zeros(edit self, kind: block.Kind, node: u8, size: Size) -> Block {
-  reserved = Block.reserve(edit @pools, kind, node, size)
-  @region.clear(reserved)
-  reserved
 }
 
 inline fn Allocator.size_at(self, slot: u32) -> Size {

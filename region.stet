@@ -1,7 +1,14 @@
 // The bytes of all the nodes, end to end.
+//
+// A block starts as zeros, but most of its bytes may never be used. So it's divided into at most
+// eight parts, and a part is only cleared when it's first written to. Until then its bytes are
+// whatever an earlier block left, and they're never read or copied.
 
 import ./block { Block }
 import ./machine { line_size }
+
+// A block of up to this many lines has just one part.
+const least_part_lines = 8
 
 pub type Region {
   bytes: List<u8>,
@@ -22,26 +29,76 @@ pub fn Region.address_of(self, block: Block) -> Int {
   @bases[block.node] + Int(block.start) * line_size
 }
 
-// One job must never see what another left behind.
-pub fn Region.clear(edit self, block: Block) {
-  address = @address_of(block)
-  @bytes[address..address + block.size()].fill(0)
+pub inline fn Region.write(edit self, edit block: Block, offset: Int, bytes: [u8]) {
+  start = @address_of(block)
+  if block.lines > least_part_lines {
+    @clear_new_parts(edit block, offset, bytes.size)
+  } else if replace(edit block.written, 1) == 0 {
+    @bytes[start..start + Int(block.lines) * line_size].fill(0)
+  }
+
+  @bytes[start + offset..start + offset + bytes.size].copy_from(bytes)
 }
 
-pub inline fn Region.write(edit self, block: Block, offset: Int, bytes: [u8]) {
-  address = @address_of(block) + offset
-  @bytes[address..address + bytes.size].copy_from(bytes)
+fn Region.clear_new_parts(edit self, edit block: Block, offset: Int, count: Size) {
+  start = @address_of(block)
+  bits = part_bits(block)
+  for part in offset >> bits..=(offset + count - 1) >> bits {
+    if is_written(block, part) { continue }
+    block.written |= u8(1) << part
+    @bytes[start + (part << bits)..start + min((part + 1) << bits, block.size())].fill(0)
+  }
 }
 
 pub inline fn Region.read(self, block: Block, offset: Int, edit out: [u8]) {
   address = @address_of(block) + offset
-  out.copy_from(@bytes[address..address + out.size])
+  if block.lines > least_part_lines {
+    @read_parts(block, offset, edit out)
+  } else if block.written == 0 {
+    out.fill(0)
+  } else {
+    out.copy_from(@bytes[address..address + out.size])
+  }
 }
 
-pub fn Region.copy_block(edit self, from: Block, to: Block) {
-  @bytes.copy_items(@address_of(from), @address_of(to), from.size())
+fn Region.read_parts(self, block: Block, offset: Int, edit out: [u8]) {
+  start = @address_of(block)
+  bits = part_bits(block)
+  for part in offset >> bits..=(offset + out.size - 1) >> bits {
+    (from, to) = (max(offset, part << bits), min(offset + out.size, (part + 1) << bits))
+    edit piece = out[from - offset..to - offset]
+    if is_written(block, part) {
+      piece.copy_from(@bytes[start + from..start + to])
+    } else {
+      piece.fill(0)
+    }
+  }
 }
+
+// The two blocks have the same size.
+pub fn Region.copy_block(edit self, from: Block, edit to: Block) {
+  bits = part_bits(from)
+  to.written = from.written
+  for part in 0..from.written.bit_width() {
+    if not is_written(from, part) { continue }
+    offset = part << bits
+    @bytes.copy_items(
+      @address_of(from) + offset,
+      @address_of(to) + offset,
+      min(1 << bits, from.size() - offset),
+    )
+  }
+}
+
+// Each of a block's parts has 2 to the power of this many bytes.
+fn part_bits(block: Block) -> Int { ((block.lines - 1) | 63).bit_width() + 3 }
+
+fn is_written(block: Block, part: Int) -> Bool { (block.written >> part) & 1 == 1 }
 
 pub spec fn Region.byte_of(self, block: Block, offset: Int) -> u8 {
-  @bytes[@address_of(block) + offset]
+  if is_written(block, offset >> part_bits(block)) {
+    @bytes[@address_of(block) + offset]
+  } else {
+    0
+  }
 }

@@ -10,14 +10,14 @@ pub fn Striped.position(self, offset: Size) -> Position {
   stripes.position(offset, @stripe_size, @lanes.size)
 }
 
-pub fn Striped.write(self, edit memory: Region, offset: Int, bytes: [u8]) {
+pub fn Striped.write(edit self, edit memory: Region, offset: Int, bytes: [u8]) {
   var done = 0
   while done < bytes.size {
     decreases bytes.size - done
 
     at = @position(offset + done)
     count = min(at.left_in_stripe, bytes.size - done)
-    memory.write(@lanes[at.lane], at.offset, bytes[done..done + count])
+    memory.write(edit @lanes[at.lane], at.offset, bytes[done..done + count])
     done += count
   }
 }

@@ -81,15 +81,24 @@ fn time_cached_turnover(count: Int) {
   print_time("free and allocate, in cache", count, start)
 }
 
+// Bytes that were never written cost nothing to allocate or to move.
+fn write_all(edit memory: Allocator, block: Handle) {
+  (page, size) = ([u8(1); 4096], memory.size_of(block))
+  for offset in 0..size by 4096 { memory.store(block, offset, page.first_items(size - offset)) }
+}
+
 // One block takes the whole machine, and then one takes a whole node and moves to another.
 fn time_huge_blocks(node_size: Int) {
   var memory = machine(node_size), start = Clock.monotonic()
   stripe_size = 64
   nodes = List.filled_by(node_count, node => node)
-  memory.free(memory.allocate_striped(node_size * node_count, nodes, stripe_size))
+  striped = memory.allocate_striped(node_size * node_count, nodes, stripe_size)
+  write_all(edit memory, striped)
+  memory.free(striped)
   print_time("stripe, for each 4 KiB", (node_size * node_count).ceil_div(4096), start)
 
   block = memory.allocate_preferred(node_size, 0)
+  write_all(edit memory, block)
   memory.store(block, node_size - 3, "end")
   memory.report_use(block, 7, node_size)
   start = Clock.monotonic()
