@@ -1,7 +1,8 @@
 // The record of a block. It takes 16 bytes, so that reading one costs at most one cache miss.
 
 import ./machine { line_size, lines_for }
-import ./pool { Pool, RunId }
+import ./neighbors { Holder, Neighbors }
+import ./pool { Pool, Run }
 
 // A striped block's record says nothing else. Each of its lanes is a bound block.
 pub type Kind = bound | movable | striped
@@ -9,7 +10,7 @@ pub type Kind = bound | movable | striped
 pub type Block {
   pub readonly start: u32 = 0,  // In lines, from the start of its node.
   pub readonly lines: u32 = 0,
-  run: RunId = 0,
+  run_number: u32 = 0,
   slack: u8 = 0,  // The bytes of its last line that aren't the block's.
   pub readonly node: u8 = 0,
   pub readonly kind: Kind,
@@ -19,15 +20,24 @@ pub type Block {
 pub fn Block.striped() -> Block { Block { kind: :striped } }
 
 // The node has to have room.
-pub inline fn Block.reserve(edit pools: [Pool], kind: Kind, node: u8, size: Size) -> Block {
+pub inline fn Block.reserve(
+  edit pools: [Pool],
+  edit map: Neighbors,
+  holder: Holder,
+  kind: Kind,
+  node: u8,
+  size: Size,
+) -> Block {
   claim result.kind == kind and result.node == node and result.size() == size
 
   lines = u32(lines_for(size))
-  reserved = pools[node].reserve(lines)
+  run = pools[node].reserve(edit map, holder, lines)
   slack = u8(Int(lines) * line_size - size)
-  Block { start: reserved.start, lines, run: reserved.run, slack, node, kind }
+  Block { start: run.start, lines, run_number: run.number, slack, node, kind }
 }
 
-pub fn Block.release(self, edit pools: [Pool]) { pools[@node].release(@run) }
+pub fn Block.release(self, edit pools: [Pool], edit map: Neighbors, holder: Holder) {
+  pools[@node].release(edit map, holder, Run { start: @start, lines: @lines, number: @run_number })
+}
 
 pub fn Block.size(self) -> Size { Int(@lines) * line_size - @slack }

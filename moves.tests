@@ -1,5 +1,6 @@
 import random
 import ./machine { Node }
+import ./neighbors { Neighbors }
 
 // Every other node is equally far away.
 fn flat(count: Size) -> Machine {
@@ -48,7 +49,9 @@ test "of two moves that are equally good, the one to the emptier node is chosen"
   var pools = pools_of(machine)
   usage = usage_of([(1, 100), (2, 100)])
   expect best_plan(machine, pools, usage, 0, 2, _ => true)?.to == 1
-  _ = pools[1].reserve(1)
+  var map = Neighbors.new()
+  holder = map.add_lane()
+  _ = pools[1].reserve(edit map, holder, 1)
   expect best_plan(machine, pools, usage, 0, 2, _ => true)?.to == 2
 }
 

@@ -5,15 +5,16 @@
 
 pub module
 
-import ./block { Block }
+import ./block { Block, Kind }
 import ./ledger { Ledger }
 import ./machine { Machine, line_size, lines_for, max_nodes }
 import ./moves { Plan }
+import ./neighbors { Holder, Neighbors }
 import ./placement
 import ./pool { Pool }
 import ./region { Region }
 import ./slots { Slots }
-import ./striped { Striped }
+import ./striped { Lane, Striped }
 import ./stripes
 import ./usage { Usage }
 
@@ -66,6 +67,7 @@ pub type Allocator {
   machine: Machine,
   region: Region,
   pools: List<Pool>,
+  neighbors: Neighbors = Neighbors.new(),
   blocks: List<Block> = [],  // By slot. A vacant slot still has the record of its last block.
   striped_blocks: Map<u32, Striped> = Map(),
   slots: Slots = Slots.new(),
@@ -89,7 +91,7 @@ pub fn Allocator.allocate_bound(edit self, size: Size, node: Int) -> Handle fail
   home = @checked_node(node)
   if not @pools[home].has_room(lines_for(size)) { fail :no_room }
   handle = @new_handle()
-  @blocks[handle.slot] = Block.reserve(edit @pools, :bound, home, size)
+  @reserve(handle.slot, :bound, home, size)
   handle
 }
 
@@ -108,7 +110,7 @@ pub fn Allocator.allocate_preferred(edit self, size: Size, node: Int) -> Handle 
   home =
     placement.nearest_with_room(@machine, @pools, preferred, lines_for(size)) else fail :no_room
   handle = @new_handle()
-  @blocks[handle.slot] = Block.reserve(edit @pools, :movable, u8(home), size)
+  @reserve(handle.slot, :movable, u8(home), size)
   handle
 }
 
@@ -127,9 +129,11 @@ pub fn Allocator.allocate_striped(
   homes = placement.spread(@pools, nodes, sizes) else fail :no_room
   handle = @new_handle()
 
-  var lanes = List<Block>()
+  var lanes = List<Lane>()
   for lane, home in homes {
-    lanes.push(Block.reserve(edit @pools, :bound, u8(home), sizes[lane]))
+    holder = @neighbors.add_lane()
+    record = Block.reserve(edit @pools, edit @neighbors, holder, :bound, u8(home), sizes[lane])
+    lanes.push(Lane { block: record, holder })
   }
 
   @blocks[handle.slot] = Block.striped()
@@ -144,9 +148,12 @@ pub fn Allocator.free(edit self, handle: Handle) fails Refusal {
   slot = @live_slot(handle)
   if @blocks[slot].kind is :striped {
     freed = @striped_blocks.swap_remove(slot) else panic("a striped block has lanes")
-    for lane in freed.lanes { lane.release(edit @pools) }
+    for lane in freed.lanes {
+      lane.block.release(edit @pools, edit @neighbors, lane.holder)
+      @neighbors.remove_lane(lane.holder)
+    }
   } else {
-    @blocks[slot].release(edit @pools)
+    @blocks[slot].release(edit @pools, edit @neighbors, Holder.slot(slot))
   }
 
   @ledger.reset(slot)
@@ -234,7 +241,7 @@ pub fn Allocator.locate(self, handle: Handle, offset: Int = 0) -> Location fails
   if @blocks[slot].kind is not :striped { return @location_in(@blocks[slot], offset) }
   whole = @striped_at(slot)
   at = whole.position(offset)
-  @location_in(whole.lanes[at.lane], at.offset)
+  @location_in(whole.lanes[at.lane].block, at.offset)
 }
 
 // Describes each node's memory, in the order of the nodes.
@@ -282,9 +289,10 @@ fn Allocator.move_if_worthwhile(edit self, slot: u32, counts: Usage) -> Move? {
   source = @blocks[slot]
   plan = try plan_for(@machine, @pools, source, counts, target => target.has_room(source.lines))
 
-  @blocks[slot] = Block.reserve(edit @pools, :movable, u8(plan.to), source.size())
+  // A slot holds one run at a time. Releasing the old one leaves its bytes as they are.
+  source.release(edit @pools, edit @neighbors, Holder.slot(slot))
+  @reserve(slot, :movable, u8(plan.to), source.size())
   @region.copy_block(source, edit @blocks[slot])
-  source.release(edit @pools)
   Move {
     handle: @slots.handle_of(slot),
     from: source.node,
@@ -321,10 +329,15 @@ fn Allocator.new_handle(edit self) -> Handle fails Refusal {
   handle = @slots.issue() else fail :no_handles_left
   if handle.slot == @blocks.size {
     @ledger.add_slot()
+    @neighbors.add_slot()
     @blocks.push(Block.striped())
   }
 
   handle
+}
+
+inline fn Allocator.reserve(edit self, slot: u32, kind: Kind, node: u8, size: Size) {
+  @blocks[slot] = Block.reserve(edit @pools, edit @neighbors, Holder.slot(slot), kind, node, size)
 }
 
 inline fn Allocator.size_at(self, slot: u32) -> Size {

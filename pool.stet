@@ -3,56 +3,63 @@
 // The pool only does the bookkeeping, and keeps none of it in the node's bytes. Free runs are filed
 // by their exact length. Rounded size classes would sometimes miss a run that fits, and so send a
 // block to a farther node for no reason.
+//
+// Only free runs have records here. Whoever reserves a run keeps it, and hands it back to free it.
 
-import sorted { SortedSet }
+import sorted { SortedMap }
+import ./neighbors { Holder, Neighbors, wall }
 
 // A free run that's shorter than this is in the list for its length, and two levels of bits say
-// which lists have any. Longer runs are few, and are kept in a sorted set.
+// which lists have any. Longer runs are few, and are kept in a sorted map.
 const short_limit = 64 * 64
 
-// An index into Pool.runs.
-pub type RunId = u32
+// An index into Pool.records.
+type RunId = u32
 
-// Record 0 stands for "no run". It's never free and its links are never read, so code can write to
-// a neighbor without asking whether there is one.
 const no_run: RunId = 0
 
 // A stretch of lines that's either all free or all one block's. Two free runs are never adjacent.
-type Run {
+pub data Run {
   start: u32,
   lines: u32,
-  before: RunId = no_run,  // The neighbors in memory.
-  after: RunId = no_run,
-  previous_free: RunId = no_run,  // The neighbors in the list for this length.
-  next_free: RunId = no_run,
-  is_free: Bool = false,
+  number: u32,  // No two runs have the same one. It settles ties between long free runs.
 }
 
-pub data Reserved { run: RunId, start: u32 }
+fn Run.end(self) -> u32 { @start + @lines }
+
+type Record {
+  run: Run,
+  before: Holder = wall,  // The neighbors in memory.
+  after: Holder = wall,
+  previous: RunId = no_run,  // The neighbors in the list for this length.
+  next: RunId = no_run,
+}
 
 // All of its sizes are in lines.
 pub type Pool {
   pub readonly capacity: u32,
   pub readonly used: u32 = 0,
   pub readonly longest_free: u32 = 0,
-  runs: List<Run>,
+  records: List<Record>,  // The first is for no_run, so that a missing neighbor can be written to.
   spare_records: List<RunId> = [],
+  last_number: u32 = 0,
+  spare_numbers: List<u32> = [],
   short_lists: List<RunId>,
   short_bits: [u64; 64] = [0; 64],  // Bit n % 64 of word n / 64 is set if list n has a run.
   short_words: u64 = 0,             // Bit n is set if word n of short_bits isn't 0.
-  long_runs: SortedSet<u64>,
+  long_runs: SortedMap<u64, RunId>,
 }
 
 pub fn Pool.new(capacity: u32) -> Pool {
   var pool = Pool {
     capacity,
-    runs: [Run { start: 0, lines: 0 }],
+    records: [Record { run: Run { start: 0, lines: 0, number: 0 } }],
     short_lists: List.filled(short_limit, no_run),
-    long_runs: SortedSet<u64>.new(),
+    long_runs: SortedMap<u64, RunId>.new(),
   }
 
   if capacity > 0 {
-    pool.file(pool.add_record(Run { start: 0, lines: capacity }))
+    _ = pool.file(Record { run: Run { start: 0, lines: capacity, number: pool.new_number() } })
   }
 
   pool
@@ -66,116 +73,103 @@ pub fn Pool.is_emptier_than(self, other: Pool) -> Bool {
 }
 
 // Takes lines from the start of the shortest free run that has enough.
-pub fn Pool.reserve(edit self, lines: u32) -> Reserved {
+pub fn Pool.reserve(edit self, edit map: Neighbors, holder: Holder, lines: u32) -> Run {
   require 1 <= lines <= @longest_free
 
-  id = @best_fit(lines)
-  run = @runs[id]
-  @unfile(id)
+  found = @unfile(@best_fit(lines))
+  run = found.run
+  map.set_after(found.before, holder)
+  map.set_before(holder, found.before)
   if run.lines > lines {
-    rest = @add_record(Run {
-      start: run.start + lines,
-      lines: run.lines - lines,
-      before: id,
-      after: run.after,
-    })
-
-    @runs[run.after].before = rest
-    @runs[id].after = rest
-    @runs[id].lines = lines
-    @file(rest)
+    rest = Run { start: run.start + lines, lines: run.lines - lines, number: @new_number() }
+    map.set_after(holder, @file(Record { run: rest, before: holder, after: found.after }))
+  } else {
+    map.set_after(holder, found.after)
+    map.set_before(found.after, holder)
   }
 
   if run.lines == @longest_free { @longest_free = @find_longest() }
   @used += lines
-  Reserved { run: id, start: run.start }
+  Run { ..run, lines }
 }
 
 // Frees a reserved run, and joins it to the free runs on either side.
-pub fn Pool.release(edit self, id: RunId) {
-  require id != no_run and id < @runs.size and not @runs[id].is_free
-
-  run = @runs[id]
+pub fn Pool.release(edit self, edit map: Neighbors, holder: Holder, run: Run) {
   @used -= run.lines
-  if @runs[run.after].is_free {
-    @unfile(run.after)
-    @absorb_next(id)
-  }
+  (before, after) = map.around(holder)
+  var joined = Record { run, before, after }
+  if after.kind is :pool { joined = @join(joined, @unfile(after.id)) }
+  if before.kind is :pool { joined = @join(@unfile(before.id), joined) }
 
-  if @runs[run.before].is_free {
-    @unfile(run.before)
-    @absorb_next(run.before)
-    @file(run.before)
-  } else {
-    @file(id)
-  }
+  filed = @file(joined)
+  map.set_after(joined.before, filed)
+  map.set_before(joined.after, filed)
 }
 
-fn Pool.absorb_next(edit self, id: RunId) {
-  next_id = @runs[id].after
-  next = @runs[next_id]
-  @runs[id].lines += next.lines
-  @runs[id].after = next.after
-  @runs[next.after].before = id
-  @spare_records.push(next_id)
+inline fn Pool.join(edit self, first: Record, second: Record) -> Record {
+  require first.run.end() == second.run.start
+
+  @spare_numbers.push(second.run.number)
+  run = Run { ..first.run, lines: first.run.lines + second.run.lines }
+  Record { run, before: first.before, after: second.after }
 }
 
-// Every run has a line of its own, so there are never more records than a RunId can number.
-fn Pool.add_record(edit self, run: Run) -> RunId {
-  if @spare_records.pop() is some(id) {
-    @runs[id] = run
-    return id
+// Every run has a line of its own, so there are never more runs than a u32 can number.
+fn Pool.new_number(edit self) -> u32 {
+  if @spare_numbers.pop() is some(number) { return number }
+  @last_number += 1
+  @last_number
+}
+
+// Puts a free run where best_fit will find it.
+inline fn Pool.file(edit self, record: Record) -> Holder {
+  id = @spare_records.pop() else {
+    @records.push(record)
+    u32(@records.size - 1)
   }
 
-  @runs.push(run)
-  u32(@runs.size - 1)
-}
-
-// Marks a run as free, and puts it where best_fit will find it.
-fn Pool.file(edit self, id: RunId) {
-  lines = @runs[id].lines
-  @runs[id].is_free = true
+  lines = record.run.lines
+  @records[id] = record
   @longest_free = max(@longest_free, lines)
   if lines >= short_limit {
-    _ = @long_runs.add(long_key(lines, id))
-    return
+    _ = @long_runs.put(long_key(lines, record.run.number), id)
+  } else {
+    first = replace(edit @short_lists[lines], id)
+    @records[id].next = first
+    @records[first].previous = id
+    @short_bits[lines / 64] |= bit(lines % 64)
+    @short_words |= bit(lines / 64)
   }
 
-  first = @short_lists[lines]
-  @runs[id].previous_free = no_run
-  @runs[id].next_free = first
-  @runs[first].previous_free = id
-  @short_lists[lines] = id
-  @short_bits[lines / 64] |= bit(lines % 64)
-  @short_words |= bit(lines / 64)
+  Holder { kind: :pool, id }
 }
 
 // Undoes `file`, but leaves longest_free for the caller to put right.
-fn Pool.unfile(edit self, id: RunId) {
-  run = @runs[id]
-  @runs[id].is_free = false
-  if run.lines >= short_limit {
-    _ = @long_runs.remove(long_key(run.lines, id))
-    return
+inline fn Pool.unfile(edit self, id: RunId) -> Record {
+  record = @records[id]
+  lines = record.run.lines
+  @spare_records.push(id)
+  if lines >= short_limit {
+    _ = @long_runs.remove(long_key(lines, record.run.number))
+    return record
   }
 
-  @runs[run.next_free].previous_free = run.previous_free
-  if run.previous_free != no_run {
-    @runs[run.previous_free].next_free = run.next_free
-    return
+  @records[record.next].previous = record.previous
+  if record.previous != no_run {
+    @records[record.previous].next = record.next
+    return record
   }
 
-  @short_lists[run.lines] = run.next_free
-  if run.next_free == no_run {
-    word = run.lines / 64
-    @short_bits[word] &= ~bit(run.lines % 64)
-    if @short_bits[word] == 0 { @short_words &= ~bit(word) }
-  }
+  @short_lists[lines] = record.next
+  word = lines / 64
+  @short_bits[word] &= ~(u64(record.next == no_run) << (lines % 64))
+  @short_words &= ~(u64(@short_bits[word] == 0) << word)
+  record
 }
 
 fn Pool.best_fit(self, lines: u32) -> RunId {
   if @shortest_list_from(lines) is some(length) { return @short_lists[length] }
-  for key in @long_runs.iter().at_least(long_key(lines, no_run)) { return u32.wrap(key) }
+  for entry in @long_runs.iter().at_least(long_key(lines, 0)) { return entry.value }
   panic("longest_free is the length of a free run")
 }
 
@@ -193,13 +187,13 @@ fn Pool.shortest_list_from(self, lines: u32) -> Int? {
 }
 
 fn Pool.find_longest(self) -> u32 {
-  if @long_runs.last() is some(key) { return u32(key >> 32) }
+  if @long_runs.last() is some(entry) { return u32(entry.key >> 32) }
   if @short_words == 0 { return 0 }
   word = @short_words.bit_width() - 1
   u32(word * 64 + @short_bits[word].bit_width() - 1)
 }
 
 // Sorts by length first.
-fn long_key(lines: u32, id: RunId) -> u64 { (u64(lines) << 32) | u64(id) }
+fn long_key(lines: u32, number: u32) -> u64 { (u64(lines) << 32) | u64(number) }
 
 fn bit(position: u32) -> u64 { u64(1) << position }

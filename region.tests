@@ -1,3 +1,4 @@
+import ./neighbors { Neighbors }
 import ./pool { Pool }
 
 fn Region.contents(self, block: Block) -> List<u8> {
@@ -11,10 +12,11 @@ test "what an earlier block left is never seen, before a move or after it" {
   offset = each(0, size / 2, max(size - 1, 0), size)
   count = min(each(0, 1, 300, 1500), size - offset)
 
-  var region = Region.new([1000]), pools = [Pool.new(1000)]
+  var region = Region.new([1000]), pools = [Pool.new(1000)], map = Neighbors.new()
+  holders = [map.add_lane(), map.add_lane()]
   region.bytes.fill(0xee)
-  var first = Block.reserve(edit pools, :movable, 0, size)
-  var second = Block.reserve(edit pools, :movable, 0, size)
+  var first = Block.reserve(edit pools, edit map, holders[0], :movable, 0, size)
+  var second = Block.reserve(edit pools, edit map, holders[1], :movable, 0, size)
   var expected = List.filled(size, u8(0))
   expect region.contents(first) == expected
 

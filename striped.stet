@@ -1,10 +1,13 @@
 // A block whose bytes are dealt to several lanes, each on a node of its own.
 
 import ./block { Block }
+import ./neighbors { Holder }
 import ./region { Region }
 import ./stripes { Position, StripeSize }
 
-pub data Striped { size: Size, stripe_size: StripeSize, lanes: List<Block> }
+pub data Lane { block: Block, holder: Holder }
+
+pub data Striped { size: Size, stripe_size: StripeSize, lanes: List<Lane> }
 
 pub fn Striped.position(self, offset: Size) -> Position {
   stripes.position(offset, @stripe_size, @lanes.size)
@@ -17,7 +20,7 @@ pub fn Striped.write(edit self, edit memory: Region, offset: Int, bytes: [u8]) {
 
     at = @position(offset + done)
     count = min(at.left_in_stripe, bytes.size - done)
-    memory.write(edit @lanes[at.lane], at.offset, bytes[done..done + count])
+    memory.write(edit @lanes[at.lane].block, at.offset, bytes[done..done + count])
     done += count
   }
 }
@@ -29,7 +32,7 @@ pub fn Striped.read(self, memory: Region, offset: Int, edit out: [u8]) {
 
     at = @position(offset + done)
     count = min(at.left_in_stripe, out.size - done)
-    memory.read(@lanes[at.lane], at.offset, edit out[done..done + count])
+    memory.read(@lanes[at.lane].block, at.offset, edit out[done..done + count])
     done += count
   }
 }

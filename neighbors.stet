@@ -1,0 +1,61 @@
+// Says what lies on either side of each block in its node's memory.
+//
+// A block's entry is found by its slot, so it's fetched at the same time as the block's record. It
+// also says whether each neighbor is free, so freeing a block reads nothing about the other blocks.
+
+// A run of lines is held by the block in a slot, by a lane of a striped block, or by its pool.
+pub type HolderKind = slot | lane | pool
+
+pub data Holder { kind: HolderKind, id: u32 }
+
+pub fn Holder.slot(slot: u32) -> Holder { Holder { kind: :slot, id: slot } }
+
+// This lies beyond both ends of every node. Its entry is written like any other, but never read.
+pub const wall = Holder { kind: :lane, id: 0 }
+
+// Two Holders would take 16 bytes, and this takes 12.
+type Entry {
+  before_id: u32 = wall.id,
+  after_id: u32 = wall.id,
+  before_kind: HolderKind = wall.kind,
+  after_kind: HolderKind = wall.kind,
+}
+
+pub type Neighbors {
+  entries: [List<Entry>; 2] = [[], [Entry {}]],  // For slots and lanes. A pool keeps its own.
+  spare_lanes: List<u32> = [],
+}
+
+pub fn Neighbors.new() -> Neighbors { Neighbors {} }
+
+pub fn Neighbors.add_slot(edit self) { _ = @add(:slot) }
+
+pub fn Neighbors.add_lane(edit self) -> Holder {
+  Holder { kind: :lane, id: @spare_lanes.pop() else @add(:lane) }
+}
+
+pub fn Neighbors.remove_lane(edit self, lane: Holder) { @spare_lanes.push(lane.id) }
+
+fn Neighbors.add(edit self, kind: HolderKind) -> u32 {
+  @entries[Int(kind)].push(Entry {})
+  u32(@entries[Int(kind)].size - 1)
+}
+
+// Returns what's before a holder's run, and what's after it.
+pub inline fn Neighbors.around(self, holder: Holder) -> (Holder, Holder) {
+  entry = @entries[Int(holder.kind)][holder.id]
+  (
+    Holder { kind: entry.before_kind, id: entry.before_id },
+    Holder { kind: entry.after_kind, id: entry.after_id },
+  )
+}
+
+pub inline fn Neighbors.set_before(edit self, holder: Holder, neighbor: Holder) {
+  edit entry = @entries[Int(holder.kind)][holder.id]
+  (entry.before_kind, entry.before_id) = (neighbor.kind, neighbor.id)
+}
+
+pub inline fn Neighbors.set_after(edit self, holder: Holder, neighbor: Holder) {
+  edit entry = @entries[Int(holder.kind)][holder.id]
+  (entry.after_kind, entry.after_id) = (neighbor.kind, neighbor.id)
+}
