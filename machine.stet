@@ -1,7 +1,7 @@
 // Describes the simulated machine: how much memory each node has, and what it costs to reach.
 
 import sorted
-import ./usage { nodes_per_round }
+import ./usage { counters, nodes_per_round }
 
 // Memory is handed out, and costs are counted, in cache lines of this many bytes.
 pub const line_size = 64
@@ -34,6 +34,14 @@ pub type Machine {
   pub readonly capacities: List<u32>,  // In lines.
   costs: List<List<u16>>,
   least_round_savings: List<List<i32>>,
+  pub readonly best_cases: List<BestCase>,  // For each node that a block might leave.
+}
+
+// No move away from a node does better than this, wherever it goes.
+pub data BestCase {
+  use_savings: List<u16>,  // For one use by each worker.
+  round_saving: i32,       // For one round of forgotten uses.
+  line_cost: u32,          // For copying one line.
 }
 
 pub fn Machine.new(nodes: [Node]) -> Machine fails BadMachine {
@@ -51,11 +59,17 @@ pub fn Machine.new(nodes: [Node]) -> Machine fails BadMachine {
   }
 
   costs = nodes.map(node => node.costs.map(cost => u16(cost)))
+  round_savings = List.filled_by(nodes.size, from => {
+    List.filled_by(nodes.size, to => find_least_round_saving(costs, from, to))
+  })
+
   Machine {
     capacities: nodes.map(node => u32(node.size / line_size)),
-    least_round_savings: List.filled_by(nodes.size, from => {
-      List.filled_by(nodes.size, to => find_least_round_saving(costs, from, to))
-    }),
+    best_cases: List.filled_by(
+      nodes.size,
+      from => find_best_case(costs, round_savings[from], from),
+    ),
+    least_round_savings: round_savings,
     costs,
   }
 }
@@ -71,6 +85,21 @@ pub fn Machine.least_round_saving(self, from: Int, to: Int) -> i32 {
 fn find_least_round_saving(costs: [List<u16>], from: Int, to: Int) -> i32 {
   savings = costs.map(row => i32(row[from]) - i32(row[to]))
   i32(sorted.smallest(savings, nodes_per_round, (a, b) => a < b).sum())
+}
+
+fn find_best_case(costs: [List<u16>], round_savings: [i32], from: Int) -> BestCase {
+  var best = BestCase { use_savings: [], round_saving: 0, line_cost: u32.max_value() }
+  for node, row in costs {
+    best.use_savings.push(row[from] - (row.min() else panic("a machine has a node")))
+    best.round_saving = max(best.round_saving, round_savings[node])
+    if node != from {
+      best.line_cost = min(best.line_cost, u32(row[from]) + u32(row[node]))
+    }
+  }
+
+  // An unused counter may name a node that the machine doesn't have.
+  best.use_savings.grow_to(counters, 0)
+  best
 }
 
 // The lines that hold `size` bytes. An empty block takes one, so that it still has a home.

@@ -8,6 +8,17 @@ pub data Plan { to: Size, saving: Int, copy_cost: Int }
 
 pub fn Plan.net_saving(self) -> Int { @saving - @copy_cost }
 
+// A quick test that rules out most blocks. If it's false, best_plan would find nothing.
+pub inline fn might_pay(machine: Machine, usage: Usage, home: Size, lines: u32) -> Bool {
+  best = machine.best_cases[home]
+  var saving = Int(usage.forgotten_rounds) * best.round_saving
+  for at in 0..counters {
+    saving += Int(usage.counts[at]) * best.use_savings[usage.nodes[at]]
+  }
+
+  saving > Int(lines) * best.line_cost
+}
+
 // Returns the move with the largest net saving, among the nodes that `is_open` accepts, or none if
 // no saving exceeds its cost. On a tie it takes the node under least pressure, and then the lowest.
 pub fn best_plan(

@@ -85,3 +85,26 @@ test "an estimate is never above the exact saving, and equals it for four users"
     }
   }
 }
+
+test "the quick test never rules out a block that's worth moving" (seed: u32) {
+  var rng = random.new(seed), usage = Usage.new()
+  count = 1 + rng.below(9)
+  step = [1, 21_845][rng.below(2)]
+  machine = Machine.new(List.filled_by(count, _ => Node {
+    size: 64,
+    costs: List.filled_by(count, _ => step * rng.below(4)),
+  }))
+
+  pools = pools_of(machine)
+  for _ in 0..60 {
+    usage.record(u8(rng.below(count)), 1)
+    (home, lines) = (rng.below(count), u32(1 + rng.below(4)))
+    if best_plan(machine, pools, usage, home, lines, _ => true) is not none {
+      expect might_pay(machine, usage, home, lines)
+    }
+  }
+}
+
+test "the quick test rules out a block whose uses can't repay a copy" {
+  expect not might_pay(flat(8), usage_of([(0, 1000), (1, 6)]), 0, 2)
+}

@@ -145,6 +145,7 @@ pub fn Allocator.free(edit self, handle: Handle) fails Refusal {
   claim @live_size(handle) is none
   claim every other: Handle { other == handle or @keeps(old self, other) }
 
+  @prefetch(handle.slot)
   slot = @live_slot(handle)
   if @blocks[slot].kind is :striped {
     freed = @striped_blocks.swap_remove(slot) else panic("a striped block has lanes")
@@ -184,7 +185,8 @@ pub fn Allocator.rebalance(edit self) -> List<Move> {
   // until nothing moves would take quadratic time when two full nodes trade blocks.
   for _ in 0..2 {
     var refused = List<Candidate>()
-    for candidate in waiting {
+    for at, candidate in waiting {
+      if waiting.get(at + 8) is some(later) { @prefetch(later.slot) }
       if @move_if_worthwhile(candidate.slot, candidate.counts) is some(move) {
         made.push(move)
       } else {
@@ -273,6 +275,7 @@ fn plan_for(
   is_open: fn(Pool) -> Bool,
 ) -> Plan? {
   if record.kind is not :movable { return none }
+  if not moves.might_pay(costs, counts, record.node, record.lines) { return none }
   moves.best_plan(costs, pools, counts, record.node, record.lines, is_open)
 }
 
@@ -338,6 +341,12 @@ fn Allocator.new_handle(edit self) -> Handle fails Refusal {
 
 inline fn Allocator.reserve(edit self, slot: u32, kind: Kind, node: u8, size: Size) {
   @blocks[slot] = Block.reserve(edit @pools, edit @neighbors, Holder.slot(slot), kind, node, size)
+}
+
+// Starts to fetch what's needed to release a slot's block, so that the cache misses overlap.
+inline fn Allocator.prefetch(self, slot: u32) {
+  @blocks.prefetch(slot)
+  @neighbors.prefetch(slot)
 }
 
 inline fn Allocator.size_at(self, slot: u32) -> Size {

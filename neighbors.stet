@@ -41,6 +41,8 @@ fn Neighbors.add(edit self, kind: HolderKind) -> u32 {
   u32(@entries[Int(kind)].size - 1)
 }
 
+pub inline fn Neighbors.prefetch(self, slot: u32) { @entries[Int(HolderKind.slot)].prefetch(slot) }
+
 // Returns what's before a holder's run, and what's after it.
 pub inline fn Neighbors.around(self, holder: Holder) -> (Holder, Holder) {
   entry = @entries[Int(holder.kind)][holder.id]
