@@ -346,7 +346,7 @@ inline fn Allocator.reserve(edit self, slot: u32, kind: Kind, node: u8, size: Si
 // Starts to fetch what's needed to release a slot's block, so that the cache misses overlap.
 inline fn Allocator.prefetch(self, slot: u32) {
   @blocks.prefetch(slot)
-  @neighbors.prefetch(slot)
+  @neighbors.prefetch(Holder.slot(slot))
 }
 
 inline fn Allocator.size_at(self, slot: u32) -> Size {

@@ -2,6 +2,11 @@
 //
 // A block's entry is found by its slot, so it's fetched at the same time as the block's record. It
 // also says whether each neighbor is free, so freeing a block reads nothing about the other blocks.
+//
+// It does write to their entries, and the processor can't get far past a write that misses the
+// cache. So a change waits while its entry is prefetched, and is made before the next read.
+
+const most_waiting = 64
 
 // A run of lines is held by the block in a slot, by a lane of a striped block, or by its pool.
 pub type HolderKind = slot | lane | pool
@@ -21,9 +26,13 @@ type Entry {
   after_kind: HolderKind = wall.kind,
 }
 
+type Change { holder: Holder, neighbor: Holder }
+
 pub type Neighbors {
   entries: [List<Entry>; 2] = [[], [Entry {}]],  // For slots and lanes. A pool keeps its own.
   spare_lanes: List<u32> = [],
+  waiting_before: List<Change> = [],
+  waiting_after: List<Change> = [],
 }
 
 pub fn Neighbors.new() -> Neighbors { Neighbors {} }
@@ -41,10 +50,13 @@ fn Neighbors.add(edit self, kind: HolderKind) -> u32 {
   u32(@entries[Int(kind)].size - 1)
 }
 
-pub inline fn Neighbors.prefetch(self, slot: u32) { @entries[Int(HolderKind.slot)].prefetch(slot) }
+pub inline fn Neighbors.prefetch(self, holder: Holder) {
+  @entries[Int(holder.kind)].prefetch(holder.id)
+}
 
 // Returns what's before a holder's run, and what's after it.
-pub inline fn Neighbors.around(self, holder: Holder) -> (Holder, Holder) {
+pub inline fn Neighbors.around(edit self, holder: Holder) -> (Holder, Holder) {
+  @settle()
   entry = @entries[Int(holder.kind)][holder.id]
   (
     Holder { kind: entry.before_kind, id: entry.before_id },
@@ -53,11 +65,28 @@ pub inline fn Neighbors.around(self, holder: Holder) -> (Holder, Holder) {
 }
 
 pub inline fn Neighbors.set_before(edit self, holder: Holder, neighbor: Holder) {
-  edit entry = @entries[Int(holder.kind)][holder.id]
-  (entry.before_kind, entry.before_id) = (neighbor.kind, neighbor.id)
+  if @waiting_before.size == most_waiting { @settle() }
+  @prefetch(holder)
+  @waiting_before.push(Change { holder, neighbor })
 }
 
 pub inline fn Neighbors.set_after(edit self, holder: Holder, neighbor: Holder) {
-  edit entry = @entries[Int(holder.kind)][holder.id]
-  (entry.after_kind, entry.after_id) = (neighbor.kind, neighbor.id)
+  if @waiting_after.size == most_waiting { @settle() }
+  @prefetch(holder)
+  @waiting_after.push(Change { holder, neighbor })
+}
+
+fn Neighbors.settle(edit self) {
+  for change in @waiting_before {
+    edit entry = @entries[Int(change.holder.kind)][change.holder.id]
+    (entry.before_kind, entry.before_id) = (change.neighbor.kind, change.neighbor.id)
+  }
+
+  for change in @waiting_after {
+    edit entry = @entries[Int(change.holder.kind)][change.holder.id]
+    (entry.after_kind, entry.after_id) = (change.neighbor.kind, change.neighbor.id)
+  }
+
+  @waiting_before.clear()
+  @waiting_after.clear()
 }

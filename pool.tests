@@ -47,6 +47,13 @@ test "the largest pool can be used to its last line" {
   expect node.pool.longest_free == u32.max_value()
 }
 
+test "runs join up after more reservations in a row than can wait to be recorded" {
+  var node = Node.new(300)
+  runs = List.filled_by(300, _ => node.reserve(1))
+  for turn in 0..300 { node.release(runs[turn * 7 % 300]) }
+  expect node.pool.longest_free == 300
+}
+
 test "a steady turnover needs no more records" {
   var node = Node.new(100)
   for _ in 0..1000 { node.release(node.reserve(7)) }
