@@ -9,9 +9,10 @@ import ./machine { line_size }
 
 // A block of up to this many lines has just one part.
 const least_part_lines = 8
+const least_part_size = least_part_lines * line_size
 
 pub type Region {
-  bytes: List<u8>,
+  bytes: List<u8>,    // After the last node there's one more part, which is always zeros.
   bases: List<Size>,  // The address at which each node begins.
 }
 
@@ -22,7 +23,7 @@ pub fn Region.new(capacities: [u32]) -> Region {
     end += Int(lines) * line_size
   }
 
-  Region { bytes: List.filled(end, u8(0)), bases }
+  Region { bytes: List.filled(end + least_part_size, u8(0)), bases }
 }
 
 pub fn Region.address_of(self, block: Block) -> Int {
@@ -51,12 +52,12 @@ fn Region.clear_new_parts(edit self, edit block: Block, offset: Int, count: Size
 }
 
 pub inline fn Region.read(self, block: Block, offset: Int, edit out: [u8]) {
-  address = @address_of(block) + offset
   if block.lines > least_part_lines {
     @read_parts(block, offset, edit out)
-  } else if block.written == 0 {
-    out.fill(0)
   } else {
+    // Choosing an address needs no branch, which would be hard to predict and slow to resolve.
+    (own, zeros) = (@address_of(block), @bytes.size - least_part_size)
+    address = (if block.written != 0 { own } else { zeros }) + offset
     out.copy_from(@bytes[address..address + out.size])
   }
 }
