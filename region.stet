@@ -7,6 +7,8 @@
 import ./block { Block }
 import ./machine { line_size }
 
+const most_parts = 8
+
 // A block of up to this many lines has just one part.
 const least_part_lines = 8
 const least_part_size = least_part_lines * line_size
@@ -33,7 +35,7 @@ pub fn Region.address_of(self, block: Block) -> Int {
 pub inline fn Region.write(edit self, edit block: Block, offset: Int, bytes: [u8]) {
   start = @address_of(block)
   if block.lines > least_part_lines {
-    @clear_new_parts(edit block, offset, bytes.size)
+    @open_parts(edit block, offset, bytes.size)
   } else if replace(edit block.written, 1) == 0 {
     @bytes[start..start + Int(block.lines) * line_size].fill(0)
   }
@@ -41,14 +43,19 @@ pub inline fn Region.write(edit self, edit block: Block, offset: Int, bytes: [u8
   @bytes[start + offset..start + offset + bytes.size].copy_from(bytes)
 }
 
-fn Region.clear_new_parts(edit self, edit block: Block, offset: Int, count: Size) {
-  start = @address_of(block)
+// Marks the parts that a write touches, and clears what it doesn't cover of those that are new.
+fn Region.open_parts(edit self, edit block: Block, offset: Int, count: Size) {
+  if count == 0 { return }
   bits = part_bits(block)
-  for part in offset >> bits..=(offset + count - 1) >> bits {
-    if is_written(block, part) { continue }
-    block.written |= u8(1) << part
-    @bytes[start + (part << bits)..start + min((part + 1) << bits, block.size())].fill(0)
+  (first, last) = (offset >> bits, (offset + count - 1) >> bits)
+  start = @address_of(block)
+  edit own = @bytes[start..start + block.size()]
+  if not is_written(block, first) { own[first << bits..offset].fill(0) }
+  if not is_written(block, last) {
+    own[offset + count..min((last + 1) << bits, own.size)].fill(0)
   }
+
+  block.written |= u8((2 << last) - (1 << first))
 }
 
 pub inline fn Region.read(self, block: Block, offset: Int, edit out: [u8]) {
@@ -65,14 +72,17 @@ pub inline fn Region.read(self, block: Block, offset: Int, edit out: [u8]) {
 fn Region.read_parts(self, block: Block, offset: Int, edit out: [u8]) {
   start = @address_of(block)
   bits = part_bits(block)
-  for part in offset >> bits..=(offset + out.size - 1) >> bits {
-    (from, to) = (max(offset, part << bits), min(offset + out.size, (part + 1) << bits))
+  var from = offset
+  while from < offset + out.size {
+    to = min(offset + out.size, end_of_like_parts(block, from >> bits) << bits)
     edit piece = out[from - offset..to - offset]
-    if is_written(block, part) {
+    if is_written(block, from >> bits) {
       piece.copy_from(@bytes[start + from..start + to])
     } else {
       piece.fill(0)
     }
+
+    from = to
   }
 }
 
@@ -92,9 +102,17 @@ pub fn Region.copy_block(edit self, from: Block, edit to: Block) {
 }
 
 // Each of a block's parts has 2 to the power of this many bytes.
-fn part_bits(block: Block) -> Int { ((block.lines - 1) | 63).bit_width() + 3 }
+fn part_bits(block: Block) -> Int {
+  (max(Int(block.lines) * line_size / most_parts, least_part_size) - 1).bit_width()
+}
 
 fn is_written(block: Block, part: Int) -> Bool { (block.written >> part) & 1 == 1 }
+
+// Returns the next part that's written if this one isn't, or the reverse, and at most `most_parts`.
+fn end_of_like_parts(block: Block, part: Int) -> Int {
+  unlike = if is_written(block, part) { ~block.written } else { block.written }
+  min(part + (unlike >> part).trailing_zeros(), most_parts)
+}
 
 pub spec fn Region.byte_of(self, block: Block, offset: Int) -> u8 {
   if is_written(block, offset >> part_bits(block)) {
