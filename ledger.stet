@@ -12,7 +12,7 @@ import ./usage { Usage }
 const page_size = 1 << 14
 
 // A longer queue is quicker to settle, for each report, but takes more memory.
-const queue_limit = 1 << 15
+const queue_limit = 1 << 14
 
 // Two values of an entry's `uses` aren't counts. One starts the slot's counters over, and the other
 // stands for the next of the page's `large_uses`.
@@ -33,8 +33,19 @@ pub type Ledger { pages: List<Page> = [] }
 pub fn Ledger.new() -> Ledger { Ledger {} }
 
 pub fn Ledger.add_slot(edit self) {
-  if @pages.is_empty() or @pages[@pages.size - 1].usages.size == page_size { @pages.push(Page {}) }
+  if @pages.is_empty() or @pages[@pages.size - 1].usages.size == page_size { @add_page() }
   @pages[@pages.size - 1].usages.push(Usage.new())
+}
+
+// Only the first page starts small. Growing all of them would leave holes in the heap.
+fn Ledger.add_page(edit self) {
+  var page = Page {}
+  if not @pages.is_empty() {
+    page.usages.reserve_exact(page_size)
+    page.queue.reserve_exact(queue_limit)
+  }
+
+  @pages.push(page)
 }
 
 pub inline fn Ledger.record(edit self, slot: u32, node: u8, uses: Size) {
