@@ -16,6 +16,7 @@ pub type Block {
   pub readonly kind: Kind,
   pub written: u8 = 0,  // A bit for each part that has been written to (see region.stet).
 }
+  claim @slack <= Int(@lines) * line_size
 
 pub fn Block.striped() -> Block { Block { kind: :striped } }
 

@@ -363,18 +363,25 @@ fn Allocator.location_in(self, record: Block, offset: Int) -> Location {
 
 // The claims above are written in terms of these definitions, which are never compiled.
 
+spec fn Allocator.live_record(self, handle: Handle) -> Block? {
+  if @slots.is_live(handle) and handle.slot < @blocks.size { @blocks[handle.slot] } else { none }
+}
+
 pub spec fn Allocator.live_size(self, handle: Handle) -> Int? {
-  if @slots.is_live(handle) { @size_at(handle.slot) } else { none }
+  record = try @live_record(handle)
+  if record.kind is not :striped { return record.size() }
+  (try @striped_blocks.get(handle.slot)).size
 }
 
 // The node of a live block that isn't striped.
 pub spec fn Allocator.home(self, handle: Handle) -> Int? {
-  if not @slots.is_live(handle) { return none }
-  if @blocks[handle.slot].kind is :striped { none } else { Int(@blocks[handle.slot].node) }
+  record = try @live_record(handle)
+  if record.kind is :striped { none } else { Int(record.node) }
 }
 
 pub spec fn Allocator.bound_node(self, handle: Handle) -> Int? {
-  if @slots.is_live(handle) and @blocks[handle.slot].kind is :bound { @home(handle) } else { none }
+  record = try @live_record(handle)
+  if record.kind is :bound { Int(record.node) } else { none }
 }
 
 // A handle that worked before still does, and if its block was bound, it's still on that node.

@@ -2,7 +2,7 @@
 //
 // A block starts as zeros, but most of its bytes may never be used. So it's divided into at most
 // eight parts, and a part is only cleared when it's first written to. Until then its bytes are
-// whatever an earlier block left, and they're never read or copied.
+// whatever an earlier block left, and no caller sees them.
 
 import ./block { Block }
 import ./machine { line_size }
@@ -86,24 +86,20 @@ fn Region.read_parts(self, block: Block, offset: Int, edit out: [u8]) {
   }
 }
 
-// The two blocks have the same size.
 pub fn Region.copy_block(edit self, from: Block, edit to: Block) {
-  bits = part_bits(from)
+  require to.size() == from.size()
+
+  claim every offset in 0..from.size() { @byte_of(to, offset) == (old self).byte_of(from, offset) }
+
   to.written = from.written
-  for part in 0..from.written.bit_width() {
-    if not is_written(from, part) { continue }
-    offset = part << bits
-    @bytes.copy_items(
-      @address_of(from) + offset,
-      @address_of(to) + offset,
-      min(1 << bits, from.size() - offset),
-    )
+  if from.written != 0 {
+    @bytes.copy_items(@address_of(from), @address_of(to), from.size())
   }
 }
 
 // Each of a block's parts has 2 to the power of this many bytes.
 fn part_bits(block: Block) -> Int {
-  (max(Int(block.lines) * line_size / most_parts, least_part_size) - 1).bit_width()
+  (max(block.size().ceil_div(most_parts), least_part_size) - 1).bit_width()
 }
 
 fn is_written(block: Block, part: Int) -> Bool { (block.written >> part) & 1 == 1 }
@@ -115,7 +111,7 @@ fn end_of_like_parts(block: Block, part: Int) -> Int {
 }
 
 pub spec fn Region.byte_of(self, block: Block, offset: Int) -> u8 {
-  if is_written(block, offset >> part_bits(block)) {
+  if block.written != 0 and is_written(block, offset >> part_bits(block)) {
     @bytes[@address_of(block) + offset]
   } else {
     0

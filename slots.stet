@@ -20,6 +20,7 @@ pub type Slots {
   high_generations: List<u32> = [],  // This is only read for the slots that have high_tag.
   vacant: List<Handle> = [],         // The next handle of each slot that can be used again.
 }
+  claim every slot, tag in @tags { tag < high_tag or slot < @high_generations.size }
   claim every next in @vacant { next.slot < @tags.size and @tags[next.slot] == vacant_tag }
   claim every j in 0..@vacant.size {
     every i in 0..j { @vacant[i].slot != @vacant[j].slot }
