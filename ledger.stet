@@ -4,7 +4,6 @@
 // nothing reads them until a rebalance. So the slots are divided into pages whose counters fit in
 // the cache, and a report just joins its page's queue. The queues are settled later, on all cores.
 
-import hint
 import masks
 import parallel
 import ./usage { Usage }
@@ -63,10 +62,7 @@ inline fn Ledger.enqueue(edit self, slot: u32, node: u8, uses: u8) {
   if queue.size == queue_limit { @settle() }
 }
 
-fn Ledger.settle(edit self) {
-  hint.no_inline()
-  @pages.parallel_each((_, edit page) => page.settle())
-}
+fn Ledger.settle(edit self) { @pages.parallel_each((_, edit page) => page.settle()) }
 
 fn Page.settle(edit self) {
   var large_done = 0

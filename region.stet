@@ -14,7 +14,7 @@ const least_part_lines = 8
 const least_part_size = least_part_lines * line_size
 
 pub type Region {
-  bytes: List<u8>,    // After the last node there's one more part, which is always zeros.
+  bytes: List<u8>,
   bases: List<Size>,  // The address at which each node begins.
 }
 
@@ -25,7 +25,7 @@ pub fn Region.new(capacities: [u32]) -> Region {
     end += Int(lines) * line_size
   }
 
-  Region { bytes: List.filled(end + least_part_size, u8(0)), bases }
+  Region { bytes: List.filled(end, u8(0)), bases }
 }
 
 pub fn Region.address_of(self, block: Block) -> Int {
@@ -61,10 +61,10 @@ fn Region.open_parts(edit self, edit block: Block, offset: Int, count: Size) {
 pub inline fn Region.read(self, block: Block, offset: Int, edit out: [u8]) {
   if block.lines > least_part_lines {
     @read_parts(block, offset, edit out)
+  } else if block.written == 0 {
+    out.fill(0)
   } else {
-    // Choosing an address needs no branch, which would be hard to predict and slow to resolve.
-    (own, zeros) = (@address_of(block), @bytes.size - least_part_size)
-    address = (if block.written != 0 { own } else { zeros }) + offset
+    address = @address_of(block) + offset
     out.copy_from(@bytes[address..address + out.size])
   }
 }

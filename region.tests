@@ -14,7 +14,7 @@ test "what an earlier block left is never seen, before a move or after it" {
 
   var region = Region.new([1000]), pools = [Pool.new(1000)], map = Neighbors.new()
   holders = [map.add_lane(), map.add_lane()]
-  region.bytes[..1000 * line_size].fill(0xee)
+  region.bytes.fill(0xee)
   var first = Block.reserve(edit pools, edit map, holders[0], :movable, 0, size)
   var second = Block.reserve(edit pools, edit map, holders[1], :movable, 0, size)
   var expected = List.filled(size, u8(0))
@@ -23,7 +23,7 @@ test "what an earlier block left is never seen, before a move or after it" {
   expected[offset..offset + count].fill(7)
   region.write(edit first, offset, expected[offset..offset + count])
   expect region.contents(first) == expected
-  expect region.bytes[region.address_of(second)..1000 * line_size].all(byte => byte == 0xee)
+  expect region.bytes[region.address_of(second)..].all(byte => byte == 0xee)
 
   region.copy_block(first, edit second)
   expect region.contents(second) == expected

@@ -1,6 +1,5 @@
 // A block whose bytes are dealt to several lanes, each on a node of its own.
 
-import hint
 import ./block { Block }
 import ./neighbors { Holder }
 import ./region { Region }
@@ -15,7 +14,6 @@ pub fn Striped.position(self, offset: Size) -> Position {
 }
 
 pub fn Striped.write(edit self, edit memory: Region, offset: Int, bytes: [u8]) {
-  hint.no_inline()
   var done = 0
   while done < bytes.size {
     decreases bytes.size - done
@@ -28,7 +26,6 @@ pub fn Striped.write(edit self, edit memory: Region, offset: Int, bytes: [u8]) {
 }
 
 pub fn Striped.read(self, memory: Region, offset: Int, edit out: [u8]) {
-  hint.no_inline()
   var done = 0
   while done < out.size {
     decreases out.size - done
