@@ -54,23 +54,33 @@ For every call that returns:
 - A preferred request gets its own node if that has room, and otherwise no node with room is nearer than the one it gets. It's refused for lack of room only when no node has any. This goes by each node's record of its longest free run, and that record is only tested.
 - Every move that a rebalance returns has an estimated saving above its copying cost, and a preferred block that isn't in the list keeps its node.
 - Nothing but its own `free` stops a handle from working, or changes its block's size.
-- A move leaves the same bytes at the new address as were at the old one.
+- A move leaves the block with the same bytes as before, counting a part that was never written as zeros. That `load` returns those bytes, and that `store` sets them, is only tested.
 
 ## What's only tested
 - That blocks never overlap and lie inside their nodes, so that contents survive other blocks' moves and writes; that freed memory comes back; that a freed handle stays dead; and that a refused call changes nothing.
+- That a new block reads as zeros, whatever an earlier one left there.
 - Striping, the choice by pressure, and that a rebalance finds the worthwhile moves.
 - The counters, and that an estimate is never above what exact counts would give, apart from rounding when counts are halved.
 
-tests/model.tests runs the allocator beside a slow, plain version. Indexes and arithmetic that aren't proved safe are checked at run time.
+tests/model.tests checks the rules against a slow model. tests/plain.tests compares every answer with a plain version's, down to addresses and the order of moves, and test/farm.sh compares the answers on the load below with those from before tuning. Indexes and arithmetic that aren't proved safe are checked at run time.
 
 ## Speed
-`stet build bench/main.stet -o tmp/bench` builds the benchmark. These times are from one core, with eight nodes and blocks of up to 512 bytes. With a million blocks, most of the time is cache misses.
+`stet build bench/farm/main.stet -o tmp/farm` builds a busy farm machine: eight nodes of 256 MiB, with 64 jobs that hold a million blocks. These times are for its 30 periods, on a shared virtual machine with four cores, where runs vary by a tenth or more. They include the caller's own work, which is about a third of the total now.
 
-| Work | Time |
-|-|-:|
-| Free and allocate, among 1,000 blocks | 55 ns |
-| Free, allocate and write, at random among a million | 570 ns |
-| Report a use, at random among a million | 100 ns |
-| Rebalance a million blocks, of which 870,000 move | 0.56 s |
+| Work | Before tuning | Now |
+|-|-:|-:|
+| Start the jobs | 1.2 s | 0.15 s |
+| Free and replace 6 million blocks | 6.2 s | 3.2 s |
+| Load or store 15 million times | 4.8 s | 4.7 s |
+| Report 60 million uses | 9.7 s | 4.6 s |
+| End and start 30 jobs | 0.41 s | 0.18 s |
+| Rebalance 30 times | 1.3 s | 0.15 s |
+| In all | 23.8 s | 13.1 s |
+| Peak memory, of which the region is 2,048 MiB | 2,165 MiB | 2,128 MiB |
 
-A rebalance only looks at blocks that have uses on record, and its time for each grows with the number of nodes.
+Most of the time is cache misses. Among only 1,000 blocks, freeing one and allocating another takes about 95 ns. bench/main.stet times that, and other single kinds of work.
+
+- A block is cleared when it's first written to, a part at a time, and not when it's allocated.
+- Reports are queued, and counted in batches on all cores. So a rebalance uses threads, and now and then a `report_use` or a `free` counts a batch, which takes milliseconds with a million blocks. The answers don't depend on the number of cores.
+- A block that isn't striped has about 57 bytes of bookkeeping, with its counters and its share of the queues.
+- A rebalance only looks at blocks that have uses on record. A quick test rules out most of those, and its time for each of the rest grows with the number of nodes.
