@@ -72,11 +72,14 @@ pub inline fn Region.read(self, block: Block, offset: Int, edit out: [u8]) {
 fn Region.read_parts(self, block: Block, offset: Int, edit out: [u8]) {
   start = @address_of(block)
   bits = part_bits(block)
+  last = (offset + out.size - 1) >> bits
   var from = offset
-  while from < offset + out.size {
-    to = min(offset + out.size, end_of_like_parts(block, from >> bits) << bits)
+  for part in offset >> bits..=last {
+    // Neighboring parts that are alike are read together.
+    if part < last and is_written(block, part) == is_written(block, part + 1) { continue }
+    to = min(offset + out.size, (part + 1) << bits)
     edit piece = out[from - offset..to - offset]
-    if is_written(block, from >> bits) {
+    if is_written(block, part) {
       piece.copy_from(@bytes[start + from..start + to])
     } else {
       piece.fill(0)
@@ -103,12 +106,6 @@ fn part_bits(block: Block) -> Int {
 }
 
 fn is_written(block: Block, part: Int) -> Bool { (block.written >> part) & 1 == 1 }
-
-// Returns the next part that's written if this one isn't, or the reverse, and at most `most_parts`.
-fn end_of_like_parts(block: Block, part: Int) -> Int {
-  unlike = if is_written(block, part) { ~block.written } else { block.written }
-  min(part + (unlike >> part).trailing_zeros(), most_parts)
-}
 
 pub spec fn Region.byte_of(self, block: Block, offset: Int) -> u8 {
   if block.written != 0 and is_written(block, offset >> part_bits(block)) {
