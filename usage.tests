@@ -1,5 +1,12 @@
+import bytes
+
 fn Usage.count_for(self, node: Int) -> Int {
   if @nodes.find(u8(node)) is some(at) { @counts[at] } else { 0 }
+}
+
+test "a block's counters take 24 bytes" {
+  sizes = [1024, 2048].map(count => bytes.memory_size(List.filled(count, Usage.new())) else 0)
+  expect sizes[1] - sizes[0] == 1024 * 24
 }
 
 test "four users are counted exactly, whatever their numbers" {
