@@ -24,6 +24,7 @@ type Entry {
   after_id: u32 = wall.id,
   before_kind: HolderKind = wall.kind,
   after_kind: HolderKind = wall.kind,
+  has_run: Bool = false,
 }
 
 type Change { holder: Holder, neighbor: Holder }
@@ -54,10 +55,11 @@ pub inline fn Neighbors.prefetch(self, holder: Holder) {
   @entries[Int(holder.kind)].prefetch(holder.id)
 }
 
-// Returns what's before a holder's run, and what's after it.
-pub inline fn Neighbors.around(edit self, holder: Holder) -> (Holder, Holder) {
+// Notes that a holder has given up its run, and returns what was before that and what was after it.
+pub inline fn Neighbors.vacate(edit self, holder: Holder) -> (Holder, Holder) {
   @settle()
-  entry = @entries[Int(holder.kind)][holder.id]
+  edit entry = @entries[Int(holder.kind)][holder.id]
+  if not replace(edit entry.has_run, false) { panic("a run is released only once") }
   (
     Holder { kind: entry.before_kind, id: entry.before_id },
     Holder { kind: entry.after_kind, id: entry.after_id },
@@ -80,6 +82,7 @@ fn Neighbors.settle(edit self) {
   for change in @waiting_before {
     edit entry = @entries[Int(change.holder.kind)][change.holder.id]
     (entry.before_kind, entry.before_id) = (change.neighbor.kind, change.neighbor.id)
+    entry.has_run = true
   }
 
   for change in @waiting_after {

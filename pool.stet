@@ -93,10 +93,11 @@ pub fn Pool.reserve(edit self, edit map: Neighbors, holder: Holder, lines: u32) 
   Run { ..run, lines }
 }
 
-// Frees a reserved run, and joins it to the free runs on either side.
+// Frees a reserved run, and joins it to the free runs on either side. It panics if the holder has
+// no run, since a second release would let two blocks have the same lines.
 pub fn Pool.release(edit self, edit map: Neighbors, holder: Holder, run: Run) {
+  (before, after) = map.vacate(holder)
   @used -= run.lines
-  (before, after) = map.around(holder)
   var joined = Record { run, before, after }
   if after.kind is :pool { joined = @join(joined, @unfile(after.id)) }
   if before.kind is :pool { joined = @join(@unfile(before.id), joined) }

@@ -1,4 +1,6 @@
 import random
+import sim
+import tasks
 
 // A pool with its map of neighbors. Each run is held by a lane of its own.
 type Node { pool: Pool, map: Neighbors = Neighbors.new() }
@@ -25,6 +27,18 @@ test "freed neighbors join up again, in whatever order they're freed" {
   }
 
   expect node.pool.used == 0 and node.reserve(30).run.start == 0
+}
+
+test "a run that's already free isn't released again, whatever is beside it" {
+  sim.allow_panics(1)
+  var node = Node.new(40)
+  runs = List.filled_by(4, _ => node.reserve(10))
+  for at in each([1], [1, 0], [1, 2], [0, 2, 1]) { node.release(runs[at]) }
+  expect tasks.isolated(() => {
+    var again = copy node
+    again.release(runs[1])
+    again.pool.used
+  }) fails tasks.StopReport { .. }
 }
 
 test "a hole is found by a request of exactly its length, and not by a longer one" {
