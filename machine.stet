@@ -40,7 +40,6 @@ pub type Machine {
 // No move away from a node does better than this, wherever it goes.
 pub data BestCase {
   use_savings: List<u16>,  // For one use by each worker.
-  round_saving: i32,       // For one round of forgotten uses.
   line_cost: u32,          // For copying one line.
 }
 
@@ -65,10 +64,7 @@ pub fn Machine.new(nodes: [Node]) -> Machine fails BadMachine {
 
   Machine {
     capacities: nodes.map(node => u32(node.size / line_size)),
-    best_cases: List.filled_by(
-      nodes.size,
-      from => find_best_case(costs, round_savings[from], from),
-    ),
+    best_cases: List.filled_by(nodes.size, from => find_best_case(costs, from)),
     least_round_savings: round_savings,
     costs,
   }
@@ -77,21 +73,21 @@ pub fn Machine.new(nodes: [Node]) -> Machine fails BadMachine {
 // What a worker on one node pays to use a line whose home is another, or the same.
 pub fn Machine.cost(self, worker: Int, home: Int) -> u16 { @costs[worker][home] }
 
-// The least that a move can save on one round of forgotten uses. It's negative if they could lose.
+// The least that a move can save on one round of forgotten uses. It's never positive, since a round
+// may stand for no uses at all.
 pub fn Machine.least_round_saving(self, from: Int, to: Int) -> i32 {
   @least_round_savings[from][to]
 }
 
 fn find_least_round_saving(costs: [List<u16>], from: Int, to: Int) -> i32 {
-  savings = costs.map(row => i32(row[from]) - i32(row[to]))
+  savings = costs.map(row => min(i32(row[from]) - i32(row[to]), 0))
   i32(sorted.smallest(savings, nodes_per_round, (a, b) => a < b).sum())
 }
 
-fn find_best_case(costs: [List<u16>], round_savings: [i32], from: Int) -> BestCase {
-  var best = BestCase { use_savings: [], round_saving: 0, line_cost: u32.max_value() }
+fn find_best_case(costs: [List<u16>], from: Int) -> BestCase {
+  var best = BestCase { use_savings: [], line_cost: u32.max_value() }
   for node, row in costs {
     best.use_savings.push(row[from] - (row.min() else panic("a machine has a node")))
-    best.round_saving = max(best.round_saving, round_savings[node])
     if node != from {
       best.line_cost = min(best.line_cost, u32(row[from]) + u32(row[node]))
     }

@@ -11,7 +11,7 @@ pub fn Plan.net_saving(self) -> Int { @saving - @copy_cost }
 // A quick test that rules out most blocks. If it's false, best_plan would find nothing.
 pub inline fn might_pay(machine: Machine, usage: Usage, home: Size, lines: u32) -> Bool {
   best = machine.best_cases[home]
-  var saving = Int(usage.forgotten_rounds) * best.round_saving
+  var saving = 0
   for at in 0..counters {
     saving += Int(usage.counts[at]) * best.use_savings[usage.nodes[at]]
   }
@@ -70,7 +70,7 @@ pub fn best_plan(
 // How much less the recorded uses would have cost at `to`. Forgotten uses are taken to be by the
 // nodes that the move suits least, so this is never more than exact counts would give.
 fn estimated_saving(machine: Machine, usage: Usage, from: Size, to: Size) -> Int {
-  var saving = Int(usage.forgotten_rounds) * machine.least_round_saving(from, to)
+  var saving = Int(usage.forgotten_rounds()) * machine.least_round_saving(from, to)
   for at in 0..counters {
     // An unused counter may name a node that the machine doesn't have.
     if usage.counts[at] == 0 { continue }

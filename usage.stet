@@ -3,25 +3,36 @@
 // This is the Misra-Gries summary. Four nodes have a counter each. When a fifth turns up, one use
 // by each of the five is forgotten, until the newcomer's uses run out or a counter is free. So the
 // counts are exact for up to four users, and a node with over a fifth of the uses has a counter.
+//
+// Numbers that outgrow their bits are kept in larger units, of 2 to the power of a *scale* uses.
+// What's rounded off is covered by another forgotten round, so the rounds bound all that's missing.
 
 pub const counters = 4
 
-// Each round of forgetting drops one use by each of this many different nodes.
+// Each round of forgetting drops at most one unit from each of this many different nodes.
 pub const nodes_per_round = counters + 1
+
+const rounds_limit = 1 << 26
+
+// At this scale the counters have lost track for good. They stay at 0, so the block never moves.
+const lost_scale = 63
 
 pub type Usage {
   pub readonly counts: [u32; counters] = [0; counters],
   pub readonly nodes: [u8; counters] = [0, 1, 2, 3],  // No node has two counters.
-  pub readonly forgotten_rounds: u32 = 0,
+  scale_and_rounds: u32 = 0,                          // The scale is in the top 6 bits.
 }
 
 pub fn Usage.new() -> Usage { Usage {} }
 
+pub fn Usage.forgotten_rounds(self) -> u32 { @scale_and_rounds % rounds_limit }
+
+fn Usage.scale(self) -> u32 { @scale_and_rounds / rounds_limit }
+
 pub fn Usage.is_idle(self) -> Bool { @all_bits() == 0 }
 
-// If a counter could overflow, this first halves everything, which keeps the nodes in proportion.
 pub inline fn Usage.record(edit self, node: u8, uses: Size) {
-  count = if uses <= u32.max_value() - @all_bits() { u32(uses) } else { @make_room_for(uses) }
+  count = if uses < rounds_limit - Int(@all_bits()) { u32(uses) } else { @to_units(node, uses) }
 
   // This finds the node's counter without a branch that would be hard to predict.
   var at = counters
@@ -37,41 +48,61 @@ pub inline fn Usage.record(edit self, node: u8, uses: Size) {
 
   rounds = min(count, u32(least / counters))
   for each in 0..counters { @counts[each] -= rounds }
-  @forgotten_rounds += rounds
+  @scale_and_rounds += rounds
   if count > rounds {
     @nodes[least % counters] = node
     @counts[least % counters] = count - rounds
   }
 }
 
-// Halves the counts and `uses` until they can be added, and returns what's left of `uses`.
-fn Usage.make_room_for(edit self, uses: Size) -> u32 {
-  var scaled = uses
-  while scaled > u32.max_value() - @largest() {
-    decreases scaled
+// Makes the units large enough for a report to fit, and returns its whole units.
+fn Usage.to_units(edit self, node: u8, uses: Size) -> u32 {
+  while @scale() < lost_scale and not @has_room_for(node, uses >> @scale()) {
+    decreases lost_scale - Int(@scale())
 
-    @halve()
-    scaled /= 2
+    @double_units()
   }
 
-  u32(scaled)
+  if @scale() == lost_scale { return 0 }
+  count = uses >> @scale()
+  if count << @scale() != uses { @scale_and_rounds += 1 }
+  u32(count)
+}
+
+// This leaves room for one more round, in case the report has to be rounded down.
+fn Usage.has_room_for(self, node: u8, count: Size) -> Bool {
+  var least = u32.max_value(), largest: u32 = 0
+  for each in @counts { (least, largest) = (min(least, each), max(largest, each)) }
+  rounds = if @nodes.has(node) { 0 } else { min(count, least) }
+  count + largest <= u32.max_value() and @forgotten_rounds() + rounds + 1 < rounds_limit
+}
+
+fn Usage.double_units(edit self) {
+  scale = @scale() + 1
+  if scale == lost_scale {
+    @counts = [0; counters]
+    @scale_and_rounds = scale * rounds_limit
+    return
+  }
+
+  for at in 0..counters { @counts[at] /= 2 }
+  @scale_and_rounds = scale * rounds_limit + @forgotten_rounds() / 2 + 1
 }
 
 // Makes the uses so far count for half as much as those to come.
 pub fn Usage.halve(edit self) {
+  if @scale() > 0 {
+    if @scale() < lost_scale { @scale_and_rounds -= rounds_limit }
+    return
+  }
+
   for at in 0..counters { @counts[at] /= 2 }
-  @forgotten_rounds /= 2
+  @scale_and_rounds /= 2
 }
 
-fn Usage.largest(self) -> u32 {
-  var largest = @forgotten_rounds
-  for count in @counts { largest = max(largest, count) }
-  largest
-}
-
-// This is at least the largest count, and quicker to find.
+// This is at least the largest count, and quicker to find. It's under rounds_limit only at scale 0.
 fn Usage.all_bits(self) -> u32 {
-  var bits = @forgotten_rounds
+  var bits = @scale_and_rounds
   for count in @counts { bits |= count }
   bits
 }

@@ -13,7 +13,7 @@ test "four users are counted exactly, whatever their numbers" {
   var usage = Usage.new()
   for node in [200, 3, 255, 0, 3, 200] { usage.record(u8(node), 5) }
   expect [200, 3, 255, 0].map(node => usage.count_for(node)) == [10, 10, 5, 5]
-  expect usage.forgotten_rounds == 0
+  expect usage.forgotten_rounds() == 0
 }
 
 type Worker = u8 where it < 9
@@ -28,11 +28,11 @@ test "every use is counted or in a forgotten round, and no node loses more than 
   }
 
   for node, uses in exact {
-    expect 0 <= uses - usage.count_for(node) <= usage.forgotten_rounds
+    expect 0 <= uses - usage.count_for(node) <= usage.forgotten_rounds()
   }
 
   counted = usage.counts.sum(count => Int(count))
-  expect counted + Int(usage.forgotten_rounds) * nodes_per_round == exact.sum()
+  expect counted + Int(usage.forgotten_rounds()) * nodes_per_round == exact.sum()
 }
 
 test "a report too large to count keeps the nodes in proportion" {
@@ -47,6 +47,23 @@ test "no reports overflow a counter, and halving ends in an idle block" (
 ) {
   var usage = Usage.new()
   for (node, uses) in reports { usage.record(node, uses) }
-  for _ in 0..32 { usage.halve() }
+  for _ in 0..32 + usage.scale() { usage.halve() }
   expect usage.is_idle()
+}
+
+test "four users are counted exactly up to 32 bits" {
+  var usage = Usage.new()
+  for node in [9, 8, 7, 6, 9, 8, 7, 6] { usage.record(u8(node), 1 << 30) }
+  usage.record(9, (1 << 31) - 1)
+  expect usage.count_for(9) == u32.max_value() and usage.scale_and_rounds == 0
+}
+
+test "counters that have lost track stay at 0" {
+  var usage = Usage { counts: [7, 0, 0, 0], scale_and_rounds: lost_scale * rounds_limit - 1 }
+  (node, uses) = (u8(each(0, 9)), each(1, 1 << 56))
+  for _ in 0..100 {
+    usage.record(node, uses)
+    expect usage.counts == [0; 4] and usage.forgotten_rounds() == 0
+    usage.halve()
+  }
 }

@@ -67,27 +67,41 @@ fn PlainPool.release(edit self, address: Int) {
 
 data Counter { node: Int, count: Int }
 
+// Counts and rounds are in units of `unit` uses. These tests are too short for them to lose track.
 type Counts {
   counters: List<Counter> = List.filled_by(4, node => Counter { node, count: 0 }),
   rounds: Int = 0,
+  unit: Int = 1,
 }
 
 fn Counts.halve(edit self) {
+  if @unit > 1 {
+    @unit /= 2
+    return
+  }
+
   for edit counter in @counters { counter.count /= 2 }
   @rounds /= 2
 }
 
 fn Counts.record(edit self, node: Int, uses: Int) {
-  if @rounds + uses >= 1 << 32 or @counters.any(counter => counter.count + uses >= 1 << 32) {
-    @halve()
-    @record(node, uses / 2)
-  } else if @counters.find_where(counter => counter.node == node) is some(at) {
-    @counters[at].count += uses
-  } else if @counters.find_min_by(counter => counter.count) is some(least) {
-    rounds = min(uses, @counters[least].count)
-    @rounds += rounds
+  count = uses / @unit
+  own = @counters.find_where(counter => counter.node == node)
+  least = @counters.find_min_by(counter => counter.count) else panic("there are counters")
+  rounds = if own is none { min(count, @counters[least].count) } else { 0 }
+  if @rounds + rounds + 1 >= 1 << 26 or @counters.any(counter => counter.count + count >= 1 << 32) {
+    for edit counter in @counters { counter.count /= 2 }
+    (@rounds, @unit) = (@rounds / 2 + 1, @unit * 2)
+    @record(node, uses)
+    return
+  }
+
+  @rounds += rounds + Int(uses % @unit != 0)
+  if own is some(at) {
+    @counters[at].count += count
+  } else {
     for edit counter in @counters { counter.count -= rounds }
-    if uses > rounds { @counters[least] = Counter { node, count: uses - rounds } }
+    if count > rounds { @counters[least] = Counter { node, count: count - rounds } }
   }
 }
 
@@ -167,7 +181,7 @@ fn PlainAllocator.worthwhile_moves(self, block: Block, nodes: [Int]) -> List<Mov
   from = block.lanes[0].node
   options = nodes.map(to => {
     savings = @costs.map(row => row[from] - row[to])
-    saving = block.counts.rounds * savings[..].sorted().first_items(5).sum()
+    saving = block.counts.rounds * savings.filter(one => one < 0).sorted().first_items(5).sum()
       + block.counts.counters.filter(one => one.count > 0).sum(one => one.count * savings[one.node])
 
     copy_cost = line_count(block.bytes.size) * (@costs[to][from] + @costs[to][to])
@@ -289,7 +303,7 @@ fn Pair.use_block(edit self, slot: Int) {
       worker = @rng.below(@plain.pools.size)
       uses = if @rng.below(20) == 0 { 1 << @rng.below(40) } else { @rng.below(4) * @unit / 16 }
       @real.report_use(block.handle, worker, uses)
-      block.counts.record(worker, uses)
+      if uses > 0 { block.counts.record(worker, uses) }
     }
   }
 }

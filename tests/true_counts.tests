@@ -1,0 +1,69 @@
+// Judges each move by true counts (rule 7). Those have a counter of any size for every node, forget
+// nothing, and are only halved by a rebalance.
+
+import nearmem { Allocator, Handle, Move, Node }
+import random
+
+// One block of one line, which starts on node 0, on a machine where every node has room for it.
+type Watched { memory: Allocator, block: Handle, costs: List<List<Int>>, uses: List<i128> }
+
+fn Watched.new(costs: [List<Int>]) -> Watched {
+  var memory = Allocator.new(costs.map(row => Node { size: 64, costs: row }))
+  block = memory.allocate_preferred(64, 0)
+  Watched { memory, block, costs, uses: List.filled(costs.size, i128(0)) }
+}
+
+fn flat(count: Size) -> List<List<Int>> {
+  List.filled_by(count, worker => List.filled_by(count, home => 10 + 10 * Int(home != worker)))
+}
+
+fn Watched.report(edit self, worker: Int, uses: Size) {
+  @memory.report_use(@block, worker, uses)
+  @uses[worker] += uses
+}
+
+fn Watched.true_saving(self, move: Move) -> i128 {
+  var saving = i128(0)
+  for worker, row in @costs { saving += @uses[worker] * (row[move.from] - row[move.to]) }
+  saving
+}
+
+// Returns the node that the block moved to.
+fn Watched.rebalance(edit self) -> Int? {
+  moves = @memory.rebalance()
+  for move in moves { expect move.copy_cost < move.saving <= @true_saving(move) }
+  for edit uses in @uses { uses /= 2 }
+  moves.first()?.to
+}
+
+test "a report past 32 bits isn't outweighed by smaller ones that come after it" {
+  var watched = Watched.new(flat(2))
+  watched.report(0, 1 << 40)
+  watched.report(1, (1 << 31) - 1)
+  watched.report(1, 1000)
+  expect watched.rebalance() is none
+}
+
+test "a block with more than 32 bits of uses still follows its main user" {
+  var watched = Watched.new(flat(8))
+  for worker in 0..8 { watched.report(worker, 1 << 38) }
+  watched.report(5, each(1 << 42, 1 << 56))
+  for _ in 0..1000 { watched.report(0, 1) }
+  expect watched.rebalance() == 5
+}
+
+test "small reports at home aren't lost among large ones" {
+  var watched = Watched.new(flat(2))
+  watched.report(0, 1 << 40)
+  watched.report(1, (1 << 40) + 2048)
+  for _ in 0..3000 { watched.report(0, 1) }
+  expect watched.rebalance() is none
+}
+
+test "no move is a bad one, however large the reports are" (seed: u32) {
+  var rng = random.new(seed), watched = Watched.new(flat(2 + rng.below(3)))
+  for _ in 0..200 {
+    watched.report(rng.below(watched.uses.size), rng.below(1 << rng.below(57)))
+    if rng.below(4) == 0 { _ = watched.rebalance() }
+  }
+}
