@@ -40,6 +40,8 @@ SPEC.md is a brief, so these were decided here. Each could go the other way.
 - Nodes aren't compacted, so one can have enough free bytes and still no room.
 - Uses of a bound or striped block are accepted, and ignored.
 - A block keeps its counts when it moves.
+- A halving rounds each node's count down, but rounds forgotten uses up, and only drops the last of
+  them when no counter is odd.
 - If a report could take a count past 32 bits, or the forgotten rounds past 26, the block is counted
   in larger units until rebalances have halved it back. Its savings are then understated, and what's
   rounded off a report counts against a move. After some two billion such reports in a short time,

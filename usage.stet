@@ -96,8 +96,20 @@ pub fn Usage.halve(edit self) {
     return
   }
 
-  for at in 0..counters { @counts[at] /= 2 }
-  @scale_and_rounds /= 2
+  var bits: u32 = 0
+  for at in 0..counters {
+    bits |= @counts[at]
+    @counts[at] /= 2
+  }
+
+  @scale_and_rounds = halved_rounds(@scale_and_rounds, has_odd_count: bits & 1 == 1)
+}
+
+// Plain halving would leave too few rounds. The half use that an odd counter drops can make a whole
+// one with a forgotten half, and so can halves of the same node's from different rounds.
+fn halved_rounds(rounds: u32, has_odd_count: Bool) -> u32 {
+  if rounds > 0 and has_odd_count { return rounds / 2 + 1 }
+  if rounds > 1 { (rounds + 1) / 2 } else { 0 }
 }
 
 // This is at least the largest count, and quicker to find. It's under rounds_limit only at scale 0.

@@ -47,7 +47,7 @@ test "no reports overflow a counter, and halving ends in an idle block" (
 ) {
   var usage = Usage.new()
   for (node, uses) in reports { usage.record(node, uses) }
-  for _ in 0..32 + usage.scale() { usage.halve() }
+  for _ in 0..34 + usage.scale() { usage.halve() }
   expect usage.is_idle()
 }
 

@@ -80,8 +80,13 @@ fn Counts.halve(edit self) {
     return
   }
 
+  is_odd = @counters.any(counter => counter.count % 2 == 1)
   for edit counter in @counters { counter.count /= 2 }
-  @rounds /= 2
+  if @rounds > 0 and is_odd {
+    @rounds = @rounds / 2 + 1
+  } else {
+    @rounds = if @rounds == 1 { 0 } else { @rounds.ceil_div(2) }
+  }
 }
 
 fn Counts.record(edit self, node: Int, uses: Int) {

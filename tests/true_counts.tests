@@ -67,3 +67,28 @@ test "no move is a bad one, however large the reports are" (seed: u32) {
     if rng.below(4) == 0 { _ = watched.rebalance() }
   }
 }
+
+test "uses that were forgotten still count against a move after a halving" {
+  var watched = Watched.new(flat(6))
+  for worker in [0, 2, 3, 4, 5] { watched.report(worker, 1) }
+  watched.report(0, 1)
+  expect watched.rebalance() is none
+
+  // Node 0 still has one use, so these four save exactly what the copy costs.
+  watched.report(1, 4)
+  expect watched.rebalance() is none
+}
+
+// Most reports are small, so that rounding matters, and many moves are close calls.
+test "no move is a bad one, however many nodes share the block" (seed: u32) {
+  var rng = random.new(seed)
+  (count, step) = (5 + rng.below(8), [1, 21_845][rng.below(2)])
+  var watched =
+    Watched.new(List.filled_by(count, _ => List.filled_by(count, _ => step * rng.below(4))))
+
+  most_bits = [2, 3, 28, 34, 57][rng.below(5)]
+  for _ in 0..400 {
+    watched.report(rng.below(count), 1 + rng.below(1 << rng.below(most_bits)))
+    if rng.below(8) == 0 { _ = watched.rebalance() }
+  }
+}
