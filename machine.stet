@@ -36,11 +36,26 @@ pub type Machine {
   least_round_savings: List<List<i32>>,
   pub readonly best_cases: List<BestCase>,  // For each node that a block might leave.
 }
+  claim @costs.size == @capacities.size and every row in @costs { row.size == @costs.size }
+  claim @least_round_savings.size == @costs.size and every row in @least_round_savings {
+    row.size == @costs.size and every saving in row { saving <= 0 }
+  }
+  claim @best_cases.size == @costs.size
+    and every from, best in @best_cases { is_best_case(best, @costs, from) }
 
 // No move away from a node does better than this, wherever it goes.
 pub data BestCase {
   use_savings: List<u16>,  // For one use by each worker.
   line_cost: u32,          // For copying one line.
+}
+
+pub spec fn is_best_case(best: BestCase, costs: [List<u16>], from: Int) -> Bool {
+  best.use_savings.size >= costs.size and every worker, row in costs {
+    0 <= from < row.size
+      and worker < row.size
+      and (every cost in row { row[from] - cost <= best.use_savings[worker] })
+      and (worker == from or best.line_cost <= row[from] + row[worker])
+  }
 }
 
 pub fn Machine.new(nodes: [Node]) -> Machine fails BadMachine {
@@ -80,11 +95,19 @@ pub fn Machine.least_round_saving(self, from: Int, to: Int) -> i32 {
 }
 
 fn find_least_round_saving(costs: [List<u16>], from: Int, to: Int) -> i32 {
-  savings = costs.map(row => min(i32(row[from]) - i32(row[to]), 0))
-  i32(sorted.smallest(savings, nodes_per_round, (a, b) => a < b).sum())
+  claim result <= 0
+
+  savings = costs.map(row => i32(row[from]) - i32(row[to]))
+
+  // This adds up the worst five that are losses, in a form that's a safe bound for any cutoff.
+  worst = sorted.smallest(savings, nodes_per_round, (a, b) => a < b)
+  cutoff = Int(min(worst.get(nodes_per_round - 1) else 0, 0))
+  i32(nodes_per_round * cutoff + savings.sum(saving => min(saving - cutoff, 0)))
 }
 
 fn find_best_case(costs: [List<u16>], from: Int) -> BestCase {
+  claim is_best_case(result, costs, from)
+
   var best = BestCase { use_savings: [], line_cost: u32.max_value() }
   for node, row in costs {
     best.use_savings.push(row[from] - (row.min() else panic("a machine has a node")))

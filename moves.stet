@@ -10,6 +10,13 @@ pub fn Plan.net_saving(self) -> Int { @saving - @copy_cost }
 
 // A quick test that rules out most blocks. If it's false, best_plan would find nothing.
 pub inline fn might_pay(machine: Machine, usage: Usage, home: Size, lines: u32) -> Bool {
+  claim if not result {
+    every to in 0..machine.capacities.size {
+      to == home
+        or estimated_saving(machine, usage, home, to) <= copy_cost(machine, lines, home, to)
+    }
+  }
+
   best = machine.best_cases[home]
   var saving = 0
   for at in 0..counters {
@@ -69,7 +76,7 @@ pub fn best_plan(
 
 // How much less the recorded uses would have cost at `to`. Forgotten uses are taken to be by the
 // nodes that the move suits least, so this is never more than exact counts would give.
-fn estimated_saving(machine: Machine, usage: Usage, from: Size, to: Size) -> Int {
+pub fn estimated_saving(machine: Machine, usage: Usage, from: Size, to: Size) -> Int {
   var saving = Int(usage.forgotten_rounds()) * machine.least_round_saving(from, to)
   for at in 0..counters {
     // An unused counter may name a node that the machine doesn't have.
@@ -83,6 +90,6 @@ fn estimated_saving(machine: Machine, usage: Usage, from: Size, to: Size) -> Int
 }
 
 // A worker at the new home reads each line from the old one, and writes it locally.
-fn copy_cost(machine: Machine, lines: u32, from: Size, to: Size) -> Int {
+pub fn copy_cost(machine: Machine, lines: u32, from: Size, to: Size) -> Int {
   Int(lines) * (Int(machine.cost(to, from)) + Int(machine.cost(to, to)))
 }

@@ -274,6 +274,15 @@ fn plan_for(
   counts: Usage,
   is_open: fn(Pool) -> Bool,
 ) -> Plan? {
+  // The quick test and the search together overlook no better move.
+  claim every to in 0..min(pools.size, costs.capacities.size) {
+    if record.kind is :movable and to != record.node and is_open(pools[to]) {
+      moves.estimated_saving(costs, counts, record.node, to)
+          - moves.copy_cost(costs, record.lines, record.node, to)
+        <= if result is some(plan) { plan.saving - plan.copy_cost } else { 0 }
+    }
+  }
+
   if record.kind is not :movable { return none }
   if not moves.might_pay(costs, counts, record.node, record.lines) { return none }
   moves.best_plan(costs, pools, counts, record.node, record.lines, is_open)
