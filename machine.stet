@@ -1,7 +1,7 @@
 // Describes the simulated machine: how much memory each node has, and what it costs to reach.
 
 import sorted
-import ./usage { counters, nodes_per_round }
+import ./usage { counters, is_round_bound, nodes_per_round, round_bound }
 
 // Memory is handed out, and costs are counted, in cache lines of this many bytes.
 pub const line_size = 64
@@ -40,6 +40,9 @@ pub type Machine {
   claim @least_round_savings.size == @costs.size and every row in @least_round_savings {
     row.size == @costs.size and every saving in row { saving <= 0 }
   }
+  claim every from, row in @least_round_savings {
+    every to, saving in row { is_round_bound(saving, savings_of(@costs, from, to)) }
+  }
   claim @best_cases.size == @costs.size
     and every from, best in @best_cases { is_best_case(best, @costs, from) }
 
@@ -47,6 +50,13 @@ pub type Machine {
 pub data BestCase {
   use_savings: List<u16>,  // For one use by each worker.
   line_cost: u32,          // For copying one line.
+}
+
+// What a move saves on one use by each worker.
+pub spec fn Machine.savings(self, from: Int, to: Int) -> [Int] { savings_of(@costs, from, to) }
+
+spec fn savings_of(costs: [List<u16>], from: Int, to: Int) -> [Int] {
+  costs.map(row => Int(row.get(from) else 0) - Int(row.get(to) else 0))
 }
 
 pub spec fn is_best_case(best: BestCase, costs: [List<u16>], from: Int) -> Bool {
@@ -91,17 +101,22 @@ pub fn Machine.cost(self, worker: Int, home: Int) -> u16 { @costs[worker][home] 
 // The least that a move can save on one round of forgotten uses. It's never positive, since a round
 // may stand for no uses at all.
 pub fn Machine.least_round_saving(self, from: Int, to: Int) -> i32 {
+  claim result <= 0 and is_round_bound(result, @savings(from, to))
+
   @least_round_savings[from][to]
 }
 
 fn find_least_round_saving(costs: [List<u16>], from: Int, to: Int) -> i32 {
-  claim result <= 0
+  claim result <= 0 and is_round_bound(result, savings_of(costs, from, to))
 
   savings = costs.map(row => i32(row[from]) - i32(row[to]))
 
   // This adds up the worst five that are losses, in a form that's a safe bound for any cutoff.
   worst = sorted.smallest(savings, nodes_per_round, (a, b) => a < b)
   cutoff = Int(min(worst.get(nodes_per_round - 1) else 0, 0))
+  prove savings.map(saving => Int(saving)) == savings_of(costs, from, to)
+  prove round_bound(savings_of(costs, from, to), cutoff)
+    == nodes_per_round * cutoff + savings.sum(saving => min(saving - cutoff, 0))
   i32(nodes_per_round * cutoff + savings.sum(saving => min(saving - cutoff, 0)))
 }
 

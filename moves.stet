@@ -2,7 +2,7 @@
 
 import ./machine { Machine }
 import ./pool { Pool }
-import ./usage { Usage, counters }
+import ./usage { TrueCounts, Usage, counters, estimate_is_safe }
 
 pub data Plan { to: Size, saving: Int, copy_cost: Int }
 
@@ -45,6 +45,15 @@ pub fn best_plan(
       and plan.copy_cost == lines * (machine.cost(plan.to, home) + machine.cost(plan.to, plan.to))
   }
 
+  // What the counters forgot never makes a move look better than it is.
+  claim if result is some(plan) {
+    every truth: TrueCounts {
+      if truth.uses.size == machine.capacities.size and usage.covers(truth) {
+        plan.saving <= truth.saving(machine.savings(home, plan.to))
+      }
+    }
+  }
+
   // No better move is overlooked.
   claim every to in 0..pools.size {
     if to != home and is_open(pools[to]) {
@@ -77,6 +86,15 @@ pub fn best_plan(
 // How much less the recorded uses would have cost at `to`. Forgotten uses are taken to be by the
 // nodes that the move suits least, so this is never more than exact counts would give.
 pub fn estimated_saving(machine: Machine, usage: Usage, from: Size, to: Size) -> Int {
+  claim result == usage.estimate(machine.savings(from, to), machine.least_round_saving(from, to))
+  claim every truth: TrueCounts {
+    if result > 0 and truth.uses.size == machine.capacities.size and usage.covers(truth) {
+      result <= truth.saving(machine.savings(from, to))
+    }
+  } by {
+    estimate_is_safe(usage, truth, machine.savings(from, to), machine.least_round_saving(from, to))
+  }
+
   var saving = Int(usage.forgotten_rounds()) * machine.least_round_saving(from, to)
   for at in 0..counters {
     // An unused counter may name a node that the machine doesn't have.

@@ -7,6 +7,10 @@
 // Numbers that outgrow their bits are kept in larger units, of 2 to the power of a *scale* uses.
 // What's rounded off is covered by another forgotten round, so the rounds bound all that's missing.
 
+part proofs/usage
+
+import arrays
+
 pub const counters = 4
 
 // Each round of forgetting drops at most one unit from each of this many different nodes.
@@ -19,11 +23,21 @@ const lost_scale = 63
 
 pub type Usage {
   pub readonly counts: [u32; counters] = [0; counters],
-  pub readonly nodes: [u8; counters] = [0, 1, 2, 3],  // No node has two counters.
-  scale_and_rounds: u32 = 0,                          // The scale is in the top 6 bits.
+  pub readonly nodes: [u8; counters] = [0, 1, 2, 3],
+  scale_and_rounds: u32 = 0,  // The scale is in the top 6 bits.
 }
+  // No node has two counters.
+  claim every j in 0..counters {
+    every i in 0..j { @nodes[i] != @nodes[j] }
+  }
 
-pub fn Usage.new() -> Usage { Usage {} }
+pub fn Usage.new() -> Usage {
+  claim every truth: TrueCounts {
+    if every uses in truth.uses { uses == 0 } { result.covers(truth) }
+  }
+
+  Usage {}
+}
 
 pub fn Usage.forgotten_rounds(self) -> u32 { @scale_and_rounds % rounds_limit }
 
@@ -32,7 +46,24 @@ fn Usage.scale(self) -> u32 { @scale_and_rounds / rounds_limit }
 pub fn Usage.is_idle(self) -> Bool { @all_bits() == 0 }
 
 pub inline fn Usage.record(edit self, node: u8, uses: Size) {
+  claim every truth: TrueCounts {
+    if node < truth.uses.size and (old self).covers(truth) { @covers(truth.plus(node, uses)) }
+  }
+
   count = if uses < rounds_limit - Int(@all_bits()) { u32(uses) } else { @to_units(node, uses) }
+  @add(node, count)
+}
+
+inline fn Usage.add(edit self, node: u8, count: u32) {
+  proved require @scale() < lost_scale or count == 0
+  proved require @forgotten_rounds() + @rounds_for(node, count) < rounds_limit
+
+  claim @scale() == (old self).scale()
+  claim every truth: TrueCounts {
+    if node < truth.uses.size and (old self).covers(truth) {
+      @covers(truth.plus(node, count * @unit()))
+    }
+  }
 
   // This finds the node's counter without a branch that would be hard to predict.
   var at = counters
@@ -57,7 +88,19 @@ pub inline fn Usage.record(edit self, node: u8, uses: Size) {
 
 // Makes the units large enough for a report to fit, and returns its whole units.
 fn Usage.to_units(edit self, node: u8, uses: Size) -> u32 {
+  claim @scale() < lost_scale or result == 0
+  claim @forgotten_rounds() + @rounds_for(node, result) < rounds_limit
+  claim every truth: TrueCounts {
+    if node < truth.uses.size and (old self).covers(truth) {
+      @covers(truth.plus(node, uses - result * @unit()))
+    }
+  }
+
   while @scale() < lost_scale and not @has_room_for(node, uses >> @scale()) {
+    invariant every truth: TrueCounts {
+      if (old self).covers(truth) { @covers(truth) }
+    }
+
     decreases lost_scale - Int(@scale())
 
     @double_units()
@@ -71,6 +114,10 @@ fn Usage.to_units(edit self, node: u8, uses: Size) -> u32 {
 
 // This leaves room for one more round, in case the report has to be rounded down.
 fn Usage.has_room_for(self, node: u8, count: Size) -> Bool {
+  claim if result {
+    @forgotten_rounds() + @rounds_for(node, count) + 1 < rounds_limit
+  }
+
   var least = u32.max_value(), largest: u32 = 0
   for each in @counts { (least, largest) = (min(least, each), max(largest, each)) }
   rounds = if @nodes.has(node) { 0 } else { min(count, least) }
@@ -78,6 +125,15 @@ fn Usage.has_room_for(self, node: u8, count: Size) -> Bool {
 }
 
 fn Usage.double_units(edit self) {
+  require @scale() < lost_scale
+
+  claim @scale() == (old self).scale() + 1
+  claim every truth: TrueCounts {
+    if (old self).covers(truth) { @covers(truth) }
+  } by {
+    if not @has_lost_track() { larger_units_cover(old self, self, truth) }
+  }
+
   scale = @scale() + 1
   if scale == lost_scale {
     @counts = [0; counters]
@@ -85,24 +141,30 @@ fn Usage.double_units(edit self) {
     return
   }
 
-  for at in 0..counters { @counts[at] /= 2 }
+  @counts = arrays.map(@counts, count => count / 2)
   @scale_and_rounds = scale * rounds_limit + @forgotten_rounds() / 2 + 1
 }
 
 // Makes the uses so far count for half as much as those to come.
 pub fn Usage.halve(edit self) {
+  claim every truth: TrueCounts {
+    if (old self).covers(truth) { @covers(truth.halved()) }
+  } by {
+    if (old self).scale() == 0 { halves_cover(old self, self, truth) }
+    if 0 < (old self).scale() < lost_scale { smaller_units_cover(old self, self, truth) }
+  }
+
   if @scale() > 0 {
     if @scale() < lost_scale { @scale_and_rounds -= rounds_limit }
     return
   }
 
-  var bits: u32 = 0
-  for at in 0..counters {
-    bits |= @counts[at]
-    @counts[at] /= 2
-  }
+  @scale_and_rounds = halved_rounds(@scale_and_rounds, has_odd_count: @odd_counts() > 0)
+  @counts = arrays.map(@counts, count => count / 2)
+}
 
-  @scale_and_rounds = halved_rounds(@scale_and_rounds, has_odd_count: bits & 1 == 1)
+fn Usage.odd_counts(self) -> u32 {
+  @counts[0] % 2 + @counts[1] % 2 + @counts[2] % 2 + @counts[3] % 2
 }
 
 // Plain halving would leave too few rounds. The half use that an odd counter drops can make a whole
@@ -114,7 +176,86 @@ fn halved_rounds(rounds: u32, has_odd_count: Bool) -> u32 {
 
 // This is at least the largest count, and quicker to find. It's under rounds_limit only at scale 0.
 fn Usage.all_bits(self) -> u32 {
+  claim result >= @scale_and_rounds
+
   var bits = @scale_and_rounds
   for count in @counts { bits |= count }
   bits
+}
+
+// What counters of any size would say, with one for each of the machine's nodes.
+pub spec data TrueCounts { uses: List<Int> }
+
+pub spec fn TrueCounts.plus(self, node: Int, uses: Int) -> TrueCounts {
+  require 0 <= node < @uses.size
+
+  TrueCounts { uses: @uses.with_item_at(node, @uses[node] + uses) }
+}
+
+pub spec fn TrueCounts.halved(self) -> TrueCounts {
+  TrueCounts { uses: @uses.map(uses => uses / 2) }
+}
+
+// Nothing is counted that didn't happen, and the rounds allow for all that isn't counted.
+pub spec fn Usage.covers(self, truth: TrueCounts) -> Bool {
+  if @has_lost_track() { return @forgotten_rounds() == 0 and @total() == 0 }
+  (every at in 0..counters { @counts[at] == 0 or @nodes[at] < truth.uses.size })
+    and (every node, uses in truth.uses {
+      0 <= uses - @count_for(node) * @unit() <= @forgotten_rounds() * @unit()
+    })
+    and truth.uses.sum() - @total() * @unit() <= nodes_per_round * @forgotten_rounds() * @unit()
+}
+
+// What a move saves on these uses, if it saves `savings[node]` on each one by a node.
+pub spec fn TrueCounts.saving(self, savings: [Int]) -> Int { @saving_below(savings, @uses.size) }
+
+spec fn TrueCounts.saving_below(self, savings: [Int], end: Int) -> Int {
+  if end <= 0 { return 0 }
+  @saving_below(savings, end - 1) + (@uses.get(end - 1) else 0) * (savings.get(end - 1) else 0)
+}
+
+// No round of forgotten uses saves less than `bound`, whichever nodes it's of.
+pub spec fn is_round_bound(bound: Int, savings: [Int]) -> Bool {
+  any cutoff: Int { cutoff <= 0 and bound == round_bound(savings, cutoff) }
+}
+
+pub spec fn round_bound(savings: [Int], cutoff: Int) -> Int {
+  nodes_per_round * cutoff + savings.sum(saving => min(saving - cutoff, 0))
+}
+
+pub spec fn Usage.counted_saving(self, at: Int, savings: [Int]) -> Int {
+  require 0 <= at < counters
+
+  @counts[at] * (savings.get(@nodes[at]) else 0)
+}
+
+pub spec fn Usage.estimate(self, savings: [Int], round_saving: Int) -> Int {
+  @forgotten_rounds() * round_saving
+    + @counted_saving(0, savings)
+    + @counted_saving(1, savings)
+    + @counted_saving(2, savings)
+    + @counted_saving(3, savings)
+}
+
+pub spec fn Usage.has_lost_track(self) -> Bool { @scale() == lost_scale }
+
+pub spec fn Usage.unit(self) -> Int {
+  claim result >= 1
+
+  1 << @scale()
+}
+
+pub spec fn Usage.total(self) -> Int { Int(@counts[0]) + @counts[1] + @counts[2] + @counts[3] }
+
+pub spec fn Usage.count_for(self, node: Int) -> Int {
+  if @nodes[0] == node { return @counts[0] }
+  if @nodes[1] == node { return @counts[1] }
+  if @nodes[2] == node { return @counts[2] }
+  if @nodes[3] == node { @counts[3] } else { 0 }
+}
+
+// The rounds that a report adds.
+spec fn Usage.rounds_for(self, node: u8, count: Int) -> Int {
+  if @nodes.has(node) { return 0 }
+  min(count, min(min(@counts[0], @counts[1]), min(@counts[2], @counts[3])))
 }

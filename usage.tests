@@ -1,6 +1,6 @@
 import bytes
 
-fn Usage.count_for(self, node: Int) -> Int {
+fn Usage.counted(self, node: Int) -> Int {
   if @nodes.find(u8(node)) is some(at) { @counts[at] } else { 0 }
 }
 
@@ -12,7 +12,7 @@ test "a block's counters take 24 bytes" {
 test "four users are counted exactly, whatever their numbers" {
   var usage = Usage.new()
   for node in [200, 3, 255, 0, 3, 200] { usage.record(u8(node), 5) }
-  expect [200, 3, 255, 0].map(node => usage.count_for(node)) == [10, 10, 5, 5]
+  expect [200, 3, 255, 0].map(node => usage.counted(node)) == [10, 10, 5, 5]
   expect usage.forgotten_rounds() == 0
 }
 
@@ -28,7 +28,7 @@ test "every use is counted or in a forgotten round, and no node loses more than 
   }
 
   for node, uses in exact {
-    expect 0 <= uses - usage.count_for(node) <= usage.forgotten_rounds()
+    expect 0 <= uses - usage.counted(node) <= usage.forgotten_rounds()
   }
 
   counted = usage.counts.sum(count => Int(count))
@@ -39,7 +39,7 @@ test "a report too large to count keeps the nodes in proportion" {
   var usage = Usage.new()
   usage.record(1, 1 << 31)
   usage.record(2, 1 << 40)
-  expect usage.count_for(2) == 1 << 31 and usage.count_for(1) == 1 << 22
+  expect usage.counted(2) == 1 << 31 and usage.counted(1) == 1 << 22
 }
 
 test "no reports overflow a counter, and halving ends in an idle block" (
@@ -55,7 +55,7 @@ test "four users are counted exactly up to 32 bits" {
   var usage = Usage.new()
   for node in [9, 8, 7, 6, 9, 8, 7, 6] { usage.record(u8(node), 1 << 30) }
   usage.record(9, (1 << 31) - 1)
-  expect usage.count_for(9) == u32.max_value() and usage.scale_and_rounds == 0
+  expect usage.counted(9) == u32.max_value() and usage.scale_and_rounds == 0
 }
 
 test "counters that have lost track stay at 0" {
