@@ -77,6 +77,16 @@ pub type Allocator {
   claim every pub method except [free] {
     every handle: Handle { @keeps(old self, handle) }
   }
+  // A freed handle stays dead.
+  claim every pub method {
+    every handle: Handle {
+      if (old self).was_freed(handle) { @was_freed(handle) }
+    }
+  }
+  // A call that's refused changes nothing.
+  claim every pub method except [rebalance] {
+    if fails { identical(self, old self) }
+  }
 
 pub fn Allocator.new(nodes: [Node]) -> Allocator fails BadMachine {
   checked = Machine.new(nodes)
@@ -142,7 +152,9 @@ pub fn Allocator.allocate_striped(
 }
 
 pub fn Allocator.free(edit self, handle: Handle) fails Refusal {
+  claim if (old self).was_freed(handle) { fails :stale_handle }
   claim @live_size(handle) is none
+  claim if succeeds { @was_freed(handle) }
   claim every other: Handle { other == handle or @keeps(old self, other) }
 
   @prefetch(handle.slot)
@@ -164,6 +176,8 @@ pub fn Allocator.free(edit self, handle: Handle) fails Refusal {
 // Records that a worker on node `worker` made `uses` accesses to a block, each of one line. That
 // has no effect on a bound or striped block, which can't move.
 pub fn Allocator.report_use(edit self, handle: Handle, worker: Int, uses: Size = 1) fails Refusal {
+  claim if (old self).was_freed(handle) { fails :stale_handle }
+
   slot = @live_slot(handle)
   node = @checked_node(worker)
   @ledger.record(slot, node, uses)
@@ -202,6 +216,8 @@ pub fn Allocator.rebalance(edit self) -> List<Move> {
 
 // Copies `bytes` into a block, starting at `offset`.
 pub fn Allocator.store(edit self, handle: Handle, offset: Int, bytes: [u8]) fails Refusal {
+  claim if (old self).was_freed(handle) { fails :stale_handle }
+
   slot = @slot_with_range(handle, offset, bytes.size)
   if @blocks[slot].kind is :striped {
     edit whole = @striped_blocks.get(slot) else panic("a striped block has lanes")
@@ -213,6 +229,9 @@ pub fn Allocator.store(edit self, handle: Handle, offset: Int, bytes: [u8]) fail
 
 // Fills `out` with a block's bytes, starting at `offset`.
 pub fn Allocator.load(self, handle: Handle, offset: Int, edit out: [u8]) fails Refusal {
+  claim if @was_freed(handle) { fails :stale_handle }
+  claim if fails { out == old out }
+
   slot = @slot_with_range(handle, offset, out.size)
   if @blocks[slot].kind is :striped {
     @striped_at(slot).read(@region, offset, edit out)
@@ -236,6 +255,7 @@ pub fn Allocator.size_of(self, handle: Handle) -> Size fails Refusal {
 
 // Says where the byte at `offset` is now. Offset 0 is accepted even if the block is empty.
 pub fn Allocator.locate(self, handle: Handle, offset: Int = 0) -> Location fails Refusal {
+  claim if @was_freed(handle) { fails :stale_handle }
   claim if succeeds and @bound_node(handle) is some(node) { result.node == node }
   claim if succeeds and @home(handle) is some(node) { result.node == node }
 
@@ -380,6 +400,12 @@ pub spec fn Allocator.live_size(self, handle: Handle) -> Int? {
   record = try @live_record(handle)
   if record.kind is not :striped { return record.size() }
   (try @striped_blocks.get(handle.slot)).size
+}
+
+pub spec fn Allocator.was_freed(self, handle: Handle) -> Bool {
+  claim if result { @live_size(handle) is none }
+
+  @slots.is_revoked(handle)
 }
 
 // The node of a live block that isn't striped.
