@@ -42,3 +42,12 @@ pub fn Block.release(self, edit pools: [Pool], edit map: Neighbors, holder: Hold
 }
 
 pub fn Block.size(self) -> Size { Int(@lines) * line_size - @slack }
+
+// The two records differ at most in what has been written.
+pub spec fn Block.is_same_place(self, other: Block) -> Bool {
+  self == Block { ..other, written: @written }
+}
+
+pub spec fn Block.is_apart_from(self, other: Block) -> Bool {
+  @node != other.node or @start + @lines <= other.start or other.start + other.lines <= @start
+}

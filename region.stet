@@ -16,16 +16,31 @@ const least_part_size = least_part_lines * line_size
 pub type Region {
   bytes: List<u8>,
   bases: List<Size>,  // The address at which each node begins.
+  pub readonly capacities: ProofOnly<List<u32>>,
 }
+  // Each node ends before the later ones begin.
+  claim @bases.size == @capacities.size and every later in 0..@bases.size {
+    every node in 0..later {
+      @bases[node] + @capacities[node] * line_size <= @bases[later]
+    }
+  }
 
 pub fn Region.new(capacities: [u32]) -> Region {
+  claim result.capacities == capacities
+
   var bases = List<Size>(), end = 0
-  for lines in capacities {
+  for done, lines in capacities {
+    invariant bases.size == done
+      and every node in 0..done { bases[node] + capacities[node] * line_size <= end }
+    invariant every later in 0..done {
+      every node in 0..later { bases[node] + capacities[node] * line_size <= bases[later] }
+    }
+
     bases.push(end)
     end += Int(lines) * line_size
   }
 
-  Region { bytes: List.filled(end, u8(0)), bases }
+  Region { bytes: List.filled(end, u8(0)), bases, capacities: proof_only(capacities) }
 }
 
 pub fn Region.address_of(self, block: Block) -> Int {
@@ -33,6 +48,18 @@ pub fn Region.address_of(self, block: Block) -> Int {
 }
 
 pub inline fn Region.write(edit self, edit block: Block, offset: Int, bytes: [u8]) {
+  require 0 <= offset <= block.size() - bytes.size
+
+  claim block.is_same_place(old block) and @changes_only(old self, block)
+  claim every at in 0..block.size() {
+    @byte_of(block, at)
+      == if offset <= at < offset + bytes.size {
+        bytes[at - offset]
+      } else {
+        (old self).byte_of(old block, at)
+      }
+  }
+
   start = @address_of(block)
   if block.lines > least_part_lines {
     @open_parts(edit block, offset, bytes.size)
@@ -45,6 +72,17 @@ pub inline fn Region.write(edit self, edit block: Block, offset: Int, bytes: [u8
 
 // Marks the parts that a write touches, and clears what it doesn't cover of those that are new.
 fn Region.open_parts(edit self, edit block: Block, offset: Int, count: Size) {
+  proved require block.lines > least_part_lines and 0 <= offset <= block.size() - count
+
+  claim block.is_same_place(old block) and @changes_only(old self, block)
+  claim every at in 0..block.size() {
+    if offset <= at < offset + count {
+      is_open(block, at)
+    } else {
+      @byte_of(block, at) == (old self).byte_of(old block, at)
+    }
+  }
+
   if count == 0 { return }
   bits = part_bits(block)
   (first, last) = (offset >> bits, (offset + count - 1) >> bits)
@@ -59,6 +97,10 @@ fn Region.open_parts(edit self, edit block: Block, offset: Int, count: Size) {
 }
 
 pub inline fn Region.read(self, block: Block, offset: Int, edit out: [u8]) {
+  require 0 <= offset <= block.size() - out.size
+
+  claim every at, byte in out { byte == @byte_of(block, offset + at) }
+
   if block.lines > least_part_lines {
     @read_parts(block, offset, edit out)
   } else if block.written == 0 {
@@ -70,11 +112,22 @@ pub inline fn Region.read(self, block: Block, offset: Int, edit out: [u8]) {
 }
 
 fn Region.read_parts(self, block: Block, offset: Int, edit out: [u8]) {
+  proved require block.lines > least_part_lines and 0 <= offset <= block.size() - out.size
+
+  claim every at, byte in out { byte == @byte_of(block, offset + at) }
+
   start = @address_of(block)
   bits = part_bits(block)
   last = (offset + out.size - 1) >> bits
   var from = offset
-  for part in offset >> bits..=last {
+  for part in offset >> bits..last + 1 {
+    invariant offset <= from <= offset + out.size
+    invariant if part > last { from == offset + out.size }
+    invariant every at in 0..from - offset { out[at] == @byte_of(block, offset + at) }
+    invariant every alike in from >> bits..part {
+      part > last or is_written(block, alike) == is_written(block, part)
+    }
+
     // Neighboring parts that are alike are read together.
     if part < last and is_written(block, part) == is_written(block, part + 1) { continue }
     to = min(offset + out.size, (part + 1) << bits)
@@ -90,8 +143,9 @@ fn Region.read_parts(self, block: Block, offset: Int, edit out: [u8]) {
 }
 
 pub fn Region.copy_block(edit self, from: Block, edit to: Block) {
-  require to.size() == from.size()
+  require to.size() == from.size() and to.lines == from.lines
 
+  claim to.is_same_place(old to) and @changes_only(old self, to)
   claim every offset in 0..from.size() { @byte_of(to, offset) == (old self).byte_of(from, offset) }
 
   to.written = from.written
@@ -107,10 +161,39 @@ fn part_bits(block: Block) -> Int {
 
 fn is_written(block: Block, part: Int) -> Bool { (block.written >> part) & 1 == 1 }
 
+// What a read of a block gives at an offset.
 pub spec fn Region.byte_of(self, block: Block, offset: Int) -> u8 {
-  if block.written != 0 and is_written(block, offset >> part_bits(block)) {
-    @bytes[@address_of(block) + offset]
-  } else {
-    0
+  if is_open(block, offset) { @bytes.get(@start_of(block) + offset) else 0 } else { 0 }
+}
+
+spec fn is_open(block: Block, offset: Int) -> Bool {
+  if block.written == 0 or not 0 <= offset < block.size() { return false }
+  block.lines <= least_part_lines or has_bit(block.written, offset >> part_bits(block))
+}
+
+spec fn Region.start_of(self, block: Block) -> Int {
+  (@bases.get(block.node) else 0) + block.start * line_size
+}
+
+// No byte has changed outside the block's own lines.
+pub spec fn Region.changes_only(self, before: Region, block: Block) -> Bool {
+  @bases == before.bases
+    and @capacities == before.capacities
+    and @bytes.size == before.bytes.size
+    and every address, byte in @bytes {
+      byte == before.bytes[address] or 0 <= address - @start_of(block) < block.lines * line_size
+    }
+}
+
+pub spec fn Region.has_inside(self, block: Block) -> Bool {
+  block.node < @capacities.size and block.start + block.lines <= @capacities[block.node]
+}
+
+pub proof fn other_blocks_keep_bytes(before: Region, after: Region, changed: Block, other: Block) {
+  require after.changes_only(before, changed), before.has_inside(changed), before.has_inside(other)
+  require other.is_apart_from(changed)
+
+  claim every offset: Int {
+    after.byte_of(other, offset) == before.byte_of(other, offset)
   }
 }
