@@ -7,11 +7,8 @@
 // Only free runs have records here. Whoever reserves a run keeps it, and hands it back to free it.
 
 import sorted { SortedMap }
+import ./lengths { Lengths, short_limit }
 import ./neighbors { Holder, Neighbors, wall }
-
-// A free run that's shorter than this is in the list for its length, and two levels of bits say
-// which lists have any. Longer runs are few, and are kept in a sorted map.
-const short_limit = 64 * 64
 
 // An index into Pool.records.
 type RunId = u32
@@ -45,8 +42,7 @@ pub type Pool {
   last_number: u32 = 0,
   spare_numbers: List<u32> = [],
   short_lists: List<RunId>,
-  short_bits: [u64; 64] = [0; 64],  // Bit n % 64 of word n / 64 is set if list n has a run.
-  short_words: u64 = 0,             // Bit n is set if word n of short_bits isn't 0.
+  short_lengths: Lengths = Lengths.new(),  // Those whose lists have a run.
   long_runs: SortedMap<u64, RunId>,
 }
 
@@ -138,8 +134,7 @@ inline fn Pool.file(edit self, record: Record) -> Holder {
     first = replace(edit @short_lists[lines], id)
     @records[id].next = first
     @records[first].previous = id
-    @short_bits[lines / 64] |= bit(lines % 64)
-    @short_words |= bit(lines / 64)
+    @short_lengths.add(lines)
   }
 
   Holder { kind: :pool, id }
@@ -162,39 +157,20 @@ inline fn Pool.unfile(edit self, id: RunId) -> Record {
   }
 
   @short_lists[lines] = record.next
-  word = lines / 64
-  @short_bits[word] &= ~(u64(record.next == no_run) << (lines % 64))
-  @short_words &= ~(u64(@short_bits[word] == 0) << word)
+  @short_lengths.remove_if(lines, record.next == no_run)
   record
 }
 
 fn Pool.best_fit(self, lines: u32) -> RunId {
-  if @shortest_list_from(lines) is some(length) { return @short_lists[length] }
+  if @short_lengths.first_from(lines) is some(length) { return @short_lists[length] }
   for entry in @long_runs.iter().at_least(long_key(lines, 0)) { return entry.value }
   panic("longest_free is the length of a free run")
 }
 
-// Returns the least length, of at least `lines`, whose list has a run.
-fn Pool.shortest_list_from(self, lines: u32) -> Int? {
-  if lines >= short_limit { return none }
-  word = lines / 64
-  in_word = @short_bits[word] >> (lines % 64)
-  if in_word != 0 { return Int(lines) + in_word.trailing_zeros() }
-
-  later_words = (@short_words >> word) >> 1
-  if later_words == 0 { return none }
-  later = Int(word) + 1 + later_words.trailing_zeros()
-  later * 64 + @short_bits[later].trailing_zeros()
-}
-
 fn Pool.find_longest(self) -> u32 {
   if @long_runs.last() is some(entry) { return u32(entry.key >> 32) }
-  if @short_words == 0 { return 0 }
-  word = @short_words.bit_width() - 1
-  u32(word * 64 + @short_bits[word].bit_width() - 1)
+  @short_lengths.largest()
 }
 
 // Sorts by length first.
 fn long_key(lines: u32, number: u32) -> u64 { (u64(lines) << 32) | u64(number) }
-
-fn bit(position: u32) -> u64 { u64(1) << position }
