@@ -1,8 +1,9 @@
 // The record of a block. It takes 16 bytes, so that reading one costs at most one cache miss.
 
+import ./free_runs { Run }
 import ./machine { line_size, lines_for }
 import ./neighbors { Holder, Neighbors }
-import ./pool { Pool, Run }
+import ./pool { Pool }
 
 // A striped block's record says nothing else. Each of its lanes is a bound block.
 pub type Kind = bound | movable | striped

@@ -15,6 +15,8 @@ pub data Holder { kind: HolderKind, id: u32 }
 
 pub fn Holder.slot(slot: u32) -> Holder { Holder { kind: :slot, id: slot } }
 
+pub fn Holder.pool(run_id: u32) -> Holder { Holder { kind: :pool, id: run_id } }
+
 // This lies beyond both ends of every node. Its entry is written like any other, but never read.
 pub const wall = Holder { kind: :lane, id: 0 }
 

@@ -68,42 +68,42 @@ test "runs join up after more reservations in a row than can wait to be recorded
   expect node.pool.longest_free == 300
 }
 
-test "a steady turnover needs no more records" {
+test "a steady turnover needs no more numbers or holders" {
   var node = Node.new(100)
   for _ in 0..1000 { node.release(node.reserve(7)) }
-  expect node.pool.records.size == 2 and node.pool.last_number == 2
+  expect node.pool.numbers.last == 2
   expect node.reserve(7).holder.id == 1
 }
 
-// The plain version keeps only what's reserved, in address order, and works out the gaps.
+// The plain version keeps only what's reserved, in address order, and works out the holes.
 data Held { start: Int, lines: Int, reserved: Reserved }
-data Gap { start: Int, lines: Int }
+data Hole { start: Int, lines: Int }
 
-fn gaps_between(held: [Held], capacity: Int) -> List<Gap> {
-  var gaps = List<Gap>(), at = 0
+fn holes_between(held: [Held], capacity: Int) -> List<Hole> {
+  var holes = List<Hole>(), at = 0
   for one in held {
-    gaps.push(Gap { start: at, lines: one.start - at })
+    holes.push(Hole { start: at, lines: one.start - at })
     at = one.start + one.lines
   }
 
-  gaps + [Gap { start: at, lines: capacity - at }]
+  holes + [Hole { start: at, lines: capacity - at }]
 }
 
-test "it always takes a shortest gap that fits, and knows its longest" (seed: u32) {
+test "it always takes a shortest hole that fits, and knows its longest" (seed: u32) {
   var rng = random.new(seed), held = List<Held>()
   largest = [4, 200, 9000][rng.below(3)]
   capacity = rng.below(largest * 20)
   var node = Node.new(u32(capacity))
   for _ in 0..300 {
-    gaps = gaps_between(held, capacity)
-    expect gaps.map(gap => gap.lines).max() == Int(node.pool.longest_free)
+    holes = holes_between(held, capacity)
+    expect holes.map(hole => hole.lines).max() == Int(node.pool.longest_free)
     expect held.sum(one => one.lines) == node.pool.used
 
     lines = 1 + rng.below(largest)
-    shortest = gaps.map(gap => gap.lines).filter(length => length >= lines).min()
+    shortest = holes.map(hole => hole.lines).filter(length => length >= lines).min()
     if shortest is some(length) and rng.below(3) > 0 {
       got = node.reserve(u32(lines))
-      expect gaps.has(Gap { start: got.run.start, lines: length })
+      expect holes.has(Hole { start: got.run.start, lines: length })
       held.push(Held { start: got.run.start, lines, reserved: got })
       held.sort_by(one => one.start)
     } else if not held.is_empty() {
