@@ -29,6 +29,10 @@ type Entry {
   has_run: Bool = false,
 }
 
+fn Entry.before(self) -> Holder { Holder { kind: @before_kind, id: @before_id } }
+
+fn Entry.after(self) -> Holder { Holder { kind: @after_kind, id: @after_id } }
+
 type Change { holder: Holder, neighbor: Holder }
 
 pub type Neighbors {
@@ -40,7 +44,11 @@ pub type Neighbors {
 
 pub fn Neighbors.new() -> Neighbors { Neighbors {} }
 
-pub fn Neighbors.add_slot(edit self) { _ = @add(:slot) }
+pub fn Neighbors.add_slot(edit self) {
+  claim @says_the_same(old self)
+
+  _ = @add(:slot)
+}
 
 pub fn Neighbors.add_lane(edit self) -> Holder {
   Holder { kind: :lane, id: @spare_lanes.pop() else @add(:lane) }
@@ -49,6 +57,8 @@ pub fn Neighbors.add_lane(edit self) -> Holder {
 pub fn Neighbors.remove_lane(edit self, lane: Holder) { @spare_lanes.push(lane.id) }
 
 fn Neighbors.add(edit self, kind: HolderKind) -> u32 {
+  claim @says_the_same(old self)
+
   @entries[Int(kind)].push(Entry {})
   u32(@entries[Int(kind)].size - 1)
 }
@@ -59,39 +69,98 @@ pub inline fn Neighbors.prefetch(self, holder: Holder) {
 
 // Notes that a holder has given up its run, and returns what was before that and what was after it.
 pub inline fn Neighbors.vacate(edit self, holder: Holder) -> (Holder, Holder) {
+  claim result == (@before_of(holder), @after_of(holder)) and @says_the_same(old self)
+
   @settle()
   edit entry = @entries[Int(holder.kind)][holder.id]
   if not replace(edit entry.has_run, false) { panic("a run is released only once") }
-  (
-    Holder { kind: entry.before_kind, id: entry.before_id },
-    Holder { kind: entry.after_kind, id: entry.after_id },
-  )
+  (entry.before(), entry.after())
 }
 
 pub inline fn Neighbors.set_before(edit self, holder: Holder, neighbor: Holder) {
+  claim every each: Holder {
+    @before_of(each) == if each == holder { neighbor } else { (old self).before_of(each) }
+  }
+
+  claim every each: Holder { @after_of(each) == (old self).after_of(each) }
+
   if @waiting_before.size == most_waiting { @settle() }
   @prefetch(holder)
   @waiting_before.push(Change { holder, neighbor })
 }
 
 pub inline fn Neighbors.set_after(edit self, holder: Holder, neighbor: Holder) {
+  claim every each: Holder {
+    @after_of(each) == if each == holder { neighbor } else { (old self).after_of(each) }
+  }
+
+  claim every each: Holder { @before_of(each) == (old self).before_of(each) }
+
   if @waiting_after.size == most_waiting { @settle() }
   @prefetch(holder)
   @waiting_after.push(Change { holder, neighbor })
 }
 
 fn Neighbors.settle(edit self) {
-  for change in @waiting_before {
+  claim @says_the_same(old self) and @waiting_before.is_empty() and @waiting_after.is_empty()
+
+  for done, change in @waiting_before {
+    invariant every each: Holder {
+      @entry(each).before()
+          == latest(@waiting_before[..done], each, (old self).entry(each).before())
+        and @entry(each).after() == (old self).entry(each).after()
+    }
+
     edit entry = @entries[Int(change.holder.kind)][change.holder.id]
     (entry.before_kind, entry.before_id) = (change.neighbor.kind, change.neighbor.id)
     entry.has_run = true
   }
 
-  for change in @waiting_after {
+  for done, change in @waiting_after {
+    invariant every each: Holder {
+      @entry(each).after() == latest(@waiting_after[..done], each, (old self).entry(each).after())
+        and @entry(each).before() == (old self).before_of(each)
+    }
+
     edit entry = @entries[Int(change.holder.kind)][change.holder.id]
     (entry.after_kind, entry.after_id) = (change.neighbor.kind, change.neighbor.id)
   }
 
   @waiting_before.clear()
   @waiting_after.clear()
+}
+
+// What a read would give, once the waiting changes have been made.
+pub spec fn Neighbors.before_of(self, holder: Holder) -> Holder {
+  opaque
+
+  latest(@waiting_before, holder, @entry(holder).before())
+}
+
+pub spec fn Neighbors.after_of(self, holder: Holder) -> Holder {
+  opaque
+
+  latest(@waiting_after, holder, @entry(holder).after())
+}
+
+pub spec fn Neighbors.says_the_same(self, other: Neighbors) -> Bool {
+  (every each: Holder { @before_of(each) == other.before_of(each) })
+    and every each: Holder { @after_of(each) == other.after_of(each) }
+}
+
+spec fn Neighbors.entry(self, holder: Holder) -> Entry {
+  if holder.kind is :pool {
+    Entry {}
+  } else {
+    @entries[Int(holder.kind)].get(holder.id) else Entry {}
+  }
+}
+
+spec fn latest(changes: [Change], holder: Holder, otherwise: Holder) -> Holder {
+  last = changes.last() else return otherwise
+  if last.holder == holder {
+    last.neighbor
+  } else {
+    latest(changes[..changes.size - 1], holder, otherwise)
+  }
 }

@@ -3,8 +3,10 @@
 // The pool only does the bookkeeping, and keeps none of it in the node's bytes. Only free runs have
 // records here. Whoever reserves a run keeps it, and hands it back to free it.
 
-import ./free_runs { FreeRuns, Gap, Run }
-import ./neighbors { Holder, Neighbors }
+part proofs/pool
+
+import ./free_runs { FreeRuns, Gap, Run, RunId }
+import ./neighbors { Holder, Neighbors, wall }
 
 type RunNumbers { last: u32 = 0, spare: List<u32> = [] }
 
@@ -15,15 +17,49 @@ pub type Pool {
   pub readonly longest_free: u32,
   free: FreeRuns,
   numbers: RunNumbers,
+  // The reserved runs.
+  pub readonly held: ProofOnly<SpecMap<Holder, Run>> = proof_only(SpecMap<Holder, Run>()),
+  owners: ProofOnly<List<Holder>>,  // For each line.
 }
+  claim @owners.size == @capacity
+  claim every holder: Holder {
+    if @held.has(holder) { holder.kind is not :pool and holder != wall }
+  }
+  // Each line is in exactly one run, which is either reserved or free.
+  claim every line, owner in @owners {
+    run_of(@free, @held, owner) is some(run) and run.start <= line < end_of(run)
+  }
+  claim every holder: Holder {
+    if @held.get(holder) is some(run) { owns(@owners, holder, run) }
+  }
+  claim every id: RunId {
+    if @free.get(id) is some(gap) { owns(@owners, Holder.pool(id), gap.run) }
+  }
+  // A free run knows its neighbors, and neither of them is free.
+  claim every id: RunId {
+    if @free.get(id) is some(gap) {
+      gap.before == owner_at(@owners, gap.run.start - 1)
+        and gap.before.kind is not :pool
+        and gap.after == owner_at(@owners, end_of(gap.run))
+        and gap.after.kind is not :pool
+    }
+  }
+  claim every id: RunId {
+    if @free.get(id) is some(gap) { gap.run.lines <= @longest_free }
+  }
+  claim @longest_free == 0 or @free.has_length(@longest_free)
 
 pub fn Pool.new(capacity: u32) -> Pool {
+  claim result.capacity == capacity and every holder: Holder { not result.held.has(holder) }
+
   var free = FreeRuns.new(), numbers = RunNumbers {}
+  spec var owners = List<Holder>()
   if capacity > 0 {
-    _ = free.file(Gap { run: Run { start: 0, lines: capacity, number: numbers.issue() } })
+    _id = free.file(Gap { run: Run { start: 0, lines: capacity, number: numbers.issue() } })
+    spec owners = range_list(0, capacity).map(_ => Holder.pool(_id))
   }
 
-  Pool { capacity, longest_free: capacity, free, numbers }
+  Pool { capacity, longest_free: capacity, free, numbers, owners: proof_only(owners) }
 }
 
 pub fn Pool.has_room(self, lines: Size) -> Bool { lines <= @longest_free }
@@ -36,14 +72,31 @@ pub fn Pool.is_emptier_than(self, other: Pool) -> Bool {
 // Takes lines from the start of the shortest free run that has enough.
 pub fn Pool.reserve(edit self, edit map: Neighbors, holder: Holder, lines: u32) -> Run {
   require 1 <= lines <= @longest_free
+  proved require @agrees_with(map)
+    and not @held.has(holder)
+    and holder.kind is not :pool
+    and holder != wall
 
-  found = @free.unfile(@free.best_fit(lines) else panic("longest_free is the length of a free run"))
+  claim result.lines == lines and @capacity == old @capacity
+  claim every each: Holder {
+    @held.get(each) == if each == holder { result } else { (old @held).get(each) }
+  }
+
+  claim @agrees_with(map)
+  claim @leaves_others_alone(old map, map)
+
+  id = @free.best_fit(lines) else panic("longest_free is the length of a free run")
+  found = @free.unfile(id)
   run = found.run
+  proof others_lie_around(old self, Holder.pool(id), run)
+  @held = proof_only(@held.with_entry(holder, Run { ..run, lines }))
+  @owners = proof_only(given_to(@owners, holder, Run { ..run, lines }))
   map.set_after(found.before, holder)
   map.set_before(holder, found.before)
   if run.lines > lines {
     rest = Run { start: run.start + lines, lines: run.lines - lines, number: @numbers.issue() }
     filed = Holder.pool(@free.file(Gap { run: rest, before: holder, after: found.after }))
+    @owners = proof_only(given_to(@owners, filed, rest))
     map.set_after(holder, filed)
   } else {
     map.set_after(holder, found.after)
@@ -58,6 +111,16 @@ pub fn Pool.reserve(edit self, edit map: Neighbors, holder: Holder, lines: u32) 
 // Frees a reserved run, and joins it to the free runs on either side. It panics if the holder has
 // no run, since a second release would let two blocks have the same lines.
 pub fn Pool.release(edit self, edit map: Neighbors, holder: Holder, run: Run) {
+  proved require @agrees_with(map) and @held.get(holder) == run
+
+  claim @capacity == old @capacity
+  claim every each: Holder {
+    @held.get(each) == if each == holder { none } else { (old @held).get(each) }
+  }
+
+  claim @agrees_with(map)
+  claim @leaves_others_alone(old map, map)
+
   (before, after) = map.vacate(holder)
   @used -= run.lines
   var joined = Gap { run, before, after }
@@ -66,7 +129,10 @@ pub fn Pool.release(edit self, edit map: Neighbors, holder: Holder, run: Run) {
     joined = join(edit @numbers, @free.unfile(before.id), joined)
   }
 
+  proof joined_run_fits(old self, holder, run, joined)
   filed = Holder.pool(@free.file(joined))
+  @held = proof_only(@held.without(holder))
+  @owners = proof_only(given_to(@owners, filed, joined.run))
   @longest_free = max(@longest_free, joined.run.lines)
   map.set_after(joined.before, filed)
   map.set_before(joined.after, filed)
@@ -85,4 +151,61 @@ fn RunNumbers.issue(edit self) -> u32 {
   if @spare.pop() is some(number) { return number }
   @last += 1
   @last
+}
+
+// These lines are inside the pool, and in no reserved run.
+pub spec fn Pool.is_free(self, start: Int, lines: Int) -> Bool {
+  start + lines <= @capacity and every holder: Holder {
+    if @held.get(holder) is some(run) { is_outside(run, start, lines) }
+  }
+}
+
+pub spec fn is_outside(run: Run, start: Int, lines: Int) -> Bool {
+  end_of(run) <= start or start + lines <= run.start
+}
+
+// The map is right about the neighbors of each run that's reserved here.
+pub spec fn Pool.agrees_with(self, map: Neighbors) -> Bool {
+  every holder: Holder {
+    if @held.get(holder) is some(run) {
+      map.before_of(holder) == owner_at(@owners, run.start - 1)
+        and map.after_of(holder) == owner_at(@owners, end_of(run))
+    }
+  }
+}
+
+// All the pools share one map, so none may change the entries of another's runs.
+pub spec fn Pool.leaves_others_alone(self, before: Neighbors, after: Neighbors) -> Bool {
+  every holder: Holder {
+    @held.has(holder)
+      or holder == wall
+      or (after.before_of(holder) == before.before_of(holder)
+        and after.after_of(holder) == before.after_of(holder))
+  }
+}
+
+spec fn run_of(free: FreeRuns, held: SpecMap<Holder, Run>, holder: Holder) -> Run? {
+  if holder.kind is :pool { free.get(holder.id)?.run } else { held.get(holder) }
+}
+
+spec fn end_of(run: Run) -> Int { run.start + run.lines }
+
+spec fn owner_at(owners: [Holder], line: Int) -> Holder { owners.get(line) else wall }
+
+spec fn owns(owners: [Holder], holder: Holder, run: Run) -> Bool {
+  run.lines > 0
+    and end_of(run) <= owners.size
+    and every line in run.start..end_of(run) { owners[line] == holder }
+}
+
+spec fn given_to(owners: [Holder], holder: Holder, run: Run) -> [Holder] {
+  opaque
+
+  claim result.size == owners.size
+  claim every line, owner in result {
+    owner == if run.start <= line < end_of(run) { holder } else { owners[line] }
+  }
+
+  range_list(0, owners.size)
+    .map(line => if run.start <= line < end_of(run) { holder } else { owners[line] })
 }
