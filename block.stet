@@ -1,12 +1,10 @@
 // The record of a block. It takes 16 bytes, so that reading one costs at most one cache miss.
 
 import ./free_runs { Run }
-import ./machine { line_size, lines_for }
-import ./neighbors { Holder, Neighbors }
-import ./pool { Pool }
+import ./machine { line_size }
 
-// A striped block's record says nothing else. Each of its lanes is a bound block.
-pub type Kind = bound | movable | striped
+// A holder's block is absent if it has been freed, or if it's striped and so is held by its lanes.
+pub type Kind = bound | movable | absent
 
 pub type Block {
   pub readonly start: u32 = 0,  // In lines, from the start of its node.
@@ -19,28 +17,17 @@ pub type Block {
 }
   claim @slack <= Int(@lines) * line_size
 
-pub fn Block.striped() -> Block { Block { kind: :striped } }
+pub fn Block.absent() -> Block { Block { kind: :absent } }
 
-// The node has to have room.
-pub inline fn Block.reserve(
-  edit pools: [Pool],
-  edit map: Neighbors,
-  holder: Holder,
-  kind: Kind,
-  node: u8,
-  size: Size,
-) -> Block {
+pub inline fn Block.new(kind: Kind, node: u8, run: Run, size: Size) -> Block {
   claim result.kind == kind and result.node == node and result.size() == size
+  claim result.run() == run and result.written == 0
 
-  lines = u32(lines_for(size))
-  run = pools[node].reserve(edit map, holder, lines)
-  slack = u8(Int(lines) * line_size - size)
-  Block { start: run.start, lines, run_number: run.number, slack, node, kind }
+  slack = u8(Int(run.lines) * line_size - size)
+  Block { start: run.start, lines: run.lines, run_number: run.number, slack, node, kind }
 }
 
-pub fn Block.release(self, edit pools: [Pool], edit map: Neighbors, holder: Holder) {
-  pools[@node].release(edit map, holder, Run { start: @start, lines: @lines, number: @run_number })
-}
+pub fn Block.run(self) -> Run { Run { start: @start, lines: @lines, number: @run_number } }
 
 pub fn Block.size(self) -> Size { Int(@lines) * line_size - @slack }
 

@@ -5,16 +5,16 @@
 
 pub module
 
+import ./arena { Arena }
 import ./block { Block, Kind }
 import ./ledger { Ledger }
 import ./machine { Machine, line_size, lines_for, max_nodes }
 import ./moves { Plan }
-import ./neighbors { Holder, Neighbors }
+import ./neighbors { Holder }
 import ./placement
 import ./pool { Pool }
-import ./region { Region }
 import ./slots { Slots }
-import ./striped { Lane, Striped }
+import ./striped { Striped }
 import ./stripes
 import ./usage { Usage }
 
@@ -65,10 +65,7 @@ type Candidate { slot: u32, counts: Usage, gain: Int }
 
 pub type Allocator {
   machine: Machine,
-  region: Region,
-  pools: List<Pool>,
-  neighbors: Neighbors = Neighbors.new(),
-  blocks: List<Block> = [],  // By slot. A vacant slot still has the record of its last block.
+  arena: Arena,
   striped_blocks: Map<u32, Striped> = Map(),
   slots: Slots = Slots.new(),
   ledger: Ledger = Ledger.new(),
@@ -90,8 +87,7 @@ pub type Allocator {
 
 pub fn Allocator.new(nodes: [Node]) -> Allocator fails BadMachine {
   checked = Machine.new(nodes)
-  pools = checked.capacities.map(lines => Pool.new(lines))
-  Allocator { machine: checked, region: Region.new(checked.capacities), pools }
+  Allocator { arena: Arena.new(checked.capacities), machine: checked }
 }
 
 // Returns a block of zeros that stays on `node` for as long as it lives.
@@ -99,29 +95,25 @@ pub fn Allocator.allocate_bound(edit self, size: Size, node: Int) -> Handle fail
   claim if succeeds { @bound_node(result) == node and @live_size(result) == size }
 
   home = @checked_node(node)
-  if not @pools[home].has_room(lines_for(size)) { fail :no_room }
-  handle = @new_handle()
-  @reserve(handle.slot, :bound, home, size)
-  handle
+  if not @arena.pools[home].has_room(lines_for(size)) { fail :no_room }
+  @add_block(:bound, home, size)
 }
 
 // Returns a block of zeros on `node` if that has room, and otherwise on the nearest node that has.
 // A rebalance may move it.
 pub fn Allocator.allocate_preferred(edit self, size: Size, node: Int) -> Handle fails Refusal {
-  claim if 0 <= node < old @pools.size {
-    (fails :no_room) == every each in old @pools { each.longest_free < lines_for(size) }
+  claim if 0 <= node < old @arena.pools.size {
+    (fails :no_room) == every each in old @arena.pools { each.longest_free < lines_for(size) }
   }
 
   claim if succeeds {
-    @home(result) == placement.nearest_with_room(@machine, old @pools, node, lines_for(size))
+    @home(result) == placement.nearest_with_room(@machine, old @arena.pools, node, lines_for(size))
   }
 
   preferred = @checked_node(node)
-  home =
-    placement.nearest_with_room(@machine, @pools, preferred, lines_for(size)) else fail :no_room
-  handle = @new_handle()
-  @reserve(handle.slot, :movable, u8(home), size)
-  handle
+  home = placement.nearest_with_room(@machine, @arena.pools, preferred, lines_for(size))
+    else fail :no_room
+  @add_block(:movable, u8(home), size)
 }
 
 // Returns a block of zeros whose bytes are dealt to `nodes` in turn, a stripe at a time, starting
@@ -136,17 +128,9 @@ pub fn Allocator.allocate_striped(
   if nodes.is_empty() { fail :no_nodes }
   if stripe_size < 1 { fail :bad_stripe_size(stripe_size) }
   sizes = stripes.lane_sizes(size, stripe_size, nodes.size)
-  homes = placement.spread(@pools, nodes, sizes) else fail :no_room
-  handle = @new_handle()
-
-  var lanes = List<Lane>()
-  for lane, home in homes {
-    holder = @neighbors.add_lane()
-    record = Block.reserve(edit @pools, edit @neighbors, holder, :bound, u8(home), sizes[lane])
-    lanes.push(Lane { block: record, holder })
-  }
-
-  @blocks[handle.slot] = Block.striped()
+  homes = placement.spread(@arena.pools, nodes, sizes) else fail :no_room
+  handle = new_handle(edit @slots, edit @arena, edit @ledger)
+  lanes = striped.reserve_lanes(edit @arena, homes, sizes)
   @striped_blocks[handle.slot] = Striped { size, stripe_size, lanes }
   handle
 }
@@ -157,16 +141,13 @@ pub fn Allocator.free(edit self, handle: Handle) fails Refusal {
   claim if succeeds { @was_freed(handle) }
   claim every other: Handle { other == handle or @keeps(old self, other) }
 
-  @prefetch(handle.slot)
+  @arena.prefetch(handle.slot)
   slot = @live_slot(handle)
-  if @blocks[slot].kind is :striped {
+  if @is_striped(slot) {
     freed = @striped_blocks.swap_remove(slot) else panic("a striped block has lanes")
-    for lane in freed.lanes {
-      lane.block.release(edit @pools, edit @neighbors, lane.holder)
-      @neighbors.remove_lane(lane.holder)
-    }
+    freed.release(edit @arena)
   } else {
-    @blocks[slot].release(edit @pools, edit @neighbors, Holder.slot(slot))
+    @arena.release(Holder.slot(slot))
   }
 
   @ledger.reset(slot)
@@ -200,7 +181,7 @@ pub fn Allocator.rebalance(edit self) -> List<Move> {
   for _ in 0..2 {
     var refused = List<Candidate>()
     for at, candidate in waiting {
-      if waiting.get(at + 8) is some(later) { @prefetch(later.slot) }
+      if waiting.get(at + 8) is some(later) { @arena.prefetch(later.slot) }
       if @move_if_worthwhile(candidate.slot, candidate.counts) is some(move) {
         made.push(move)
       } else {
@@ -219,11 +200,11 @@ pub fn Allocator.store(edit self, handle: Handle, offset: Int, bytes: [u8]) fail
   claim if (old self).was_freed(handle) { fails :stale_handle }
 
   slot = @slot_with_range(handle, offset, bytes.size)
-  if @blocks[slot].kind is :striped {
-    edit whole = @striped_blocks.get(slot) else panic("a striped block has lanes")
-    whole.write(edit @region, offset, bytes)
+  if @is_striped(slot) {
+    whole = @striped_blocks.get(slot) else panic("a striped block has lanes")
+    whole.write(edit @arena, offset, bytes)
   } else {
-    @region.write(edit @blocks[slot], offset, bytes)
+    @arena.write(Holder.slot(slot), offset, bytes)
   }
 }
 
@@ -233,10 +214,10 @@ pub fn Allocator.load(self, handle: Handle, offset: Int, edit out: [u8]) fails R
   claim if fails { out == old out }
 
   slot = @slot_with_range(handle, offset, out.size)
-  if @blocks[slot].kind is :striped {
-    @striped_at(slot).read(@region, offset, edit out)
+  if @is_striped(slot) {
+    @striped_at(slot).read(@arena, offset, edit out)
   } else {
-    @region.read(@blocks[slot], offset, edit out)
+    @arena.read(Holder.slot(slot), offset, edit out)
   }
 }
 
@@ -260,15 +241,15 @@ pub fn Allocator.locate(self, handle: Handle, offset: Int = 0) -> Location fails
   claim if succeeds and @home(handle) is some(node) { result.node == node }
 
   slot = @slot_with_range(handle, offset, if offset == 0 { 0 } else { 1 })
-  if @blocks[slot].kind is not :striped { return @location_in(@blocks[slot], offset) }
+  if not @is_striped(slot) { return @location_in(Holder.slot(slot), offset) }
   whole = @striped_at(slot)
   at = whole.position(offset)
-  @location_in(whole.lanes[at.lane].block, at.offset)
+  @location_in(whole.lanes[at.lane], at.offset)
 }
 
 // Describes each node's memory, in the order of the nodes.
 pub fn Allocator.stats(self) -> List<NodeStats> {
-  @pools.map(node_pool => NodeStats {
+  @arena.pools.map(node_pool => NodeStats {
     size: Int(node_pool.capacity) * line_size,
     used: Int(node_pool.used) * line_size,
     longest_free: Int(node_pool.longest_free) * line_size,
@@ -279,7 +260,7 @@ pub fn Allocator.stats(self) -> List<NodeStats> {
 // the most to gain come first, so that they get what room there is.
 fn Allocator.end_period(edit self) -> List<Candidate> {
   var candidates = @ledger.end_period((slot, counts) => {
-    plan = try plan_for(@machine, @pools, @blocks[slot], counts, _ => true)
+    plan = try plan_for(@machine, @arena.pools, @arena.record(Holder.slot(slot)), counts, _ => true)
     Candidate { slot, counts, gain: plan.net_saving() }
   })
 
@@ -311,20 +292,17 @@ fn plan_for(
 fn Allocator.move_if_worthwhile(edit self, slot: u32, counts: Usage) -> Move? {
   // The bytes at the new address are those that were at the old one.
   claim if result is some(move) {
-    move.from == (old @blocks)[slot].node
-      and move.to == @blocks[slot].node
-      and every offset in 0..@blocks[slot].size() {
-        @region.byte_of(@blocks[slot], offset) == (old @region).byte_of((old @blocks)[slot], offset)
+    move.from == (old self).record(slot).node
+      and move.to == @record(slot).node
+      and every offset in 0..@record(slot).size() {
+        @arena.byte_of(Holder.slot(slot), offset) == (old @arena).byte_of(Holder.slot(slot), offset)
       }
   }
 
-  source = @blocks[slot]
-  plan = try plan_for(@machine, @pools, source, counts, target => target.has_room(source.lines))
-
-  // A slot holds one run at a time. Releasing the old one leaves its bytes as they are.
-  source.release(edit @pools, edit @neighbors, Holder.slot(slot))
-  @reserve(slot, :movable, u8(plan.to), source.size())
-  @region.copy_block(source, edit @blocks[slot])
+  source = @record(slot)
+  plan =
+    try plan_for(@machine, @arena.pools, source, counts, target => target.has_room(source.lines))
+  @arena.move(slot, u8(plan.to))
   Move {
     handle: @slots.handle_of(slot),
     from: source.node,
@@ -335,7 +313,7 @@ fn Allocator.move_if_worthwhile(edit self, slot: u32, counts: Usage) -> Move? {
 }
 
 fn Allocator.checked_node(self, node: Int) -> u8 fails Refusal {
-  if not 0 <= node < @pools.size { fail :no_such_node(node) }
+  if not 0 <= node < @arena.pools.size { fail :no_such_node(node) }
   u8(node)
 }
 
@@ -357,48 +335,52 @@ fn Allocator.slot_with_range(self, handle: Handle, offset: Int, count: Size) -> 
   slot
 }
 
-fn Allocator.new_handle(edit self) -> Handle fails Refusal {
-  handle = @slots.issue() else fail :no_handles_left
-  if handle.slot == @blocks.size {
-    @ledger.add_slot()
-    @neighbors.add_slot()
-    @blocks.push(Block.striped())
+inline fn Allocator.add_block(edit self, kind: Kind, node: u8, size: Size) -> Handle fails Refusal {
+  handle = new_handle(edit @slots, edit @arena, edit @ledger)
+  @arena.reserve(Holder.slot(handle.slot), kind, node, size)
+  handle
+}
+
+fn new_handle(edit issuer: Slots, edit memory: Arena, edit counts: Ledger) -> Handle fails Refusal {
+  handle = issuer.issue() else fail :no_handles_left
+  if handle.slot == memory.slot_count() {
+    counts.add_slot()
+    memory.add_slot()
   }
 
   handle
 }
 
-inline fn Allocator.reserve(edit self, slot: u32, kind: Kind, node: u8, size: Size) {
-  @blocks[slot] = Block.reserve(edit @pools, edit @neighbors, Holder.slot(slot), kind, node, size)
-}
+inline fn Allocator.record(self, slot: u32) -> Block { @arena.record(Holder.slot(slot)) }
 
-// Starts to fetch what's needed to release a slot's block, so that the cache misses overlap.
-inline fn Allocator.prefetch(self, slot: u32) {
-  @blocks.prefetch(slot)
-  @neighbors.prefetch(Holder.slot(slot))
-}
+// The slot has to be live.
+inline fn Allocator.is_striped(self, slot: u32) -> Bool { @record(slot).kind is :absent }
 
 inline fn Allocator.size_at(self, slot: u32) -> Size {
-  if @blocks[slot].kind is :striped { @striped_at(slot).size } else { @blocks[slot].size() }
+  if @is_striped(slot) { @striped_at(slot).size } else { @record(slot).size() }
 }
 
 fn Allocator.striped_at(self, slot: u32) -> read Striped {
   @striped_blocks.get(slot) else panic("a striped block has lanes")
 }
 
-fn Allocator.location_in(self, record: Block, offset: Int) -> Location {
-  Location { node: record.node, address: @region.address_of(record) + offset }
+fn Allocator.location_in(self, holder: Holder, offset: Int) -> Location {
+  Location { node: @arena.record(holder).node, address: @arena.address_of(holder) + offset }
 }
 
 // The claims above are written in terms of these definitions, which are never compiled.
 
 spec fn Allocator.live_record(self, handle: Handle) -> Block? {
-  if @slots.is_live(handle) and handle.slot < @blocks.size { @blocks[handle.slot] } else { none }
+  if @slots.is_live(handle) and handle.slot < @arena.slot_count() {
+    @record(handle.slot)
+  } else {
+    none
+  }
 }
 
 pub spec fn Allocator.live_size(self, handle: Handle) -> Int? {
   record = try @live_record(handle)
-  if record.kind is not :striped { return record.size() }
+  if record.kind is not :absent { return record.size() }
   (try @striped_blocks.get(handle.slot)).size
 }
 
@@ -411,7 +393,7 @@ pub spec fn Allocator.was_freed(self, handle: Handle) -> Bool {
 // The node of a live block that isn't striped.
 pub spec fn Allocator.home(self, handle: Handle) -> Int? {
   record = try @live_record(handle)
-  if record.kind is :striped { none } else { Int(record.node) }
+  if record.kind is :absent { none } else { Int(record.node) }
 }
 
 pub spec fn Allocator.bound_node(self, handle: Handle) -> Int? {

@@ -200,6 +200,14 @@ test "a new block doesn't inherit a freed one's uses, and an idle one is no long
   expect memory.ledger.end_period((slot, _) => u32.of(slot)).is_empty()
 }
 
+test "a freed block isn't moved, even if its uses are still on record" {
+  var memory = row([256, 256])
+  block = memory.allocate_preferred(64, 0)
+  memory.free(block)
+  memory.ledger.record(block.slot, 1, 1000)
+  expect memory.rebalance().is_empty() and memory.used() == [0, 0]
+}
+
 test "the last node of the largest machine is reached" {
   set_time_limit(120s)
   var memory = row(List.filled(256, 64))

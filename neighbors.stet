@@ -37,7 +37,6 @@ type Change { holder: Holder, neighbor: Holder }
 
 pub type Neighbors {
   entries: [List<Entry>; 2] = [[], [Entry {}]],  // For slots and lanes. A pool keeps its own.
-  spare_lanes: List<u32> = [],
   waiting_before: List<Change> = [],
   waiting_after: List<Change> = [],
 }
@@ -50,11 +49,7 @@ pub fn Neighbors.add_slot(edit self) {
   _ = @add(:slot)
 }
 
-pub fn Neighbors.add_lane(edit self) -> Holder {
-  Holder { kind: :lane, id: @spare_lanes.pop() else @add(:lane) }
-}
-
-pub fn Neighbors.remove_lane(edit self, lane: Holder) { @spare_lanes.push(lane.id) }
+pub fn Neighbors.add_lane(edit self) -> Holder { Holder { kind: :lane, id: @add(:lane) } }
 
 fn Neighbors.add(edit self, kind: HolderKind) -> u32 {
   claim @says_the_same(old self)

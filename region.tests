@@ -1,5 +1,5 @@
-import ./neighbors { Neighbors }
-import ./pool { Pool }
+import ./free_runs { Run }
+import ./machine { lines_for }
 
 fn Region.contents(self, block: Block) -> List<u8> {
   var bytes = List.filled(block.size(), u8(0xdd))
@@ -12,11 +12,11 @@ test "what an earlier block left is never seen, before a move or after it" {
   offset = each(0, size / 2, max(size - 1, 0), size)
   count = min(each(0, 1, 300, 1500), size - offset)
 
-  var region = Region.new([1000]), pools = [Pool.new(1000)], map = Neighbors.new()
-  holders = [map.add_lane(), map.add_lane()]
+  var region = Region.new([1000])
   region.bytes.fill(0xee)
-  var first = Block.reserve(edit pools, edit map, holders[0], :movable, 0, size)
-  var second = Block.reserve(edit pools, edit map, holders[1], :movable, 0, size)
+  lines = u32(lines_for(size))
+  var first = Block.new(:movable, 0, Run { start: 0, lines, number: 1 }, size)
+  var second = Block.new(:movable, 0, Run { start: lines, lines, number: 2 }, size)
   var expected = List.filled(size, u8(0))
   expect region.contents(first) == expected
 
