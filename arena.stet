@@ -1,11 +1,14 @@
 // Holds the blocks of all the nodes, each under the name of its holder. Nothing else changes the
 // pools or the region, so this is where blocks are kept apart.
 
+part proofs/arena
+
 import ./block { Block, Kind }
+import ./free_runs { Run }
 import ./machine { lines_for }
-import ./neighbors { Holder, Neighbors }
-import ./pool { Pool }
-import ./region { Region }
+import ./neighbors { Holder, Neighbors, wall }
+import ./pool { Pool, longest_free_is_true, reserved_runs_are_apart }
+import ./region { Region, other_blocks_keep_bytes }
 
 pub type Arena {
   pub readonly pools: List<Pool>,
@@ -14,35 +17,84 @@ pub type Arena {
   records: [List<Block>; 2] = [[], [Block.absent()]],  // For slots and lanes. Lane 0 is the wall.
   spare_lanes: List<u32> = [],
 }
+  claim @region.capacities.size == @pools.size
+    and every node, each in @pools { each.capacity == @region.capacities[node] }
+  claim every each in @pools { each.agrees_with(@neighbors) }
+  // The pools have reserved the blocks' runs, and no others.
+  claim every node, each in @pools {
+    every holder: Holder {
+      each.held.get(holder) == run_on(node, block_in(@records, holder))
+    }
+  }
+  claim every holder: Holder {
+    if block_in(@records, holder) is some(block) {
+      block.node < @pools.size and holder != wall and block.lines == lines_for(block.size())
+    }
+  }
+  claim @records[1].size > 0
+  claim every id in @spare_lanes {
+    0 < id < @records[1].size and @records[1][id].kind is :absent
+  }
+  claim every j in 0..@spare_lanes.size {
+    every i in 0..j { @spare_lanes[i] != @spare_lanes[j] }
+  }
 
 pub fn Arena.new(capacities: [u32]) -> Arena {
+  claim result.pools.size == capacities.size and result.slot_count() == 0
+  claim every holder: Holder { result.block_of(holder) is none }
+
   Arena { pools: capacities.map(lines => Pool.new(lines)), region: Region.new(capacities) }
 }
 
 pub fn Arena.slot_count(self) -> Size { @records[0].size }
 
 pub fn Arena.add_slot(edit self) {
+  claim @slot_count() == (old self).slot_count() + 1 and identical(@pools, old @pools)
+  claim every holder: Holder { @keeps(old self, holder) }
+
   @neighbors.add_slot()
   @records[0].push(Block.absent())
 }
 
 // Returns a holder that has no block.
 pub fn Arena.add_lane(edit self) -> Holder {
+  claim result.kind is :lane and @is_vacant(result) and @has_same_shape(old self)
+  claim every holder: Holder { @keeps(old self, holder) }
+
   if @spare_lanes.pop() is some(id) { return Holder { kind: :lane, id } }
   @records[1].push(Block.absent())
-  @neighbors.add_lane()
+  _ = @neighbors.add_lane()
+  Holder { kind: :lane, id: u32(@records[1].size - 1) }
 }
 
-pub inline fn Arena.record(self, holder: Holder) -> Block { @records[Int(holder.kind)][holder.id] }
+pub inline fn Arena.record(self, holder: Holder) -> Block {
+  claim @block_of(holder) == if result.kind is :absent { none } else { result }
+
+  @records[Int(holder.kind)][holder.id]
+}
 
 // Gives a holder a block of zeros. The node has to have room.
 pub inline fn Arena.reserve(edit self, holder: Holder, kind: Kind, node: u8, size: Size) {
+  proved require @is_vacant(holder) and kind is not :absent
+
+  claim @block_of(holder) is some(block)
+    and block.kind == kind
+    and block.node == node
+    and block.size() == size
+  claim every offset: Int { @byte_of(holder, offset) == 0 }
+  claim @keeps_all_but(old self, holder) and identical(@region, old @region)
+
   run = @pools[node].reserve(edit @neighbors, holder, u32(lines_for(size)))
   @records[Int(holder.kind)][holder.id] = Block.new(kind, node, run, size)
 }
 
 // A lane's holder is given up with its block.
 pub inline fn Arena.release(edit self, holder: Holder) {
+  proved require @block_of(holder) is not none
+
+  claim @block_of(holder) is none
+  claim @keeps_all_but(old self, holder) and identical(@region, old @region)
+
   block = replace(edit @records[Int(holder.kind)][holder.id], Block.absent())
   @pools[block.node].release(edit @neighbors, holder, block.run())
   if holder.kind is :lane { @spare_lanes.push(holder.id) }
@@ -50,20 +102,54 @@ pub inline fn Arena.release(edit self, holder: Holder) {
 
 // The node has to have room.
 pub fn Arena.move(edit self, slot: u32, node: u8) {
+  spec moved = Holder.slot(slot)
+
+  proved require @block_of(moved) is not none
+
+  claim @block_of(moved) is some(block)
+    and block.kind is :movable
+    and block.node == node
+    and block.size() == (old self).block_of(moved)?.size()
+  claim every offset: Int { @byte_of(moved, offset) == (old self).byte_of(moved, offset) }
+  claim @keeps_all_but(old self, moved)
+
   holder = Holder.slot(slot)
   source = @record(holder)
 
   // A holder has one run at a time. Releasing the old one leaves its bytes as they are.
   @release(holder)
   @reserve(holder, :movable, node, source.size())
+  spec before = self
   @region.copy_block(source, edit @records[0][slot])
+  proof writing_keeps_others(before, holder, @region)
 }
 
 pub inline fn Arena.write(edit self, holder: Holder, offset: Int, bytes: [u8]) {
+  proved require @block_of(holder) is not none
+
+  claim @block_of(holder) is some(block)
+    and (old self).block_of(holder) is some(was)
+    and block.is_same_place(was)
+  claim every at: Int {
+    @byte_of(holder, at)
+      == if offset <= at < offset + bytes.size {
+        bytes[at - offset]
+      } else {
+        (old self).byte_of(holder, at)
+      }
+  }
+
+  claim @keeps_all_but(old self, holder)
+
   @region.write(edit @records[Int(holder.kind)][holder.id], offset, bytes)
+  proof writing_keeps_others(old self, holder, @region)
 }
 
 pub inline fn Arena.read(self, holder: Holder, offset: Int, edit out: [u8]) {
+  proved require @block_of(holder) is not none
+
+  claim every at, byte in out { byte == @byte_of(holder, offset + at) }
+
   @region.read(@record(holder), offset, edit out)
 }
 
@@ -80,8 +166,47 @@ pub spec fn Arena.byte_of(self, holder: Holder, offset: Int) -> u8 {
   if @block_of(holder) is some(block) { @region.byte_of(block, offset) } else { 0 }
 }
 
-pub spec fn Arena.block_of(self, holder: Holder) -> Block? {
+pub spec fn Arena.block_of(self, holder: Holder) -> Block? { block_in(@records, holder) }
+
+pub spec fn Arena.is_vacant(self, holder: Holder) -> Bool {
+  @block_of(holder) is none
+    and (holder.kind is :slot
+      or (holder.kind is :lane and holder != wall and not @spare_lanes.has(holder.id)))
+}
+
+// The holder has the same block as before, in the same place and with the same bytes.
+pub spec fn Arena.keeps(self, before: Arena, holder: Holder) -> Bool {
+  @block_of(holder) == before.block_of(holder)
+    and every offset: Int { @byte_of(holder, offset) == before.byte_of(holder, offset) }
+}
+
+pub spec fn Arena.keeps_all_but(self, before: Arena, changed: Holder) -> Bool {
+  @has_same_shape(before) and every holder: Holder { holder == changed or @keeps(before, holder) }
+}
+
+pub spec fn Arena.has_same_shape(self, other: Arena) -> Bool {
+  @records[0].size == other.records[0].size and @region.capacities == other.region.capacities
+}
+
+// Some unbroken stretch of that many lines is inside the node, and no block has any of them.
+pub spec fn Arena.has_room(self, node: Int, lines: Int) -> Bool {
+  0 <= node < @pools.size and any start: u32 { @is_free(node, start, lines) }
+}
+
+spec fn Arena.is_free(self, node: Int, start: Int, lines: Int) -> Bool {
+  start + lines <= (@pools.get(node)?.capacity else 0) and every holder: Holder {
+    if @block_of(holder) is some(block) and block.node == node {
+      block.start + block.lines <= start or start + lines <= block.start
+    }
+  }
+}
+
+spec fn block_in(records: [List<Block>; 2], holder: Holder) -> Block? {
   if holder.kind is :pool { return none }
-  block = try @records[Int(holder.kind)].get(holder.id)
+  block = try records[Int(holder.kind)].get(holder.id)
   if block.kind is :absent { none } else { block }
+}
+
+spec fn run_on(node: Int, block: Block?) -> Run? {
+  if block is some(found) and found.node == node { found.run() } else { none }
 }

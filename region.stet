@@ -163,6 +163,10 @@ fn is_written(block: Block, part: Int) -> Bool { (block.written >> part) & 1 == 
 
 // What a read of a block gives at an offset.
 pub spec fn Region.byte_of(self, block: Block, offset: Int) -> u8 {
+  opaque
+
+  claim if block.written == 0 or not 0 <= offset < block.size() { result == 0 }
+
   if is_open(block, offset) { @bytes.get(@start_of(block) + offset) else 0 } else { 0 }
 }
 

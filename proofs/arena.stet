@@ -1,0 +1,45 @@
+// Carries what's proved of each pool's runs over to the blocks.
+
+part of arena
+
+pub proof fn blocks_are_apart(memory: Arena, holder: Holder, block: Block) {
+  require memory.block_of(holder) == block
+
+  claim block.start + block.lines <= memory.pools[block.node].capacity
+  claim every other: Holder {
+    if other != holder and memory.block_of(other) is some(beside) { beside.is_apart_from(block) }
+  }
+
+  reserved_runs_are_apart(memory.pools[block.node], holder, block.run())
+}
+
+pub proof fn pools_know_their_room(memory: Arena, lines: Int) {
+  require lines > 0
+
+  claim every node, each in memory.pools {
+    memory.has_room(node, lines) == (lines <= each.longest_free)
+  } by {
+    longest_free_is_true(each, lines)
+    prove every start: u32 {
+      memory.is_free(node, start, lines) == each.is_free(start, lines)
+    }
+  }
+}
+
+proof fn writing_keeps_others(before: Arena, holder: Holder, written: Region) {
+  require before.block_of(holder) is some(block) and written.changes_only(before.region, block)
+
+  claim every other: Holder {
+    if other != holder and before.block_of(other) is some(beside) {
+      every offset: Int {
+        written.byte_of(beside, offset) == before.region.byte_of(beside, offset)
+      }
+    }
+  } by {
+    if before.block_of(holder) is some(block) and before.block_of(other) is some(beside) {
+      blocks_are_apart(before, holder, block)
+      blocks_are_apart(before, other, beside)
+      other_blocks_keep_bytes(before.region, written, block, beside)
+    }
+  }
+}
