@@ -130,8 +130,7 @@ pub fn Allocator.allocate_striped(
   sizes = stripes.lane_sizes(size, stripe_size, nodes.size)
   homes = placement.spread(@arena.pools, nodes, sizes) else fail :no_room
   handle = new_handle(edit @slots, edit @arena, edit @ledger)
-  lanes = striped.reserve_lanes(edit @arena, homes, sizes)
-  @striped_blocks[handle.slot] = Striped { size, stripe_size, lanes }
+  @striped_blocks[handle.slot] = Striped.reserve(edit @arena, size, stripe_size, sizes, homes)
   handle
 }
 

@@ -2,24 +2,77 @@
 
 import ./arena { Arena }
 import ./neighbors { Holder }
-import ./stripes { Position, StripeSize }
+import ./stripes { Position, StripeSize, lane_of, offset_in_lane }
 
-pub data Striped { size: Size, stripe_size: StripeSize, lanes: List<Holder> }
+pub type Striped {
+  pub readonly size: Size,
+  stripe_size: StripeSize,
+  pub readonly lanes: List<Holder>,
+  lane_sizes: ProofOnly<List<Size>>,
+}
+  claim @lanes.size >= 1
+    and @lane_sizes.size == @lanes.size
+    and every lane in @lanes { lane.kind is :lane }
+  claim every j in 0..@lanes.size {
+    every i in 0..j { @lanes[i] != @lanes[j] }
+  }
+  claim are_long_enough(@lane_sizes, @size, @stripe_size)
 
-// Each lane's home has to have room for it.
-pub fn reserve_lanes(edit memory: Arena, homes: [Int], sizes: [Size]) -> List<Holder> {
+// Gives each lane a block on its home, which has to have room.
+pub fn Striped.reserve(
+  edit memory: Arena,
+  size: Size,
+  stripe_size: StripeSize,
+  lane_sizes: [Size],
+  homes: [Int],
+) -> Striped {
+  proved require are_long_enough(lane_sizes, size, stripe_size)
+
+  claim result.size == size
+    and result.is_in(memory)
+    and result.changes_only_lanes(old memory, memory)
+  claim every lane in result.lanes { (old memory).block_of(lane) is none }
+  claim every offset: Int { result.byte_of(memory, offset) == 0 }
+
   var lanes = List<Holder>()
-  for at, size in sizes {
+  for at, lane_size in lane_sizes {
+    invariant lanes.size == at and memory.has_same_shape(old memory)
+    invariant every i, lane in lanes {
+      lane.kind is :lane
+        and memory.block_of(lane)?.size() == lane_sizes[i]
+        and (old memory).block_of(lane) is none
+    }
+
+    invariant every j in 0..lanes.size {
+      every i in 0..j { lanes[i] != lanes[j] }
+    }
+
+    invariant every lane in lanes {
+      every offset: Int { memory.byte_of(lane, offset) == 0 }
+    }
+
+    invariant every holder: Holder { lanes.has(holder) or memory.keeps(old memory, holder) }
+
     lane = memory.add_lane()
-    memory.reserve(lane, :bound, u8(homes[at]), size)
+    memory.reserve(lane, :bound, u8(homes[at]), lane_size)
     lanes.push(lane)
   }
 
-  lanes
+  Striped { size, stripe_size, lanes, lane_sizes: proof_only(lane_sizes) }
 }
 
 pub fn Striped.release(self, edit memory: Arena) {
-  for lane in @lanes { memory.release(lane) }
+  proved require @is_in(memory)
+
+  claim every lane in @lanes { memory.block_of(lane) is none }
+  claim @changes_only_lanes(old memory, memory)
+
+  for done, lane in @lanes {
+    invariant every at, each in @lanes { (memory.block_of(each) is none) == (at < done) }
+    invariant @changes_only_lanes(old memory, memory)
+
+    memory.release(lane)
+  }
 }
 
 pub fn Striped.position(self, offset: Size) -> Position {
@@ -27,8 +80,30 @@ pub fn Striped.position(self, offset: Size) -> Position {
 }
 
 pub fn Striped.write(self, edit memory: Arena, offset: Int, bytes: [u8]) {
+  proved require @is_in(memory) and offset >= 0
+
+  claim @is_in(memory) and @changes_only_lanes(old memory, memory)
+  claim every byte: Int {
+    @byte_of(memory, byte)
+      == if offset <= byte < offset + bytes.size {
+        bytes[byte - offset]
+      } else {
+        @byte_of(old memory, byte)
+      }
+  }
+
   var done = 0
   while done < bytes.size {
+    invariant 0 <= done <= bytes.size and @is_in(memory) and @changes_only_lanes(old memory, memory)
+    invariant every byte: Int {
+      @byte_of(memory, byte)
+        == if offset <= byte < offset + done {
+          bytes[byte - offset]
+        } else {
+          @byte_of(old memory, byte)
+        }
+    }
+
     decreases bytes.size - done
 
     at = @position(offset + done)
@@ -39,13 +114,46 @@ pub fn Striped.write(self, edit memory: Arena, offset: Int, bytes: [u8]) {
 }
 
 pub fn Striped.read(self, memory: Arena, offset: Int, edit out: [u8]) {
+  proved require @is_in(memory) and offset >= 0
+
+  claim every at, byte in out { byte == @byte_of(memory, offset + at) }
+
   var done = 0
   while done < out.size {
+    invariant 0 <= done <= out.size
+      and every i in 0..done { out[i] == @byte_of(memory, offset + i) }
     decreases out.size - done
 
     at = @position(offset + done)
     count = min(at.left_in_stripe, out.size - done)
     memory.read(@lanes[at.lane], at.offset, edit out[done..done + count])
     done += count
+  }
+}
+
+// What a read gives at an offset.
+pub spec fn Striped.byte_of(self, memory: Arena, offset: Int) -> u8 {
+  if offset < 0 { return 0 }
+  memory.byte_of(
+    @lanes[lane_of(offset, @stripe_size, @lanes.size)],
+    offset_in_lane(offset, @stripe_size, @lanes.size),
+  )
+}
+
+pub spec fn Striped.is_in(self, memory: Arena) -> Bool {
+  every at, lane in @lanes {
+    memory.block_of(lane) is some(block) and block.size() == @lane_sizes[at]
+  }
+}
+
+pub spec fn Striped.changes_only_lanes(self, before: Arena, after: Arena) -> Bool {
+  after.has_same_shape(before)
+    and every holder: Holder { @lanes.has(holder) or after.keeps(before, holder) }
+}
+
+pub spec fn are_long_enough(lane_sizes: [Size], size: Int, stripe_size: Int) -> Bool {
+  lane_sizes.size >= 1 and stripe_size >= 1 and every offset in 0..size {
+    offset_in_lane(offset, stripe_size, lane_sizes.size)
+      < lane_sizes[lane_of(offset, stripe_size, lane_sizes.size)]
   }
 }
