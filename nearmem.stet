@@ -69,7 +69,33 @@ pub type Allocator {
   striped_blocks: Map<u32, Striped> = Map(),
   slots: Slots = Slots.new(),
   ledger: Ledger = Ledger.new(),
+  lane_slots: ProofOnly<SpecMap<Holder, u32>> = proof_only(SpecMap<Holder, u32>()),
 }
+  claim @arena.slot_count() == @slots.count() and @arena.pools.size == @machine.capacities.size
+  // Each live slot has either a block or lanes of its own, and the arena has no other blocks.
+  claim every slot: u32 {
+    (@arena.block_of(Holder.slot(slot)) is not none)
+      == (@slots.is_taken(slot) and not @striped_blocks.has(slot))
+  }
+  claim every slot: u32 {
+    if @striped_blocks.get(slot) is some(whole) { @slots.is_taken(slot) and whole.is_in(@arena) }
+  }
+  claim every slot: u32 {
+    if @striped_blocks.get(slot) is some(whole) {
+      every lane in whole.lanes { @lane_slots.get(lane) == slot }
+    }
+  }
+  claim every lane: Holder {
+    if lane.kind is :lane and @arena.block_of(lane) is not none {
+      @lane_slots.get(lane) is some(slot)
+        and @striped_blocks.get(slot) is some(whole)
+        and whole.lanes.has(lane)
+    }
+  }
+  // A block's bytes are changed only by a store to it. `store` and `free` have claims of their own.
+  claim every pub method except [store, free] {
+    every handle: Handle { @keeps_bytes(old self, handle) }
+  }
   // A bound block never leaves its node. Only `free` ends a block, and it has a claim of its own.
   claim every pub method except [free] {
     every handle: Handle { @keeps(old self, handle) }
@@ -92,7 +118,9 @@ pub fn Allocator.new(nodes: [Node]) -> Allocator fails BadMachine {
 
 // Returns a block of zeros that stays on `node` for as long as it lives.
 pub fn Allocator.allocate_bound(edit self, size: Size, node: Int) -> Handle fails Refusal {
-  claim if succeeds { @bound_node(result) == node and @live_size(result) == size }
+  claim if succeeds {
+    @bound_node(result) == node and @is_new(old self, result, size)
+  }
 
   home = @checked_node(node)
   if not @arena.pools[home].has_room(lines_for(size)) { fail :no_room }
@@ -102,6 +130,7 @@ pub fn Allocator.allocate_bound(edit self, size: Size, node: Int) -> Handle fail
 // Returns a block of zeros on `node` if that has room, and otherwise on the nearest node that has.
 // A rebalance may move it.
 pub fn Allocator.allocate_preferred(edit self, size: Size, node: Int) -> Handle fails Refusal {
+  claim if succeeds { @is_new(old self, result, size) }
   claim if 0 <= node < old @arena.pools.size {
     (fails :no_room) == every each in old @arena.pools { each.longest_free < lines_for(size) }
   }
@@ -124,13 +153,17 @@ pub fn Allocator.allocate_striped(
   nodes: [Int],
   stripe_size: Int = 4096,
 ) -> Handle fails Refusal {
+  claim if succeeds { @is_new(old self, result, size) }
+
   @check_distinct(nodes)
   if nodes.is_empty() { fail :no_nodes }
   if stripe_size < 1 { fail :bad_stripe_size(stripe_size) }
   sizes = stripes.lane_sizes(size, stripe_size, nodes.size)
   homes = placement.spread(@arena.pools, nodes, sizes) else fail :no_room
   handle = new_handle(edit @slots, edit @arena, edit @ledger)
-  @striped_blocks[handle.slot] = Striped.reserve(edit @arena, size, stripe_size, sizes, homes)
+  whole = Striped.reserve(edit @arena, size, stripe_size, sizes, homes)
+  @lane_slots = proof_only(with_lanes(@lane_slots, whole.lanes, handle.slot))
+  @striped_blocks[handle.slot] = whole
   handle
 }
 
@@ -139,6 +172,7 @@ pub fn Allocator.free(edit self, handle: Handle) fails Refusal {
   claim @live_size(handle) is none
   claim if succeeds { @was_freed(handle) }
   claim every other: Handle { other == handle or @keeps(old self, other) }
+  claim every other: Handle { other == handle or @keeps_bytes(old self, other) }
 
   @arena.prefetch(handle.slot)
   slot = @live_slot(handle)
@@ -167,6 +201,9 @@ pub fn Allocator.report_use(edit self, handle: Handle, worker: Int, uses: Size =
 // order that it made them. Then it halves every count, so that old uses fade. Call it periodically.
 pub fn Allocator.rebalance(edit self) -> List<Move> {
   claim every move in result { move.saving > move.copy_cost and move.from != move.to }
+
+  // Each move is of a block that's live, and is neither bound nor striped.
+  claim every move in result { (old self).can_move(move.handle) and @can_move(move.handle) }
 
   // A block that isn't in the list hasn't moved.
   claim every handle: Handle {
@@ -197,6 +234,19 @@ pub fn Allocator.rebalance(edit self) -> List<Move> {
 // Copies `bytes` into a block, starting at `offset`.
 pub fn Allocator.store(edit self, handle: Handle, offset: Int, bytes: [u8]) fails Refusal {
   claim if (old self).was_freed(handle) { fails :stale_handle }
+  claim succeeds == (old self).has_range(handle, offset, bytes.size)
+  claim if succeeds {
+    every at: Int {
+      @byte_at(handle, at)
+        == if offset <= at < offset + bytes.size {
+          bytes[at - offset]
+        } else {
+          (old self).byte_at(handle, at)
+        }
+    }
+  }
+
+  claim every other: Handle { other == handle or @keeps_bytes(old self, other) }
 
   slot = @slot_with_range(handle, offset, bytes.size)
   if @is_striped(slot) {
@@ -210,7 +260,12 @@ pub fn Allocator.store(edit self, handle: Handle, offset: Int, bytes: [u8]) fail
 // Fills `out` with a block's bytes, starting at `offset`.
 pub fn Allocator.load(self, handle: Handle, offset: Int, edit out: [u8]) fails Refusal {
   claim if @was_freed(handle) { fails :stale_handle }
-  claim if fails { out == old out }
+  claim succeeds == @has_range(handle, offset, out.size)
+  claim if fails {
+    out == old out
+  } else {
+    every at, byte in out { byte == @byte_at(handle, offset + at) }
+  }
 
   slot = @slot_with_range(handle, offset, out.size)
   if @is_striped(slot) {
@@ -222,6 +277,11 @@ pub fn Allocator.load(self, handle: Handle, offset: Int, edit out: [u8]) fails R
 
 // Returns a copy of all of a block's bytes.
 pub fn Allocator.contents(self, handle: Handle) -> List<u8> fails Refusal {
+  claim if @live_size(handle) is some(size) { succeeds and result.size == size } else { fails }
+  claim if succeeds {
+    every at, byte in result { byte == @byte_at(handle, at) }
+  }
+
   var bytes = List.filled(@size_of(handle), u8(0))
   @load(handle, 0, edit bytes)
   bytes
@@ -289,14 +349,24 @@ fn plan_for(
 }
 
 fn Allocator.move_if_worthwhile(edit self, slot: u32, counts: Usage) -> Move? {
-  // The bytes at the new address are those that were at the old one.
   claim if result is some(move) {
-    move.from == (old self).record(slot).node
-      and move.to == @record(slot).node
-      and every offset in 0..@record(slot).size() {
-        @arena.byte_of(Holder.slot(slot), offset) == (old @arena).byte_of(Holder.slot(slot), offset)
-      }
+    move.saving > move.copy_cost
+      and move.from != move.to
+      and (old self).home(move.handle) == move.from
+      and @home(move.handle) == move.to
+      and @can_move(move.handle)
   }
+
+  claim every handle: Handle {
+    result?.handle == handle or @home(handle) == (old self).home(handle)
+  }
+
+  claim every handle: Handle {
+    @can_move(handle) == (old self).can_move(handle) and @keeps(old self, handle)
+  }
+
+  claim every handle: Handle { @keeps_bytes(old self, handle) }
+  claim identical(@slots, old @slots)
 
   source = @record(slot)
   plan =
@@ -335,6 +405,19 @@ fn Allocator.slot_with_range(self, handle: Handle, offset: Int, count: Size) -> 
 }
 
 inline fn Allocator.add_block(edit self, kind: Kind, node: u8, size: Size) -> Handle fails Refusal {
+  proved require kind is not :absent
+
+  claim if fails { fails :no_handles_left and identical(self, old self) }
+  claim if succeeds {
+    @is_new(old self, result, size)
+      and @live_record(result) is some(block)
+      and block.kind == kind
+      and block.node == node
+  }
+
+  claim every handle: Handle { @keeps(old self, handle) }
+  claim every handle: Handle { @keeps_bytes(old self, handle) }
+
   handle = new_handle(edit @slots, edit @arena, edit @ledger)
   @arena.reserve(Holder.slot(handle.slot), kind, node, size)
   handle
@@ -369,18 +452,39 @@ fn Allocator.location_in(self, holder: Holder, offset: Int) -> Location {
 
 // The claims above are written in terms of these definitions, which are never compiled.
 
+// The record of a live block that isn't striped.
 spec fn Allocator.live_record(self, handle: Handle) -> Block? {
-  if @slots.is_live(handle) and handle.slot < @arena.slot_count() {
-    @record(handle.slot)
-  } else {
-    none
-  }
+  if @slots.has(handle) { @arena.block_of(Holder.slot(handle.slot)) } else { none }
+}
+
+spec fn Allocator.live_striped(self, handle: Handle) -> Striped? {
+  if @slots.has(handle) { @striped_blocks.get(handle.slot) } else { none }
 }
 
 pub spec fn Allocator.live_size(self, handle: Handle) -> Int? {
-  record = try @live_record(handle)
-  if record.kind is not :absent { return record.size() }
-  (try @striped_blocks.get(handle.slot)).size
+  if @live_record(handle) is some(record) { return record.size() }
+  (try @live_striped(handle)).size
+}
+
+// What `load` gives at an offset of a live block.
+pub spec fn Allocator.byte_at(self, handle: Handle, offset: Int) -> u8 {
+  if @striped_blocks.get(handle.slot) is some(whole) { return whole.byte_of(@arena, offset) }
+  @arena.byte_of(Holder.slot(handle.slot), offset)
+}
+
+pub spec fn Allocator.has_range(self, handle: Handle, offset: Int, count: Int) -> Bool {
+  @live_size(handle) is some(size) and 0 <= offset <= size - count
+}
+
+// The handle wasn't in use, and now names a block of that many zeros.
+pub spec fn Allocator.is_new(self, before: Allocator, handle: Handle, size: Int) -> Bool {
+  before.live_size(handle) is none
+    and @live_size(handle) == size
+    and every offset: Int { @byte_at(handle, offset) == 0 }
+}
+
+pub spec fn Allocator.can_move(self, handle: Handle) -> Bool {
+  @live_record(handle) is some(record) and record.kind is :movable
 }
 
 pub spec fn Allocator.was_freed(self, handle: Handle) -> Bool {
@@ -392,7 +496,7 @@ pub spec fn Allocator.was_freed(self, handle: Handle) -> Bool {
 // The node of a live block that isn't striped.
 pub spec fn Allocator.home(self, handle: Handle) -> Int? {
   record = try @live_record(handle)
-  if record.kind is :absent { none } else { Int(record.node) }
+  Int(record.node)
 }
 
 pub spec fn Allocator.bound_node(self, handle: Handle) -> Int? {
@@ -405,4 +509,22 @@ pub spec fn Allocator.keeps(self, before: Allocator, handle: Handle) -> Bool {
   before.live_size(handle) is none
     or (@live_size(handle) == before.live_size(handle)
       and @bound_node(handle) == before.bound_node(handle))
+}
+
+pub spec fn Allocator.keeps_bytes(self, before: Allocator, handle: Handle) -> Bool {
+  before.live_size(handle) is none
+    or every offset: Int { @byte_at(handle, offset) == before.byte_at(handle, offset) }
+}
+
+spec fn with_lanes(
+  owners: SpecMap<Holder, u32>,
+  lanes: [Holder],
+  slot: u32,
+) -> SpecMap<Holder, u32> {
+  claim every holder: Holder {
+    result.get(holder) == if lanes.has(holder) { slot } else { owners.get(holder) }
+  }
+
+  last = lanes.last() else return owners
+  with_lanes(owners, lanes[..lanes.size - 1], slot).with_entry(last, slot)
 }
