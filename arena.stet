@@ -40,7 +40,7 @@ pub type Arena {
   }
 
 pub fn Arena.new(capacities: [u32]) -> Arena {
-  claim result.pools.size == capacities.size and result.slot_count() == 0
+  claim result.capacities() == capacities and result.slot_count() == 0
   claim every holder: Holder { result.block_of(holder) is none }
 
   Arena { pools: capacities.map(lines => Pool.new(lines)), region: Region.new(capacities) }
@@ -167,6 +167,17 @@ pub spec fn Arena.byte_of(self, holder: Holder, offset: Int) -> u8 {
 }
 
 pub spec fn Arena.block_of(self, holder: Holder) -> Block? { block_in(@records, holder) }
+
+// The offset is inside the lines of the holder's block.
+pub spec fn Arena.has_offset(self, holder: Holder, offset: Int) -> Bool {
+  @block_of(holder) is some(block) and 0 <= offset < max(block.size(), 1)
+}
+
+pub spec fn Arena.start_of(self, holder: Holder) -> Int {
+  if @block_of(holder) is some(block) { @region.start_of(block) } else { 0 }
+}
+
+pub spec fn Arena.capacities(self) -> [u32] { @region.capacities }
 
 pub spec fn Arena.is_vacant(self, holder: Holder) -> Bool {
   @block_of(holder) is none

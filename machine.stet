@@ -52,6 +52,10 @@ pub data BestCase {
   line_cost: u32,          // For copying one line.
 }
 
+pub spec fn Machine.cost_or_zero(self, worker: Int, home: Int) -> Int {
+  @costs.get(worker)?.get(home) else 0
+}
+
 // What a move saves on one use by each worker.
 pub spec fn Machine.savings(self, from: Int, to: Int) -> [Int] { savings_of(@costs, from, to) }
 
@@ -71,8 +75,13 @@ pub spec fn is_best_case(best: BestCase, costs: [List<u16>], from: Int) -> Bool 
 pub fn Machine.new(nodes: [Node]) -> Machine fails BadMachine {
   claim if succeeds {
     every worker, node in nodes {
-      every home, cost in node.costs { result.cost(worker, home) == cost }
+      every home, cost in node.costs { result.cost_or_zero(worker, home) == cost }
     }
+  }
+
+  claim if succeeds {
+    result.capacities.size == nodes.size
+      and every number, node in nodes { result.capacities[number] * line_size == node.size }
   }
 
   if not 1 <= nodes.size <= max_nodes { fail :node_count(nodes.size) }
@@ -96,7 +105,11 @@ pub fn Machine.new(nodes: [Node]) -> Machine fails BadMachine {
 }
 
 // What a worker on one node pays to use a line whose home is another, or the same.
-pub fn Machine.cost(self, worker: Int, home: Int) -> u16 { @costs[worker][home] }
+pub fn Machine.cost(self, worker: Int, home: Int) -> u16 {
+  claim result == @cost_or_zero(worker, home)
+
+  @costs[worker][home]
+}
 
 // The least that a move can save on one round of forgotten uses. It's never positive, since a round
 // may stand for no uses at all.

@@ -5,7 +5,9 @@
 
 pub module
 
-import ./arena { Arena }
+part proofs/nearmem
+
+import ./arena { Arena, addresses_differ, empty_nodes_have_room, pools_know_their_room }
 import ./block { Block, Kind }
 import ./ledger { Ledger }
 import ./machine { Machine, line_size, lines_for, max_nodes }
@@ -14,9 +16,9 @@ import ./neighbors { Holder }
 import ./placement
 import ./pool { Pool }
 import ./slots { Slots }
-import ./striped { Striped }
+import ./striped { Striped, places_differ }
 import ./stripes
-import ./usage { Usage }
+import ./usage { TrueCounts, Usage }
 
 pub type Node = machine.Node
 pub type BadMachine = machine.BadMachine
@@ -71,7 +73,8 @@ pub type Allocator {
   ledger: Ledger = Ledger.new(),
   lane_slots: ProofOnly<SpecMap<Holder, u32>> = proof_only(SpecMap<Holder, u32>()),
 }
-  claim @arena.slot_count() == @slots.count() and @arena.pools.size == @machine.capacities.size
+  claim @arena.slot_count() == @slots.count() and @arena.capacities() == @machine.capacities
+  claim every pub method { identical(@machine, old @machine) }
   // Each live slot has either a block or lanes of its own, and the arena has no other blocks.
   claim every slot: u32 {
     (@arena.block_of(Holder.slot(slot)) is not none)
@@ -112,6 +115,13 @@ pub type Allocator {
   }
 
 pub fn Allocator.new(nodes: [Node]) -> Allocator fails BadMachine {
+  claim if succeeds {
+    result.node_count() == nodes.size and every number, node in nodes {
+      result.node_size(number) == node.size
+        and every home, cost in node.costs { result.cost(number, home) == cost }
+    }
+  }
+
   checked = Machine.new(nodes)
   Allocator { arena: Arena.new(checked.capacities), machine: checked }
 }
@@ -122,6 +132,9 @@ pub fn Allocator.allocate_bound(edit self, size: Size, node: Int) -> Handle fail
     @bound_node(result) == node and @is_new(old self, result, size)
   }
 
+  claim if (old self).has_handles_left() { succeeds == (old self).has_room(node, size) }
+
+  proof pools_know_their_room(@arena, lines_for(size))
   home = @checked_node(node)
   if not @arena.pools[home].has_room(lines_for(size)) { fail :no_room }
   @add_block(:bound, home, size)
@@ -131,14 +144,25 @@ pub fn Allocator.allocate_bound(edit self, size: Size, node: Int) -> Handle fail
 // A rebalance may move it.
 pub fn Allocator.allocate_preferred(edit self, size: Size, node: Int) -> Handle fails Refusal {
   claim if succeeds { @is_new(old self, result, size) }
-  claim if 0 <= node < old @arena.pools.size {
-    (fails :no_room) == every each in old @arena.pools { each.longest_free < lines_for(size) }
+  claim if 0 <= node < @node_count() {
+    (fails :no_room) == every each in 0..@node_count() { not (old self).has_room(each, size) }
+  }
+
+  claim if 0 <= node < @node_count() and (old self).has_handles_left() {
+    succeeds or fails :no_room
+  }
+
+  claim if succeeds {
+    @can_move(result)
+      and @home(result) is some(home)
+      and (old self).is_nearest_with_room(home, node, size)
   }
 
   claim if succeeds {
     @home(result) == placement.nearest_with_room(@machine, old @arena.pools, node, lines_for(size))
   }
 
+  proof pools_know_their_room(@arena, lines_for(size))
   preferred = @checked_node(node)
   home = placement.nearest_with_room(@machine, @arena.pools, preferred, lines_for(size))
     else fail :no_room
@@ -169,6 +193,7 @@ pub fn Allocator.allocate_striped(
 
 pub fn Allocator.free(edit self, handle: Handle) fails Refusal {
   claim if (old self).was_freed(handle) { fails :stale_handle }
+  claim succeeds == ((old self).live_size(handle) is not none)
   claim @live_size(handle) is none
   claim if succeeds { @was_freed(handle) }
   claim every other: Handle { other == handle or @keeps(old self, other) }
@@ -201,6 +226,7 @@ pub fn Allocator.report_use(edit self, handle: Handle, worker: Int, uses: Size =
 // order that it made them. Then it halves every count, so that old uses fade. Call it periodically.
 pub fn Allocator.rebalance(edit self) -> List<Move> {
   claim every move in result { move.saving > move.copy_cost and move.from != move.to }
+  claim every move in result { @has_true_cost(move) }
 
   // Each move is of a block that's live, and is neither bound nor striped.
   claim every move in result { (old self).can_move(move.handle) and @can_move(move.handle) }
@@ -296,6 +322,10 @@ pub fn Allocator.size_of(self, handle: Handle) -> Size fails Refusal {
 // Says where the byte at `offset` is now. Offset 0 is accepted even if the block is empty.
 pub fn Allocator.locate(self, handle: Handle, offset: Int = 0) -> Location fails Refusal {
   claim if @was_freed(handle) { fails :stale_handle }
+  claim if succeeds {
+    @has_place(handle, offset) and result.address == @address_at(handle, offset)
+  }
+
   claim if succeeds and @bound_node(handle) is some(node) { result.node == node }
   claim if succeeds and @home(handle) is some(node) { result.node == node }
 
@@ -366,7 +396,17 @@ fn Allocator.move_if_worthwhile(edit self, slot: u32, counts: Usage) -> Move? {
   }
 
   claim every handle: Handle { @keeps_bytes(old self, handle) }
-  claim identical(@slots, old @slots)
+  claim identical(@slots, old @slots) and identical(@machine, old @machine)
+  claim if result is some(move) { @has_true_cost(move) }
+
+  // The saving is no more than true counts would give, as long as these counters cover them.
+  claim if result is some(move) {
+    every truth: TrueCounts {
+      if truth.uses.size == @node_count() and counts.covers(truth) {
+        move.saving <= truth.saving(@machine.savings(move.from, move.to))
+      }
+    }
+  }
 
   source = @record(slot)
   plan =
@@ -407,7 +447,11 @@ fn Allocator.slot_with_range(self, handle: Handle, offset: Int, count: Size) -> 
 inline fn Allocator.add_block(edit self, kind: Kind, node: u8, size: Size) -> Handle fails Refusal {
   proved require kind is not :absent
 
-  claim if fails { fails :no_handles_left and identical(self, old self) }
+  claim if fails {
+    fails :no_handles_left and not @has_handles_left() and identical(self, old self)
+  }
+
+  claim identical(@machine, old @machine)
   claim if succeeds {
     @is_new(old self, result, size)
       and @live_record(result) is some(block)
@@ -472,6 +516,25 @@ pub spec fn Allocator.byte_at(self, handle: Handle, offset: Int) -> u8 {
   @arena.byte_of(Holder.slot(handle.slot), offset)
 }
 
+// The holder that has a byte of a live block, and the byte's offset there.
+spec fn Allocator.place_of(self, handle: Handle, offset: Int) -> (Holder, Int) {
+  if @striped_blocks.get(handle.slot) is some(whole) {
+    return (whole.lane_at(offset), whole.offset_at(offset))
+  }
+
+  (Holder.slot(handle.slot), offset)
+}
+
+pub spec fn Allocator.has_place(self, handle: Handle, offset: Int) -> Bool {
+  (holder, within) = @place_of(handle, offset)
+  @slots.has(handle) and offset >= 0 and @arena.has_offset(holder, within)
+}
+
+pub spec fn Allocator.address_at(self, handle: Handle, offset: Int) -> Int {
+  (holder, within) = @place_of(handle, offset)
+  @arena.start_of(holder) + within
+}
+
 pub spec fn Allocator.has_range(self, handle: Handle, offset: Int, count: Int) -> Bool {
   @live_size(handle) is some(size) and 0 <= offset <= size - count
 }
@@ -481,6 +544,37 @@ pub spec fn Allocator.is_new(self, before: Allocator, handle: Handle, size: Int)
   before.live_size(handle) is none
     and @live_size(handle) == size
     and every offset: Int { @byte_at(handle, offset) == 0 }
+}
+
+pub spec fn Allocator.node_count(self) -> Int { @machine.capacities.size }
+
+pub spec fn Allocator.node_size(self, node: Int) -> Int {
+  (@machine.capacities.get(node) else 0) * line_size
+}
+
+pub spec fn Allocator.has_handles_left(self) -> Bool { @slots.count() <= u32.max_value() }
+
+// This goes by where the live blocks are, and not by what the pools have on record.
+pub spec fn Allocator.has_room(self, node: Int, size: Size) -> Bool {
+  @arena.has_room(node, lines_for(size))
+}
+
+pub spec fn Allocator.is_nearest_with_room(self, home: Int, preferred: Int, size: Size) -> Bool {
+  if @has_room(preferred, size) { return home == preferred }
+  @has_room(home, size) and every other in 0..@node_count() {
+    if @has_room(other, size) { @cost(preferred, home) <= @cost(preferred, other) }
+  }
+}
+
+pub spec fn Allocator.cost(self, worker: Int, home: Int) -> Int {
+  @machine.cost_or_zero(worker, home)
+}
+
+// A worker on the new node reads each line from the old one, and writes it locally.
+pub spec fn Allocator.has_true_cost(self, move: Move) -> Bool {
+  @live_size(move.handle) is some(size)
+    and move.copy_cost
+      == max(1, (size + 63) / 64) * (@cost(move.to, move.from) + @cost(move.to, move.to))
 }
 
 pub spec fn Allocator.can_move(self, handle: Handle) -> Bool {

@@ -175,7 +175,7 @@ spec fn is_open(block: Block, offset: Int) -> Bool {
   block.lines <= least_part_lines or has_bit(block.written, offset >> part_bits(block))
 }
 
-spec fn Region.start_of(self, block: Block) -> Int {
+pub spec fn Region.start_of(self, block: Block) -> Int {
   (@bases.get(block.node) else 0) + block.start * line_size
 }
 

@@ -63,7 +63,7 @@ pub fn Slots.handle_of(self, slot: u32) -> Handle {
 
 // Takes the slot that was freed last, or else a new one. Returns none if there are no more.
 pub inline fn Slots.issue(edit self) -> Handle? {
-  claim if result is none { identical(self, old self) }
+  claim if result is none { @count() > u32.max_value() and identical(self, old self) }
   claim if result is some(handle) {
     @has(handle)
       and not (old self).is_taken(handle.slot)
@@ -110,6 +110,12 @@ pub spec fn Slots.is_taken(self, slot: Int) -> Bool {
 
 pub spec fn Slots.has(self, handle: Handle) -> Bool {
   @is_taken(handle.slot) and handle.generation == @generations[handle.slot]
+}
+
+pub spec fn Slots.handle_in(self, slot: u32) -> Handle {
+  claim @has(result) == @is_taken(slot)
+
+  Handle { slot, generation: @generations.get(slot) else 0 }
 }
 
 pub spec fn Slots.is_revoked(self, handle: Handle) -> Bool {

@@ -2,7 +2,7 @@
 
 import ./arena { Arena }
 import ./neighbors { Holder }
-import ./stripes { Position, StripeSize, lane_of, offset_in_lane }
+import ./stripes { Position, StripeSize, lane_of, offset_in_lane, stripe_is_unbroken }
 
 pub type Striped {
   pub readonly size: Size,
@@ -134,10 +134,15 @@ pub fn Striped.read(self, memory: Arena, offset: Int, edit out: [u8]) {
 // What a read gives at an offset.
 pub spec fn Striped.byte_of(self, memory: Arena, offset: Int) -> u8 {
   if offset < 0 { return 0 }
-  memory.byte_of(
-    @lanes[lane_of(offset, @stripe_size, @lanes.size)],
-    offset_in_lane(offset, @stripe_size, @lanes.size),
-  )
+  memory.byte_of(@lane_at(offset), @offset_at(offset))
+}
+
+pub spec fn Striped.lane_at(self, offset: Int) -> Holder {
+  @lanes[lane_of(max(offset, 0), @stripe_size, @lanes.size)]
+}
+
+pub spec fn Striped.offset_at(self, offset: Int) -> Int {
+  offset_in_lane(offset, @stripe_size, @lanes.size)
 }
 
 pub spec fn Striped.is_in(self, memory: Arena) -> Bool {
@@ -156,4 +161,12 @@ pub spec fn are_long_enough(lane_sizes: [Size], size: Int, stripe_size: Int) -> 
     offset_in_lane(offset, stripe_size, lane_sizes.size)
       < lane_sizes[lane_of(offset, stripe_size, lane_sizes.size)]
   }
+}
+
+pub proof fn places_differ(whole: Striped, one: Int, other: Int) {
+  require one >= 0, other >= 0, one != other
+
+  claim whole.lane_at(one) != whole.lane_at(other) or whole.offset_at(one) != whole.offset_at(other)
+
+  stripe_is_unbroken(one, other, whole.stripe_size, whole.lanes.size)
 }

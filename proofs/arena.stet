@@ -2,7 +2,7 @@
 
 part of arena
 
-pub proof fn blocks_are_apart(memory: Arena, holder: Holder, block: Block) {
+proof fn blocks_are_apart(memory: Arena, holder: Holder, block: Block) {
   require memory.block_of(holder) == block
 
   claim block.start + block.lines <= memory.pools[block.node].capacity
@@ -11,6 +11,26 @@ pub proof fn blocks_are_apart(memory: Arena, holder: Holder, block: Block) {
   }
 
   reserved_runs_are_apart(memory.pools[block.node], holder, block.run())
+}
+
+pub proof fn addresses_differ(memory: Arena, one: Holder, at: Int, other: Holder, other_at: Int) {
+  require memory.has_offset(one, at),
+    memory.has_offset(other, other_at),
+    one != other or at != other_at
+
+  claim memory.start_of(one) + at != memory.start_of(other) + other_at
+
+  if memory.block_of(one) is some(block) { blocks_are_apart(memory, one, block) }
+  if memory.block_of(other) is some(block) { blocks_are_apart(memory, other, block) }
+}
+
+pub proof fn empty_nodes_have_room(memory: Arena, node: Int, lines: Int) {
+  require every holder: Holder { memory.block_of(holder) is none }
+  require 0 <= node < memory.capacities().size and lines <= memory.capacities()[node]
+
+  claim memory.has_room(node, lines)
+
+  prove memory.is_free(node, 0, lines)
 }
 
 pub proof fn pools_know_their_room(memory: Arena, lines: Int) {

@@ -2,7 +2,7 @@
 
 part of stripes
 
-proof fn stripe_is_unbroken(offset: Int, other: Int, stripe_size: Int, lanes: Int) {
+pub proof fn stripe_is_unbroken(offset: Int, other: Int, stripe_size: Int, lanes: Int) {
   spec left = stripe_size - offset % stripe_size
   spec ahead =
     offset_in_lane(other, stripe_size, lanes) - offset_in_lane(offset, stripe_size, lanes)
