@@ -62,6 +62,8 @@ pub fn Arena.add_lane(edit self) -> Holder {
   claim every holder: Holder { @keeps(old self, holder) }
 
   if @spare_lanes.pop() is some(id) { return Holder { kind: :lane, id } }
+
+  // The map has an entry for each record, at the same index.
   @records[1].push(Block.absent())
   _ = @neighbors.add_lane()
   Holder { kind: :lane, id: u32(@records[1].size - 1) }

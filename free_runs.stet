@@ -163,7 +163,9 @@ pub fn FreeRuns.longest(self) -> u32 {
   claim every id: RunId {
     if @get(id) is some(gap) { gap.run.lines <= result }
   } by {
-    if gap_is_short(self, id) { short_length_is_listed(self, id) }
+    if is_filed(@records, id) and @records[id].gap.run.lines < short_limit {
+      short_length_is_listed(self, id)
+    }
   }
 
   if @long_runs.last() is some(entry) {
@@ -187,10 +189,6 @@ pub spec fn FreeRuns.get(self, id: RunId) -> Gap? {
 
 pub spec fn FreeRuns.has_length(self, lines: Int) -> Bool {
   any id: RunId { @get(id) is some(gap) and gap.run.lines == lines }
-}
-
-spec fn gap_is_short(runs: FreeRuns, id: RunId) -> Bool {
-  runs.get(id) is some(gap) and gap.run.lines < short_limit
 }
 
 spec fn is_filed(records: [Record], id: Int) -> Bool {

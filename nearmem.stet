@@ -71,6 +71,7 @@ pub type Allocator {
   striped_blocks: Map<u32, Striped> = Map(),
   slots: Slots = Slots.new(),
   ledger: Ledger = Ledger.new(),
+  // The slot of the striped block that has each lane.
   lane_slots: ProofOnly<SpecMap<Holder, u32>> = proof_only(SpecMap<Holder, u32>()),
 }
   claim @arena.slot_count() == @slots.count() and @arena.capacities() == @machine.capacities
@@ -216,6 +217,7 @@ pub fn Allocator.free(edit self, handle: Handle) fails Refusal {
 // has no effect on a bound or striped block, which can't move.
 pub fn Allocator.report_use(edit self, handle: Handle, worker: Int, uses: Size = 1) fails Refusal {
   claim if (old self).was_freed(handle) { fails :stale_handle }
+  claim succeeds == (@live_size(handle) is not none and 0 <= worker < @node_count())
 
   slot = @live_slot(handle)
   node = @checked_node(worker)
@@ -322,6 +324,7 @@ pub fn Allocator.size_of(self, handle: Handle) -> Size fails Refusal {
 // Says where the byte at `offset` is now. Offset 0 is accepted even if the block is empty.
 pub fn Allocator.locate(self, handle: Handle, offset: Int = 0) -> Location fails Refusal {
   claim if @was_freed(handle) { fails :stale_handle }
+  claim succeeds == (@live_size(handle) is some(size) and 0 <= offset < max(size, 1))
   claim if succeeds {
     @has_place(handle, offset) and result.address == @address_at(handle, offset)
   }
@@ -338,6 +341,13 @@ pub fn Allocator.locate(self, handle: Handle, offset: Int = 0) -> Location fails
 
 // Describes each node's memory, in the order of the nodes.
 pub fn Allocator.stats(self) -> List<NodeStats> {
+  claim result.size == @node_count()
+  claim every size: Size {
+    every node, each in result { @has_room(node, size) == (max(size, 1) <= each.longest_free) }
+  } by {
+    pools_know_their_room(@arena, lines_for(size))
+  }
+
   @arena.pools.map(node_pool => NodeStats {
     size: Int(node_pool.capacity) * line_size,
     used: Int(node_pool.used) * line_size,
@@ -525,6 +535,7 @@ spec fn Allocator.place_of(self, handle: Handle, offset: Int) -> (Holder, Int) {
   (Holder.slot(handle.slot), offset)
 }
 
+// The byte lies inside the lines that its holder has.
 pub spec fn Allocator.has_place(self, handle: Handle, offset: Int) -> Bool {
   (holder, within) = @place_of(handle, offset)
   @slots.has(handle) and offset >= 0 and @arena.has_offset(holder, within)
@@ -608,17 +619,4 @@ pub spec fn Allocator.keeps(self, before: Allocator, handle: Handle) -> Bool {
 pub spec fn Allocator.keeps_bytes(self, before: Allocator, handle: Handle) -> Bool {
   before.live_size(handle) is none
     or every offset: Int { @byte_at(handle, offset) == before.byte_at(handle, offset) }
-}
-
-spec fn with_lanes(
-  owners: SpecMap<Holder, u32>,
-  lanes: [Holder],
-  slot: u32,
-) -> SpecMap<Holder, u32> {
-  claim every holder: Holder {
-    result.get(holder) == if lanes.has(holder) { slot } else { owners.get(holder) }
-  }
-
-  last = lanes.last() else return owners
-  with_lanes(owners, lanes[..lanes.size - 1], slot).with_entry(last, slot)
 }

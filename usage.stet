@@ -167,8 +167,8 @@ fn Usage.odd_counts(self) -> u32 {
   @counts[0] % 2 + @counts[1] % 2 + @counts[2] % 2 + @counts[3] % 2
 }
 
-// Plain halving would leave too few rounds. The half use that an odd counter drops can make a whole
-// one with a forgotten half, and so can halves of the same node's from different rounds.
+// Rounding down would leave too few rounds to cover the halved true counts. A node whose counter is
+// odd can have its forgotten uses rounded up. If none is odd, one last round is safe to drop.
 fn halved_rounds(rounds: u32, has_odd_count: Bool) -> u32 {
   if rounds > 0 and has_odd_count { return rounds / 2 + 1 }
   if rounds > 1 { (rounds + 1) / 2 } else { 0 }
@@ -214,7 +214,8 @@ spec fn TrueCounts.saving_below(self, savings: [Int], end: Int) -> Int {
   @saving_below(savings, end - 1) + (@uses.get(end - 1) else 0) * (savings.get(end - 1) else 0)
 }
 
-// No round of forgotten uses saves less than `bound`, whichever nodes it's of.
+// No round of forgotten uses saves less than `bound`. Each of its uses saves the cutoff, less what
+// that node falls short by, and it has no node twice.
 pub spec fn is_round_bound(bound: Int, savings: [Int]) -> Bool {
   any cutoff: Int { cutoff <= 0 and bound == round_bound(savings, cutoff) }
 }
@@ -229,6 +230,7 @@ pub spec fn Usage.counted_saving(self, at: Int, savings: [Int]) -> Int {
   @counts[at] * (savings.get(@nodes[at]) else 0)
 }
 
+// The counted uses at their worth, and the forgotten ones at their worst.
 pub spec fn Usage.estimate(self, savings: [Int], round_saving: Int) -> Int {
   @forgotten_rounds() * round_saving
     + @counted_saving(0, savings)

@@ -39,3 +39,16 @@ pub proof fn all_comes_back(memory: Allocator, node: Int, size: Size) {
 
   empty_nodes_have_room(memory.arena, node, lines_for(size))
 }
+
+spec fn with_lanes(
+  owners: SpecMap<Holder, u32>,
+  lanes: [Holder],
+  slot: u32,
+) -> SpecMap<Holder, u32> {
+  claim every holder: Holder {
+    result.get(holder) == if lanes.has(holder) { slot } else { owners.get(holder) }
+  }
+
+  last = lanes.last() else return owners
+  with_lanes(owners, lanes[..lanes.size - 1], slot).with_entry(last, slot)
+}
