@@ -8,7 +8,7 @@ import ./free_runs { Run }
 import ./machine { lines_for }
 import ./neighbors { Holder, Neighbors, wall }
 import ./pool { Pool, longest_free_is_true, reserved_runs_are_apart }
-import ./region { Region, other_blocks_keep_bytes }
+import ./region { Region }
 
 pub type Arena {
   pub readonly pools: List<Pool>,

@@ -168,14 +168,8 @@ pub fn FreeRuns.longest(self) -> u32 {
     }
   }
 
-  if @long_runs.last() is some(entry) {
-    prove @get(entry.value)?.run.lines == u32(entry.key >> 32)
-    return u32(entry.key >> 32)
-  }
-
-  length = @short_lengths.largest()
-  prove length == 0 or @get(@short_lists[length])?.run.lines == length
-  length
+  if @long_runs.last() is some(entry) { return u32(entry.key >> 32) }
+  @short_lengths.largest()
 }
 
 // Sorts by length first.

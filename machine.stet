@@ -127,7 +127,6 @@ fn find_least_round_saving(costs: [List<u16>], from: Int, to: Int) -> i32 {
   // This adds up the worst five that are losses, in a form that's a safe bound for any cutoff.
   worst = sorted.smallest(savings, nodes_per_round, (a, b) => a < b)
   cutoff = Int(min(worst.get(nodes_per_round - 1) else 0, 0))
-  prove savings.map(saving => Int(saving)) == savings_of(costs, from, to)
   prove round_bound(savings_of(costs, from, to), cutoff)
     == nodes_per_round * cutoff + savings.sum(saving => min(saving - cutoff, 0))
   i32(nodes_per_round * cutoff + savings.sum(saving => min(saving - cutoff, 0)))

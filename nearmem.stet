@@ -243,8 +243,14 @@ pub fn Allocator.rebalance(edit self) -> List<Move> {
   // A block that finds no room gets a second turn, since others may have left by then. Going on
   // until nothing moves would take quadratic time when two full nodes trade blocks.
   for _ in 0..2 {
+    // A move leaves every block as free to move as it was. Saying so makes the proof quicker.
+    invariant every handle: Handle { @can_move(handle) == (old self).can_move(handle) }
+
     var refused = List<Candidate>()
     for at, candidate in waiting {
+      // The same holds within a turn.
+      invariant every handle: Handle { @can_move(handle) == (old self).can_move(handle) }
+
       if waiting.get(at + 8) is some(later) { @arena.prefetch(later.slot) }
       if @move_if_worthwhile(candidate.slot, candidate.counts) is some(move) {
         made.push(move)

@@ -29,13 +29,7 @@ pub fn Region.new(capacities: [u32]) -> Region {
   claim result.capacities == capacities
 
   var bases = List<Size>(), end = 0
-  for done, lines in capacities {
-    invariant bases.size == done
-      and every node in 0..done { bases[node] + capacities[node] * line_size <= end }
-    invariant every later in 0..done {
-      every node in 0..later { bases[node] + capacities[node] * line_size <= bases[later] }
-    }
-
+  for lines in capacities {
     bases.push(end)
     end += Int(lines) * line_size
   }
@@ -187,17 +181,4 @@ pub spec fn Region.changes_only(self, before: Region, block: Block) -> Bool {
     and every address, byte in @bytes {
       byte == before.bytes[address] or 0 <= address - @start_of(block) < block.lines * line_size
     }
-}
-
-pub spec fn Region.has_inside(self, block: Block) -> Bool {
-  block.node < @capacities.size and block.start + block.lines <= @capacities[block.node]
-}
-
-pub proof fn other_blocks_keep_bytes(before: Region, after: Region, changed: Block, other: Block) {
-  require after.changes_only(before, changed), before.has_inside(changed), before.has_inside(other)
-  require other.is_apart_from(changed)
-
-  claim every offset: Int {
-    after.byte_of(other, offset) == before.byte_of(other, offset)
-  }
 }

@@ -2,7 +2,7 @@
 
 import ./arena { Arena }
 import ./neighbors { Holder }
-import ./stripes { Position, StripeSize, lane_of, offset_in_lane, stripe_is_unbroken }
+import ./stripes { Position, StripeSize, lane_of, offset_in_lane }
 
 pub type Striped {
   pub readonly size: Size,
@@ -43,10 +43,6 @@ pub fn Striped.reserve(
         and (old memory).block_of(lane) is none
     }
 
-    invariant every j in 0..lanes.size {
-      every i in 0..j { lanes[i] != lanes[j] }
-    }
-
     invariant every lane in lanes {
       every offset: Int { memory.byte_of(lane, offset) == 0 }
     }
@@ -69,7 +65,6 @@ pub fn Striped.release(self, edit memory: Arena) {
 
   for done, lane in @lanes {
     invariant every at, each in @lanes { (memory.block_of(each) is none) == (at < done) }
-    invariant @changes_only_lanes(old memory, memory)
 
     memory.release(lane)
   }
@@ -94,7 +89,6 @@ pub fn Striped.write(self, edit memory: Arena, offset: Int, bytes: [u8]) {
 
   var done = 0
   while done < bytes.size {
-    invariant 0 <= done <= bytes.size and @is_in(memory) and @changes_only_lanes(old memory, memory)
     invariant every byte: Int {
       @byte_of(memory, byte)
         == if offset <= byte < offset + done {
@@ -120,8 +114,6 @@ pub fn Striped.read(self, memory: Arena, offset: Int, edit out: [u8]) {
 
   var done = 0
   while done < out.size {
-    invariant 0 <= done <= out.size
-      and every i in 0..done { out[i] == @byte_of(memory, offset + i) }
     decreases out.size - done
 
     at = @position(offset + done)
@@ -167,6 +159,4 @@ pub proof fn places_differ(whole: Striped, one: Int, other: Int) {
   require one >= 0, other >= 0, one != other
 
   claim whole.lane_at(one) != whole.lane_at(other) or whole.offset_at(one) != whole.offset_at(other)
-
-  stripe_is_unbroken(one, other, whole.stripe_size, whole.lanes.size)
 }

@@ -1,8 +1,6 @@
 // The arithmetic of a striped block. Its stripes are dealt in turn to a number of lanes, and each
 // lane keeps its stripes end to end on one node.
 
-part proofs/stripes
-
 pub type StripeSize = Int where it >= 1
 
 // Where a byte is: its lane, its offset in that lane, and how much of its stripe is left from
@@ -18,8 +16,6 @@ pub fn lane_sizes(size: Size, stripe_size: StripeSize, max_lanes: Size) -> List<
   claim every offset in 0..size {
     offset_in_lane(offset, stripe_size, result.size)
       < result[lane_of(offset, stripe_size, result.size)]
-  } by {
-    byte_fits_its_lane(size, offset, stripe_size, result.size)
   }
 
   whole_stripes = size / stripe_size
@@ -56,8 +52,6 @@ pub fn position(offset: Size, stripe_size: StripeSize, lanes: Size) -> Position 
         not (is_in_lane and 0 <= ahead < result.left_in_stripe)
       }
     }
-  } by {
-    stripe_is_unbroken(offset, other, stripe_size, lanes)
   }
 
   stripe = offset / stripe_size

@@ -21,7 +21,6 @@ pub proof fn addresses_differ(memory: Arena, one: Holder, at: Int, other: Holder
   claim memory.start_of(one) + at != memory.start_of(other) + other_at
 
   if memory.block_of(one) is some(block) { blocks_are_apart(memory, one, block) }
-  if memory.block_of(other) is some(block) { blocks_are_apart(memory, other, block) }
 }
 
 pub proof fn empty_nodes_have_room(memory: Arena, node: Int, lines: Int) {
@@ -40,9 +39,6 @@ pub proof fn pools_know_their_room(memory: Arena, lines: Int) {
     memory.has_room(node, lines) == (lines <= each.longest_free)
   } by {
     longest_free_is_true(each, lines)
-    prove every start: u32 {
-      memory.is_free(node, start, lines) == each.is_free(start, lines)
-    }
   }
 }
 
@@ -59,7 +55,6 @@ proof fn writing_keeps_others(before: Arena, holder: Holder, written: Region) {
     if before.block_of(holder) is some(block) and before.block_of(other) is some(beside) {
       blocks_are_apart(before, holder, block)
       blocks_are_apart(before, other, beside)
-      other_blocks_keep_bytes(before.region, written, block, beside)
     }
   }
 }

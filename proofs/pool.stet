@@ -90,6 +90,7 @@ pub proof fn longest_free_is_true(pool: Pool, lines: Int) {
 
   claim (any start: u32 { pool.is_free(start, lines) }) == (lines <= pool.longest_free)
 
+  // No free stretch is longer than the record says, and some free run is that long.
   prove every start: u32 {
     if pool.is_free(start, lines) { lines <= pool.longest_free }
   } by {

@@ -19,12 +19,6 @@ proof fn larger_units_cover(before: Usage, after: Usage, truth: TrueCounts) {
     0 <= uses - after.count_for(node) * after.unit() <= after.forgotten_rounds() * after.unit()
   } by {
     prove after.count_for(node) == before.count_for(node) / 2
-    scaled_le(2 * after.count_for(node), before.count_for(node), unit)
-    scaled_le(
-      before.count_for(node) + before.forgotten_rounds(),
-      2 * (after.count_for(node) + after.forgotten_rounds()),
-      unit,
-    )
   }
 
   scaled_le(
@@ -43,13 +37,6 @@ proof fn smaller_units_cover(before: Usage, after: Usage, truth: TrueCounts) {
 
   prove before.unit() == 2 * after.unit()
   prove every uses in truth.uses { uses >= 0 }
-
-  halves_add_up(truth.uses)
-  prove every node, uses in truth.halved().uses {
-    0 <= uses - after.count_for(node) * after.unit() <= after.forgotten_rounds() * after.unit()
-  } by {
-    prove after.count_for(node) == before.count_for(node)
-  }
 }
 
 proof fn halves_cover(before: Usage, after: Usage, truth: TrueCounts) {
@@ -60,17 +47,8 @@ proof fn halves_cover(before: Usage, after: Usage, truth: TrueCounts) {
   claim after.covers(truth.halved())
 
   halves = truth.halved().uses
-  prove before.unit() == 1 and after.unit() == 1
-  prove every uses in truth.uses { uses >= 0 }
   halves_add_up(truth.uses)
-  prove every node, uses in halves {
-    0 <= uses - after.count_for(node) <= after.forgotten_rounds()
-  } by {
-    prove after.count_for(node) == before.count_for(node) / 2
-    prove before.odd_counts() > 0 or before.count_for(node) % 2 == 0
-  }
 
-  prove 2 * after.total() + before.odd_counts() == before.total()
   if after.forgotten_rounds() == 0 { exact_counts_add_up(after, halves, halves.size) }
 }
 
@@ -97,7 +75,6 @@ pub proof fn estimate_is_safe(usage: Usage, truth: TrueCounts, savings: [Int], r
   claim usage.estimate(savings, round_saving) <= truth.saving(savings)
 
   estimate = usage.estimate(savings, round_saving)
-  prove not usage.has_lost_track()
   prove every cutoff: Int {
     if cutoff <= 0 and round_saving == round_bound(savings, cutoff) {
       estimate * usage.unit() <= truth.saving(savings)
@@ -105,8 +82,6 @@ pub proof fn estimate_is_safe(usage: Usage, truth: TrueCounts, savings: [Int], r
   } by {
     estimate_in_units_is_safe(usage, truth, savings, cutoff)
   }
-
-  scaled_le(1, usage.unit(), estimate)
 }
 
 proof fn estimate_in_units_is_safe(usage: Usage, truth: TrueCounts, savings: [Int], cutoff: Int) {
@@ -144,10 +119,6 @@ proof fn saving_is_bounded(usage: Usage, truth: TrueCounts, savings: [Int], cuto
     prove usage.total_below(end) == usage.total_below(node) + count
     prove usage.saving_below(savings, end) == usage.saving_below(savings, node) + count * saving
     prove truth.uses[..end].sum() == truth.uses[..node].sum() + truth.uses[node]
-    prove savings[..end].sum(each => min(each - cutoff, 0))
-      == savings[..node].sum(each => min(each - cutoff, 0)) + min(saving - cutoff, 0)
-    prove truth.saving_below(savings, end)
-      == truth.saving_below(savings, node) + truth.uses[node] * saving
     missing_saves(
       truth.uses[node] - count * usage.unit(),
       usage.forgotten_rounds() * usage.unit(),
