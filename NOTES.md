@@ -13,6 +13,9 @@ SPEC.md is a brief, so these were decided here. Each could go the other way.
   longer to repay its copy stays put, unless the caller rebalances less often.
 - **Is it better to miss a good move than to risk a bad one?** Yes (rule 7). The price is that a
   block which five or more nodes share about evenly may stay far from all of them.
+- **What is a bad move?** One that doesn't repay its copy by true counts, which have a counter of any
+  size for each node, and are halved only by a rebalance, rounding down. So rule 7 holds past 32 bits
+  too. The price is that a block with billions of small reports in one period may stop moving.
 
 ## Rules that must always hold
 1. A bound block never leaves its node.
@@ -41,7 +44,7 @@ SPEC.md is a brief, so these were decided here. Each could go the other way.
 - Uses of a bound or striped block are accepted, and ignored.
 - A block keeps its counts when it moves.
 - A halving rounds each node's count down, but rounds forgotten uses up, and only drops the last of
-  them when no counter is odd.
+  them when no counter is odd. Forgotten uses can only lower a saving, and never add to it.
 - If a report could take a count past 32 bits, or the forgotten rounds past 26, the block is counted
   in larger units until rebalances have halved it back. Its savings are then understated, and what's
   rounded off a report counts against a move. After some two billion such reports in a short time,

@@ -46,23 +46,43 @@ Calls fail with a `Refusal`, and `Allocator.new` with a `BadMachine`. A machine 
 - **Room** is one unbroken run of free lines. **Pressure** is the fraction of a node that's in use, and it decides between nodes that are equally good.
 - **A move's saving** is how much less the block's counted uses would have cost at the new node. Counts halve at each rebalance, so recent use matters most.
 - **Its copying cost** is what a worker on the new node pays to read each line from the old one and write it locally.
-- **A block's counters take 24 bytes.** They're exact for up to four nodes. With more users some uses are forgotten, and the estimate assumes the worst of those. So a block with one main user still follows it, but one that five or more nodes share about evenly tends to stay put.
+- **A block's counters take 24 bytes.** They're exact for up to four nodes and 32 bits. Beyond that some uses are forgotten or rounded off, and the estimate assumes the worst of those. So a block with one main user still follows it, but one that five or more nodes share about evenly tends to stay put.
 
 ## What's proved
-For every call that returns:
-- A bound block is given the node that was asked for, and no later call changes its node.
-- A preferred request gets its own node if that has room, and otherwise no node with room is nearer than the one it gets. It's refused for lack of room only when no node has any. This goes by each node's record of its longest free run, and that record is only tested.
-- Every move that a rebalance returns has an estimated saving above its copying cost, and a preferred block that isn't in the list keeps its node.
-- Nothing but its own `free` stops a handle from working, or changes its block's size.
-- A move leaves the block with the same bytes as before, counting a part that was never written as zeros. That `load` returns those bytes, and that `store` sets them, is only tested.
+These hold for every call that returns, and for striped blocks too unless they say otherwise.
+
+**Contents**
+- `load` and `contents` return what was last stored in each byte, and zero where nothing was. No other call changes a block's bytes, including a whole `rebalance` and a store to another block.
+- No two bytes of live blocks are at the same address.
+- `store` and `load` succeed exactly when the handle is live and the range is inside its block.
+
+**Handles**
+- Nothing but its own `free` stops a handle from working, or changes its block's size. After that, every call refuses it for good.
+- A call that's refused changes nothing.
+
+**Placement.** Room here goes by where the live blocks really are. The first two need a handle to be left, of the 2^32.
+- A bound request succeeds exactly when its node has room. The block is on that node, and no later call changes its node.
+- A preferred request gets its own node if that has room, and otherwise no node with room is nearer than the one it gets. If its node exists, it's refused only when no node has room.
+- No memory is lost. A node has room wherever no live block is, so once all are freed it has room for its whole size. The `longest_free` in `stats` is true.
+
+**Moves**
+- Every move that a rebalance returns is of a live, preferred block, and has an estimated saving above its copying cost. That cost is right for the block's size and your table. A bound or preferred block that isn't in the list keeps its node.
+- An estimate that's above zero is never above the saving by *true counts*, which have a counter of any size for each node and are halved, rounding down, only by a rebalance. This is proved of one block's counters, through any reports and halvings, and of a move that's made from them. That the queues bring each report and halving to the right block's counters is only tested.
+- When a block's move is planned, neither the quick test nor the search overlooks one with a better estimate. That a rebalance plans for every block with uses on record, in order of gain, is only tested.
+
+## What's checked at run time
+Nothing is proved about panics. Indexes and arithmetic that aren't proved safe are checked as they run, and so are these, which end the program if they fail:
+- A pool isn't given back a run that's already free. It's also proved that no call does that.
+- A pool's search finds the run that its `longest_free` promises, and no two long free runs have the same number. The proofs about room rest on these two checks.
 
 ## What's only tested
-- That blocks never overlap and lie inside their nodes, so that contents survive other blocks' moves and writes; that freed memory comes back; that a freed handle stays dead; and that a refused call changes nothing.
-- That a new block reads as zeros, whatever an earlier one left there.
-- Striping, the choice by pressure, and that a rebalance finds the worthwhile moves.
-- The counters, and that an estimate is never above what exact counts would give, apart from rounding when counts are halved.
+- Which nodes a striped block gets, that it's refused only when it can't fit, and that it stays there.
+- That a block's address is in its own node's part of the region.
+- The choice by pressure, the `used` and `size` in `stats`, and that a block gets the shortest run that fits.
+- That the counters are exact for four users and follow a main user, that a new block doesn't inherit a freed one's uses, and that no block moves twice in a rebalance.
+- That the bookkeeping stays small. tests/bookkeeping.tests measures it for each block, and under steady work.
 
-tests/model.tests checks the rules against a slow model. tests/plain.tests compares every answer with a plain version's, down to addresses and the order of moves, and test/farm.sh compares the answers on the load below with those from before tuning. Indexes and arithmetic that aren't proved safe are checked at run time.
+tests/model.tests checks the rules against a slow model, and tests/true_counts.tests judges moves by true counts. tests/plain.tests compares every answer with a plain version's, down to addresses and the order of moves. test/farm.sh compares the answers on the load below with those of the untuned allocator, with its counters rounded as they are now.
 
 ## Speed
 `stet build bench/farm/main.stet -o tmp/farm` builds a busy farm machine: eight nodes of 256 MiB, with 64 jobs that hold a million blocks. These times are for its 30 periods, on a shared virtual machine with four cores, where runs vary by a tenth or more. They include the caller's own work, which is about a third of the total now.
