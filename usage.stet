@@ -9,8 +9,6 @@
 
 part proofs/usage
 
-import arrays
-
 pub const counters = 4
 
 // Each round of forgetting drops at most one unit from each of this many different nodes.
@@ -141,7 +139,7 @@ fn Usage.double_units(edit self) {
     return
   }
 
-  @counts = arrays.map(@counts, count => count / 2)
+  @counts = halves_of(@counts)
   @scale_and_rounds = scale * rounds_limit + @forgotten_rounds() / 2 + 1
 }
 
@@ -160,7 +158,11 @@ pub fn Usage.halve(edit self) {
   }
 
   @scale_and_rounds = halved_rounds(@scale_and_rounds, has_odd_count: @odd_counts() > 0)
-  @counts = arrays.map(@counts, count => count / 2)
+  @counts = halves_of(@counts)
+}
+
+fn halves_of(counts: [u32; counters]) -> [u32; counters] {
+  [counts[0] / 2, counts[1] / 2, counts[2] / 2, counts[3] / 2]
 }
 
 fn Usage.odd_counts(self) -> u32 {
