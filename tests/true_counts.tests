@@ -92,3 +92,30 @@ test "no move is a bad one, however many nodes share the block" (seed: u32) {
     if rng.below(8) == 0 { _ = watched.rebalance() }
   }
 }
+
+test "a saving past 32 bits of uses is given in full, to a part in a million" {
+  var watched = Watched.new(flat(2))
+  watched.report(1, 1 << 40)
+  [move] = watched.memory.rebalance() else panic("the block moves")
+  expect 0 <= (10 << 40) - move.saving <= 10 << 20
+}
+
+test "more use from afar doesn't stop a costly move that less use would repay" {
+  var memory = Allocator.new([
+    Node { size: 2 << 20, costs: [65_534, 65_535] },
+    Node { size: 2 << 20, costs: [65_535, 65_534] },
+  ])
+
+  memory.report_use(memory.allocate_preferred(2 << 20, 0), 1, each((1 << 32) - 1, 1 << 32, 3 << 40))
+  expect memory.rebalance().size == 1
+}
+
+test "the last room goes to the block with more use, also past 32 bits" {
+  var memory =
+    Allocator.new([Node { size: 128, costs: [10, 20] }, Node { size: 64, costs: [20, 10] }])
+
+  (warm, hot) = (memory.allocate_preferred(64, 0), memory.allocate_preferred(64, 0))
+  memory.report_use(warm, 1, 3 << 30)
+  memory.report_use(hot, 1, 1 << 40)
+  expect memory.rebalance().map(move => move.handle) == [hot]
+}
