@@ -10,6 +10,9 @@ pub const line_size = 64
 pub const max_nodes = 256
 pub const max_node_size = 0xffff_ffff * line_size
 
+// A cost is kept in 16 bits.
+pub const max_cost = 65_535
+
 // One socket, with its workers and its memory.
 pub data Node {
   size: Int,  // In bytes, and a whole number of lines. It's 0 for a socket that has no memory.

@@ -1,8 +1,8 @@
 // Decides whether a block is worth moving, and to where.
 
-import ./machine { Machine }
+import ./machine { Machine, max_cost }
 import ./pool { Pool }
-import ./usage { TrueCounts, Usage, counters, estimate_is_safe }
+import ./usage { TrueCounts, Usage, counters, estimate_is_close, estimate_is_safe, nodes_per_round }
 
 pub data Plan { to: Size, saving: Int, copy_cost: Int }
 
@@ -93,6 +93,19 @@ pub fn estimated_saving(machine: Machine, usage: Usage, from: Size, to: Size) ->
     }
   } by {
     estimate_is_safe(usage, truth, machine.savings(from, to), machine.least_round_saving(from, to))
+  }
+
+  // It falls short only by what the forgotten uses could be worth, from their worst to their best.
+  claim every truth: TrueCounts {
+    if truth.uses.size == machine.capacities.size
+        and usage.covers(truth)
+        and not usage.has_lost_track() {
+      truth.saving(machine.savings(from, to)) - result
+        <= usage.forgotten_rounds() * usage.unit()
+          * (nodes_per_round * max_cost - machine.least_round_saving(from, to))
+    }
+  } by {
+    estimate_is_close(usage, truth, machine.savings(from, to), max_cost)
   }
 
   var saving = Int(usage.forgotten_rounds()) * machine.least_round_saving(from, to)

@@ -128,6 +128,41 @@ proof fn saving_is_bounded(usage: Usage, truth: TrueCounts, savings: [Int], cuto
   }
 }
 
+// True counts save no more than the counted uses do, and `most` for each use that may be missing.
+pub proof fn estimate_is_close(usage: Usage, truth: TrueCounts, savings: [Int], most: Int) {
+  require usage.covers(truth), not usage.has_lost_track(), savings.size == truth.uses.size
+  require most >= 0, every saving in savings { saving <= most }
+
+  claim truth.saving(savings) <= usage.estimate(savings, nodes_per_round * most) * usage.unit()
+
+  (end, unit) = (savings.size, usage.unit())
+  saving_is_capped(usage, truth, savings, most, end)
+  prove usage.total_below(end) == usage.total()
+  prove usage.saving_below(savings, end) == usage.estimate(savings, 0)
+  scaled_le(truth.uses.sum() - usage.total() * unit, 5 * usage.forgotten_rounds() * unit, most)
+}
+
+proof fn saving_is_capped(usage: Usage, truth: TrueCounts, savings: [Int], most: Int, end: Int) {
+  require usage.covers(truth),
+    not usage.has_lost_track(),
+    0 <= end <= savings.size == truth.uses.size
+  require every saving in savings { saving <= most }
+
+  claim truth.saving_below(savings, end)
+    <= usage.saving_below(savings, end) * usage.unit()
+      + (truth.uses[..end].sum() - usage.total_below(end) * usage.unit()) * most
+
+  if end > 0 {
+    node = end - 1
+    (count, saving) = (usage.count_for(node), savings[node])
+    saving_is_capped(usage, truth, savings, most, node)
+    prove usage.total_below(end) == usage.total_below(node) + count
+    prove usage.saving_below(savings, end) == usage.saving_below(savings, node) + count * saving
+    prove truth.uses[..end].sum() == truth.uses[..node].sum() + truth.uses[node]
+    scaled_le(saving, most, truth.uses[node] - count * usage.unit())
+  }
+}
+
 proof fn missing_saves(missing: Int, most: Int, saving: Int, cutoff: Int) {
   require 0 <= missing <= most
 

@@ -119,3 +119,35 @@ test "the last room goes to the block with more use, also past 32 bits" {
   memory.report_use(hot, 1, 1 << 40)
   expect memory.rebalance().map(move => move.handle) == [hot]
 }
+
+// Rebalances, and expects the gain that's reported to be within a whisker of the best true gain.
+fn Watched.expect_best_move(edit self) {
+  from = @memory.locate(@block).node
+  slack = (@uses.sum() / 1_000_000 + 20) * (@costs.flatten().max() else 0)
+  moves = @memory.rebalance()
+  for move in moves { expect move.saving <= @true_saving(move) }
+  for to, row in @costs {
+    option = Move { handle: @block, from, to, saving: 0, copy_cost: row[from] + row[to] }
+    gain = @true_saving(option) - option.copy_cost
+    expect gain - slack <= moves.sum(move => @true_saving(move) - move.copy_cost)
+    expect min(gain, Int.max_value()) - slack <= moves.sum(move => move.saving - move.copy_cost)
+  }
+
+  for edit uses in @uses { uses /= 2 }
+}
+
+test "with four users, a block makes its best move and tells its saving, at any size" (seed: u32) {
+  var rng = random.new(seed)
+  (count, step) = (4 + rng.below(5), [1, 21_845][rng.below(2)])
+  var watched =
+    Watched.new(List.filled_by(count, _ => List.filled_by(count, _ => step * rng.below(4))))
+
+  most_bits = [8, 34, 42, 57][rng.below(4)]
+  for _ in 0..30 {
+    for _ in 0..rng.below(6) {
+      watched.report(count - 1 - rng.below(4), rng.below(1 << rng.below(most_bits)))
+    }
+
+    watched.expect_best_move()
+  }
+}
