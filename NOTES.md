@@ -46,6 +46,7 @@ SPEC.md is a brief, so these were decided here. Each could go the other way.
 - A halving rounds each node's count down, but rounds forgotten uses up, and only drops the last of
   them when no counter is odd. Forgotten uses can only lower a saving, and never add to it.
 - If a report could take a count past 32 bits, or the forgotten rounds past 26, the block is counted
-  in larger units until rebalances have halved it back. Its savings are then understated, and what's
-  rounded off a report counts against a move. After some two billion such reports in a short time,
-  the counters lose track, and the block never moves again.
+  in larger units until rebalances have halved it back. What's rounded off a report counts against
+  a move. After some two billion such reports in a short time, the counters lose track, and the
+  block never moves again.
+- A saving that's too large for an Int is given as the largest Int, and such gains count as tied.

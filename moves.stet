@@ -4,9 +4,10 @@ import ./machine { Machine, max_cost }
 import ./pool { Pool }
 import ./usage { TrueCounts, Usage, counters, estimate_is_close, estimate_is_safe, nodes_per_round }
 
-pub data Plan { to: Size, saving: Int, copy_cost: Int }
+// The largest report, at the largest cost, saves more than an Int can hold.
+pub data Plan { to: Size, saving: i128, copy_cost: Int }
 
-pub fn Plan.net_saving(self) -> Int { @saving - @copy_cost }
+pub fn Plan.net_saving(self) -> i128 { @saving - @copy_cost }
 
 // A quick test that rules out most blocks. If it's false, best_plan would find nothing.
 pub inline fn might_pay(machine: Machine, usage: Usage, home: Size, lines: u32) -> Bool {
@@ -23,7 +24,11 @@ pub inline fn might_pay(machine: Machine, usage: Usage, home: Size, lines: u32) 
     saving += Int(usage.counts[at]) * best.use_savings[usage.nodes[at]]
   }
 
-  saving > Int(lines) * best.line_cost
+  prove every to in 0..machine.capacities.size {
+    saving_in_units(machine, usage, home, to) <= saving
+  }
+
+  i128(saving) * usage.unit() > Int(lines) * best.line_cost
 }
 
 // Returns the move with the largest net saving, among the nodes that `is_open` accepts, or none if
@@ -85,8 +90,7 @@ pub fn best_plan(
 
 // How much less the recorded uses would have cost at `to`. Forgotten uses are taken to be by the
 // nodes that the move suits least, so this is never more than exact counts would give.
-pub fn estimated_saving(machine: Machine, usage: Usage, from: Size, to: Size) -> Int {
-  claim result == usage.estimate(machine.savings(from, to), machine.least_round_saving(from, to))
+pub fn estimated_saving(machine: Machine, usage: Usage, from: Size, to: Size) -> i128 {
   claim every truth: TrueCounts {
     if result > 0 and truth.uses.size == machine.capacities.size and usage.covers(truth) {
       result <= truth.saving(machine.savings(from, to))
@@ -107,6 +111,12 @@ pub fn estimated_saving(machine: Machine, usage: Usage, from: Size, to: Size) ->
   } by {
     estimate_is_close(usage, truth, machine.savings(from, to), max_cost)
   }
+
+  i128(saving_in_units(machine, usage, from, to)) * usage.unit()
+}
+
+fn saving_in_units(machine: Machine, usage: Usage, from: Size, to: Size) -> Int {
+  claim result == usage.estimate(machine.savings(from, to), machine.least_round_saving(from, to))
 
   var saving = Int(usage.forgotten_rounds()) * machine.least_round_saving(from, to)
   for at in 0..counters {

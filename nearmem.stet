@@ -59,7 +59,8 @@ pub data Location { node: Int, address: Int }
 pub data NodeStats { size: Int, used: Int, longest_free: Int }
 
 // A move that a rebalance made. The saving is what the block's recent uses would have saved at its
-// new home, before paying for the copy. Both are in the units of the machine's costs.
+// new home, before paying for the copy. Both are in the units of the machine's costs. A saving
+// that's too large for an Int is given as the largest Int.
 pub data Move { handle: Handle, from: Int, to: Int, saving: Int, copy_cost: Int }
 
 // A block that's worth moving, with the counts that it had at the end of the period.
@@ -366,7 +367,7 @@ pub fn Allocator.stats(self) -> List<NodeStats> {
 fn Allocator.end_period(edit self) -> List<Candidate> {
   var candidates = @ledger.end_period((slot, counts) => {
     plan = try plan_for(@machine, @arena.pools, @arena.record(Holder.slot(slot)), counts, _ => true)
-    Candidate { slot, counts, gain: plan.net_saving() }
+    Candidate { slot, counts, gain: capped(plan.net_saving()) }
   })
 
   candidates.sort_by_int(candidate => -candidate.gain)
@@ -414,6 +415,10 @@ fn Allocator.move_if_worthwhile(edit self, slot: u32, counts: Usage) -> Move? {
   claim every handle: Handle { @keeps_bytes(old self, handle) }
   claim identical(@slots, old @slots) and identical(@machine, old @machine)
   claim if result is some(move) { @has_true_cost(move) }
+  claim if result is some(move) {
+    move.saving
+      == min(moves.estimated_saving(@machine, counts, move.from, move.to), Int.max_value())
+  }
 
   // The saving is no more than true counts would give, as long as these counters cover them.
   claim if result is some(move) {
@@ -432,10 +437,12 @@ fn Allocator.move_if_worthwhile(edit self, slot: u32, counts: Usage) -> Move? {
     handle: @slots.handle_of(slot),
     from: source.node,
     to: plan.to,
-    saving: plan.saving,
+    saving: capped(plan.saving),
     copy_cost: plan.copy_cost,
   }
 }
+
+fn capped(saving: i128) -> Int { Int(min(saving, Int.max_value())) }
 
 fn Allocator.checked_node(self, node: Int) -> u8 fails Refusal {
   if not 0 <= node < @arena.pools.size { fail :no_such_node(node) }

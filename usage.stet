@@ -41,6 +41,13 @@ pub fn Usage.forgotten_rounds(self) -> u32 { @scale_and_rounds % rounds_limit }
 
 fn Usage.scale(self) -> u32 { @scale_and_rounds / rounds_limit }
 
+// How many uses a count of 1 stands for.
+pub fn Usage.unit(self) -> u64 {
+  claim result >= 1
+
+  u64(1) << @scale()
+}
+
 pub fn Usage.is_idle(self) -> Bool { @all_bits() == 0 }
 
 pub inline fn Usage.record(edit self, node: u8, uses: Size) {
@@ -232,7 +239,7 @@ pub spec fn Usage.counted_saving(self, at: Int, savings: [Int]) -> Int {
   @counts[at] * (savings.get(@nodes[at]) else 0)
 }
 
-// The counted uses at their worth, and the forgotten ones at their worst.
+// The counted uses at their worth, and the forgotten ones at their worst. It's in units.
 pub spec fn Usage.estimate(self, savings: [Int], round_saving: Int) -> Int {
   @forgotten_rounds() * round_saving
     + @counted_saving(0, savings)
@@ -242,12 +249,6 @@ pub spec fn Usage.estimate(self, savings: [Int], round_saving: Int) -> Int {
 }
 
 pub spec fn Usage.has_lost_track(self) -> Bool { @scale() == lost_scale }
-
-pub spec fn Usage.unit(self) -> Int {
-  claim result >= 1
-
-  1 << @scale()
-}
 
 pub spec fn Usage.total(self) -> Int { Int(@counts[0]) + @counts[1] + @counts[2] + @counts[3] }
 

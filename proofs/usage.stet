@@ -72,7 +72,7 @@ pub proof fn estimate_is_safe(usage: Usage, truth: TrueCounts, savings: [Int], r
     is_round_bound(round_saving, savings)
   require usage.estimate(savings, round_saving) > 0
 
-  claim usage.estimate(savings, round_saving) <= truth.saving(savings)
+  claim usage.estimate(savings, round_saving) * usage.unit() <= truth.saving(savings)
 
   estimate = usage.estimate(savings, round_saving)
   prove every cutoff: Int {

@@ -190,7 +190,7 @@ fn PlainAllocator.worthwhile_moves(self, block: Block, nodes: [Int]) -> List<Mov
       + block.counts.counters.filter(one => one.count > 0).sum(one => one.count * savings[one.node])
 
     copy_cost = line_count(block.bytes.size) * (@costs[to][from] + @costs[to][to])
-    Move { handle: block.handle, from, to, saving, copy_cost }
+    Move { handle: block.handle, from, to, saving: saving * block.counts.unit, copy_cost }
   })
 
   options.filter(move => block.can_move and move.saving > move.copy_cost)
