@@ -151,3 +151,11 @@ test "with four users, a block makes its best move and tells its saving, at any 
     watched.expect_best_move()
   }
 }
+
+test "small reports from afar don't count against a move there" {
+  var watched = Watched.new(flat(2))
+  watched.report(0, 1 << 40)
+  watched.report(1, (1 << 40) + (1 << 20))
+  for _ in 0..each(0, 5000) { watched.report(1, 1) }
+  expect watched.rebalance() == 1
+}
