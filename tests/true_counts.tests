@@ -120,10 +120,11 @@ test "the last room goes to the block with more use, also past 32 bits" {
   expect memory.rebalance().map(move => move.handle) == [hot]
 }
 
-// Rebalances, and expects the gain that's reported to be within a whisker of the best true gain.
-fn Watched.expect_best_move(edit self) {
+// Rebalances, and expects the gain that's reported to be the best true gain. It may be off by the
+// cost of one use in `one_in`, and of 20 more.
+fn Watched.expect_best_move(edit self, one_in: Int) {
   from = @memory.locate(@block).node
-  slack = (@uses.sum() / 1_000_000 + 20) * (@costs.flatten().max() else 0)
+  slack = (@uses.sum() / one_in + 20) * (@costs.flatten().max() else 0)
   moves = @memory.rebalance()
   for move in moves { expect move.saving <= @true_saving(move) }
   for to, row in @costs {
@@ -148,7 +149,7 @@ test "with four users, a block makes its best move and tells its saving, at any 
       watched.report(count - 1 - rng.below(4), rng.below(1 << rng.below(most_bits)))
     }
 
-    watched.expect_best_move()
+    watched.expect_best_move(one_in: 1_000_000)
   }
 }
 
@@ -158,4 +159,20 @@ test "small reports from afar don't count against a move there" {
   watched.report(1, (1 << 40) + (1 << 20))
   for _ in 0..each(0, 5000) { watched.report(1, 1) }
   expect watched.rebalance() == 1
+}
+
+test "with four users, it makes no difference how many reports the uses come in" (seed: u32) {
+  set_time_limit(120s)
+  var rng = random.new(seed), watched = Watched.new(flat(2 + rng.below(3)))
+  for _ in 0..3 {
+    for _ in 0..rng.below(4) {
+      watched.report(rng.below(watched.uses.size), rng.below(1 << (30 + rng.below(27))))
+      most = 2 << rng.below(56)
+      for _ in 0..rng.below(2000) {
+        watched.report(rng.below(watched.uses.size), rng.below(most))
+      }
+    }
+
+    watched.expect_best_move(one_in: 50_000_000)
+  }
 }
