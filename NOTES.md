@@ -15,7 +15,7 @@ SPEC.md is a brief, so these were decided here. Each could go the other way.
   block which five or more nodes share about evenly may stay far from all of them.
 - **What is a bad move?** One that doesn't repay its copy by true counts, which have a counter of any
   size for each node, and are halved only by a rebalance, rounding down. So rule 7 holds past 32 bits
-  too. The price is that a block with billions of small reports in one period may stop moving.
+  too, at the price of some rounding (see the last rules below).
 
 ## Rules that must always hold
 1. A bound block never leaves its node.
@@ -46,7 +46,9 @@ SPEC.md is a brief, so these were decided here. Each could go the other way.
 - A halving rounds each node's count down, but rounds forgotten uses up, and only drops the last of
   them when no counter is odd. Forgotten uses can only lower a saving, and never add to it.
 - If a report could take a count past 32 bits, or the forgotten rounds past 26, the block is counted
-  in larger units until rebalances have halved it back. What's rounded off a report counts against
-  a move. After some two billion such reports in a short time, the counters lose track, and the
-  block never moves again.
+  in larger units until rebalances have halved it back. Each node's reports are then added up until
+  the next rebalance, and what's rounded off each sum counts against a move.
+- Each 16,384 blocks share room for 4,096 such sums, and round them early if that fills. A block
+  with over 2^25 roundings in every period stops moving, and in the end for good. That takes 17
+  billion reports a period on eight nodes, or half a billion on 256.
 - A saving that's too large for an Int is given as the largest Int, and such gains count as tied.

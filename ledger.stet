@@ -3,9 +3,14 @@
 // Reports come in at random, so updating counters on the spot would miss the cache every time. But
 // nothing reads them until a rebalance. So the slots are divided into pages whose counters fit in
 // the cache, and a report just joins its page's queue. The queues are settled later, on all cores.
+//
+// Counters that are in larger units round each report down, and hold a whole unit against any move.
+// Small reports would swamp them, so theirs are first added up by node, and each sum is rounded
+// once.
 
 import masks
 import parallel
+import sorted { SortedMap }
 import ./usage { Usage }
 
 const page_size = 1 << 14
@@ -18,11 +23,21 @@ const queue_limit = 1 << 14
 const reset_mark: u8 = 0
 const large_mark: u8 = 255
 
+// A page records its sums early if it has this many, so that they take a bounded amount of memory.
+const sums_limit = 1 << 12
+
+// This is the largest Size. It's a power of two, so it's recorded with nothing to round off.
+const full_sum = 1 << 56
+
 type Entry { index: u16, node: u8, uses: u8 }
+
+// Uses that aren't in the counters yet, by index and node.
+type Sums = SortedMap<(u16, u8), Size>
 
 type Page {
   queue: List<Entry> = [],
   large_uses: List<Size> = [],
+  sums: Sums = Sums.new(),
   usages: List<Usage> = [],
   active: [u64; page_size / 64] = [0; page_size / 64],  // A slot whose bit is clear is idle.
 }
@@ -69,6 +84,10 @@ fn Page.settle(edit self) {
   for at, entry in @queue {
     if @queue.get(at + 32) is some(later) { @usages.prefetch(later.index) }
     if entry.uses == reset_mark {
+      if @usages[entry.index].unit() > 1 {
+        @sums.remove_range((entry.index, 0), (entry.index + 1, 0))
+      }
+
       @usages[entry.index] = Usage.new()
       @active[entry.index / 64] &= ~(u64(1) << (entry.index % 64))
       continue
@@ -80,12 +99,29 @@ fn Page.settle(edit self) {
       large_done += 1
     }
 
-    @usages[entry.index].record(entry.node, uses)
+    if @usages[entry.index].unit() > 1 {
+      add_to_sum(edit @sums, edit @usages, entry.index, entry.node, uses)
+    } else {
+      @usages[entry.index].record(entry.node, uses)
+    }
+
     @active[entry.index / 64] |= u64(1) << (entry.index % 64)
   }
 
   @queue.clear()
   @large_uses.clear()
+}
+
+fn add_to_sum(edit sums: Sums, edit usages: [Usage], index: u16, node: u8, uses: Size) {
+  edit sum = sums.get_or_insert((index, node), 0)
+  if sum + uses >= full_sum { usages[index].record(node, full_sum) }
+  sum = (sum + uses) % full_sum
+  if sums.size == sums_limit { record_sums(edit sums, edit usages) }
+}
+
+fn record_sums(edit sums: Sums, edit usages: [Usage]) {
+  for ((index, node), sum) in sums.pairs() { usages[index].record(node, sum) }
+  sums.clear()
 }
 
 // Shows `review` each slot that has uses on record, and returns what it gave, in the slots' order.
@@ -104,6 +140,7 @@ pub fn Ledger.end_period<T: Plain>(edit self, review: pure fn(u32, Usage) -> T?)
 }
 
 fn Page.end_period<T: Plain>(edit self, review: pure fn(Int, Usage) -> T?) -> List<T> {
+  record_sums(edit @sums, edit @usages)
   var found = List<T>()
   for word in 0..@active.size {
     var left = @active[word]

@@ -1,5 +1,13 @@
 import random
 
+fn count_now(edit counts: Usage, edit sum: Int, node: u8, uses: Size) {
+  if counts.unit() == 1 { counts.record(node, uses) } else { sum += uses }
+  if sum >= 1 << 56 {
+    counts.record(node, 1 << 56)
+    sum -= 1 << 56
+  }
+}
+
 test "queued reports and resets give the counts that they would have given on the spot" {
   var rng = random.new(each(1, 2)), ledger = Ledger.new()
   var expected = List.filled(2 * page_size + 100, Usage.new())
@@ -7,16 +15,23 @@ test "queued reports and resets give the counts that they would have given on th
 
   // The first period fills a queue several times, and the last has no reports at all.
   for reports in [5 * queue_limit, 1000, 0] {
+    var sums = List.filled(expected.size, [0; 6])
     for _ in 0..reports {
       slot = if rng.below(2) == 0 { page_size - 2 + rng.below(8) } else { rng.below(expected.size) }
       (node, uses) =
         (u8(rng.below(6) * 51), [0, 1, 2, 254, 255, 256, 1 << 31, 1 << 56][rng.below(8)])
       if rng.below(10) == 0 {
         ledger.reset(u32(slot))
-        expected[slot] = Usage.new()
+        (expected[slot], sums[slot]) = (Usage.new(), [0; 6])
       } else {
         ledger.record(u32(slot), node, uses)
-        expected[slot].record(node, uses)
+        count_now(edit expected[slot], edit sums[slot][node / 51], node, uses)
+      }
+    }
+
+    for slot, by_node in sums {
+      for at, sum in by_node {
+        if sum > 0 { expected[slot].record(u8(at * 51), sum) }
       }
     }
 
@@ -26,4 +41,21 @@ test "queued reports and resets give the counts that they would have given on th
       == all.filter(one => not one.1.is_idle())
     for edit counts in expected { counts.halve() }
   }
+}
+
+test "a page with more sums than it may keep still counts every use, once" {
+  var ledger = Ledger.new()
+  for slot in 0..sums_limit {
+    ledger.add_slot()
+    ledger.record(u32(slot), 0, 1 << 32)
+  }
+
+  for node in [1, 2, 1, 3] {
+    for slot in 1..sums_limit { ledger.record(u32(slot), u8(node), 2 * slot) }
+    ledger.settle()
+    expect ledger.pages[0].sums.size < sums_limit
+  }
+
+  expect ledger.end_period<[u32; 4]>((_, usage) => usage.counts)
+    == List.filled_by(sums_limit, slot => [u32(1 << 31), u32(2 * slot), u32(slot), u32(slot)])
 }

@@ -72,6 +72,21 @@ type Counts {
   counters: List<Counter> = List.filled_by(4, node => Counter { node, count: 0 }),
   rounds: Int = 0,
   unit: Int = 1,
+  waiting: List<Counter> = [],
+}
+
+// In larger units, the reports wait for a rebalance, and each node's are then counted as one.
+fn Counts.report(edit self, node: Int, uses: Int) {
+  if @unit == 1 { @record(node, uses) } else { @waiting.push(Counter { node, count: uses }) }
+}
+
+fn Counts.catch_up(edit self, nodes: [Int]) {
+  for node in nodes {
+    uses = @waiting.filter(one => one.node == node).sum(one => one.count)
+    if uses > 0 { @record(node, uses) }
+  }
+
+  @waiting.clear()
 }
 
 fn Counts.halve(edit self) {
@@ -197,6 +212,11 @@ fn PlainAllocator.worthwhile_moves(self, block: Block, nodes: [Int]) -> List<Mov
 }
 
 fn PlainAllocator.rebalance(edit self) -> List<Move> {
+  nodes = @nodes()
+  for edit entry in @blocks {
+    if edit entry is some(block) { block.counts.catch_up(nodes) }
+  }
+
   var order = List<(Int, Int)>(), made = List<Move>()
   for slot, entry in @blocks {
     block = entry else continue
@@ -308,7 +328,7 @@ fn Pair.use_block(edit self, slot: Int) {
       worker = @rng.below(@plain.pools.size)
       uses = if @rng.below(20) == 0 { 1 << @rng.below(40) } else { @rng.below(4) * @unit / 16 }
       @real.report_use(block.handle, worker, uses)
-      if uses > 0 { block.counts.record(worker, uses) }
+      if uses > 0 { block.counts.report(worker, uses) }
     }
   }
 }
