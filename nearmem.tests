@@ -156,6 +156,19 @@ test "the last room goes to the block with most to gain, and the other gets the 
   expect memory.rebalance().map(move => (move.handle, move.to)) == [(hot, 2), (warm, 1)]
 }
 
+test "a gain on a node that could never hold the block doesn't win it the last room elsewhere" {
+  var memory = Allocator.new([
+    Node { size: 256, costs: [10, 20, 40] },
+    Node { size: 128, costs: [20, 10, 39] },
+    Node { size: each(0, 64), costs: [40, 39, 10] },
+  ])
+
+  (far, near) = (memory.allocate_preferred(128, 0), memory.allocate_preferred(128, 0))
+  memory.report_use(far, 2, 400)    // On node 1, this saves 400.
+  memory.report_use(near, 1, 1000)  // And this saves 10,000.
+  expect memory.rebalance().map(move => (move.handle, move.to)) == [(near, 1)]
+}
+
 test "a block takes the room that a later move leaves" {
   var memory = row([64, 64, 64])
   hot = memory.allocate_preferred(64, 0)
