@@ -171,15 +171,23 @@ fn try_block(edit memory: Allocator, edit model: Model, edit rng: Rng) {
   }
 }
 
+// The capacities are in lines.
+fn random_machine(edit rng: Rng, capacities: [Int]) -> (Allocator, Model) {
+  costs = capacities.map(_ => capacities.map(_ => 10 * rng.below(4)))
+  nodes =
+    List.filled_by(costs.size, node => Node { size: 64 * capacities[node], costs: costs[node] })
+  var node_of_line = List<Int>()
+  for node, lines in capacities { node_of_line.grow_by(lines, node) }
+  model = Model { costs, is_taken: List.filled(node_of_line.size, false), node_of_line }
+  (Allocator.new(nodes), model)
+}
+
 test "it agrees with a plain version on a small, crowded machine" (seed: u32) {
   set_time_limit(120s)
-  var rng = random.new(seed), node_of_line = List<Int>()
+  var rng = random.new(seed)
   count = 1 + rng.below(6)
-  costs = List.filled_by(count, _ => List.filled_by(count, _ => 10 * rng.below(4)))
-  nodes = costs.map(row => Node { size: 64 * rng.below(16), costs: row })
-  for number, node in nodes { node_of_line.grow_by(node.size / 64, number) }
-  var memory = Allocator.new(nodes)
-  var model = Model { costs, is_taken: List.filled(node_of_line.size, false), node_of_line }
+  capacities = List.filled_by(count, _ => rng.below(16))
+  var (memory, model) = random_machine(edit rng, capacities)
 
   for _ in 0..150 {
     size = rng.below(260)
@@ -203,4 +211,22 @@ test "it agrees with a plain version on a small, crowded machine" (seed: u32) {
 
   for block in model.blocks { memory.free(block.handle) }
   expect memory.stats().all(node => node.used == 0 and node.longest_free == node.size)
+}
+
+// Only node 0 has blocks, so a node that has no room for one could never hold it.
+test "of all the moves that could be made, the one with most to gain comes first" (seed: u32) {
+  var rng = random.new(seed)
+  count = 2 + rng.below(3)
+  capacities = List.filled_by(count, node => if node == 0 { 18 } else { rng.below(4) })
+  var (memory, model) = random_machine(edit rng, capacities)
+  for at in 0..6 {
+    try_preferred(edit memory, edit model, 64 * (1 + rng.below(3)), 0)
+    (worker, uses) = (rng.below(count), rng.below(100))
+    memory.report_use(model.blocks[at].handle, worker, uses)
+    model.blocks[at].uses[worker] = uses
+  }
+
+  options = model.blocks.flat_map(block => model.worthwhile_moves(block))
+  expect memory.rebalance().map(move => move.saving - move.copy_cost).first()
+    == options.map(move => move.saving - move.copy_cost).max()
 }
