@@ -37,9 +37,9 @@ SPEC.md is a brief, so these were decided here. Each could go the other way.
 - A striped block starts on the listed node under least pressure, and goes on to the fuller ones. It
   never falls back to other nodes, and is refused whole if its parts can't all fit.
 - A block that fell back doesn't return to its preferred node by itself. Only reported use moves it.
-- In a rebalance, the blocks with most to gain go first, and each takes its best node with room. One
-  that finds none gets a second turn. No block moves twice, and none is evicted to make room, so two
-  full nodes can't trade blocks.
+- In a rebalance, blocks go in order of their best gain on any node that's large enough, even if it's
+  full, and each takes its best node with room. One that finds none gets a second turn. No block
+  moves twice, and none is evicted to make room, so two full nodes can't trade blocks.
 - Nodes aren't compacted, so one can have enough free bytes and still no room.
 - Uses of a bound or striped block are accepted, and ignored.
 - A block keeps its counts when it moves.

@@ -362,11 +362,18 @@ pub fn Allocator.stats(self) -> List<NodeStats> {
   })
 }
 
-// Returns the blocks that would move if there were room, and halves the ledger's counts. Those with
-// the most to gain come first, so that they get what room there is.
+// Returns the blocks that would move if the other nodes were empty, and halves the ledger's counts.
+// Those that would then gain most come first.
 fn Allocator.end_period(edit self) -> List<Candidate> {
   var candidates = @ledger.end_period((slot, counts) => {
-    plan = try plan_for(@machine, @arena.pools, @arena.record(Holder.slot(slot)), counts, _ => true)
+    record = @arena.record(Holder.slot(slot))
+    plan = try plan_for(
+      @machine,
+      @arena.pools,
+      record,
+      counts,
+      target => target.capacity >= record.lines,
+    )
     Candidate { slot, counts, gain: capped(plan.net_saving()) }
   })
 

@@ -220,7 +220,8 @@ fn PlainAllocator.rebalance(edit self) -> List<Move> {
   var order = List<(Int, Int)>(), made = List<Move>()
   for slot, entry in @blocks {
     block = entry else continue
-    losses = @worthwhile_moves(block, @nodes()).map(move => move.copy_cost - move.saving)
+    large_enough = nodes.filter(node => @pools[node].capacity >= line_count(block.bytes.size))
+    losses = @worthwhile_moves(block, large_enough).map(move => move.copy_cost - move.saving)
     if losses.min() is some(loss) { order.push((loss, slot)) }
   }
 
