@@ -105,6 +105,10 @@ pub type Allocator {
   claim every pub method except [free] {
     every handle: Handle { @keeps(old self, handle) }
   }
+  // Nothing but a rebalance takes a byte to another node.
+  claim every pub method except [rebalance] {
+    every handle: Handle { @stays_put(old self, handle) }
+  }
   // A freed handle stays dead.
   claim every pub method {
     every handle: Handle {
@@ -239,6 +243,13 @@ pub fn Allocator.rebalance(edit self) -> List<Move> {
     result.any(move => move.handle == handle) or @home(handle) == (old self).home(handle)
   }
 
+  claim every handle: Handle { @can_move(handle) or @stays_put(old self, handle) }
+
+  // A block that's in the list is where the list says.
+  claim every listed in result {
+    result.any(move => move.handle == listed.handle and @home(move.handle) == move.to)
+  }
+
   var made = List<Move>(), waiting = @end_period()
 
   // A block that finds no room gets a second turn, since others may have left by then. Going on
@@ -336,6 +347,7 @@ pub fn Allocator.locate(self, handle: Handle, offset: Int = 0) -> Location fails
     @has_place(handle, offset) and result.address == @address_at(handle, offset)
   }
 
+  claim if succeeds { result.node == @node_at(handle, offset) }
   claim if succeeds and @bound_node(handle) is some(node) { result.node == node }
   claim if succeeds and @home(handle) is some(node) { result.node == node }
 
@@ -420,6 +432,7 @@ fn Allocator.move_if_worthwhile(edit self, slot: u32, counts: Usage) -> Move? {
   }
 
   claim every handle: Handle { @keeps_bytes(old self, handle) }
+  claim every handle: Handle { @can_move(handle) or @stays_put(old self, handle) }
   claim identical(@slots, old @slots) and identical(@machine, old @machine)
   claim if result is some(move) { @has_true_cost(move) }
   claim if result is some(move) {
@@ -491,6 +504,7 @@ inline fn Allocator.add_block(edit self, kind: Kind, node: u8, size: Size) -> Ha
 
   claim every handle: Handle { @keeps(old self, handle) }
   claim every handle: Handle { @keeps_bytes(old self, handle) }
+  claim every handle: Handle { @stays_put(old self, handle) }
 
   handle = new_handle(edit @slots, edit @arena, edit @ledger)
   @arena.reserve(Holder.slot(handle.slot), kind, node, size)
@@ -566,6 +580,11 @@ pub spec fn Allocator.address_at(self, handle: Handle, offset: Int) -> Int {
   @arena.start_of(holder) + within
 }
 
+pub spec fn Allocator.node_at(self, handle: Handle, offset: Int) -> Int? {
+  block = try @arena.block_of(@place_of(handle, offset).0)
+  Int(block.node)
+}
+
 pub spec fn Allocator.has_range(self, handle: Handle, offset: Int, count: Int) -> Bool {
   @live_size(handle) is some(size) and 0 <= offset <= size - count
 }
@@ -639,4 +658,11 @@ pub spec fn Allocator.keeps(self, before: Allocator, handle: Handle) -> Bool {
 pub spec fn Allocator.keeps_bytes(self, before: Allocator, handle: Handle) -> Bool {
   before.live_size(handle) is none
     or every offset: Int { @byte_at(handle, offset) == before.byte_at(handle, offset) }
+}
+
+// If the block was live and still is, each of its bytes is on the same node.
+pub spec fn Allocator.stays_put(self, before: Allocator, handle: Handle) -> Bool {
+  before.live_size(handle) is none
+    or @live_size(handle) is none
+    or every offset: Int { @node_at(handle, offset) == before.node_at(handle, offset) }
 }
