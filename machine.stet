@@ -75,7 +75,18 @@ pub spec fn is_best_case(best: BestCase, costs: [List<u16>], from: Int) -> Bool 
   }
 }
 
+// These limits are the ones that README.md gives, and not the constants that the code uses.
+pub spec fn is_valid(nodes: [Node]) -> Bool {
+  1 <= nodes.size <= 256 and every node in nodes {
+    0 <= node.size < 256 << 30
+      and node.size % 64 == 0
+      and node.costs.size == nodes.size
+      and every cost in node.costs { 0 <= cost <= 65_535 }
+  }
+}
+
 pub fn Machine.new(nodes: [Node]) -> Machine fails BadMachine {
+  claim succeeds == is_valid(nodes)
   claim if succeeds {
     every worker, node in nodes {
       every home, cost in node.costs { result.cost_or_zero(worker, home) == cost }

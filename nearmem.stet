@@ -109,6 +109,12 @@ pub type Allocator {
   claim every pub method except [rebalance] {
     every handle: Handle { @stays_put(old self, handle) }
   }
+  // No block appears without its handle being returned.
+  claim every pub method except [allocate_bound, allocate_preferred, allocate_striped] {
+    every handle: Handle {
+      if (old self).live_size(handle) is none { @live_size(handle) is none }
+    }
+  }
   // A freed handle stays dead.
   claim every pub method {
     every handle: Handle {
@@ -121,6 +127,11 @@ pub type Allocator {
   }
 
 pub fn Allocator.new(nodes: [Node]) -> Allocator fails BadMachine {
+  claim succeeds == machine.is_valid(nodes)
+  claim if succeeds {
+    every handle: Handle { result.live_size(handle) is none }
+  }
+
   claim if succeeds {
     result.node_count() == nodes.size and every number, node in nodes {
       result.node_size(number) == node.size
@@ -589,11 +600,14 @@ pub spec fn Allocator.has_range(self, handle: Handle, offset: Int, count: Int) -
   @live_size(handle) is some(size) and 0 <= offset <= size - count
 }
 
-// The handle wasn't in use, and now names a block of that many zeros.
+// The handle wasn't in use, and now names a block of that many zeros. No other block has appeared.
 pub spec fn Allocator.is_new(self, before: Allocator, handle: Handle, size: Int) -> Bool {
   before.live_size(handle) is none
     and @live_size(handle) == size
     and every offset: Int { @byte_at(handle, offset) == 0 }
+    and every other: Handle {
+      other == handle or @live_size(other) == before.live_size(other)
+    }
 }
 
 pub spec fn Allocator.node_count(self) -> Int { @machine.capacities.size }
