@@ -89,6 +89,7 @@ pub fn Striped.write(self, edit memory: Arena, offset: Int, bytes: [u8]) {
 
   var done = 0
   while done < bytes.size {
+    // The first `done` bytes have been written, and no others have changed.
     invariant every byte: Int {
       @byte_of(memory, byte)
         == if offset <= byte < offset + done {

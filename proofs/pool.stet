@@ -94,6 +94,7 @@ pub proof fn longest_free_is_true(pool: Pool, lines: Int) {
   prove every start: u32 {
     if pool.is_free(start, lines) { lines <= pool.longest_free }
   } by {
+    // A free stretch can't span two free runs, since those are never adjacent.
     free_lines_are_one_run(pool, start, lines)
   }
 

@@ -137,8 +137,6 @@ pub proof fn estimate_is_close(usage: Usage, truth: TrueCounts, savings: [Int], 
 
   (end, unit) = (savings.size, usage.unit())
   saving_is_capped(usage, truth, savings, most, end)
-  prove usage.total_below(end) == usage.total()
-  prove usage.saving_below(savings, end) == usage.estimate(savings, 0)
   scaled_le(truth.uses.sum() - usage.total() * unit, 5 * usage.forgotten_rounds() * unit, most)
 }
 
@@ -158,7 +156,6 @@ proof fn saving_is_capped(usage: Usage, truth: TrueCounts, savings: [Int], most:
     saving_is_capped(usage, truth, savings, most, node)
     prove usage.total_below(end) == usage.total_below(node) + count
     prove usage.saving_below(savings, end) == usage.saving_below(savings, node) + count * saving
-    prove truth.uses[..end].sum() == truth.uses[..node].sum() + truth.uses[node]
     scaled_le(saving, most, truth.uses[node] - count * usage.unit())
   }
 }
