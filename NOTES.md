@@ -12,7 +12,16 @@ SPEC.md is a brief, so these were decided here. Each could go the other way.
   halve at each rebalance, so steady use is worth just under two periods. A block that would need
   longer to repay its copy stays put, unless the caller rebalances less often.
 - **Is it better to miss a good move than to risk a bad one?** Yes (rule 7). The price is that a
-  block which five or more nodes share about evenly may stay far from all of them.
+  block which five or more nodes share about evenly may stay far from all of them. With 16 nodes in a
+  row, a million uses by each of the last five don't move a block off node 0.
+- **Should a gain on a full node decide whose turn comes first?** It does, since that node may have
+  room by then. But a block that then settles for a small gain can take the last room from one with
+  more to gain there. Ranking first by the nodes that have room raises the farm's net saving by 9%,
+  and by 0.1% on its heavier load.
+- **Should two full nodes trade blocks?** They don't, however much both would gain, since a move
+  needs free room to copy into.
+- **Should a handle from another allocator be refused?** It isn't, and it reaches whichever block has
+  the same number here. Refusing it would take a larger handle, and an id for each allocator.
 - **What is a bad move?** One that doesn't repay its copy by true counts, which have a counter of any
   size for each node, and are halved only by a rebalance, rounding down. So rule 7 holds past 32 bits
   too, at the price of some rounding (see the last rules below).
@@ -49,6 +58,7 @@ SPEC.md is a brief, so these were decided here. Each could go the other way.
   in larger units until rebalances have halved it back. Each node's reports are then added up until
   the next rebalance, and what's rounded off each sum counts against a move.
 - Each 16,384 blocks share room for 4,096 such sums, and round them early if that fills. A block
-  with over 2^25 roundings in every period stops moving, and in the end for good. That takes 17
-  billion reports a period on eight nodes, or half a billion on 256.
+  with over 2^25 roundings in every period stops moving. That takes 17 billion reports a period on
+  eight nodes, or half a billion on 256. If it goes on, the counters lose track, and the block never
+  moves again.
 - A saving that's too large for an Int is given as the largest Int, and such gains count as tied.
