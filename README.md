@@ -71,7 +71,7 @@ These hold for every call that returns, and for striped blocks too unless they s
 **Moves**
 - Only a rebalance changes the node that a byte is on, and only for a preferred block.
 - Every move that a rebalance returns is of a live, preferred block, and has an estimated saving above its copying cost. That cost is right for the block's size and your table. A block that's in the list ends up where a move of it says, and any other keeps its node.
-- An estimate that's above zero is never above the saving by *true counts*, which have a counter of any size for each node and are halved, rounding down, only by a rebalance. Unless the counters have lost track (NOTES.md), it's below that by no more than the uses that they say they've forgotten could be worth. This is proved of one block's counters, through any reports and halvings, and of a move that's made from them. How little they forget is only tested, and so is that the queues and their sums bring each report and halving to the right block's counters.
+- An estimate that's above zero is never above the saving by *true counts*, which have a counter of any size for each node and are halved, rounding down, only by a rebalance. Unless the counters have lost track (NOTES.md), it falls short only by what the uses that they say they've forgotten could be worth at the highest cost allowed, so it's exact if they've forgotten none. This is proved of one block's counters, through any reports and halvings, and of a move that's made from them. How little they forget is only tested, and so is that the queues and their sums bring each report and halving to the right block's counters.
 - When a block's move is planned, neither the quick test nor the search overlooks one with a better estimate. That a rebalance plans for every block with uses on record, in the order that NOTES.md gives, is only tested. The claims would allow one that moves nothing.
 
 ## What's checked at run time
