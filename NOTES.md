@@ -1,30 +1,7 @@
 # Notes
 
 ## Open questions
-SPEC.md is a brief, so these were decided here. Each could go the other way.
-
-- **Does pressure ever beat distance?** No. A fallback goes to "the nearest node with room", so
-  pressure only chooses among nodes that are equally good, and orders the nodes of a striped block.
-- **Does a rebalance make the moves, or only suggest them?** It makes them, and returns what it did.
-- **Is a striped request one block or many?** One block, with one handle, whose bytes are dealt to
-  its nodes a stripe at a time. It never moves, since the caller asked for that spread.
-- **How far ahead does a saving look?** It assumes that the counted uses happen once more. Counts
-  halve at each rebalance, so steady use is worth just under two periods. A block that would need
-  longer to repay its copy stays put, unless the caller rebalances less often.
-- **Is it better to miss a good move than to risk a bad one?** Yes (rule 7). The price is that a
-  block which five or more nodes share about evenly may stay far from all of them. With 16 nodes in a
-  row, a million uses by each of the last five don't move a block off node 0.
-- **Should a gain on a full node decide whose turn comes first?** It does, since that node may have
-  room by then. But a block that then settles for a small gain can take the last room from one with
-  more to gain there. Ranking first by the nodes that have room raises the farm's net saving by 9%,
-  and by 0.1% on its heavier load.
-- **Should two full nodes trade blocks?** They don't, however much both would gain, since a move
-  needs free room to copy into.
-- **Should a handle from another allocator be refused?** It isn't, and it reaches whichever block has
-  the same number here. Refusing it would take a larger handle, and an id for each allocator.
-- **What is a bad move?** One that doesn't repay its copy by true counts, which have a counter of any
-  size for each node, and are halved only by a rebalance, rounding down. So rule 7 holds past 32 bits
-  too, at the price of some rounding (see the last rules below).
+None.
 
 ## Rules that must always hold
 1. A bound block never leaves its node.
@@ -35,21 +12,42 @@ SPEC.md is a brief, so these were decided here. Each could go the other way.
    two blocks share a byte, and a freed block's handle never works again.
 5. No memory is lost. What I free can be used again, and a call that is refused changes nothing.
 6. A block's counters take the same few bytes, however many nodes use it and however often.
-7. Small counters may cost me a good move, but what they forget never talks me into a bad one.
+7. Small counters may cost me a good move, but what they forget never talks me into a bad one. That's
+   one that doesn't repay its copy by true counts, which have a counter of any size for each node,
+   and are halved only by a rebalance, rounding down.
+8. If any worthwhile move has room when a rebalance starts, the rebalance makes a move, and its first
+   gains as much as any that had room. A gain is a move's estimated saving less its copying cost.
 
 ## Other rules that a user would notice
 - A block takes whole 64-byte lines, and so does each node's part of a striped block. An empty block
   takes one line.
 - "Nearest" goes by the preferred node's own row of costs. The table needn't be symmetric, and the
   preferred node comes first even if another is cheaper from there.
+- Pressure never beats distance. It only chooses among nodes that are equally good, and orders the
+  nodes of a striped block.
 - If distance and pressure both tie, the lowest node wins, or for a striped block the first listed.
+- A striped block is one block, with one handle, and never moves.
 - A striped block starts on the listed node under least pressure, and goes on to the fuller ones. It
   never falls back to other nodes, and is refused whole if its parts can't all fit.
 - A block that fell back doesn't return to its preferred node by itself. Only reported use moves it.
-- In a rebalance, blocks go in order of their best gain on any node that's large enough, even if it's
-  full, and each takes its best node with room. One that finds none gets a second turn. No block
-  moves twice, and none is evicted to make room, so two full nodes can't trade blocks.
+- A rebalance makes its moves, and returns what it did.
+- A block gets a turn in a rebalance if it has a gain above zero on some node that's large enough for
+  it, full or not.
+- Blocks go in order of their best gain on a node that has room for them when the rebalance starts,
+  largest first, and those with no such gain come last. Ties, including among those, go by the best
+  gain on any node that's large enough, and then to the lowest slot. A new block takes the slot that
+  was freed last, or else the next new one.
+- The order is fixed at the start. At its turn, a block takes its best node with room at that moment,
+  even one that was full at the start. Blocks that find none get one second turn, in the same order.
+  No block moves twice.
+- No block is evicted to make room, so two full nodes don't trade blocks, however much both would gain.
 - Nodes aren't compacted, so one can have enough free bytes and still no room.
+- A handle is only for its own allocator. Another may take it for one of its own blocks.
+- A saving assumes that the counted uses happen once more. Counts halve at each rebalance, so steady
+  use is worth just under two periods, and a block that needs longer to repay its copy stays put.
+- A missed move is better than a bad one (rule 7), and the counters keep their size. So a block that
+  five or more nodes share about evenly may stay far from all of them. With 16 nodes in a row, a
+  million uses by each of the last five don't move a block off node 0.
 - Uses of a bound or striped block are accepted, and ignored.
 - A block keeps its counts when it moves.
 - A halving rounds each node's count down, but rounds forgotten uses up, and only drops the last of
@@ -61,4 +59,5 @@ SPEC.md is a brief, so these were decided here. Each could go the other way.
   with over 2^25 roundings in every period stops moving. That takes 17 billion reports a period on
   eight nodes, or half a billion on 256. If it goes on, the counters lose track, and the block never
   moves again.
-- A saving that's too large for an Int is given as the largest Int, and such gains count as tied.
+- A saving that's too large for an Int is given as the largest Int, but the order of turns goes by
+  its full size (rule 8).
