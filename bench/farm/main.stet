@@ -1,8 +1,8 @@
 // Times a busy farm machine: eight nodes of 256 MiB, which 64 jobs keep about 85% full.
 //
 // The arguments are all optional: the periods (30), the turns that each period's work is dealt into
-// (1), and the uses in each report (1). Times go to standard error. Standard output has a digest of
-// the allocator's answers, so that two builds can be compared.
+// (1), and the uses in each report (1). Times and the moves' total gain go to standard error.
+// Standard output has a digest of the allocator's answers, so that two builds can be compared.
 
 import nearmem { Allocator, Handle, Node }
 import random { Rng }
@@ -29,6 +29,7 @@ type Farm {
   jobs: List<Job> = [],
   refusals: Int = 0,
   moves: Int = 0,
+  gain: i128 = 0,
   digest: u64 = 0,
 }
 
@@ -163,6 +164,7 @@ fn Farm.reschedule(edit self) {
 fn Farm.rebalance(edit self) {
   for move in @memory.rebalance() {
     @moves += 1
+    @gain += move.saving - move.copy_cost
     for answer in [move.from, move.to, move.saving, move.copy_cost] { @note(answer) }
   }
 }
@@ -215,4 +217,5 @@ fn main() {
 
   farm.print_summary()
   for phase in Phase.all { Log.line("{phase}: {watch.totals[Int(phase)].ms()} ms") }
+  Log.line("total gain: {farm.gain}")
 }
