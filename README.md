@@ -86,7 +86,7 @@ Nothing is proved about panics. Indexes and arithmetic that aren't proved safe a
 - That the counters are exact for four users and follow a main user, that a new block doesn't inherit a freed one's uses, and that no block moves twice in a rebalance.
 - That the bookkeeping stays small. tests/bookkeeping.tests measures it for each block, and under steady work.
 
-tests/model.tests checks the rules against a slow model, and tests/true_counts.tests judges moves by true counts. tests/plain.tests compares every answer with a plain version's, down to addresses and the order of moves. test/hot.sh gives one block hundreds of millions of reports. test/farm.sh compares the answers on the load below with those of the untuned allocator, with its counters rounded as they are now.
+tests/model.tests checks the rules against a slow model, and tests/true_counts.tests judges moves by true counts. tests/plain.tests compares every answer with a plain version's, down to addresses and the order of moves. tests/turns.tests has worked cases of that order. test/hot.sh gives one block hundreds of millions of reports. test/farm.sh compares a digest of the answers on the load below with a recorded one. That came from the untuned allocator, in the commit that added the script, patched by hand to halve its counters and order its turns as NOTES.md now says.
 
 ## Speed
 `stet build bench/farm/main.stet -o tmp/farm` builds a busy farm machine: eight nodes of 256 MiB, with 64 jobs that hold a million blocks. These times are for its 30 periods, on a shared virtual machine with four cores, where runs vary by a tenth or more. They include the caller's own work, which is about a third of the total now.

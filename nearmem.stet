@@ -64,7 +64,12 @@ pub data NodeStats { size: Int, used: Int, longest_free: Int }
 pub data Move { handle: Handle, from: Int, to: Int, saving: Int, copy_cost: Int }
 
 // A block that's worth moving, with the counts that it had at the end of the period.
-type Candidate { slot: u32, counts: Usage, gain: Int }
+type Candidate {
+  slot: u32,
+  counts: Usage,
+  gain_with_room: Int,  // Its best on a node that had room then, or 0 if it had none.
+  gain_anywhere: Int,   // Its best on a node that's large enough, full or not.
+}
 
 pub type Allocator {
   machine: Machine,
@@ -386,21 +391,35 @@ pub fn Allocator.stats(self) -> List<NodeStats> {
 }
 
 // Returns the blocks that would move if the other nodes were empty, and halves the ledger's counts.
-// Those that would then gain most come first.
+// They're in the order of their turns.
 fn Allocator.end_period(edit self) -> List<Candidate> {
   var candidates = @ledger.end_period((slot, counts) => {
     record = @arena.record(Holder.slot(slot))
-    plan = try plan_for(
+    best = try plan_for(
       @machine,
       @arena.pools,
       record,
       counts,
       target => target.capacity >= record.lines,
     )
-    Candidate { slot, counts, gain: capped(plan.net_saving()) }
+
+    with_room: Plan? = if @arena.pools[best.to].has_room(record.lines) {
+      best
+    } else {
+      plan_for(@machine, @arena.pools, record, counts, target => target.has_room(record.lines))
+    }
+
+    Candidate {
+      slot,
+      counts,
+      gain_with_room: capped(with_room?.net_saving() else 0),
+      gain_anywhere: capped(best.net_saving()),
+    }
   })
 
-  candidates.sort_by_int(candidate => -candidate.gain)
+  // Sorts are stable, so the last one decides, and leaves its ties as they were.
+  candidates.sort_by_int(candidate => -candidate.gain_anywhere)
+  candidates.sort_by_int(candidate => -candidate.gain_with_room)
   candidates
 }
 

@@ -1,6 +1,7 @@
 #!/bin/sh
 # Runs the farm's load, and compares the digest of its answers with what the untuned allocator gives
-# once it has the same `halved_rounds`.
+# once it has the same `halved_rounds` and the order of turns that NOTES.md gives. That allocator is
+# in the commit that added this script. Its answers were copied here, and it isn't run.
 # The second run mixes the kinds of work, and has heavier use, so that far more blocks move.
 set -e
 folder=$(mktemp -d)
@@ -10,9 +11,9 @@ stet build bench/farm/main.stet -o "$folder/farm"
 "$folder/farm" 4 50 20 >> "$folder/report"
 diff - "$folder/report" <<END
 large blocks: 230
-percent full: [79, 90, 72, 77, 56, 97, 73, 88]
-68769 moves, 28851 refusals, digest 11471638737590200094
+percent full: [84, 68, 86, 79, 82, 64, 95, 79]
+72627 moves, 27781 refusals, digest 14089414510146686534
 large blocks: 287
 percent full: [99, 93, 93, 80, 98, 79, 86, 83]
-191498 moves, 23639 refusals, digest 3991810461682426819
+189155 moves, 23639 refusals, digest 4151217439676660992
 END

@@ -126,10 +126,15 @@ fn try_striped(edit memory: Allocator, edit model: Model, size: Int, nodes: [Int
 }
 
 // Each move has to be the best that its block had at the time, and no block may be left out if a
-// worthwhile move was open to it all along.
+// worthwhile move was open to it all along. The first has to gain as much as any that had room.
 fn try_rebalance(edit memory: Allocator, edit model: Model) {
   var overlooked = model.blocks.filter(block => not model.worthwhile_moves(block).is_empty())
-  for move in memory.rebalance() {
+  had_room = model.blocks.flat_map(block => model.worthwhile_moves(block))
+  made = memory.rebalance()
+  expect made.map(move => move.saving - move.copy_cost).first()
+    == had_room.map(move => move.saving - move.copy_cost).max()
+
+  for move in made {
     at = model.blocks.find_where(block => block.handle == move.handle) else panic("unknown handle")
     options = model.worthwhile_moves(model.blocks[at])
     expect options.min_by(one => (one.copy_cost - one.saving, model.pressure(one.to))) == move
@@ -229,4 +234,26 @@ test "of all the moves that could be made, the one with most to gain comes first
   options = model.blocks.flat_map(block => model.worthwhile_moves(block))
   expect memory.rebalance().map(move => move.saving - move.copy_cost).first()
     == options.map(move => move.saving - move.copy_cost).max()
+}
+
+test "the first move gains as much as any that had room, though busier nodes are full" (seed: u32) {
+  set_time_limit(120s)
+  var rng = random.new(seed)
+  var (memory, model) = random_machine(edit rng, [5, 5, 5, 5])
+  for _ in 0..14 {
+    try_preferred(edit memory, edit model, 1 + rng.below(128), rng.below(4))
+  }
+
+  for _ in 0..4 {
+    for edit block in model.blocks {
+      (worker, uses) = (rng.below(4), rng.below(1000))
+      memory.report_use(block.handle, worker, uses)
+      block.uses[worker] += uses
+    }
+
+    try_rebalance(edit memory, edit model)
+    freed = model.blocks.remove(rng.below(model.blocks.size))
+    memory.free(freed.handle)
+    for line in freed.lines { model.is_taken[line] = false }
+  }
 }

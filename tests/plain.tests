@@ -211,21 +211,26 @@ fn PlainAllocator.worthwhile_moves(self, block: Block, nodes: [Int]) -> List<Mov
   options.filter(move => block.can_move and move.saving > move.copy_cost)
 }
 
+fn PlainAllocator.best_gain(self, block: Block, nodes: [Int]) -> Int? {
+  @worthwhile_moves(block, nodes).map(move => move.saving - move.copy_cost).max()
+}
+
 fn PlainAllocator.rebalance(edit self) -> List<Move> {
   nodes = @nodes()
   for edit entry in @blocks {
     if edit entry is some(block) { block.counts.catch_up(nodes) }
   }
 
-  var order = List<(Int, Int)>(), made = List<Move>()
+  var order = List<(Bool, Int, Int, Int)>(), made = List<Move>()
   for slot, entry in @blocks {
     block = entry else continue
     large_enough = nodes.filter(node => @pools[node].capacity >= line_count(block.bytes.size))
-    losses = @worthwhile_moves(block, large_enough).map(move => move.copy_cost - move.saving)
-    if losses.min() is some(loss) { order.push((loss, slot)) }
+    anywhere = @best_gain(block, large_enough) else continue
+    with_room = @best_gain(block, @with_room(nodes, block.bytes.size))
+    order.push((with_room is none, -(with_room else 0), -anywhere, slot))
   }
 
-  for (_, slot) in order.sorted().repeat(2) {
+  for (_, _, _, slot) in order.sorted().repeat(2) {
     block = @blocks[slot] else continue
     if made.any(move => move.handle == block.handle) { continue }
     move = @worthwhile_moves(block, @with_room(@nodes(), block.bytes.size))
