@@ -67,8 +67,8 @@ pub data Move { handle: Handle, from: Int, to: Int, saving: Int, copy_cost: Int 
 type Candidate {
   slot: u32,
   counts: Usage,
-  gain_with_room: Int,  // Its best on a node that had room then, or 0 if it had none.
-  gain_anywhere: Int,   // Its best on a node that's large enough, full or not.
+  gain_with_room: i128,  // Its best on a node that had room then, or 0 if it had none.
+  gain_anywhere: i128,   // Its best on a node that's large enough, full or not.
 }
 
 pub type Allocator {
@@ -412,15 +412,17 @@ fn Allocator.end_period(edit self) -> List<Candidate> {
     Candidate {
       slot,
       counts,
-      gain_with_room: capped(with_room?.net_saving() else 0),
-      gain_anywhere: capped(best.net_saving()),
+      gain_with_room: with_room?.net_saving() else 0,
+      gain_anywhere: best.net_saving(),
     }
   })
 
-  // Sorts are stable, so the last one decides, and leaves its ties as they were.
-  candidates.sort_by_int(candidate => -candidate.gain_anywhere)
-  candidates.sort_by_int(candidate => -candidate.gain_with_room)
+  candidates.sort_with(goes_before)
   candidates
+}
+
+fn goes_before(one: Candidate, other: Candidate) -> Bool {
+  (one.gain_with_room, one.gain_anywhere) > (other.gain_with_room, other.gain_anywhere)
 }
 
 fn plan_for(

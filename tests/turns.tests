@@ -2,10 +2,10 @@
 
 import nearmem { Allocator, Handle, Move, Node }
 
-fn flat(sizes: [Int]) -> Allocator {
+fn flat(sizes: [Int], remote_cost: Int = 20) -> Allocator {
   Allocator.new(List.filled_by(sizes.size, worker => Node {
     size: sizes[worker],
-    costs: List.filled_by(sizes.size, home => if home == worker { 10 } else { 20 }),
+    costs: List.filled_by(sizes.size, home => if home == worker { 10 } else { remote_cost }),
   }))
 }
 
@@ -100,4 +100,21 @@ test "a block keeps its turn when the room that earned it has been taken" {
   b = memory.used_block(0, uses: [0, 2000, 10])
   _ = memory.used_block(0, uses: [0, 0, 1000])
   expect memory.rebalance() == [moved(a, 0, 1, saving: 30_000), moved(b, 0, 2, saving: 100)]
+}
+
+test "the larger gain goes first, even if both are too large for an Int" {
+  var memory = flat([128, 64, 64], remote_cost: 65_535)
+  _ = memory.used_block(0, uses: [0, each(0, 1 << 56), 1 << 50])
+  b = memory.used_block(0, uses: [0, 0, 1 << 51])
+  _ = memory.allocate_bound(64, 1)
+  expect memory.rebalance()
+    == [Move { handle: b, from: 0, to: 2, saving: Int.max_value(), copy_cost: 65_545 }]
+}
+
+test "the larger gain on a full node settles a tie, even if both are too large for an Int" {
+  var memory = flat([128, 64, 64], remote_cost: 65_535)
+  _ = memory.used_block(0, uses: [0, 1 << 50, 0])
+  b = memory.used_block(0, uses: [0, 1 << 51, 0])
+  c = memory.used_block(1, uses: [0, 0, 10])
+  expect memory.rebalance().map(move => (move.handle, move.to)) == [(c, 2), (b, 1)]
 }
