@@ -46,7 +46,8 @@ Calls fail with a `Refusal`, and `Allocator.new` with a `BadMachine`. A machine 
 - **Room** is one unbroken run of free lines. **Pressure** is the fraction of a node that's in use, and it decides between nodes that are equally good.
 - **A move's saving** is how much less the block's counted uses would have cost at the new node. Counts halve at each rebalance, so recent use matters most.
 - **Its copying cost** is what a worker on the new node pays to read each line from the old one and write it locally.
-- **A block's counters take 24 bytes.** They're exact for up to four nodes and 32 bits. Beyond that some uses are forgotten or rounded off, and the estimate assumes the worst of those. So among five or more users, the main one may need 60% of the uses to draw a block, and one that they share about evenly tends to stay put.
+- **Blocks take turns** in order of their best *gain*, which is saving less copying cost, on a node that has room when the rebalance starts. A gain on a full node still earns a turn, since room may open up, but in the order it only settles ties. NOTES.md has the whole rule.
+ 24 bytes.** They're exact for up to four nodes and 32 bits. Beyond that some uses are forgotten or rounded off, and the estimate assumes the worst of those. So among five or more users, the main one may need 60% of the uses to draw a block, and one that they share about evenly tends to stay put.
 
 ## What's proved
 These hold for every call that returns, and for striped blocks too unless they say otherwise.
@@ -72,7 +73,8 @@ These hold for every call that returns, and for striped blocks too unless they s
 - Only a rebalance changes the node that a byte is on, and only for a preferred block.
 - Every move that a rebalance returns is of a live, preferred block, and has an estimated saving above its copying cost. That cost is right for the block's size and your table. A block that's in the list ends up where a move of it says, and any other keeps its node.
 - An estimate that's above zero is never above the saving by *true counts*, which have a counter of any size for each node and are halved, rounding down, only by a rebalance. Unless the counters have lost track (NOTES.md), it falls short only by what the uses that they say they've forgotten could be worth at the highest cost allowed, so it's exact if they've forgotten none. This is proved of one block's counters, through any reports and halvings, and of a move that's made from them. How little they forget is only tested, and so is that the queues and their sums bring each report and halving to the right block's counters.
-- When a block's move is planned, neither the quick test nor the search overlooks one with a better estimate. That a rebalance plans for every block with uses on record, in the order that NOTES.md gives, is only tested. The claims would allow one that moves nothing.
+- When a block's move is planned, neither the quick test nor the search overlooks one with a better estimate.
+- If any block that a rebalance gives a turn has a worthwhile move with room at the start, the rebalance makes a move, and its first gains as much as any of those. That the ledger of counters passes on every such block, with the right counts, is only tested, so the claims would allow one that passes on none. The ties, the second turn and the order of later moves are only tested too.
 
 ## What's checked at run time
 Nothing is proved about panics. Indexes and arithmetic that aren't proved safe are checked as they run, and so are these, which end the program if they fail:

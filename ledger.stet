@@ -127,6 +127,15 @@ fn record_sums(edit sums: Sums, edit usages: [Usage]) {
 // Shows `review` each slot that has uses on record, and returns what it gave, in the slots' order.
 // Then it halves every count.
 pub fn Ledger.end_period<T: Plain>(edit self, review: pure fn(u32, Usage) -> T?) -> List<T> {
+  // It returns nothing that `review` didn't give.
+  claim every item in result {
+    any slot: u32 {
+      any counts: Usage {
+        review(slot, counts) is some(given) and identical(given, item)
+      }
+    }
+  }
+
   var found = List.filled(@pages.size, List<T>())
   edit pages = @pages
   parallel.each_index(pages.size, number => {
@@ -140,6 +149,14 @@ pub fn Ledger.end_period<T: Plain>(edit self, review: pure fn(u32, Usage) -> T?)
 }
 
 fn Page.end_period<T: Plain>(edit self, review: pure fn(Int, Usage) -> T?) -> List<T> {
+  claim every item in result {
+    any index: Int {
+      any counts: Usage {
+        review(index, counts) is some(given) and identical(given, item)
+      }
+    }
+  }
+
   record_sums(edit @sums, edit @usages)
   var found = List<T>()
   for word in 0..@active.size {

@@ -13,8 +13,7 @@ pub fn Plan.net_saving(self) -> i128 { @saving - @copy_cost }
 pub inline fn might_pay(machine: Machine, usage: Usage, home: Size, lines: u32) -> Bool {
   claim if not result {
     every to in 0..machine.capacities.size {
-      to == home
-        or estimated_saving(machine, usage, home, to) <= copy_cost(machine, lines, home, to)
+      to == home or gain(machine, usage, lines, home, to) <= 0
     }
   }
 
@@ -25,7 +24,7 @@ pub inline fn might_pay(machine: Machine, usage: Usage, home: Size, lines: u32) 
   }
 
   prove every to in 0..machine.capacities.size {
-    saving_in_units(machine, usage, home, to) <= saving
+    usage.estimate(machine.savings(home, to), machine.least_round_saving(home, to)) <= saving
   }
 
   i128(saving) * usage.unit() > Int(lines) * best.line_cost
@@ -42,12 +41,16 @@ pub fn best_plan(
   is_open: fn(Pool) -> Bool,
 ) -> Plan? {
   claim if result is some(plan) {
-    plan.to < pools.size and plan.to != home and plan.saving > plan.copy_cost
+    plan.to < pools.size
+      and is_open(pools[plan.to])
+      and plan.to != home
+      and plan.saving > plan.copy_cost
   }
 
   claim if result is some(plan) {
     plan.saving == estimated_saving(machine, usage, home, plan.to)
       and plan.copy_cost == lines * (machine.cost(plan.to, home) + machine.cost(plan.to, plan.to))
+      and plan.saving - plan.copy_cost == gain(machine, usage, lines, home, plan.to)
   }
 
   // What the counters forgot never makes a move look better than it is.
@@ -62,7 +65,7 @@ pub fn best_plan(
   // No better move is overlooked.
   claim every to in 0..pools.size {
     if to != home and is_open(pools[to]) {
-      estimated_saving(machine, usage, home, to) - copy_cost(machine, lines, home, to)
+      gain(machine, usage, lines, home, to)
         <= if result is some(plan) { plan.saving - plan.copy_cost } else { 0 }
     }
   }
@@ -91,6 +94,10 @@ pub fn best_plan(
 // How much less the recorded uses would have cost at `to`. Forgotten uses are taken to be by the
 // nodes that the move suits least, so this is never more than exact counts would give.
 pub fn estimated_saving(machine: Machine, usage: Usage, from: Size, to: Size) -> i128 {
+  claim every lines: u32 {
+    result - copy_cost(machine, lines, from, to) == gain(machine, usage, lines, from, to)
+  }
+
   claim every truth: TrueCounts {
     if result > 0 and truth.uses.size == machine.capacities.size and usage.covers(truth) {
       result <= truth.saving(machine.savings(from, to))
@@ -133,4 +140,11 @@ fn saving_in_units(machine: Machine, usage: Usage, from: Size, to: Size) -> Int 
 // A worker at the new home reads each line from the old one, and writes it locally.
 pub fn copy_cost(machine: Machine, lines: u32, from: Size, to: Size) -> Int {
   Int(lines) * (Int(machine.cost(to, from)) + Int(machine.cost(to, to)))
+}
+
+// A move's estimated saving, less its copying cost.
+pub spec fn gain(machine: Machine, usage: Usage, lines: Int, from: Int, to: Int) -> Int {
+  if not (0 <= from < machine.capacities.size and 0 <= to < machine.capacities.size) { return 0 }
+  usage.estimate(machine.savings(from, to), machine.least_round_saving(from, to)) * usage.unit()
+    - lines * (machine.cost_or_zero(to, from) + machine.cost_or_zero(to, to))
 }

@@ -266,18 +266,38 @@ pub fn Allocator.rebalance(edit self) -> List<Move> {
     result.any(move => move.handle == listed.handle and @home(move.handle) == move.to)
   }
 
+  // If a candidate had a gain with room, there's a move, and the first one gains at least as much.
+  claim Allocator.end_period.calls.size == 1
+  claim every Allocator.end_period returned candidates {
+    (old self).starts_with_best(result, candidates)
+  }
+
   var made = List<Move>(), waiting = @end_period()
+  spec ranked = waiting
 
   // A block that finds no room gets a second turn, since others may have left by then. Going on
   // until nothing moves would take quadratic time when two full nodes trade blocks.
-  for _ in 0..2 {
+  for turn in 0..2 {
     // A move leaves every block as free to move as it was. Saying so makes the proof quicker.
     invariant every handle: Handle { @can_move(handle) == (old self).can_move(handle) }
+
+    // Nothing changes before the first candidate's turn, so the room that ranked it is still there.
+    invariant (old self).starts_with_best(made, ranked)
+      or (turn == 0
+        and made.is_empty()
+        and identical(waiting, ranked)
+        and identical(@arena, old @arena))
 
     var refused = List<Candidate>()
     for at, candidate in waiting {
       // The same holds within a turn.
       invariant every handle: Handle { @can_move(handle) == (old self).can_move(handle) }
+      invariant (old self).starts_with_best(made, ranked)
+        or (turn == 0
+          and at == 0
+          and made.is_empty()
+          and identical(waiting, ranked)
+          and identical(@arena, old @arena))
 
       if waiting.get(at + 8) is some(later) { @arena.prefetch(later.slot) }
       if @move_if_worthwhile(candidate.slot, candidate.counts) is some(move) {
@@ -393,32 +413,42 @@ pub fn Allocator.stats(self) -> List<NodeStats> {
 // Returns the blocks that would move if the other nodes were empty, and halves the ledger's counts.
 // They're in the order of their turns.
 fn Allocator.end_period(edit self) -> List<Candidate> {
-  var candidates = @ledger.end_period((slot, counts) => {
-    record = @arena.record(Holder.slot(slot))
-    best = try plan_for(
-      @machine,
-      @arena.pools,
-      record,
-      counts,
-      target => target.capacity >= record.lines,
-    )
+  claim every each in result {
+    is_best_with_room(each.gain_with_room, @machine, @arena, each.slot, each.counts)
+  }
 
-    with_room: Plan? = if @arena.pools[best.to].has_room(record.lines) {
-      best
-    } else {
-      plan_for(@machine, @arena.pools, record, counts, target => target.has_room(record.lines))
-    }
+  claim result.sorted(goes_before)
 
-    Candidate {
-      slot,
-      counts,
-      gain_with_room: with_room?.net_saving() else 0,
-      gain_anywhere: best.net_saving(),
-    }
-  })
+  var candidates =
+    @ledger.end_period((slot, counts) => candidate_for(@machine, @arena, slot, counts))
 
+  // The sort is stable, so ties stay in the order of their slots.
   candidates.sort_with(goes_before)
   candidates
+}
+
+fn candidate_for(costs: Machine, memory: Arena, slot: u32, counts: Usage) -> Candidate? {
+  claim if result is some(found) { found.slot == slot and identical(found.counts, counts) }
+  claim is_best_with_room(result?.gain_with_room else 0, costs, memory, slot, counts)
+
+  (record, pools) = (memory.record(Holder.slot(slot)), memory.pools[..])
+  best = try plan_for(costs, pools, record, counts, target => target.capacity >= record.lines)
+  with_room: Plan? = if pools[best.to].has_room(record.lines) {
+    best
+  } else {
+    plan_for(costs, pools, record, counts, target => target.has_room(record.lines))
+  }
+
+  prove if with_room is some(plan) {
+    gain_on(costs, memory, slot, counts, plan.to) == plan.saving - plan.copy_cost
+  }
+
+  Candidate {
+    slot,
+    counts,
+    gain_with_room: with_room?.net_saving() else 0,
+    gain_anywhere: best.net_saving(),
+  }
 }
 
 fn goes_before(one: Candidate, other: Candidate) -> Bool {
@@ -435,8 +465,7 @@ fn plan_for(
   // The quick test and the search together overlook no better move.
   claim every to in 0..min(pools.size, costs.capacities.size) {
     if record.kind is :movable and to != record.node and is_open(pools[to]) {
-      moves.estimated_saving(costs, counts, record.node, to)
-          - moves.copy_cost(costs, record.lines, record.node, to)
+      moves.gain(costs, counts, record.lines, record.node, to)
         <= if result is some(plan) { plan.saving - plan.copy_cost } else { 0 }
     }
   }
@@ -480,6 +509,16 @@ fn Allocator.move_if_worthwhile(edit self, slot: u32, counts: Usage) -> Move? {
       }
     }
   }
+
+  // It's the best move that has room.
+  claim is_best_with_room(
+    if result is some(move) { gain_on(@machine, old @arena, slot, counts, move.to) } else { 0 },
+    @machine,
+    old @arena,
+    slot,
+    counts,
+  )
+  claim if result is some(move) { move.handle.slot == slot }
 
   source = @record(slot)
   plan =
@@ -700,4 +739,44 @@ pub spec fn Allocator.stays_put(self, before: Allocator, handle: Handle) -> Bool
   before.live_size(handle) is none
     or @live_size(handle) is none
     or every offset: Int { @node_at(handle, offset) == before.node_at(handle, offset) }
+}
+
+// No move of the slot's block to a node with room gains more than this. One gains just as much,
+// unless it's 0.
+spec fn is_best_with_room(
+  gain: Int,
+  costs: Machine,
+  memory: Arena,
+  slot: u32,
+  counts: Usage,
+) -> Bool {
+  gain >= 0
+    and (every to in 0..memory.pools.size { gain_on(costs, memory, slot, counts, to) <= gain })
+    and (gain == 0
+      or any to in 0..memory.pools.size { gain_on(costs, memory, slot, counts, to) == gain })
+}
+
+// What the slot's block would gain on a node, or 0 if it can't move there now.
+spec fn gain_on(costs: Machine, memory: Arena, slot: u32, counts: Usage, to: Int) -> Int {
+  record = memory.block_of(Holder.slot(slot)) else return 0
+  target = memory.pools.get(to) else return 0
+  if record.kind is not :movable or to == record.node or record.lines > target.longest_free {
+    return 0
+  }
+
+  moves.gain(costs, counts, record.lines, record.node, to)
+}
+
+// If any candidate has a gain with room, the first candidate moves first, and gains no less.
+spec fn Allocator.starts_with_best(self, made: [Move], candidates: [Candidate]) -> Bool {
+  every other in candidates {
+    every to in 0..@node_count() {
+      rival = gain_on(@machine, @arena, other.slot, other.counts, to)
+      rival <= 0
+        or (made.size > 0
+          and made[0].handle.slot == candidates[0].slot
+          and rival
+            <= gain_on(@machine, @arena, candidates[0].slot, candidates[0].counts, made[0].to))
+    }
+  }
 }
