@@ -74,7 +74,7 @@ These hold for every call that returns, and for striped blocks too unless they s
 - Every move that a rebalance returns is of a live, preferred block, and has an estimated saving above its copying cost. That cost is right for the block's size and your table. A block that's in the list ends up where a move of it says, and any other keeps its node.
 - An estimate that's above zero is never above the saving by *true counts*, which have a counter of any size for each node and are halved, rounding down, only by a rebalance. Unless the counters have lost track (NOTES.md), it falls short only by what the uses that they say they've forgotten could be worth at the highest cost allowed, so it's exact if they've forgotten none. This is proved of one block's counters, through any reports and halvings, and of a move that's made from them. How little they forget is only tested, and so is that the queues and their sums bring each report and halving to the right block's counters.
 - When a block's move is planned, neither the quick test nor the search overlooks one with a better estimate.
-- If any block that a rebalance gives a turn has a worthwhile move with room at the start, the rebalance makes a move, and its first gains as much as any of those. That the ledger of counters passes on every such block, with the right counts, is only tested, so the claims would allow one that passes on none. The ties, the second turn and the order of later moves are only tested too.
+- If any block that a rebalance gives a turn has a worthwhile move with room at the start, the rebalance makes a move, and its first gains as much as any of those. That the ledger of counters passes on every block with uses on record, with the right counts, is only tested, so the claims would allow one that passes on none. The ties, the second turn and the order of later moves are only tested too.
 
 ## What's checked at run time
 Nothing is proved about panics. Indexes and arithmetic that aren't proved safe are checked as they run, and so are these, which end the program if they fail:
@@ -93,7 +93,7 @@ tests/model.tests checks the rules against a slow model, and tests/true_counts.t
 ## Speed
 `stet build bench/farm/main.stet -o tmp/farm` builds a busy farm machine: eight nodes of 256 MiB, with 64 jobs that hold a million blocks. These times are for its 30 periods, on a shared virtual machine with four cores, where runs vary by a tenth or more. They include the caller's own work, which is about a third of the total now.
 
-| Work | Before tuning | Now |
+| Work | Before tuning | After |
 |-|-:|-:|
 | Start the jobs | 1.2 s | 0.15 s |
 | Free and replace 6 million blocks | 6.2 s | 3.2 s |
@@ -103,6 +103,8 @@ tests/model.tests checks the rules against a slow model, and tests/true_counts.t
 | Rebalance 30 times | 1.3 s | 0.15 s |
 | In all | 23.8 s | 13.1 s |
 | Peak memory, of which the region is 2,048 MiB | 2,165 MiB | 2,128 MiB |
+
+The table was measured before turns went by the gain that has room. That order makes the farm's rebalances about a tenth slower, and raises their total gain, which the farm prints, from 6.7 to 7.3 million.
 
 Most of the time is cache misses. Among only 1,000 blocks, freeing one and allocating another takes about 95 ns. bench/main.stet times that, and other single kinds of work.
 
