@@ -6,33 +6,43 @@ None.
 ## Rules that must always hold
 1. A bound block never leaves its node.
 2. A preferred request gets its node if that has room, and otherwise the nearest node with room. It
-   is refused only when no node has room.
-3. A block moves only when its estimated saving exceeds its copying cost.
+   is refused only when no node has room. For a request with an allowance, a node also counts as
+   having room if making room there fits the allowance.
+3. A block moves only when its estimated saving exceeds its copying cost, plus the cost of the shifts
+   made for it.
 4. A block's handle and contents stay the same until I free it, whatever moves or is allocated. No
    two blocks share a byte, and a freed block's handle never works again.
 5. No memory is lost. What I free can be used again, and a call that is refused changes nothing.
 6. A block's counters take the same few bytes, however many nodes use it and however often.
 7. Small counters may cost me a good move, but what they forget never talks me into a bad one. That's
-   one that doesn't repay its copy by true counts, which have a counter of any size for each node,
-   and are halved only by a rebalance, rounding down.
+   one that doesn't repay its copy and its shifts by true counts, which have a counter of any size
+   for each node, and are halved only by a rebalance, rounding down.
 8. If any worthwhile move has room when a rebalance starts, the rebalance makes a move, and its first
    gains as much as any that had room. A gain is a move's estimated saving less its copying cost.
+   Here room is what needs no shift, and a pinned block has no worthwhile move.
+9. A shift never changes a block's node, handle or contents.
+10. A pinned block's addresses never change.
+11. No request shifts more than its allowance on any node, and no rebalance more than its allowance
+    on all nodes together. A call that's refused shifts nothing.
 
 ## Other rules that a user would notice
 - A block takes whole 64-byte lines, and so does each node's part of a striped block. An empty block
   takes one line.
 - "Nearest" goes by the preferred node's own row of costs. The table needn't be symmetric, and the
   preferred node comes first even if another is cheaper from there.
+- Among a preferred request's equally near fallbacks, fewer bytes shifted comes before pressure.
+  Otherwise shifts within the allowance count for nothing, so a request shifts on its own node, a
+  nearer one or, if striped, an emptier one, even if another has room as it is.
 - Pressure never beats distance. It only chooses among nodes that are equally good, and orders the
   nodes of a striped block.
-- If distance and pressure both tie, the lowest node wins, or for a striped block the first listed.
+- If all of those tie, the lowest node wins, or for a striped block the first listed.
 - A striped block is one block, with one handle, and never moves.
 - A striped block starts on the listed node under least pressure, and goes on to the fuller ones. It
   never falls back to other nodes, and is refused whole if its parts can't all fit.
 - A block that fell back doesn't return to its preferred node by itself. Only reported use moves it.
 - A rebalance makes its moves, and returns what it did.
-- A block gets a turn in a rebalance if it has a gain above zero on some node that's large enough for
-  it, full or not.
+- A block gets a turn in a rebalance if it isn't pinned, and has a gain above zero on some node that's
+  large enough for it, full or not.
 - Blocks go in order of their best gain on a node that has room for them when the rebalance starts,
   largest first, and those with no such gain come last. Ties, including among those, go by the best
   gain on any node that's large enough, and then to the lowest slot. A new block takes the slot that
@@ -40,8 +50,24 @@ None.
 - The order is fixed at the start. At its turn, a block takes its best node with room at that moment,
   even one that was full at the start. Blocks that find none get one second turn, in the same order.
   No block moves twice.
+- If a rebalance's allowance is above 0, blocks that are still waiting get a third turn, in the same
+  order, and only that turn shifts. A block then takes the node with the best gain less the cost of
+  the shifts, if that's above zero, of those that have room or where making it fits what's left of
+  the allowance. Ties go by pressure, and then to the lowest node. The turn is given in full even if
+  too little is left to shift a line.
 - No block is evicted to make room, so two full nodes don't trade blocks, however much both would gain.
-- Nodes aren't compacted, so one can have enough free bytes and still no room.
+- Only `make_room` and calls with an allowance shift blocks, so a node can have enough free bytes and
+  still no room.
+- Making room shifts nothing if the node has room. Otherwise it looks at each stretch from the start
+  of one free run to the end of a later one, with enough free lines and no pinned block, and takes the
+  one with the fewest lines in use, or on a tie the lowest. Its blocks slide down to its start, in
+  order. The room isn't held for anyone.
+- Any block that isn't pinned can shift, including a bound one, a node's part of a striped one, and
+  one that has just moved. It keeps its counts.
+- Shifted bytes are counted in whole lines, whether or not they were ever written. Each line costs
+  twice what its node's workers pay to use it.
+- Pins don't nest, and a pin holds every part of a striped block. A pinned block's uses are still
+  counted and halved, and it can be freed. New blocks are unpinned.
 - A handle is only for its own allocator. Another may take it for one of its own blocks.
 - A saving assumes that the counted uses happen once more. Counts halve at each rebalance, so steady
   use is worth just under two periods, and a block that needs longer to repay its copy stays put.
