@@ -126,6 +126,12 @@ pub fn Arena.move(edit self, slot: u32, node: u8) {
   proof writing_keeps_others(before, holder, @region)
 }
 
+pub fn Arena.set_pinned(edit self, holder: Holder, is_pinned: Bool) {
+  proved require @block_of(holder) is not none
+
+  @records[Int(holder.kind)][holder.id].set_pinned(is_pinned)
+}
+
 pub inline fn Arena.write(edit self, holder: Holder, offset: Int, bytes: [u8]) {
   proved require @block_of(holder) is not none
 

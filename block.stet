@@ -4,7 +4,18 @@ import ./free_runs { Run }
 import ./machine { line_size }
 
 // A holder's block is absent if it has been freed, or if it's striped and so is held by its lanes.
-pub type Kind = bound | movable | absent
+// A pin is part of the kind, since the record has no byte to spare.
+pub type Kind = bound | movable | pinned_bound | pinned_movable | absent
+
+pub fn Kind.is_pinned(self) -> Bool { self is :pinned_bound | :pinned_movable }
+
+pub table with_pin(kind: Kind, is_pinned: Bool) -> Kind {
+  :bound or :pinned_bound     | false => :bound
+  :bound or :pinned_bound     | true  => :pinned_bound
+  :movable or :pinned_movable | false => :movable
+  :movable or :pinned_movable | true  => :pinned_movable
+  :absent                     | _     => :absent
+}
 
 pub type Block {
   pub readonly start: u32 = 0,  // In lines, from the start of its node.
@@ -30,6 +41,8 @@ pub inline fn Block.new(kind: Kind, node: u8, run: Run, size: Size) -> Block {
 pub fn Block.run(self) -> Run { Run { start: @start, lines: @lines, number: @run_number } }
 
 pub fn Block.size(self) -> Size { Int(@lines) * line_size - @slack }
+
+pub fn Block.set_pinned(edit self, is_pinned: Bool) { @kind = with_pin(@kind, is_pinned) }
 
 // The two records differ at most in what has been written.
 pub spec fn Block.is_same_place(self, other: Block) -> Bool {

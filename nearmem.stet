@@ -234,6 +234,20 @@ pub fn Allocator.free(edit self, handle: Handle) fails Refusal {
   @slots.revoke(handle)
 }
 
+// Keeps each of a block's bytes at its address until it's unpinned or freed. Pins don't nest.
+pub fn Allocator.pin(edit self, handle: Handle) fails Refusal { @set_pinned(handle, true) }
+
+pub fn Allocator.unpin(edit self, handle: Handle) fails Refusal { @set_pinned(handle, false) }
+
+pub fn Allocator.is_pinned(self, handle: Handle) -> Bool fails Refusal {
+  slot = @live_slot(handle)
+  if @is_striped(slot) {
+    @striped_at(slot).is_pinned(@arena)
+  } else {
+    @record(slot).kind.is_pinned()
+  }
+}
+
 // Records that a worker on node `worker` made `uses` accesses to a block, each of one line. That
 // has no effect on a bound or striped block, which can't move.
 pub fn Allocator.report_use(edit self, handle: Handle, worker: Int, uses: Size = 1) fails Refusal {
@@ -251,7 +265,7 @@ pub fn Allocator.rebalance(edit self) -> List<Move> {
   claim every move in result { move.saving > move.copy_cost and move.from != move.to }
   claim every move in result { @has_true_cost(move) }
 
-  // Each move is of a block that's live, and is neither bound nor striped.
+  // Each move is of a block that's live, and isn't bound, striped or pinned.
   claim every move in result { (old self).can_move(move.handle) and @can_move(move.handle) }
 
   // A block that isn't in the list hasn't moved.
@@ -535,6 +549,16 @@ fn Allocator.move_if_worthwhile(edit self, slot: u32, counts: Usage) -> Move? {
 
 fn capped(saving: i128) -> Int { Int(min(saving, Int.max_value())) }
 
+fn Allocator.set_pinned(edit self, handle: Handle, is_pinned: Bool) fails Refusal {
+  slot = @live_slot(handle)
+  if @is_striped(slot) {
+    whole = @striped_blocks.get(slot) else panic("a striped block has lanes")
+    whole.set_pinned(edit @arena, is_pinned)
+  } else {
+    @arena.set_pinned(Holder.slot(slot), is_pinned)
+  }
+}
+
 fn Allocator.checked_node(self, node: Int) -> u8 fails Refusal {
   if not 0 <= node < @arena.pools.size { fail :no_such_node(node) }
   u8(node)
@@ -719,7 +743,7 @@ pub spec fn Allocator.home(self, handle: Handle) -> Int? {
 
 pub spec fn Allocator.bound_node(self, handle: Handle) -> Int? {
   record = try @live_record(handle)
-  if record.kind is :bound { Int(record.node) } else { none }
+  if record.kind is :bound | :pinned_bound { Int(record.node) } else { none }
 }
 
 // A handle that worked before still does, and if its block was bound, it's still on that node.

@@ -70,6 +70,16 @@ pub fn Striped.release(self, edit memory: Arena) {
   }
 }
 
+pub fn Striped.set_pinned(self, edit memory: Arena, is_pinned: Bool) {
+  proved require @is_in(memory)
+
+  for lane in @lanes { memory.set_pinned(lane, is_pinned) }
+}
+
+pub fn Striped.is_pinned(self, memory: Arena) -> Bool {
+  @lanes.all(lane => memory.record(lane).kind.is_pinned())
+}
+
 pub fn Striped.position(self, offset: Size) -> Position {
   stripes.position(offset, @stripe_size, @lanes.size)
 }

@@ -132,6 +132,7 @@ type Block {
   lanes: List<Location>,
   stripe: Int,
   can_move: Bool,
+  is_pinned: Bool = false,
   counts: Counts = Counts {},
 }
 
@@ -208,7 +209,7 @@ fn PlainAllocator.worthwhile_moves(self, block: Block, nodes: [Int]) -> List<Mov
     Move { handle: block.handle, from, to, saving: saving * block.counts.unit, copy_cost }
   })
 
-  options.filter(move => block.can_move and move.saving > move.copy_cost)
+  options.filter(move => block.can_move and not block.is_pinned and move.saving > move.copy_cost)
 }
 
 fn PlainAllocator.best_gain(self, block: Block, nodes: [Int]) -> Int? {
@@ -307,7 +308,7 @@ fn pick_range(edit rng: Rng, size: Size) -> (Int, Int) {
 fn Pair.use_block(edit self, slot: Int) {
   edit block = @plain.blocks[slot] else return
   (offset, size) = pick_range(edit @rng, block.bytes.size)
-  match @rng.below(6) {
+  match @rng.below(7) {
     0 => {
       expect @real.contents(block.handle) == block.bytes
       @real.store(block.handle, 0, List.filled(block.bytes.size, u8(0xee)))
@@ -329,6 +330,10 @@ fn Pair.use_block(edit self, slot: Int) {
       if size > 0 {
         expect @real.locate(block.handle, offset) == block.locate(offset)
       }
+    }
+    4 => {
+      block.is_pinned = @rng.below(3) == 0
+      if block.is_pinned { @real.pin(block.handle) } else { @real.unpin(block.handle) }
     }
     else => for _ in 0..@rng.below(8) {
       worker = @rng.below(@plain.pools.size)
@@ -358,6 +363,7 @@ fn Pair.compare(self) {
   for entry in @plain.blocks {
     block = entry else continue
     expect @real.locate(block.handle) == block.lanes[0]
+    expect @real.is_pinned(block.handle) == block.is_pinned
     expect @real.contents(block.handle) == block.bytes
   }
 }
