@@ -5,10 +5,11 @@ part proofs/arena
 
 import ./block { Block, Kind }
 import ./free_runs { Run }
-import ./machine { lines_for }
+import ./machine { line_size, lines_for }
 import ./neighbors { Holder, Neighbors, wall }
 import ./pool { Pool, longest_free_is_true, reserved_runs_are_apart }
 import ./region { Region }
+import ./survey { Stretch, Survey, no_shift }
 
 pub type Arena {
   pub readonly pools: List<Pool>,
@@ -16,6 +17,8 @@ pub type Arena {
   neighbors: Neighbors = Neighbors.new(),
   records: [List<Block>; 2] = [[], [Block.absent()]],  // For slots and lanes. Lane 0 is the wall.
   spare_lanes: List<u32> = [],
+  pin_counts: List<Size>,           // For each node.
+  pub readonly shifted: List<Int>,  // The bytes that each node has shifted.
 }
   claim @region.capacities.size == @pools.size
     and every node, each in @pools { each.capacity == @region.capacities[node] }
@@ -43,7 +46,12 @@ pub fn Arena.new(capacities: [u32]) -> Arena {
   claim result.capacities() == capacities and result.slot_count() == 0
   claim every holder: Holder { result.block_of(holder) is none }
 
-  Arena { pools: capacities.map(lines => Pool.new(lines)), region: Region.new(capacities) }
+  Arena {
+    pools: capacities.map(lines => Pool.new(lines)),
+    region: Region.new(capacities),
+    pin_counts: List.filled(capacities.size, 0),
+    shifted: List.filled(capacities.size, 0),
+  }
 }
 
 pub fn Arena.slot_count(self) -> Size { @records[0].size }
@@ -98,7 +106,8 @@ pub inline fn Arena.release(edit self, holder: Holder) {
   claim @keeps_all_but(old self, holder) and identical(@region, old @region)
 
   block = replace(edit @records[Int(holder.kind)][holder.id], Block.absent())
-  @pools[block.node].release(edit @neighbors, holder, block.run())
+  _ = @pools[block.node].release(edit @neighbors, holder, block.run())
+  if block.kind.is_pinned() { @pin_counts[block.node] -= 1 }
   if holder.kind is :lane { @spare_lanes.push(holder.id) }
 }
 
@@ -129,7 +138,58 @@ pub fn Arena.move(edit self, slot: u32, node: u8) {
 pub fn Arena.set_pinned(edit self, holder: Holder, is_pinned: Bool) {
   proved require @block_of(holder) is not none
 
-  @records[Int(holder.kind)][holder.id].set_pinned(is_pinned)
+  edit block = @records[Int(holder.kind)][holder.id]
+  @pin_counts[block.node] += Int(is_pinned) - Int(block.kind.is_pinned())
+  block.set_pinned(is_pinned)
+}
+
+// Says what a node would have to shift to have room, unless that's more bytes than the allowance.
+pub inline fn Arena.find_room(self, node: Int, lines: Size, allowance: Size) -> Stretch? {
+  pool = @pools[node]
+  if pool.has_room(lines) { return no_shift }
+  if allowance < line_size or pool.capacity - pool.used < lines { return none }
+  stretch = try @survey(node).best_stretch(lines)
+  if stretch.bytes() <= allowance { stretch } else { none }
+}
+
+// A pin is only kept in its block's record, so this reads them all if the node has any.
+fn Arena.survey(self, node: Int) -> Survey {
+  var pins = List<u32>()
+  for blocks in @records {
+    for block in blocks {
+      if pins.size == @pin_counts[node] { break }
+      if block.kind.is_pinned() and block.node == node { pins.push(block.start) }
+    }
+  }
+
+  Survey.new(@pools[node].gaps(), pins)
+}
+
+// Slides a stretch's blocks down to its start, in order.
+pub fn Arena.shift(edit self, node: u8, stretch: Stretch) {
+  var next = stretch.first, left = stretch.lines
+  while left > 0 {
+    block = @record(next)
+    if block.kind is not (:bound | :movable) or block.node != node or block.lines > left {
+      panic("a stretch is made of whole blocks of its node, and none is pinned")
+    }
+
+    next = @slide(next)
+    left -= block.lines
+  }
+
+  @shifted[node] += stretch.bytes()
+}
+
+// Returns the holder of the next block in the node.
+fn Arena.slide(edit self, holder: Holder) -> Holder {
+  proved require @block_of(holder) is not none
+
+  source = @record(holder)
+  (run, next) = @pools[source.node].slide(edit @neighbors, holder, source.run())
+  @records[Int(holder.kind)][holder.id] = Block.new(source.kind, source.node, run, source.size())
+  @region.copy_block(source, edit @records[Int(holder.kind)][holder.id])
+  next
 }
 
 pub inline fn Arena.write(edit self, holder: Holder, offset: Int, bytes: [u8]) {

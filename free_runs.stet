@@ -172,6 +172,17 @@ pub fn FreeRuns.longest(self) -> u32 {
   @short_lengths.largest()
 }
 
+// The run has to be filed.
+pub fn FreeRuns.gap(self, id: RunId) -> Gap { @records[id].gap }
+
+// Returns all the runs, in no particular order.
+pub fn FreeRuns.all(self) -> List<Gap> {
+  var gaps = @records.map(record => record.gap)
+  for id in @spare_records { gaps[id].run.lines = 0 }
+  gaps.retain(gap => gap.run.lines > 0)
+  gaps
+}
+
 // Sorts by length first.
 fn key_of(run: Run) -> u64 { (u64(run.lines) << 32) + u64(run.number) }
 

@@ -142,6 +142,11 @@ pub fn copy_cost(machine: Machine, lines: u32, from: Size, to: Size) -> Int {
   Int(lines) * (Int(machine.cost(to, from)) + Int(machine.cost(to, to)))
 }
 
+// A worker on the node reads each line, and writes it again.
+pub fn shift_cost(machine: Machine, lines: u32, node: Size) -> Int {
+  copy_cost(machine, lines, node, node)
+}
+
 // A move's estimated saving, less its copying cost.
 pub spec fn gain(machine: Machine, usage: Usage, lines: Int, from: Int, to: Int) -> Int {
   if not (0 <= from < machine.capacities.size and 0 <= to < machine.capacities.size) { return 0 }

@@ -10,7 +10,7 @@ part proofs/nearmem
 import ./arena { Arena, addresses_differ, empty_nodes_have_room, pools_know_their_room }
 import ./block { Block, Kind }
 import ./ledger { Ledger }
-import ./machine { Machine, line_size, lines_for, max_nodes }
+import ./machine { Machine, line_size, lines_for, max_node_size, max_nodes }
 import ./moves { Plan }
 import ./neighbors { Holder }
 import ./placement
@@ -18,6 +18,7 @@ import ./pool { Pool }
 import ./slots { Slots }
 import ./striped { Striped, places_differ }
 import ./stripes
+import ./survey { Stretch }
 import ./usage { TrueCounts, Usage }
 
 pub type Node = machine.Node
@@ -55,8 +56,12 @@ Refusal is Shown {
 // Where a byte of a block is now. The address counts from the start of the whole region.
 pub data Location { node: Int, address: Int }
 
-// A node's memory, in bytes. It has room for a block of up to `longest_free`.
-pub data NodeStats { size: Int, used: Int, longest_free: Int }
+// A node's memory, in bytes. It has room for a block of up to `longest_free`, and `shifted` is the
+// total that it has ever shifted.
+pub data NodeStats { size: Int, used: Int, longest_free: Int, shifted: Int = 0 }
+
+// What it takes to make room. The bytes are whole lines, and the cost is in the machine's units.
+pub data Shift { bytes: Int, cost: Int }
 
 // A move that a rebalance made. The saving is what the block's recent uses would have saved at its
 // new home, before paying for the copy. Both are in the units of the machine's costs. A saving
@@ -232,6 +237,19 @@ pub fn Allocator.free(edit self, handle: Handle) fails Refusal {
 
   @ledger.reset(slot)
   @slots.revoke(handle)
+}
+
+// Shifts blocks within `node`, if it has to, so that it has room for a block of that size. They're
+// those of the stretch between free runs that has the fewest lines in use, and no pinned block.
+pub fn Allocator.make_room(edit self, size: Size, node: Int) -> Shift fails Refusal {
+  stretch = @stretch_for(size, node)
+  @arena.shift(u8(node), stretch)
+  @price_of(stretch, node)
+}
+
+// Gives the answer that `make_room` would, and changes nothing.
+pub fn Allocator.quote_room(self, size: Size, node: Int) -> Shift fails Refusal {
+  @price_of(@stretch_for(size, node), node)
 }
 
 // Keeps each of a block's bytes at its address until it's unpinned or freed. Pins don't nest.
@@ -417,10 +435,11 @@ pub fn Allocator.stats(self) -> List<NodeStats> {
     pools_know_their_room(@arena, lines_for(size))
   }
 
-  @arena.pools.map(node_pool => NodeStats {
-    size: Int(node_pool.capacity) * line_size,
-    used: Int(node_pool.used) * line_size,
-    longest_free: Int(node_pool.longest_free) * line_size,
+  List.filled_by(@arena.pools.size, node => NodeStats {
+    size: Int(@arena.pools[node].capacity) * line_size,
+    used: Int(@arena.pools[node].used) * line_size,
+    longest_free: Int(@arena.pools[node].longest_free) * line_size,
+    shifted: @arena.shifted[node],
   })
 }
 
@@ -548,6 +567,15 @@ fn Allocator.move_if_worthwhile(edit self, slot: u32, counts: Usage) -> Move? {
 }
 
 fn capped(saving: i128) -> Int { Int(min(saving, Int.max_value())) }
+
+fn Allocator.stretch_for(self, size: Size, node: Int) -> Stretch fails Refusal {
+  @arena.find_room(@checked_node(node), lines_for(size), allowance: max_node_size)
+    else fail :no_room
+}
+
+fn Allocator.price_of(self, stretch: Stretch, node: Int) -> Shift {
+  Shift { bytes: stretch.bytes(), cost: moves.shift_cost(@machine, stretch.lines, node) }
+}
 
 fn Allocator.set_pinned(edit self, handle: Handle, is_pinned: Bool) fails Refusal {
   slot = @live_slot(handle)

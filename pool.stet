@@ -64,6 +64,8 @@ pub fn Pool.new(capacity: u32) -> Pool {
 
 pub fn Pool.has_room(self, lines: Size) -> Bool { lines <= @longest_free }
 
+pub fn Pool.gaps(self) -> List<Gap> { @free.all() }
+
 // Compares pressure, which is the fraction of a pool that's in use.
 pub fn Pool.is_emptier_than(self, other: Pool) -> Bool {
   u64(@used) * u64(other.capacity) < u64(other.used) * u64(@capacity)
@@ -86,6 +88,31 @@ pub fn Pool.reserve(edit self, edit map: Neighbors, holder: Holder, lines: u32) 
   claim @leaves_others_alone(old map, map)
 
   id = @free.best_fit(lines) else panic("longest_free is the length of a free run")
+  @reserve_from(edit map, id, holder, lines)
+}
+
+// Takes lines from the start of a free run.
+inline fn Pool.reserve_from(
+  edit self,
+  edit map: Neighbors,
+  id: RunId,
+  holder: Holder,
+  lines: u32,
+) -> Run {
+  proved require @free.get(id) is some(gap) and 1 <= lines <= gap.run.lines
+  proved require @agrees_with(map)
+    and not @held.has(holder)
+    and holder.kind is not :pool
+    and holder != wall
+
+  claim result.lines == lines and @capacity == old @capacity
+  claim every each: Holder {
+    @held.get(each) == if each == holder { result } else { (old @held).get(each) }
+  }
+
+  claim @agrees_with(map)
+  claim @leaves_others_alone(old map, map)
+
   found = @free.unfile(id)
   run = found.run
   proof others_lie_around(old self, Holder.pool(id), run)
@@ -108,9 +135,9 @@ pub fn Pool.reserve(edit self, edit map: Neighbors, holder: Holder, lines: u32) 
   Run { ..run, lines }
 }
 
-// Frees a reserved run, and joins it to the free runs on either side. It panics if the holder has
-// no run, since a second release would let two blocks have the same lines.
-pub fn Pool.release(edit self, edit map: Neighbors, holder: Holder, run: Run) {
+// Frees a reserved run, joins it to the free runs on either side, and returns what they make. It
+// panics if the holder has no run, since a second release would let two blocks have the same lines.
+pub fn Pool.release(edit self, edit map: Neighbors, holder: Holder, run: Run) -> RunId {
   proved require @agrees_with(map) and @held.get(holder) == run
 
   claim @capacity == old @capacity
@@ -136,6 +163,17 @@ pub fn Pool.release(edit self, edit map: Neighbors, holder: Holder, run: Run) {
   @longest_free = max(@longest_free, joined.run.lines)
   map.set_after(joined.before, filed)
   map.set_before(joined.after, filed)
+  filed.id
+}
+
+// Slides a reserved run down over the free one before it. Returns the new run, and the holder of
+// the next that's reserved.
+pub fn Pool.slide(edit self, edit map: Neighbors, holder: Holder, run: Run) -> (Run, Holder) {
+  proved require @agrees_with(map) and @held.get(holder) == run
+
+  joined = @release(edit map, holder, run)
+  next = @free.gap(joined).after
+  (@reserve_from(edit map, joined, holder, run.lines), next)
 }
 
 inline fn join(edit numbers: RunNumbers, first: Gap, second: Gap) -> Gap {

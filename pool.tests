@@ -14,7 +14,7 @@ fn Node.reserve(edit self, lines: u32) -> Reserved {
 }
 
 fn Node.release(edit self, reserved: Reserved) {
-  @pool.release(edit @map, reserved.holder, reserved.run)
+  _ = @pool.release(edit @map, reserved.holder, reserved.run)
 }
 
 test "freed neighbors join up again, in whatever order they're freed" {

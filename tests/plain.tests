@@ -2,7 +2,7 @@
 // block's bytes in a list of their own, and searches for everything. The two have to give exactly
 // the same answers, down to addresses, ties and the order of moves.
 
-import nearmem { Allocator, Handle, Location, Move, Node, NodeStats }
+import nearmem { Allocator, Handle, Location, Move, Node, NodeStats, Shift }
 import random { Rng }
 
 // Runs are kept in address order. `freed_at` says which free run is the newest.
@@ -14,6 +14,7 @@ type PlainPool {
   runs: List<Run>,
   spare_numbers: List<Int> = [],
   clock: Int = 0,
+  shifted: Int = 0,
 }
 
 fn PlainPool.used(self) -> Int {
@@ -35,6 +36,10 @@ fn PlainPool.reserve(edit self, lines: Int) -> Int {
       )
     else panic("the caller found room")
 
+  @reserve_from(run, lines)
+}
+
+fn PlainPool.reserve_from(edit self, run: Run, lines: Int) -> Int {
   at = @runs.find(run) else panic("it came from the list")
   @runs[at] = Run { ..run, lines, freed_at: none }
   if run.lines > lines {
@@ -63,6 +68,14 @@ fn PlainPool.release(edit self, address: Int) {
       @runs[first].freed_at = @clock
     }
   }
+}
+
+// Returns the block's new address.
+fn PlainPool.slide(edit self, address: Int, lines: Int) -> Int {
+  @release(address)
+  @shifted += lines * 64
+  joined = @runs.last_where(run => @base + run.start * 64 <= address) else panic("it was in a run")
+  @reserve_from(joined, lines)
 }
 
 data Counter { node: Int, count: Int }
@@ -164,6 +177,52 @@ fn PlainAllocator.new(nodes: [Node]) -> PlainAllocator {
 fn line_count(size: Int) -> Int { max(1, (size + 63) / 64) }
 
 fn PlainAllocator.nodes(self) -> List<Int> { List.filled_by(@pools.size, node => node) }
+
+// Returns the runs that have to slide to make room. It tries every pair of free runs.
+fn PlainAllocator.to_shift(self, node: Int, size: Int) -> List<Run>? {
+  pool = @pools[node]
+  if pool.longest_free() >= line_count(size) { return [] }
+  var options = List<List<Run>>()
+  for end, last in pool.runs {
+    for start, first in pool.runs[..end] {
+      if first.freed_at is none or last.freed_at is none { continue }
+      stretch = pool.runs[start..end + 1]
+      used = stretch.filter(run => run.freed_at is none)
+      if bytes_in(stretch) - bytes_in(used) < size { continue }
+      if used.all(run => not @is_pinned_at(pool.base + run.start * 64)) { options.push(used) }
+    }
+  }
+
+  options.min_by(used => (bytes_in(used), used[0].start))
+}
+
+fn bytes_in(runs: [Run]) -> Int { runs.sum(run => run.lines * 64) }
+
+fn PlainAllocator.is_pinned_at(self, address: Int) -> Bool {
+  @blocks.any(
+    entry => entry is some(block)
+      and block.is_pinned
+      and block.lanes.any(lane => lane.address == address)
+  )
+}
+
+fn PlainAllocator.quote(self, node: Int, size: Int) -> Shift? {
+  bytes = bytes_in(try @to_shift(node, size))
+  Shift { bytes, cost: bytes / 64 * 2 * @costs[node][node] }
+}
+
+fn PlainAllocator.make_room(edit self, node: Int, size: Int) {
+  for run in @to_shift(node, size) else panic("the caller had a quote") {
+    from = @pools[node].base + run.start * 64
+    to = @pools[node].slide(from, run.lines)
+    for edit entry in @blocks {
+      edit block = entry else continue
+      for edit lane in block.lanes {
+        if lane.address == from { lane.address = to }
+      }
+    }
+  }
+}
 
 fn PlainAllocator.with_room(self, nodes: [Int], size: Int) -> List<Int> {
   nodes.filter(node => @pools[node].longest_free() >= line_count(size))
@@ -298,6 +357,19 @@ fn Pair.allocate_striped(edit self) {
   @plain.add(Block { handle, bytes: List.filled(size, u8(0)), lanes, stripe, can_move: false })
 }
 
+fn Pair.make_room(edit self) {
+  node = @rng.below(@plain.pools.size)
+  size = @plain.pools[node].longest_free() * 64 + @pick_size()
+  quote = @plain.quote(node, size) else {
+    expect @real.quote_room(size, node) fails :no_room
+    expect @real.make_room(size, node) fails :no_room
+    return
+  }
+
+  expect @real.quote_room(size, node) == quote and @real.make_room(size, node) == quote
+  @plain.make_room(node, size)
+}
+
 // Returns an offset and a size. Short ranges are as likely as long ones.
 fn pick_range(edit rng: Rng, size: Size) -> (Int, Int) {
   if rng.below(8) == 0 { return (0, size) }
@@ -345,10 +417,11 @@ fn Pair.use_block(edit self, slot: Int) {
 }
 
 fn Pair.step(edit self) {
-  match @rng.below(24) {
+  match @rng.below(25) {
     0 => @allocate_striped()
     1 => expect @real.rebalance() == @plain.rebalance()
     2..=6 => @allocate(can_move: @rng.below(4) > 0)
+    7 => @make_room()
     else => if not @plain.blocks.is_empty() { @use_block(@rng.below(@plain.blocks.size)) }
   }
 }
@@ -358,6 +431,7 @@ fn Pair.compare(self) {
     size: pool.capacity * 64,
     used: pool.used() * 64,
     longest_free: pool.longest_free() * 64,
+    shifted: pool.shifted,
   })
 
   for entry in @plain.blocks {

@@ -1,0 +1,60 @@
+// Worked cases of making room. A line costs 20 to shift, and 30 to move.
+
+import nearmem { Shift }
+import ./drawings { drawn }
+
+test "making room slides the stretch with the fewest lines in use, and a quote only prices it" {
+  (size, after, bytes, cost) = each(
+    (0, ".AAA.B.C.", 0, 0),
+    (64, ".AAA.B.C.", 0, 0),
+    (128, ".AAAB..C.", 64, 20),
+    (129, ".AAABC...", 128, 40),
+    (256, "AAABC....", 320, 100),
+  )
+
+  var node = drawn([".AAA.B.C."])
+  expect node.memory.quote_room(size, 0) == Shift { bytes, cost }
+  expect node.drawing() == [".AAA.B.C."] and node.shifted() == [0]
+  expect node.memory.make_room(size, 0) == Shift { bytes, cost }
+  expect node.drawing() == [after] and node.shifted() == [bytes]
+}
+
+test "room can't be made from too few free lines, or on a node that isn't there" {
+  var node = drawn([".AAA.B.C."])
+  (size, unknown) = each((257, 1), (1 << 56, -1))
+  expect node.memory.quote_room(size, 0) fails :no_room
+  expect node.memory.make_room(size, 0) fails :no_room
+  expect node.memory.quote_room(64, unknown) fails :no_such_node(unknown)
+  expect node.memory.make_room(64, unknown) fails :no_such_node(unknown)
+  expect node.drawing() == [".AAA.B.C."] and node.shifted() == [0]
+}
+
+test "no stretch crosses a pinned block" {
+  var node = drawn([".AAA.B.C."])
+  for _ in 0..2 { node.memory.pin(node.block('B')) }
+  var other = copy node
+  expect other.memory.make_room(128, 0).bytes == 64 and other.drawing() == [".AAA.BC.."]
+
+  expect node.memory.make_room(192, 0) fails :no_room
+  expect node.drawing() == [".AAA.B.C."]
+  node.memory.unpin(node.block('B'))
+  expect node.memory.make_room(192, 0).bytes == 128 and node.drawing() == [".AAABC..."]
+}
+
+test "a pin holds every part of a striped block" {
+  var nodes = drawn(["A..", "B.."])
+  nodes.blocks['S'] = nodes.memory.allocate_striped(128, [0, 1], stripe_size: 64)
+  for letter in "AB".bytes { nodes.free(letter) }
+  nodes.memory.pin(nodes.block('S'))
+  for node in 0..2 { expect nodes.memory.make_room(128, node) fails :no_room }
+  nodes.memory.unpin(nodes.block('S'))
+  for node in 0..2 { _ = nodes.memory.make_room(128, node) }
+  expect nodes.drawing() == ["S..", "S.."]
+}
+
+test "a shifted block keeps its counts" {
+  var nodes = drawn([".A.", "."])
+  nodes.memory.report_use(nodes.block('A'), 1, 1000)
+  _ = nodes.memory.make_room(128, 0)
+  expect nodes.memory.rebalance().map(move => move.saving) == [10_000]
+}
