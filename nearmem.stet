@@ -13,7 +13,7 @@ import ./ledger { Ledger }
 import ./machine { Machine, line_size, lines_for, max_node_size, max_nodes }
 import ./moves { Plan }
 import ./neighbors { Holder }
-import ./placement
+import ./placement { Home }
 import ./pool { Pool }
 import ./slots { Slots }
 import ./striped { Striped, places_differ }
@@ -153,26 +153,31 @@ pub fn Allocator.new(nodes: [Node]) -> Allocator fails BadMachine {
   Allocator { arena: Arena.new(checked.capacities), machine: checked }
 }
 
-// Returns a block of zeros that stays on `node` for as long as it lives.
-pub fn Allocator.allocate_bound(edit self, size: Size, node: Int) -> Handle fails Refusal {
+// Returns a block of zeros that stays on `node` for as long as it lives. In each kind of request,
+// the allowance is the most bytes that it may shift on each node to make room there.
+pub fn Allocator.allocate_bound(edit self, size: Size, node: Int, allowance: Size = 0) -> Handle
+    fails Refusal {
   claim if succeeds {
     @bound_node(result) == node and @is_new(old self, result, size)
   }
 
-  claim if (old self).has_handles_left() { succeeds == (old self).has_room(node, size) }
+  claim if (old self).has_handles_left() {
+    succeeds == (old self).can_have_room(node, size, allowance)
+  }
 
   proof pools_know_their_room(@arena, lines_for(size))
-  home = @checked_node(node)
-  if not @arena.pools[home].has_room(lines_for(size)) { fail :no_room }
-  @add_block(:bound, home, size)
+  stretch = @arena.find_room(@checked_node(node), lines_for(size), allowance) else fail :no_room
+  @add_block(:bound, Home { node, stretch }, size)
 }
 
 // Returns a block of zeros on `node` if that has room, and otherwise on the nearest node that has.
 // A rebalance may move it.
-pub fn Allocator.allocate_preferred(edit self, size: Size, node: Int) -> Handle fails Refusal {
+pub fn Allocator.allocate_preferred(edit self, size: Size, node: Int, allowance: Size = 0) -> Handle
+    fails Refusal {
   claim if succeeds { @is_new(old self, result, size) }
   claim if 0 <= node < @node_count() {
-    (fails :no_room) == every each in 0..@node_count() { not (old self).has_room(each, size) }
+    (fails :no_room)
+      == every each in 0..@node_count() { not (old self).can_have_room(each, size, allowance) }
   }
 
   claim if 0 <= node < @node_count() and (old self).has_handles_left() {
@@ -182,18 +187,19 @@ pub fn Allocator.allocate_preferred(edit self, size: Size, node: Int) -> Handle 
   claim if succeeds {
     @can_move(result)
       and @home(result) is some(home)
-      and (old self).is_nearest_with_room(home, node, size)
+      and (old self).is_nearest_with_room(home, node, size, allowance)
   }
 
   claim if succeeds {
-    @home(result) == placement.nearest_with_room(@machine, old @arena.pools, node, lines_for(size))
+    @home(result)
+      == placement.nearest_with_room(@machine, old @arena, node, lines_for(size), allowance)?.node
   }
 
   proof pools_know_their_room(@arena, lines_for(size))
   preferred = @checked_node(node)
-  home = placement.nearest_with_room(@machine, @arena.pools, preferred, lines_for(size))
+  home = placement.nearest_with_room(@machine, @arena, preferred, lines_for(size), allowance)
     else fail :no_room
-  @add_block(:movable, u8(home), size)
+  @add_block(:movable, home, size)
 }
 
 // Returns a block of zeros whose bytes are dealt to `nodes` in turn, a stripe at a time, starting
@@ -203,6 +209,7 @@ pub fn Allocator.allocate_striped(
   size: Size,
   nodes: [Int],
   stripe_size: Int = 4096,
+  allowance: Size = 0,
 ) -> Handle fails Refusal {
   claim if succeeds { @is_new(old self, result, size) }
 
@@ -210,9 +217,10 @@ pub fn Allocator.allocate_striped(
   if nodes.is_empty() { fail :no_nodes }
   if stripe_size < 1 { fail :bad_stripe_size(stripe_size) }
   sizes = stripes.lane_sizes(size, stripe_size, nodes.size)
-  homes = placement.spread(@arena.pools, nodes, sizes) else fail :no_room
+  homes = placement.spread(@arena, nodes, sizes, allowance) else fail :no_room
   handle = new_handle(edit @slots, edit @arena, edit @ledger)
-  whole = Striped.reserve(edit @arena, size, stripe_size, sizes, homes)
+  for home in homes { @arena.shift(u8(home.node), home.stretch) }
+  whole = Striped.reserve(edit @arena, size, stripe_size, sizes, homes.map(home => home.node))
   @lane_slots = proof_only(with_lanes(@lane_slots, whole.lanes, handle.slot))
   @striped_blocks[handle.slot] = whole
   handle
@@ -610,7 +618,8 @@ fn Allocator.slot_with_range(self, handle: Handle, offset: Int, count: Size) -> 
   slot
 }
 
-inline fn Allocator.add_block(edit self, kind: Kind, node: u8, size: Size) -> Handle fails Refusal {
+inline fn Allocator.add_block(edit self, kind: Kind, home: Home, size: Size) -> Handle
+    fails Refusal {
   proved require kind is not :absent
 
   claim if fails {
@@ -622,7 +631,7 @@ inline fn Allocator.add_block(edit self, kind: Kind, node: u8, size: Size) -> Ha
     @is_new(old self, result, size)
       and @live_record(result) is some(block)
       and block.kind == kind
-      and block.node == node
+      and block.node == home.node
   }
 
   claim every handle: Handle { @keeps(old self, handle) }
@@ -630,7 +639,8 @@ inline fn Allocator.add_block(edit self, kind: Kind, node: u8, size: Size) -> Ha
   claim every handle: Handle { @stays_put(old self, handle) }
 
   handle = new_handle(edit @slots, edit @arena, edit @ledger)
-  @arena.reserve(Holder.slot(handle.slot), kind, node, size)
+  if home.stretch.lines > 0 { @arena.shift(u8(home.node), home.stretch) }
+  @arena.reserve(Holder.slot(handle.slot), kind, u8(home.node), size)
   handle
 }
 
@@ -735,10 +745,22 @@ pub spec fn Allocator.has_room(self, node: Int, size: Size) -> Bool {
   @arena.has_room(node, lines_for(size))
 }
 
-pub spec fn Allocator.is_nearest_with_room(self, home: Int, preferred: Int, size: Size) -> Bool {
-  if @has_room(preferred, size) { return home == preferred }
-  @has_room(home, size) and every other in 0..@node_count() {
-    if @has_room(other, size) { @cost(preferred, home) <= @cost(preferred, other) }
+// The node has room, or there's a quote for making it that fits the allowance.
+pub spec fn Allocator.can_have_room(self, node: Int, size: Size, allowance: Size) -> Bool {
+  @has_room(node, size)
+    or (allowance > 0 and @quote_room(size, node) returns quote and quote.bytes <= allowance)
+}
+
+pub spec fn Allocator.is_nearest_with_room(
+  self,
+  home: Int,
+  preferred: Int,
+  size: Size,
+  allowance: Size,
+) -> Bool {
+  if @can_have_room(preferred, size, allowance) { return home == preferred }
+  @can_have_room(home, size, allowance) and every other in 0..@node_count() {
+    if @can_have_room(other, size, allowance) { @cost(preferred, home) <= @cost(preferred, other) }
   }
 }
 

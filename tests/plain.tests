@@ -224,29 +224,48 @@ fn PlainAllocator.make_room(edit self, node: Int, size: Int) {
   }
 }
 
-fn PlainAllocator.with_room(self, nodes: [Int], size: Int) -> List<Int> {
-  nodes.filter(node => @pools[node].longest_free() >= line_count(size))
+fn PlainAllocator.with_room(self, nodes: [Int], size: Int, allowance: Int = 0) -> List<Int> {
+  nodes.filter(node => @quote(node, size) is some(quote) and quote.bytes <= allowance)
 }
 
 fn PlainAllocator.reserve(edit self, node: Int, size: Int) -> Location {
+  @make_room(node, size)
   Location { node, address: @pools[node].reserve(line_count(size)) }
 }
 
-fn PlainAllocator.place_near(edit self, size: Int, preferred: Int, nodes: [Int]) -> Location? {
-  home = try @with_room(nodes, size)
-    .min_by(node => (node != preferred, @costs[preferred][node], @pools[node].pressure()))
+fn PlainAllocator.place_near(
+  edit self,
+  size: Int,
+  preferred: Int,
+  nodes: [Int],
+  allowance: Int,
+) -> Location? {
+  home = try @with_room(nodes, size, allowance).min_by(node => {
+    (
+      node != preferred,
+      @costs[preferred][node],
+      @quote(node, size)?.bytes else 0,
+      @pools[node].pressure(),
+    )
+  })
 
   @reserve(home, size)
 }
 
-fn PlainAllocator.spread(edit self, size: Int, nodes: [Int], stripe: Int) -> List<Location>? {
+fn PlainAllocator.spread(
+  edit self,
+  size: Int,
+  nodes: [Int],
+  stripe: Int,
+  allowance: Int,
+) -> List<Location>? {
   var dealt = List.filled(nodes.size, 0), homes = List<Int>()
   for turn in 0..max(1, size).ceil_div(stripe) {
     dealt[turn % nodes.size] += min(stripe, max(1, size) - turn * stripe)
   }
 
   for bytes in dealt.filter(bytes => bytes > 0) {
-    open = @with_room(nodes.filter(node => not homes.has(node)), bytes)
+    open = @with_room(nodes.filter(node => not homes.has(node)), bytes, allowance)
     homes.push(try open.min_by(node => @pools[node].pressure()))
   }
 
@@ -328,32 +347,41 @@ fn Pair.pick_size(edit self) -> Size {
   if @rng.below(4) == 0 { @rng.below(@unit * 4) } else { @unit * @rng.below(3) }
 }
 
+// Some are a byte short of a whole unit.
+fn Pair.pick_allowance(edit self) -> Size {
+  if @rng.below(3) == 0 { 0 } else { @unit * (1 + @rng.below(8)) - @rng.below(2) }
+}
+
 fn Pair.allocate(edit self, can_move: Bool) {
-  (size, node) = (@pick_size(), @rng.below(@plain.pools.size))
-  lane = @plain.place_near(size, node, @plain.nodes().filter(one => can_move or one == node)) else {
-    expect @real.allocate_bound(size, node) fails :no_room
-    if can_move { expect @real.allocate_preferred(size, node) fails :no_room }
+  (size, node, allowance) = (@pick_size(), @rng.below(@plain.pools.size), @pick_allowance())
+  nodes = @plain.nodes().filter(one => can_move or one == node)
+  lane = @plain.place_near(size, node, nodes, allowance) else {
+    expect @real.allocate_bound(size, node, allowance) fails :no_room
+    if can_move {
+      expect @real.allocate_preferred(size, node, allowance) fails :no_room
+    }
+
     return
   }
 
   handle = if can_move {
-    @real.allocate_preferred(size, node)
+    @real.allocate_preferred(size, node, allowance)
   } else {
-    @real.allocate_bound(size, node)
+    @real.allocate_bound(size, node, allowance)
   }
 
   @plain.add(Block { handle, bytes: List.filled(size, u8(0)), lanes: [lane], stripe: 1, can_move })
 }
 
 fn Pair.allocate_striped(edit self) {
-  (size, stripe) = (@pick_size(), @unit / 64 + @rng.below(@unit))
+  (size, stripe, allowance) = (@pick_size(), @unit / 64 + @rng.below(@unit), @pick_allowance())
   nodes = @rng.sample(@plain.nodes(), 1 + @rng.below(@plain.pools.size))
-  lanes = @plain.spread(size, nodes, stripe) else {
-    expect @real.allocate_striped(size, nodes, stripe) fails :no_room
+  lanes = @plain.spread(size, nodes, stripe, allowance) else {
+    expect @real.allocate_striped(size, nodes, stripe, allowance) fails :no_room
     return
   }
 
-  handle = @real.allocate_striped(size, nodes, stripe)
+  handle = @real.allocate_striped(size, nodes, stripe, allowance)
   @plain.add(Block { handle, bytes: List.filled(size, u8(0)), lanes, stripe, can_move: false })
 }
 
