@@ -2,12 +2,19 @@
 
 import ./machine { Machine, max_cost }
 import ./pool { Pool }
+import ./survey { Stretch, no_shift }
 import ./usage { TrueCounts, Usage, counters, estimate_is_close, estimate_is_safe, nodes_per_round }
 
 // The largest report, at the largest cost, saves more than an Int can hold.
-pub data Plan { to: Size, saving: i128, copy_cost: Int }
+pub data Plan {
+  to: Size,
+  saving: i128,
+  copy_cost: Int,
+  stretch: Stretch = no_shift,
+  shift_cost: Int = 0,
+}
 
-pub fn Plan.net_saving(self) -> i128 { @saving - @copy_cost }
+pub fn Plan.net_saving(self) -> i128 { @saving - @copy_cost - @shift_cost }
 
 // A quick test that rules out most blocks. If it's false, best_plan would find nothing.
 pub inline fn might_pay(machine: Machine, usage: Usage, home: Size, lines: u32) -> Bool {
@@ -30,26 +37,28 @@ pub inline fn might_pay(machine: Machine, usage: Usage, home: Size, lines: u32) 
   i128(saving) * usage.unit() > Int(lines) * best.line_cost
 }
 
-// Returns the move with the largest net saving, among the nodes that `is_open` accepts, or none if
-// no saving exceeds its cost. On a tie it takes the node under least pressure, and then the lowest.
+// Returns the move with the largest net saving, or none if no saving exceeds its costs. `room_on`
+// says what a node would shift for the block, or gives none to rule it out. On a tie it takes the
+// node under least pressure, and then the lowest.
 pub fn best_plan(
   machine: Machine,
   pools: [Pool],
   usage: Usage,
   home: Size,
   lines: u32,
-  is_open: fn(Pool) -> Bool,
+  room_on: fn(Size) -> Stretch?,
 ) -> Plan? {
   claim if result is some(plan) {
     plan.to < pools.size
-      and is_open(pools[plan.to])
+      and room_on(plan.to) == plan.stretch
       and plan.to != home
-      and plan.saving > plan.copy_cost
+      and plan.saving > plan.copy_cost + plan.shift_cost
   }
 
   claim if result is some(plan) {
     plan.saving == estimated_saving(machine, usage, home, plan.to)
       and plan.copy_cost == lines * (machine.cost(plan.to, home) + machine.cost(plan.to, plan.to))
+      and plan.shift_cost == cost_to_shift(machine, plan.stretch.lines, plan.to)
       and plan.saving - plan.copy_cost == gain(machine, usage, lines, home, plan.to)
   }
 
@@ -64,22 +73,25 @@ pub fn best_plan(
 
   // No better move is overlooked.
   claim every to in 0..pools.size {
-    if to != home and is_open(pools[to]) {
-      gain(machine, usage, lines, home, to)
-        <= if result is some(plan) { plan.saving - plan.copy_cost } else { 0 }
+    if to != home and room_on(to) is some(stretch) {
+      gain(machine, usage, lines, home, to) - cost_to_shift(machine, stretch.lines, to)
+        <= if result is some(plan) { plan.saving - plan.copy_cost - plan.shift_cost } else { 0 }
     }
   }
 
   var best: Plan? = none
   for to, target in pools {
-    if to == home or not is_open(target) { continue }
+    if to == home { continue }
+    stretch = room_on(to) else continue
     plan = Plan {
       to,
       saving: estimated_saving(machine, usage, home, to),
       copy_cost: copy_cost(machine, lines, home, to),
+      stretch,
+      shift_cost: shift_cost(machine, stretch.lines, to),
     }
 
-    if plan.saving <= plan.copy_cost { continue }
+    if plan.net_saving() <= 0 { continue }
     if best is some(rival) {
       lead = plan.net_saving() - rival.net_saving()
       if lead < 0 or (lead == 0 and not target.is_emptier_than(pools[rival.to])) { continue }
@@ -152,4 +164,8 @@ pub spec fn gain(machine: Machine, usage: Usage, lines: Int, from: Int, to: Int)
   if not (0 <= from < machine.capacities.size and 0 <= to < machine.capacities.size) { return 0 }
   usage.estimate(machine.savings(from, to), machine.least_round_saving(from, to)) * usage.unit()
     - lines * (machine.cost_or_zero(to, from) + machine.cost_or_zero(to, to))
+}
+
+pub spec fn cost_to_shift(machine: Machine, lines: Int, node: Int) -> Int {
+  lines * 2 * machine.cost_or_zero(node, node)
 }

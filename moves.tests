@@ -20,7 +20,7 @@ fn usage_of(reports: [(Int, Int)]) -> Usage {
 
 // For a block of two lines on node 0.
 fn plan_for(machine: Machine, reports: [(Int, Int)]) -> Plan? {
-  best_plan(machine, pools_of(machine), usage_of(reports), 0, 2, _ => true)
+  best_plan(machine, pools_of(machine), usage_of(reports), 0, 2, _ => no_shift)
 }
 
 test "a saving has to exceed the copying cost, and not just equal it" {
@@ -48,11 +48,11 @@ test "of two moves that are equally good, the one to the emptier node is chosen"
   machine = flat(3)
   var pools = pools_of(machine)
   usage = usage_of([(1, 100), (2, 100)])
-  expect best_plan(machine, pools, usage, 0, 2, _ => true)?.to == 1
+  expect best_plan(machine, pools, usage, 0, 2, _ => no_shift)?.to == 1
   var map = Neighbors.new()
   holder = map.add_lane()
   _ = pools[1].reserve(edit map, holder, 1)
-  expect best_plan(machine, pools, usage, 0, 2, _ => true)?.to == 2
+  expect best_plan(machine, pools, usage, 0, 2, _ => no_shift)?.to == 2
 }
 
 // All eight nodes take turns, and node 5 makes `share` uses for each one by another.
@@ -99,7 +99,7 @@ test "the quick test never rules out a block that's worth moving" (seed: u32) {
   for _ in 0..60 {
     usage.record(u8(rng.below(count)), 1)
     (home, lines) = (rng.below(count), u32(1 + rng.below(4)))
-    if best_plan(machine, pools, usage, home, lines, _ => true) is not none {
+    if best_plan(machine, pools, usage, home, lines, _ => no_shift) is not none {
       expect might_pay(machine, usage, home, lines)
     }
   }

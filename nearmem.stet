@@ -18,7 +18,7 @@ import ./pool { Pool }
 import ./slots { Slots }
 import ./striped { Striped, places_differ }
 import ./stripes
-import ./survey { Stretch }
+import ./survey { Stretch, no_shift }
 import ./usage { TrueCounts, Usage }
 
 pub type Node = machine.Node
@@ -64,9 +64,16 @@ pub data NodeStats { size: Int, used: Int, longest_free: Int, shifted: Int = 0 }
 pub data Shift { bytes: Int, cost: Int }
 
 // A move that a rebalance made. The saving is what the block's recent uses would have saved at its
-// new home, before paying for the copy. Both are in the units of the machine's costs. A saving
-// that's too large for an Int is given as the largest Int.
-pub data Move { handle: Handle, from: Int, to: Int, saving: Int, copy_cost: Int }
+// new home, before paying for the copy and for any shifts that made room there. All three are in
+// the units of the machine's costs. A saving that's too large for an Int is given as the largest.
+pub data Move {
+  handle: Handle,
+  from: Int,
+  to: Int,
+  saving: Int,
+  copy_cost: Int,
+  shift_cost: Int = 0,
+}
 
 // A block that's worth moving, with the counts that it had at the end of the period.
 type Candidate {
@@ -287,8 +294,12 @@ pub fn Allocator.report_use(edit self, handle: Handle, worker: Int, uses: Size =
 
 // Moves the blocks whose estimated saving exceeds their copying cost, and returns the moves in the
 // order that it made them. Then it halves every count, so that old uses fade. Call it periodically.
-pub fn Allocator.rebalance(edit self) -> List<Move> {
-  claim every move in result { move.saving > move.copy_cost and move.from != move.to }
+// The allowance is the most bytes that it may shift in all, for moves that also repay their shifts.
+pub fn Allocator.rebalance(edit self, allowance: Size = 0) -> List<Move> {
+  claim every move in result {
+    move.saving > move.copy_cost + move.shift_cost and move.from != move.to
+  }
+
   claim every move in result { @has_true_cost(move) }
 
   // Each move is of a block that's live, and isn't bound, striped or pinned.
@@ -348,6 +359,17 @@ pub fn Allocator.rebalance(edit self) -> List<Move> {
     }
 
     waiting = refused
+  }
+
+  if allowance == 0 { return made }
+
+  // Those that are still waiting get a third turn, in which a node may shift blocks to make room.
+  var left = allowance
+  for candidate in waiting {
+    stretches = @stretches_for(candidate, left)
+    move = @move_if_worthwhile(candidate.slot, candidate.counts, stretches) else continue
+    if stretches[move.to] is some(stretch) { left -= stretch.bytes() }
+    made.push(move)
   }
 
   made
@@ -473,11 +495,16 @@ fn candidate_for(costs: Machine, memory: Arena, slot: u32, counts: Usage) -> Can
   claim is_best_with_room(result?.gain_with_room else 0, costs, memory, slot, counts)
 
   (record, pools) = (memory.record(Holder.slot(slot)), memory.pools[..])
-  best = try plan_for(costs, pools, record, counts, target => target.capacity >= record.lines)
+  best = try plan_for(costs, pools, record, counts, to => if pools[to].capacity >= record.lines {
+    no_shift
+  } else {
+    none
+  })
+
   with_room: Plan? = if pools[best.to].has_room(record.lines) {
     best
   } else {
-    plan_for(costs, pools, record, counts, target => target.has_room(record.lines))
+    plan_for(costs, pools, record, counts, to => room_in(pools, record.lines, to))
   }
 
   prove if with_room is some(plan) {
@@ -501,24 +528,45 @@ fn plan_for(
   pools: [Pool],
   record: Block,
   counts: Usage,
-  is_open: fn(Pool) -> Bool,
+  room_on: fn(Size) -> Stretch?,
 ) -> Plan? {
   // The quick test and the search together overlook no better move.
   claim every to in 0..min(pools.size, costs.capacities.size) {
-    if record.kind is :movable and to != record.node and is_open(pools[to]) {
+    if record.kind is :movable and to != record.node and room_on(to) is some(stretch) {
       moves.gain(costs, counts, record.lines, record.node, to)
-        <= if result is some(plan) { plan.saving - plan.copy_cost } else { 0 }
+          - moves.cost_to_shift(costs, stretch.lines, to)
+        <= if result is some(plan) { plan.saving - plan.copy_cost - plan.shift_cost } else { 0 }
     }
   }
 
   if record.kind is not :movable { return none }
   if not moves.might_pay(costs, counts, record.node, record.lines) { return none }
-  moves.best_plan(costs, pools, counts, record.node, record.lines, is_open)
+  moves.best_plan(costs, pools, counts, record.node, record.lines, room_on)
 }
 
-fn Allocator.move_if_worthwhile(edit self, slot: u32, counts: Usage) -> Move? {
+inline fn room_in(pools: [Pool], lines: u32, node: Size, stretches: [Stretch?] = []) -> Stretch? {
+  if pools[node].has_room(lines) { no_shift } else { try stretches.get(node) }
+}
+
+// For each node, what it would shift to make room for a block that would gain there.
+fn Allocator.stretches_for(self, candidate: Candidate, allowance: Size) -> List<Stretch?> {
+  block = @record(candidate.slot)
+  List.filled_by(@arena.pools.size, to => {
+    saving = moves.estimated_saving(@machine, candidate.counts, block.node, to)
+    if saving <= moves.copy_cost(@machine, block.lines, block.node, to) { return none }
+    @arena.find_room(to, block.lines, allowance)
+  })
+}
+
+// A node that has no room may make it by its entry in `stretches`, if it has one.
+fn Allocator.move_if_worthwhile(
+  edit self,
+  slot: u32,
+  counts: Usage,
+  stretches: [Stretch?] = [],
+) -> Move? {
   claim if result is some(move) {
-    move.saving > move.copy_cost
+    move.saving > move.copy_cost + move.shift_cost
       and move.from != move.to
       and (old self).home(move.handle) == move.from
       and @home(move.handle) == move.to
@@ -551,19 +599,28 @@ fn Allocator.move_if_worthwhile(edit self, slot: u32, counts: Usage) -> Move? {
     }
   }
 
-  // It's the best move that has room.
-  claim is_best_with_room(
-    if result is some(move) { gain_on(@machine, old @arena, slot, counts, move.to) } else { 0 },
-    @machine,
-    old @arena,
-    slot,
-    counts,
-  )
+  // If nothing may shift, it's the best move that has room.
+  claim if stretches.is_empty() {
+    is_best_with_room(
+      if result is some(move) { gain_on(@machine, old @arena, slot, counts, move.to) } else { 0 },
+      @machine,
+      old @arena,
+      slot,
+      counts,
+    )
+  }
+
   claim if result is some(move) { move.handle.slot == slot }
 
   source = @record(slot)
-  plan =
-    try plan_for(@machine, @arena.pools, source, counts, target => target.has_room(source.lines))
+  plan = try plan_for(
+    @machine,
+    @arena.pools,
+    source,
+    counts,
+    to => room_in(@arena.pools, source.lines, to, stretches),
+  )
+  if plan.stretch.lines > 0 { @arena.shift(u8(plan.to), plan.stretch) }
   @arena.move(slot, u8(plan.to))
   Move {
     handle: @slots.handle_of(slot),
@@ -571,6 +628,7 @@ fn Allocator.move_if_worthwhile(edit self, slot: u32, counts: Usage) -> Move? {
     to: plan.to,
     saving: capped(plan.saving),
     copy_cost: plan.copy_cost,
+    shift_cost: plan.shift_cost,
   }
 }
 

@@ -294,7 +294,7 @@ fn PlainAllocator.best_gain(self, block: Block, nodes: [Int]) -> Int? {
   @worthwhile_moves(block, nodes).map(move => move.saving - move.copy_cost).max()
 }
 
-fn PlainAllocator.rebalance(edit self) -> List<Move> {
+fn PlainAllocator.rebalance(edit self, allowance: Int) -> List<Move> {
   nodes = @nodes()
   for edit entry in @blocks {
     if edit entry is some(block) { block.counts.catch_up(nodes) }
@@ -309,13 +309,19 @@ fn PlainAllocator.rebalance(edit self) -> List<Move> {
     order.push((with_room is none, -(with_room else 0), -anywhere, slot))
   }
 
-  for (_, _, _, slot) in order.sorted().repeat(2) {
+  var left = allowance
+  for at, (_, _, _, slot) in order.sorted().repeat(if allowance > 0 { 3 } else { 2 }) {
     block = @blocks[slot] else continue
     if made.any(move => move.handle == block.handle) { continue }
-    move = @worthwhile_moves(block, @with_room(@nodes(), block.bytes.size))
-        .min_by(one => (one.copy_cost - one.saving, @pools[one.to].pressure()))
+    size = block.bytes.size
+    open = @with_room(nodes, size, if at < 2 * order.size { 0 } else { left })
+    move = @worthwhile_moves(block, open)
+        .map(one => Move { ..one, shift_cost: @quote(one.to, size)?.cost else 0 })
+        .filter(one => one.saving > one.copy_cost + one.shift_cost)
+        .min_by(one => (one.copy_cost + one.shift_cost - one.saving, @pools[one.to].pressure()))
       else continue
 
+    left -= @quote(move.to, size)?.bytes else 0
     @blocks[slot] = Block { ..block, lanes: [@reserve(move.to, block.bytes.size)] }
     @pools[move.from].release(block.lanes[0].address)
     made.push(move)
@@ -385,6 +391,11 @@ fn Pair.allocate_striped(edit self) {
   @plain.add(Block { handle, bytes: List.filled(size, u8(0)), lanes, stripe, can_move: false })
 }
 
+fn Pair.rebalance(edit self) {
+  allowance = @pick_allowance()
+  expect @real.rebalance(allowance) == @plain.rebalance(allowance)
+}
+
 fn Pair.make_room(edit self) {
   node = @rng.below(@plain.pools.size)
   size = @plain.pools[node].longest_free() * 64 + @pick_size()
@@ -405,19 +416,22 @@ fn pick_range(edit rng: Rng, size: Size) -> (Int, Int) {
   (offset, rng.below(size - offset + 1) >> rng.below(8))
 }
 
+fn Pair.free(edit self, slot: Int) {
+  block = @plain.blocks[slot] else return
+  expect @real.contents(block.handle) == block.bytes
+  @real.store(block.handle, 0, List.filled(block.bytes.size, u8(0xee)))
+  @real.free(block.handle)
+  expect @real.report_use(block.handle, 0) fails :stale_handle
+  for lane in block.lanes { @plain.pools[lane.node].release(lane.address) }
+  @plain.blocks[slot] = none
+  @plain.vacant_slots.push(slot)
+}
+
 fn Pair.use_block(edit self, slot: Int) {
   edit block = @plain.blocks[slot] else return
   (offset, size) = pick_range(edit @rng, block.bytes.size)
   match @rng.below(7) {
-    0 => {
-      expect @real.contents(block.handle) == block.bytes
-      @real.store(block.handle, 0, List.filled(block.bytes.size, u8(0xee)))
-      @real.free(block.handle)
-      expect @real.report_use(block.handle, 0) fails :stale_handle
-      for lane in block.lanes { @plain.pools[lane.node].release(lane.address) }
-      @plain.blocks[slot] = none
-      @plain.vacant_slots.push(slot)
-    }
+    0 => @free(slot)
     1 | 2 => {
       bytes = @rng.bytes(37).repeat(size / 37 + 1)
       @real.store(block.handle, offset, bytes[..size])
@@ -447,7 +461,7 @@ fn Pair.use_block(edit self, slot: Int) {
 fn Pair.step(edit self) {
   match @rng.below(25) {
     0 => @allocate_striped()
-    1 => expect @real.rebalance() == @plain.rebalance()
+    1 => @rebalance()
     2..=6 => @allocate(can_move: @rng.below(4) > 0)
     7 => @make_room()
     else => if not @plain.blocks.is_empty() { @use_block(@rng.below(@plain.blocks.size)) }
@@ -475,6 +489,31 @@ test "every answer is the plain version's" (seed: u32) {
   var pair = Pair.new(seed, unit: [64, 64, 320, 1024, 4160, 128 * 1024][seed % 6])
   for _ in 0..4 {
     for _ in 0..100 { pair.step() }
+    pair.compare()
+  }
+}
+
+// Nodes that are filled and then thinned out have many small holes, and blocks that want each
+// other's nodes. So most large requests need a shift, and a third turn makes several moves.
+test "every answer is the plain version's when memory is in small pieces" (seed: u32) {
+  set_time_limit(120s)
+  var pair = Pair.new(seed, unit: 64)
+  for _ in 0..pair.plain.pools.sum(pool => pool.capacity) { pair.allocate(can_move: true) }
+  for _ in 0..3 {
+    for slot in 0..pair.plain.blocks.size {
+      edit block = pair.plain.blocks[slot] else continue
+      if block.bytes.size > 64 {
+        (worker, uses) = (pair.rng.below(pair.plain.pools.size), 1 << pair.rng.below(10))
+        pair.real.report_use(block.handle, worker, uses)
+        block.counts.report(worker, uses)
+      } else if pair.rng.below(4) == 0 {
+        pair.free(slot)
+      }
+    }
+
+    allowance = pair.rng.below(4096)
+    expect pair.real.rebalance(allowance) == pair.plain.rebalance(allowance)
+    for _ in 0..20 { pair.step() }
     pair.compare()
   }
 }

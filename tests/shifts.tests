@@ -1,7 +1,7 @@
 // Worked cases of making room. A line costs 20 to shift, and 30 to move.
 
-import nearmem { Shift }
-import ./drawings { drawn, drawn_on, flat_nodes }
+import nearmem { Move, Shift }
+import ./drawings { Drawn, drawn, drawn_on, flat_nodes }
 
 test "making room slides the stretch with the fewest lines in use, and a quote only prices it" {
   (size, after, bytes, cost) = each(
@@ -112,4 +112,63 @@ test "a striped request goes by pressure and not by shifts, and shifts only on t
   var nodes = drawn(["..AAA", "", ".B.C.", ".DDD."])
   nodes.blocks['S'] = nodes.memory.allocate_striped(128, [0, 1, 3, 2], allowance: 1000)
   expect nodes.drawing() == ["..AAA", "", "BSSC.", ".DDD."]
+}
+
+fn Drawn.report(edit self, letter: u8, worker: Int, uses: Size) {
+  @memory.report_use(@block(letter), worker, uses)
+}
+
+test "a rebalance shifts for a move that repays its copy and its shifts" {
+  var nodes = drawn(["XX", ".AAA."])
+  nodes.report('X', worker: 1, uses: 13)
+  expect nodes.memory.rebalance(allowance: 192) == [
+    Move { handle: nodes.block('X'), from: 0, to: 1, saving: 130, copy_cost: 60, shift_cost: 60 },
+  ]
+  expect nodes.drawing() == ["..", "AAAXX"] and nodes.shifted() == [0, 192]
+}
+
+test "a rebalance doesn't shift past its allowance, for too small a saving, or through a pin" {
+  (allowance, uses, is_pinned) = each((191, 13, false), (192, 12, false), (192, 13, true))
+  var nodes = drawn(["XX", ".AAA."])
+  nodes.report('X', worker: 1, uses)
+  if is_pinned { nodes.memory.pin(nodes.block('A')) }
+  expect nodes.memory.rebalance(allowance).is_empty()
+  expect nodes.drawing() == ["XX", ".AAA."] and nodes.shifted() == [0, 0]
+}
+
+test "moves that need shifts come last, and share one allowance" {
+  (allowance, count, after) = each((128, 3, "AXXBBCYY"), (127, 2, "AXXBB.C."), (0, 1, ".A.BB.C."))
+  var nodes = drawn(["XXYYZ", ".A.BB.C.", "."])
+  nodes.report('X', worker: 1, uses: 1000)
+  nodes.report('Y', worker: 1, uses: 500)
+  nodes.report('Z', worker: 2, uses: 4)
+  all = [
+    Move { handle: nodes.block('Z'), from: 0, to: 2, saving: 40, copy_cost: 30, shift_cost: 0 },
+    Move {
+      handle: nodes.block('X'),
+      from: 0,
+      to: 1,
+      saving: 10_000,
+      copy_cost: 60,
+      shift_cost: 20,
+    },
+    Move { handle: nodes.block('Y'), from: 0, to: 1, saving: 5000, copy_cost: 60, shift_cost: 20 },
+  ]
+
+  expect nodes.memory.rebalance(allowance) == all[..count] and nodes.drawing()[1] == after
+}
+
+test "a smaller gain wins if it needs a cheaper shift" {
+  var nodes = drawn(["XX", ".AAA.", ".B.CCC"])
+  nodes.report('X', worker: 1, uses: 103)
+  nodes.report('X', worker: 2, uses: 100)
+  expect nodes.memory.rebalance(allowance: 192).map(move => (move.to, move.shift_cost)) == [(2, 20)]
+}
+
+test "an allowance that can't shift a line still gives a third turn" {
+  (allowance, after) = each((0, "A.BCD"), (1, ".ABCD"))
+  var nodes = drawn(["A", "B", "C", "D", "."])
+  for at, letter in "ABCD".bytes { nodes.report(letter, worker: at + 1, uses: 1000 - at) }
+  _ = nodes.memory.rebalance(allowance)
+  expect nodes.drawing().join("") == after
 }
