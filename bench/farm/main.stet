@@ -1,10 +1,11 @@
 // Times a busy farm machine: eight nodes of 256 MiB, which 64 jobs keep about 85% full.
 //
 // The arguments are all optional: the periods (30), the turns that each period's work is dealt into
-// (1), and the uses in each report (1). Times and the moves' total gain go to standard error.
+// (1), the uses in each report (1), and the allowances in MiB of each large request (0) and of each
+// rebalance (0). Times, the moves' total gain and how large requests fared go to standard error.
 // Standard output has a digest of the allocator's answers, so that two builds can be compared.
 
-import nearmem { Allocator, Handle, Node }
+import nearmem { Allocator, Handle, Node, Refusal }
 import random { Rng }
 
 const kib = 1024
@@ -23,19 +24,28 @@ data Held { handle: Handle, size: u32 }
 // The hot blocks come first.
 data Job { node: Int, blocks: List<Held> }
 
+// In bytes. A request of under 1 MiB has none.
+data Allowances { large_request: Size, rebalance: Size }
+
+// Large requests of one kind, and those that missed their node though it had enough free bytes.
+data Tally { requests: Int = 0, misses: Int = 0 }
+
 type Farm {
   memory: Allocator,
   rng: Rng,
+  allowances: Allowances,
   jobs: List<Job> = [],
   refusals: Int = 0,
   moves: Int = 0,
   gain: i128 = 0,
   digest: u64 = 0,
+  bound: Tally = Tally {},
+  preferred: Tally = Tally {},
 }
 
 type Phase = start | replace | load_and_store | report | reschedule | rebalance
 
-fn Farm.new() -> Farm {
+fn Farm.new(allowances: Allowances) -> Farm {
   memory = Allocator.new(List.filled_by(node_count, worker => Node {
     size: 256 * mib,
     costs: List.filled_by(node_count, home => {
@@ -43,7 +53,7 @@ fn Farm.new() -> Farm {
     }),
   }))
 
-  var farm = Farm { memory, rng: random.new(1) }
+  var farm = Farm { memory, rng: random.new(1), allowances }
   for _ in 0..job_count {
     job = farm.start_job()
     farm.jobs.push(job)
@@ -72,19 +82,48 @@ fn Farm.pick_size(edit self) -> Size {
   if ticket <= 200 { kib + @rng.below(31 * kib + 1) } else { 32 + @rng.below(481) }
 }
 
+fn Farm.allowance_for(self, size: Size) -> Size {
+  if size >= mib { @allowances.large_request } else { 0 }
+}
+
+// A request that misses its node leaves it as it was, so its free bytes can be read afterward.
+fn Tally.add(edit self, memory: Allocator, size: Size, node: Int, given: Handle?) {
+  @requests += 1
+  if given is some(handle) and memory.locate(handle).node == node { return }
+  stats = memory.stats()[node]
+  if stats.size - stats.used >= size { @misses += 1 }
+}
+
 fn Farm.request(edit self, size: Size, node: Int) -> Handle {
+  allowance = @allowance_for(size)
   if size >= mib and @rng.below(2) == 0 {
     nodes = @rng.sample(all_nodes, 2 + @rng.below(node_count - 1))
-    return @memory.allocate_striped(size, nodes)
+    return @memory.allocate_striped(size, nodes, allowance: allowance)
   }
 
-  if @rng.below(10) == 0 { return @memory.allocate_bound(size, node) }
-  @memory.allocate_preferred(size, node)
+  is_bound = @rng.below(10) == 0
+  given: Handle? = {
+    if is_bound {
+      @memory.allocate_bound(size, node, allowance)
+    } else {
+      @memory.allocate_preferred(size, node, allowance)
+    }
+  } catch :no_room {
+    none
+  }
+
+  if size >= mib {
+    edit tally = if is_bound { @bound } else { @preferred }
+    tally.add(@memory, size, node, given)
+  }
+
+  given else fail Refusal.no_room
 }
 
 fn Farm.request_anywhere(edit self, size: Size, node: Int) -> Handle {
-  @memory.allocate_preferred(size, node) catch :no_room {
-    @memory.allocate_striped(size, all_nodes)
+  allowance = @allowance_for(size)
+  @memory.allocate_preferred(size, node, allowance) catch :no_room {
+    @memory.allocate_striped(size, all_nodes, allowance: allowance)
   }
 }
 
@@ -162,9 +201,9 @@ fn Farm.reschedule(edit self) {
 }
 
 fn Farm.rebalance(edit self) {
-  for move in @memory.rebalance() {
+  for move in @memory.rebalance(@allowances.rebalance) {
     @moves += 1
-    @gain += move.saving - move.copy_cost
+    @gain += move.saving - move.copy_cost - move.shift_cost
     for answer in [move.from, move.to, move.saving, move.copy_cost] { @note(answer) }
   }
 }
@@ -179,6 +218,17 @@ fn Farm.print_summary(edit self) {
   Console.print("{@moves} moves, {@refusals} refusals, digest {@digest}")
 }
 
+fn Farm.log_room(self) {
+  Log.line("large bound requests: {@bound.misses} of {@bound.requests} missed free bytes")
+  Log.line(
+    "large preferred requests: {@preferred.misses} of {@preferred.requests} missed free bytes"
+  )
+  stats = @memory.stats()
+  Log.line("MiB free: {stats.map(node => (node.size - node.used) / mib)}")
+  Log.line("KiB in the longest run: {stats.map(node => node.longest_free / kib)}")
+  Log.line("MiB shifted: {stats.sum(node => node.shifted) / mib}")
+}
+
 type Stopwatch { last: MonotonicTime, totals: List<Duration> }
 
 fn Stopwatch.lap(edit self, phase: Phase) {
@@ -190,14 +240,15 @@ data BadArgument { position: Int }
 
 fn argument(position: Int, default: Size) -> Size {
   arg = Env.args().get(position) else return default
-  if arg.to_int() is some(number) and 1 <= number <= 1 << 32 { return number }
+  if arg.to_int() is some(number) and min(default, 1) <= number <= 1 << 32 { return number }
   fail BadArgument { position }
 }
 
 fn main() {
   (periods, turns, uses) = (argument(0, 30), argument(1, 1), argument(2, 1))
+  allowances = Allowances { large_request: argument(3, 0) * mib, rebalance: argument(4, 0) * mib }
   var watch = Stopwatch { last: Clock.monotonic(), totals: Phase.all.map(_ => 0s) }
-  var farm = Farm.new()
+  var farm = Farm.new(allowances)
   watch.lap(:start)
   for _ in 0..periods {
     for _ in 0..turns {
@@ -218,4 +269,5 @@ fn main() {
   farm.print_summary()
   for phase in Phase.all { Log.line("{phase}: {watch.totals[Int(phase)].ms()} ms") }
   Log.line("total gain: {farm.gain}")
+  farm.log_room()
 }
