@@ -145,10 +145,36 @@ pub fn Arena.set_pinned(edit self, holder: Holder, is_pinned: Bool) {
 
 // Says what a node would have to shift to have room, unless that's more bytes than the allowance.
 pub inline fn Arena.find_room(self, node: Int, lines: Size, allowance: Size) -> Stretch? {
+  @find_room_by(node, lines, allowance, () => @survey(node).best_stretch(lines))
+}
+
+// The same, for a caller that keeps each node's survey, and tells it of any change.
+pub fn Arena.find_room_again(
+  self,
+  node: Int,
+  lines: Size,
+  allowance: Size,
+  edit surveys: Map<Int, Survey>,
+) -> Stretch? {
+  @find_room_by(
+    node,
+    lines,
+    allowance,
+    () => surveys.get_or_insert_by(node, () => @survey(node)).best_stretch_again(lines),
+  )
+}
+
+inline fn Arena.find_room_by(
+  self,
+  node: Int,
+  lines: Size,
+  allowance: Size,
+  search: fn() -> Stretch?,
+) -> Stretch? {
   pool = @pools[node]
   if pool.has_room(lines) { return no_shift }
   if allowance < line_size or pool.capacity - pool.used < lines { return none }
-  stretch = try @survey(node).best_stretch(lines)
+  stretch = try search()
   if stretch.bytes() <= allowance { stretch } else { none }
 }
 

@@ -18,7 +18,7 @@ import ./pool { Pool }
 import ./slots { Slots }
 import ./striped { Striped, places_differ }
 import ./stripes
-import ./survey { Stretch, no_shift }
+import ./survey { Stretch, Survey, no_shift }
 import ./usage { TrueCounts, Usage }
 
 pub type Node = machine.Node
@@ -364,12 +364,21 @@ pub fn Allocator.rebalance(edit self, allowance: Size = 0) -> List<Move> {
   if allowance == 0 { return made }
 
   // Those that are still waiting get a third turn, in which a node may shift blocks to make room.
-  var left = allowance
+  var left = allowance, surveys = Map<Int, Survey>()
   for candidate in waiting {
-    stretches = @stretches_for(candidate, left)
+    stretches = @stretches_for(candidate, left, edit surveys)
     move = @move_if_worthwhile(candidate.slot, candidate.counts, stretches) else continue
-    if stretches[move.to] is some(stretch) { left -= stretch.bytes() }
+    stretch = stretches[move.to] else panic("the block gains there, and the node had room")
+    left -= stretch.bytes()
     made.push(move)
+
+    // The block lies just after those that shifted for it. Its old node has to be surveyed again.
+    run = @record(candidate.slot).run()
+    if edit surveys.get(move.to) is some(target) {
+      target.fill(run.start - stretch.lines, run.end())
+    }
+
+    _ = surveys.swap_remove(move.from)
   }
 
   made
@@ -549,12 +558,17 @@ inline fn room_in(pools: [Pool], lines: u32, node: Size, stretches: [Stretch?] =
 }
 
 // For each node, what it would shift to make room for a block that would gain there.
-fn Allocator.stretches_for(self, candidate: Candidate, allowance: Size) -> List<Stretch?> {
+fn Allocator.stretches_for(
+  self,
+  candidate: Candidate,
+  allowance: Size,
+  edit surveys: Map<Int, Survey>,
+) -> List<Stretch?> {
   block = @record(candidate.slot)
   List.filled_by(@arena.pools.size, to => {
     saving = moves.estimated_saving(@machine, candidate.counts, block.node, to)
     if saving <= moves.copy_cost(@machine, block.lines, block.node, to) { return none }
-    @arena.find_room(to, block.lines, allowance)
+    @arena.find_room_again(to, block.lines, allowance, edit surveys)
   })
 }
 

@@ -7,17 +7,21 @@ import ./free_runs { Gap }
 import ./machine { line_size }
 import ./neighbors { Holder, wall }
 
-// The blocks that have to slide down to make room: the first, and the lines that they all have.
-pub data Stretch { first: Holder, lines: u32 }
+// The blocks that have to slide down to make room: where to, the first, and the lines of them all.
+pub data Stretch { start: u32, first: Holder, lines: u32 }
 
 pub fn Stretch.bytes(self) -> Size { Int(@lines) * line_size }
 
-pub const no_shift = Stretch { first: wall, lines: 0 }
+pub const no_shift = Stretch { start: 0, first: wall, lines: 0 }
 
 type Hole { start: u32, lines: u32, after: Holder }
 
 // Both lists are in the order of their addresses. A pin is the first line of a pinned block.
-pub type Survey { holes: List<Hole>, pins: List<u32> }
+pub type Survey {
+  holes: List<Hole>,
+  pins: List<u32>,
+  last_found: Map<Size, Stretch?> = Map(),  // By the lines that were asked for.
+}
 
 pub fn Survey.new(gaps: [Gap], pins: [u32]) -> Survey {
   var holes = gaps.map(gap => Hole { start: gap.run.start, lines: gap.run.lines, after: gap.after })
@@ -27,12 +31,38 @@ pub fn Survey.new(gaps: [Gap], pins: [u32]) -> Survey {
 
 // Of the stretches that have enough free lines and no pin, returns the one with the fewest lines in
 // use, and on a tie the lowest.
-pub fn Survey.best_stretch(self, lines: Size) -> Stretch? {
+pub fn Survey.best_stretch(self, lines: Size) -> Stretch? { @search(lines, floor: no_shift) }
+
+// Gives the same answer, for a caller that asks many times. Filling holes never makes a stretch
+// better, so the search can go on from its last answer for as long as it finds others as good.
+pub fn Survey.best_stretch_again(edit self, lines: Size) -> Stretch? {
+  floor = try @last_found.get_or_insert(lines, no_shift)
+  var best = @search(lines, floor)
+  if floor.start > 0 and best?.lines != floor.lines { best = @best_stretch(lines) }
+  @last_found[lines] = best
+  best
+}
+
+// Notes that these lines are now all in use. They don't start in the middle of a hole.
+pub fn Survey.fill(edit self, start: u32, end: u32) {
+  // An empty hole stays in the list, since taking it out would move all the later ones.
+  for edit hole in @holes[@holes.partition_point(hole => hole.start < start)..] {
+    if hole.start >= end { break }
+    filled = min(hole.lines, end - hole.start)
+    hole.start += filled
+    hole.lines -= filled
+  }
+}
+
+// Starts where the floor does, and stops at a stretch that's as good.
+fn Survey.search(self, lines: Size, floor: Stretch) -> Stretch? {
   require lines > 0
 
   var best: Stretch? = none
-  var first = 0, free = 0, pins_passed = 0
-  for at, last in @holes {
+  var first = @holes.partition_point(hole => hole.start < floor.start), free = 0
+  var pins_passed = @pins.partition_point(pin => pin < floor.start)
+  for at in first..@holes.size {
+    last = @holes[at]
     while pins_passed < @pins.size and @pins[pins_passed] < last.start {
       pins_passed += 1
       (first, free) = (at, 0)
@@ -43,8 +73,9 @@ pub fn Survey.best_stretch(self, lines: Size) -> Stretch? {
     while free >= lines {
       hole = @holes[first]
       used = u32(Int(last.start) + last.lines - hole.start - free)
-      if best is not some(rival) or used < rival.lines {
-        best = Stretch { first: hole.after, lines: used }
+      if hole.lines > 0 and (best is not some(rival) or used < rival.lines) {
+        best = Stretch { start: hole.start, first: hole.after, lines: used }
+        if used <= floor.lines { return best }
       }
 
       free -= hole.lines
