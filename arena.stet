@@ -192,7 +192,11 @@ fn Arena.survey(self, node: Int) -> Survey {
 }
 
 // Slides a stretch's blocks down to its start, in order.
-pub fn Arena.shift(edit self, node: u8, stretch: Stretch) {
+pub inline fn Arena.shift(edit self, node: u8, stretch: Stretch) {
+  if stretch.lines > 0 { @slide_all(node, stretch) }
+}
+
+fn Arena.slide_all(edit self, node: u8, stretch: Stretch) {
   var next = stretch.first, left = stretch.lines
   while left > 0 {
     block = @record(next)

@@ -83,10 +83,13 @@ pub fn best_plan(
   for to, target in pools {
     if to == home { continue }
     stretch = room_on(to) else continue
+    (saving, copying) =
+      (estimated_saving(machine, usage, home, to), copy_cost(machine, lines, home, to))
+    if saving <= copying { continue }
     plan = Plan {
       to,
-      saving: estimated_saving(machine, usage, home, to),
-      copy_cost: copy_cost(machine, lines, home, to),
+      saving,
+      copy_cost: copying,
       stretch,
       shift_cost: shift_cost(machine, stretch.lines, to),
     }

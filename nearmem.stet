@@ -173,8 +173,13 @@ pub fn Allocator.allocate_bound(edit self, size: Size, node: Int, allowance: Siz
   }
 
   proof pools_know_their_room(@arena, lines_for(size))
-  stretch = @arena.find_room(@checked_node(node), lines_for(size), allowance) else fail :no_room
-  @add_block(:bound, Home { node, stretch }, size)
+  home = @checked_node(node)
+  if not @arena.pools[home].has_room(lines_for(size)) {
+    stretch = @arena.find_room(home, lines_for(size), allowance) else fail :no_room
+    @shift_for_request(Home { node, stretch })
+  }
+
+  @add_block(:bound, home, size)
 }
 
 // Returns a block of zeros on `node` if that has room, and otherwise on the nearest node that has.
@@ -197,16 +202,22 @@ pub fn Allocator.allocate_preferred(edit self, size: Size, node: Int, allowance:
       and (old self).is_nearest_with_room(home, node, size, allowance)
   }
 
-  claim if succeeds {
-    @home(result)
-      == placement.nearest_with_room(@machine, old @arena, node, lines_for(size), allowance)?.node
+  claim if succeeds and allowance == 0 {
+    @home(result) == placement.nearest_with_room(@machine, old @arena.pools, node, lines_for(size))
   }
 
   proof pools_know_their_room(@arena, lines_for(size))
-  preferred = @checked_node(node)
-  home = placement.nearest_with_room(@machine, @arena, preferred, lines_for(size), allowance)
-    else fail :no_room
-  @add_block(:movable, home, size)
+  (preferred, lines) = (@checked_node(node), lines_for(size))
+  home = if allowance == 0 {
+    placement.nearest_with_room(@machine, @arena.pools, preferred, lines) else fail :no_room
+  } else {
+    chosen =
+      placement.nearest_within(@machine, @arena, preferred, lines, allowance) else fail :no_room
+    @shift_for_request(chosen)
+    chosen.node
+  }
+
+  @add_block(:movable, u8(home), size)
 }
 
 // Returns a block of zeros whose bytes are dealt to `nodes` in turn, a stripe at a time, starting
@@ -227,7 +238,7 @@ pub fn Allocator.allocate_striped(
   homes = placement.spread(@arena, nodes, sizes, allowance) else fail :no_room
   handle = new_handle(edit @slots, edit @arena, edit @ledger)
   for home in homes { @arena.shift(u8(home.node), home.stretch) }
-  whole = Striped.reserve(edit @arena, size, stripe_size, sizes, homes.map(home => home.node))
+  whole = Striped.reserve(edit @arena, size, stripe_size, sizes, homes)
   @lane_slots = proof_only(with_lanes(@lane_slots, whole.lanes, handle.slot))
   @striped_blocks[handle.slot] = whole
   handle
@@ -513,7 +524,7 @@ fn candidate_for(costs: Machine, memory: Arena, slot: u32, counts: Usage) -> Can
   with_room: Plan? = if pools[best.to].has_room(record.lines) {
     best
   } else {
-    plan_for(costs, pools, record, counts, to => room_in(pools, record.lines, to))
+    plan_for(costs, pools, record, counts, to => placement.room_on(pools, to, record.lines))
   }
 
   prove if with_room is some(plan) {
@@ -551,10 +562,6 @@ fn plan_for(
   if record.kind is not :movable { return none }
   if not moves.might_pay(costs, counts, record.node, record.lines) { return none }
   moves.best_plan(costs, pools, counts, record.node, record.lines, room_on)
-}
-
-inline fn room_in(pools: [Pool], lines: u32, node: Size, stretches: [Stretch?] = []) -> Stretch? {
-  if pools[node].has_room(lines) { no_shift } else { try stretches.get(node) }
 }
 
 // For each node, what it would shift to make room for a block that would gain there.
@@ -632,9 +639,9 @@ fn Allocator.move_if_worthwhile(
     @arena.pools,
     source,
     counts,
-    to => room_in(@arena.pools, source.lines, to, stretches),
+    to => placement.room_on(@arena.pools, to, source.lines, stretches),
   )
-  if plan.stretch.lines > 0 { @arena.shift(u8(plan.to), plan.stretch) }
+  @arena.shift(u8(plan.to), plan.stretch)
   @arena.move(slot, u8(plan.to))
   Move {
     handle: @slots.handle_of(slot),
@@ -690,8 +697,13 @@ fn Allocator.slot_with_range(self, handle: Handle, offset: Int, count: Size) -> 
   slot
 }
 
-inline fn Allocator.add_block(edit self, kind: Kind, home: Home, size: Size) -> Handle
-    fails Refusal {
+// A request that's refused shifts nothing, so this first checks that it will get a handle.
+fn Allocator.shift_for_request(edit self, home: Home) fails Refusal {
+  if not @slots.can_issue() { fail :no_handles_left }
+  @arena.shift(u8(home.node), home.stretch)
+}
+
+inline fn Allocator.add_block(edit self, kind: Kind, node: u8, size: Size) -> Handle fails Refusal {
   proved require kind is not :absent
 
   claim if fails {
@@ -703,7 +715,7 @@ inline fn Allocator.add_block(edit self, kind: Kind, home: Home, size: Size) -> 
     @is_new(old self, result, size)
       and @live_record(result) is some(block)
       and block.kind == kind
-      and block.node == home.node
+      and block.node == node
   }
 
   claim every handle: Handle { @keeps(old self, handle) }
@@ -711,8 +723,7 @@ inline fn Allocator.add_block(edit self, kind: Kind, home: Home, size: Size) -> 
   claim every handle: Handle { @stays_put(old self, handle) }
 
   handle = new_handle(edit @slots, edit @arena, edit @ledger)
-  if home.stretch.lines > 0 { @arena.shift(u8(home.node), home.stretch) }
-  @arena.reserve(Holder.slot(handle.slot), kind, u8(home.node), size)
+  @arena.reserve(Holder.slot(handle.slot), kind, node, size)
   handle
 }
 

@@ -4,15 +4,48 @@
 import ./arena { Arena }
 import ./machine { Machine, lines_for }
 import ./pool { Pool }
-import ./survey { Stretch }
+import ./survey { Stretch, no_shift }
 
 // A node, and what it has to shift first.
-pub data Home { node: Int, stretch: Stretch }
+pub data Home { node: Int, stretch: Stretch = no_shift }
 
 // Returns the preferred node if it has room, and otherwise the nearest one that has. Of those that
-// are equally near, it takes the one that shifts least, then the one under least pressure, and then
-// the lowest number.
-pub inline fn nearest_with_room(
+// are equally near, it takes the one under least pressure, and then the lowest number.
+pub fn nearest_with_room(machine: Machine, pools: [Pool], preferred: Int, lines: Size) -> Int? {
+  require 0 <= preferred < pools.size
+
+  claim (result is none) == every each in pools { each.longest_free < lines }
+  claim if pools[preferred].longest_free >= lines { result == preferred }
+  claim if result is some(home) { 0 <= home < pools.size and pools[home].longest_free >= lines }
+
+  // A fallback never passes over a nearer node that has room.
+  claim if result is some(home) and home != preferred {
+    every node, other in pools {
+      if other.longest_free >= lines {
+        machine.cost(preferred, home) <= machine.cost(preferred, node)
+      }
+    }
+  }
+
+  if pools[preferred].has_room(lines) { return preferred }
+
+  var best: Int? = none
+  for node, candidate in pools {
+    if not candidate.has_room(lines) { continue }
+    if best is some(rival) {
+      further = Int(machine.cost(preferred, node)) - Int(machine.cost(preferred, rival))
+      if further > 0 or (further == 0 and not candidate.is_emptier_than(pools[rival])) { continue }
+    }
+
+    best = node
+  }
+
+  best
+}
+
+// The same, for a request with an allowance. Of the nodes that are equally near, it takes the one
+// that shifts least, and only then goes by pressure.
+pub fn nearest_within(
   machine: Machine,
   memory: Arena,
   preferred: Int,
@@ -42,14 +75,12 @@ pub inline fn nearest_with_room(
     return Home { node: preferred, stretch }
   }
 
-  var best: Home? = none
+  // Only the nodes that are at least as near as the best so far are asked, since that's slow.
+  var best = nearest_with_room(machine, memory.pools, preferred, lines).map(node => Home { node })
   for node, candidate in memory.pools {
+    if node == preferred or candidate.has_room(lines) { continue }
     distance = machine.cost(preferred, node)
-    if node == preferred
-        or (best is some(rival) and distance > machine.cost(preferred, rival.node)) {
-      continue
-    }
-
+    if best is some(rival) and distance > machine.cost(preferred, rival.node) { continue }
     stretch = memory.find_room(node, lines, allowance) else continue
     if best is some(rival) and distance == machine.cost(preferred, rival.node) {
       more = Int(stretch.lines) - rival.stretch.lines
@@ -68,36 +99,46 @@ pub inline fn nearest_with_room(
 // with room, and on a tie the first listed. The largest lanes come first, and a node with room for
 // one has room for all that follow, so this finds an arrangement whenever there is one.
 pub fn spread(memory: Arena, nodes: [Int], lane_sizes: [Size], allowance: Size) -> List<Home>? {
-  var homes = List<Home>(), open = List<Home>(), lines = 0
-  for size in lane_sizes {
+  var unused = copy nodes, homes = List<Home>(), stretches = List<Stretch?>()
+  homes.reserve(lane_sizes.size)
+  for lane, size in lane_sizes {
     // Lanes come in at most three sizes, and a node that has to shift is slow to ask.
-    if lines_for(size) != lines {
-      lines = lines_for(size)
-      open.clear()
-      for node in nodes {
-        if homes.any(home => home.node == node) { continue }
-        if memory.find_room(node, lines, allowance) is some(stretch) {
-          open.push(Home { node, stretch })
-        }
-      }
+    lines = lines_for(size)
+    if allowance > 0 and (lane == 0 or size != lane_sizes[lane - 1]) {
+      stretches = List.filled(memory.pools.size, none)
+      for node in unused { stretches[node] = memory.find_room(node, lines, allowance) }
     }
 
-    homes.push(open.remove(try find_emptiest(memory.pools, open)))
+    node = unused.remove(try find_emptiest_with_room(memory.pools, unused, lines, stretches))
+    homes.push(Home { node, stretch: try room_on(memory.pools, node, lines, stretches) })
   }
 
   homes
 }
 
-// Returns a position in `homes`.
-fn find_emptiest(pools: [Pool], homes: [Home]) -> Int? {
+// Returns a position in `nodes`.
+fn find_emptiest_with_room(
+  pools: [Pool],
+  nodes: [Int],
+  lines: Size,
+  stretches: [Stretch?],
+) -> Int? {
   var best: Int? = none
-  for at, home in homes {
-    if best is some(rival) and not pools[home.node].is_emptier_than(pools[homes[rival].node]) {
-      continue
-    }
-
+  for at, node in nodes {
+    if room_on(pools, node, lines, stretches) is none { continue }
+    if best is some(rival) and not pools[node].is_emptier_than(pools[nodes[rival]]) { continue }
     best = at
   }
 
   best
+}
+
+// What a node has to shift. One that has no room can make it by its entry in `stretches`, if any.
+pub inline fn room_on(
+  pools: [Pool],
+  node: Int,
+  lines: Size,
+  stretches: [Stretch?] = [],
+) -> Stretch? {
+  if pools[node].has_room(lines) { no_shift } else { try stretches.get(node) }
 }

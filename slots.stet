@@ -61,8 +61,11 @@ pub fn Slots.handle_of(self, slot: u32) -> Handle {
   Handle { slot, generation: if tag < high_tag { u32(tag - 1) } else { @high_generations[slot] } }
 }
 
+pub fn Slots.can_issue(self) -> Bool { not @vacant.is_empty() or @tags.size <= u32.max_value() }
+
 // Takes the slot that was freed last, or else a new one. Returns none if there are no more.
 pub inline fn Slots.issue(edit self) -> Handle? {
+  claim (result is not none) == (old self).can_issue()
   claim if result is none { @count() > u32.max_value() and identical(self, old self) }
   claim if result is some(handle) {
     @has(handle)

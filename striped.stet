@@ -2,6 +2,7 @@
 
 import ./arena { Arena }
 import ./neighbors { Holder }
+import ./placement { Home }
 import ./stripes { Position, StripeSize, lane_of, offset_in_lane }
 
 pub type Striped {
@@ -24,7 +25,7 @@ pub fn Striped.reserve(
   size: Size,
   stripe_size: StripeSize,
   lane_sizes: [Size],
-  homes: [Int],
+  homes: [Home],
 ) -> Striped {
   proved require are_long_enough(lane_sizes, size, stripe_size)
 
@@ -50,7 +51,7 @@ pub fn Striped.reserve(
     invariant every holder: Holder { lanes.has(holder) or memory.keeps(old memory, holder) }
 
     lane = memory.add_lane()
-    memory.reserve(lane, :bound, u8(homes[at]), lane_size)
+    memory.reserve(lane, :bound, u8(homes[at].node), lane_size)
     lanes.push(lane)
   }
 
