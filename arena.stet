@@ -34,6 +34,7 @@ pub type Arena {
       block.node < @pools.size and holder != wall and block.lines == lines_for(block.size())
     }
   }
+  claim @shifted.size == @pools.size
   claim @records[1].size > 0
   claim every id in @spare_lanes {
     0 < id < @records[1].size and @records[1][id].kind is :absent
@@ -138,6 +139,13 @@ pub fn Arena.move(edit self, slot: u32, node: u8) {
 pub fn Arena.set_pinned(edit self, holder: Holder, is_pinned: Bool) {
   proved require @block_of(holder) is not none
 
+  claim @block_of(holder) == (old self).block_of(holder)?.with_pin(is_pinned)
+  claim every offset: Int {
+    @byte_of(holder, offset) == (old self).byte_of(holder, offset)
+  }
+
+  claim @keeps_all_but(old self, holder)
+
   edit block = @records[Int(holder.kind)][holder.id]
   @pin_counts[block.node] += Int(is_pinned) - Int(block.kind.is_pinned())
   block.set_pinned(is_pinned)
@@ -145,6 +153,8 @@ pub fn Arena.set_pinned(edit self, holder: Holder, is_pinned: Bool) {
 
 // Says what a node would have to shift to have room, unless that's more bytes than the allowance.
 pub inline fn Arena.find_room(self, node: Int, lines: Size, allowance: Size) -> Stretch? {
+  claim if result is some(stretch) { stretch.bytes() <= allowance }
+
   @find_room_by(node, lines, allowance, () => @survey(node).best_stretch(lines))
 }
 
@@ -156,6 +166,8 @@ pub fn Arena.find_room_again(
   allowance: Size,
   edit surveys: Map<Int, Survey>,
 ) -> Stretch? {
+  claim if result is some(stretch) { stretch.bytes() <= allowance }
+
   @find_room_by(
     node,
     lines,
@@ -193,12 +205,29 @@ fn Arena.survey(self, node: Int) -> Survey {
 
 // Slides a stretch's blocks down to its start, in order.
 pub inline fn Arena.shift(edit self, node: u8, stretch: Stretch) {
+  require node < @pools.size
+
+  claim @has_only_shifted(old self)
+  claim @shifted == (old @shifted).with_item_at(node, (old @shifted)[node] + stretch.bytes())
+
   if stretch.lines > 0 { @slide_all(node, stretch) }
 }
 
 fn Arena.slide_all(edit self, node: u8, stretch: Stretch) {
+  proved require node < @pools.size
+
+  claim @has_only_shifted(old self)
+  claim @shifted == (old @shifted).with_item_at(node, (old @shifted)[node] + stretch.bytes())
+
   var next = stretch.first, left = stretch.lines
   while left > 0 {
+    invariant @has_only_shifted(old self) and left <= stretch.lines
+    invariant @shifted == (old @shifted).with_item_at(
+      node,
+      (old @shifted)[node] + (stretch.lines - left) * line_size,
+    )
+    decreases left
+
     block = @record(next)
     if block.kind is not (:bound | :movable) or block.node != node or block.lines > left {
       panic("a stretch is made of whole blocks of its node, and none is pinned")
@@ -207,18 +236,26 @@ fn Arena.slide_all(edit self, node: u8, stretch: Stretch) {
     next = @slide(next)
     left -= block.lines
   }
-
-  @shifted[node] += stretch.bytes()
 }
 
 // Returns the holder of the next block in the node.
 fn Arena.slide(edit self, holder: Holder) -> Holder {
-  proved require @block_of(holder) is not none
+  proved require @block_of(holder) is some(block) and not block.kind.is_pinned()
+
+  claim @keeps_all_but(old self, holder) and @keeps_on_node(old self, holder)
+  claim @block_of(holder) is some(block)
+    and @shifted == (old @shifted).with_item_at(
+      block.node,
+      (old @shifted)[block.node] + block.lines * line_size,
+    )
 
   source = @record(holder)
   (run, next) = @pools[source.node].slide(edit @neighbors, holder, source.run())
   @records[Int(holder.kind)][holder.id] = Block.new(source.kind, source.node, run, source.size())
+  @shifted[source.node] += Int(source.lines) * line_size
+  spec before = self
   @region.copy_block(source, edit @records[Int(holder.kind)][holder.id])
+  proof writing_keeps_others(before, holder, @region)
   next
 }
 
@@ -293,8 +330,23 @@ pub spec fn Arena.keeps_all_but(self, before: Arena, changed: Holder) -> Bool {
   @has_same_shape(before) and every holder: Holder { holder == changed or @keeps(before, holder) }
 }
 
+// The same, but the block may have shifted, if it isn't pinned and its node's total has grown.
+pub spec fn Arena.keeps_on_node(self, before: Arena, holder: Holder) -> Bool {
+  was = before.block_of(holder) else return @block_of(holder) is none
+  @block_of(holder) is some(block)
+    and block.is_shift_of(was)
+    and (block.start == was.start or @shifted_on(was.node) > before.shifted_on(was.node))
+    and every offset: Int { @byte_of(holder, offset) == before.byte_of(holder, offset) }
+}
+
+pub spec fn Arena.has_only_shifted(self, before: Arena) -> Bool {
+  @has_same_shape(before) and every holder: Holder { @keeps_on_node(before, holder) }
+}
+
+pub spec fn Arena.shifted_on(self, node: Int) -> Int { @shifted.get(node) else 0 }
+
 pub spec fn Arena.has_same_shape(self, other: Arena) -> Bool {
-  @records[0].size == other.records[0].size and @region.capacities == other.region.capacities
+  @records[0].size == other.records[0].size and @region.has_same_layout(other.region)
 }
 
 // Some unbroken stretch of that many lines is inside the node, and no block has any of them.

@@ -49,6 +49,19 @@ pub spec fn Block.is_same_place(self, other: Block) -> Bool {
   self == Block { ..other, written: @written }
 }
 
+// The two records differ at most in where they start, and not even in that if they're pinned.
+pub spec fn Block.is_shift_of(self, other: Block) -> Bool {
+  @node == other.node
+    and @kind == other.kind
+    and @size() == other.size()
+    and @lines == other.lines
+    and (@start == other.start or not @kind.is_pinned())
+}
+
+pub spec fn Block.with_pin(self, is_pinned: Bool) -> Block {
+  Block { ..self, kind: with_pin(@kind, is_pinned) }
+}
+
 pub spec fn Block.is_apart_from(self, other: Block) -> Bool {
   @node != other.node or @start + @lines <= other.start or other.start + other.lines <= @start
 }

@@ -16,8 +16,8 @@ import ./neighbors { Holder }
 import ./placement { Home }
 import ./pool { Pool }
 import ./slots { Slots }
-import ./striped { Striped, places_differ }
-import ./stripes
+import ./striped { Striped, are_long_enough, places_differ }
+import ./stripes { StripeSize }
 import ./survey { Stretch, Survey, no_shift }
 import ./usage { TrueCounts, Usage }
 
@@ -126,6 +126,27 @@ pub type Allocator {
   claim every pub method except [rebalance] {
     every handle: Handle { @stays_put(old self, handle) }
   }
+  // A pinned block's addresses never change.
+  claim every pub method {
+    every handle: Handle { @honors_pin(old self, handle) }
+  }
+  // A pin comes and goes only when the caller says so.
+  claim every pub method except [pin, unpin] {
+    every handle: Handle { @keeps_pin(old self, handle) }
+  }
+  // Apart from a rebalance, which has a claim of its own, no shift is left out of the totals.
+  claim every pub method except [rebalance] {
+    every handle: Handle { @counts_shifts(old self, handle) }
+  }
+  claim every pub method except [
+    allocate_bound,
+    allocate_preferred,
+    allocate_striped,
+    make_room,
+    rebalance,
+  ] {
+    every node: Int { @shifted_on(node) == (old self).shifted_on(node) }
+  }
   // No block appears without its handle being returned.
   claim every pub method except [allocate_bound, allocate_preferred, allocate_striped] {
     every handle: Handle {
@@ -169,14 +190,25 @@ pub fn Allocator.allocate_bound(edit self, size: Size, node: Int, allowance: Siz
   }
 
   claim if (old self).has_handles_left() {
-    succeeds == (old self).can_have_room(node, size, allowance)
+    succeeds
+      == ((old self).has_room(node, size)
+        or (allowance >= 64
+          and (old self).quote_room(size, node) returns quote
+          and quote.bytes <= allowance))
+  }
+
+  claim if succeeds { not @has_pin(result) }
+  claim every each: Int {
+    0
+      <= @shifted_since(old self, each)
+      <= if succeeds and @home(result) == each { allowance } else { 0 }
   }
 
   proof pools_know_their_room(@arena, lines_for(size))
   home = @checked_node(node)
   if not @arena.pools[home].has_room(lines_for(size)) {
     stretch = @arena.find_room(home, lines_for(size), allowance) else fail :no_room
-    @shift_for_request(Home { node, stretch })
+    @shift_for_request([Home { node, stretch }])
   }
 
   @add_block(:bound, home, size)
@@ -187,23 +219,40 @@ pub fn Allocator.allocate_bound(edit self, size: Size, node: Int, allowance: Siz
 pub fn Allocator.allocate_preferred(edit self, size: Size, node: Int, allowance: Size = 0) -> Handle
     fails Refusal {
   claim if succeeds { @is_new(old self, result, size) }
-  claim if 0 <= node < @node_count() {
-    (fails :no_room)
-      == every each in 0..@node_count() { not (old self).can_have_room(each, size, allowance) }
+  claim if 0 <= node < @node_count() and allowance == 0 {
+    (fails :no_room) == every each in 0..@node_count() { not (old self).has_room(each, size) }
   }
 
   claim if 0 <= node < @node_count() and (old self).has_handles_left() {
     succeeds or fails :no_room
   }
 
-  claim if succeeds {
-    @can_move(result)
-      and @home(result) is some(home)
-      and (old self).is_nearest_with_room(home, node, size, allowance)
+  claim if succeeds { @can_move(result) }
+  claim if succeeds and allowance == 0 {
+    @home(result) is some(home) and (old self).is_nearest_with_room(home, node, size)
+  }
+
+  // It's neither refused nor sent farther if a node has room, or a quote that fits the allowance.
+  claim every each in 0..@node_count() {
+    if (old self).has_room(each, size)
+        or (allowance >= 64
+          and (old self).quote_room(size, each) returns quote
+          and quote.bytes <= allowance) {
+      not (fails :no_room)
+        and (fails
+          or (@home(result) is some(home) and placement.is_no_farther(@machine, node, home, each)))
+    }
   }
 
   claim if succeeds and allowance == 0 {
     @home(result) == placement.nearest_with_room(@machine, old @arena.pools, node, lines_for(size))
+  }
+
+  claim if succeeds { not @has_pin(result) }
+  claim every each: Int {
+    0
+      <= @shifted_since(old self, each)
+      <= if succeeds and @home(result) == each { allowance } else { 0 }
   }
 
   proof pools_know_their_room(@arena, lines_for(size))
@@ -213,7 +262,7 @@ pub fn Allocator.allocate_preferred(edit self, size: Size, node: Int, allowance:
   } else {
     chosen =
       placement.nearest_within(@machine, @arena, preferred, lines, allowance) else fail :no_room
-    @shift_for_request(chosen)
+    @shift_for_request([chosen])
     chosen.node
   }
 
@@ -229,19 +278,18 @@ pub fn Allocator.allocate_striped(
   stripe_size: Int = 4096,
   allowance: Size = 0,
 ) -> Handle fails Refusal {
-  claim if succeeds { @is_new(old self, result, size) }
+  claim if succeeds { @is_new(old self, result, size) and not @has_pin(result) }
+  claim every each: Int {
+    0 <= @shifted_since(old self, each) <= if nodes.has(each) { allowance } else { 0 }
+  }
 
   @check_distinct(nodes)
   if nodes.is_empty() { fail :no_nodes }
   if stripe_size < 1 { fail :bad_stripe_size(stripe_size) }
   sizes = stripes.lane_sizes(size, stripe_size, nodes.size)
   homes = placement.spread(@arena, nodes, sizes, allowance) else fail :no_room
-  handle = new_handle(edit @slots, edit @arena, edit @ledger)
-  for home in homes { @arena.shift(u8(home.node), home.stretch) }
-  whole = Striped.reserve(edit @arena, size, stripe_size, sizes, homes)
-  @lane_slots = proof_only(with_lanes(@lane_slots, whole.lanes, handle.slot))
-  @striped_blocks[handle.slot] = whole
-  handle
+  @shift_for_request(homes)
+  @add_striped(size, stripe_size, sizes, homes)
 }
 
 pub fn Allocator.free(edit self, handle: Handle) fails Refusal {
@@ -268,8 +316,26 @@ pub fn Allocator.free(edit self, handle: Handle) fails Refusal {
 // Shifts blocks within `node`, if it has to, so that it has room for a block of that size. They're
 // those of the stretch between free runs that has the fewest lines in use, and no pinned block.
 pub fn Allocator.make_room(edit self, size: Size, node: Int) -> Shift fails Refusal {
+  claim if (old self).quote_room(size, node) returns quote {
+    succeeds and result == quote
+  } else {
+    fails
+  }
+
+  claim if (old self).has_room(node, size) { succeeds and result.bytes == 0 }
+  claim if succeeds {
+    @has_room(node, size) and result.cost * 64 == result.bytes * 2 * @cost(node, node)
+  }
+
+  claim every each: Int {
+    @shifted_since(old self, each) == if succeeds and each == node { result.bytes } else { 0 }
+  }
+
+  proof pools_know_their_room(@arena, lines_for(size))
   stretch = @stretch_for(size, node)
   @arena.shift(u8(node), stretch)
+  if not @arena.pools[node].has_room(lines_for(size)) { panic("the stretch had enough free lines") }
+  proof pools_know_their_room(@arena, lines_for(size))
   @price_of(stretch, node)
 }
 
@@ -279,11 +345,31 @@ pub fn Allocator.quote_room(self, size: Size, node: Int) -> Shift fails Refusal 
 }
 
 // Keeps each of a block's bytes at its address until it's unpinned or freed. Pins don't nest.
-pub fn Allocator.pin(edit self, handle: Handle) fails Refusal { @set_pinned(handle, true) }
+pub fn Allocator.pin(edit self, handle: Handle) fails Refusal {
+  claim if (old self).was_freed(handle) { fails :stale_handle }
+  claim succeeds == (@live_size(handle) is not none)
+  claim if succeeds { @has_pin(handle) }
+  claim every other: Handle { other == handle or @keeps_pin(old self, other) }
 
-pub fn Allocator.unpin(edit self, handle: Handle) fails Refusal { @set_pinned(handle, false) }
+  @set_pinned(handle, true)
+}
+
+pub fn Allocator.unpin(edit self, handle: Handle) fails Refusal {
+  claim if (old self).was_freed(handle) { fails :stale_handle }
+  claim succeeds == (@live_size(handle) is not none)
+  claim not @has_pin(handle)
+  claim every other: Handle { other == handle or @keeps_pin(old self, other) }
+
+  @set_pinned(handle, false)
+}
 
 pub fn Allocator.is_pinned(self, handle: Handle) -> Bool fails Refusal {
+  claim if @live_size(handle) is none {
+    fails :stale_handle
+  } else {
+    succeeds and result == @has_pin(handle)
+  }
+
   slot = @live_slot(handle)
   if @is_striped(slot) {
     @striped_at(slot).is_pinned(@arena)
@@ -328,6 +414,13 @@ pub fn Allocator.rebalance(edit self, allowance: Size = 0) -> List<Move> {
     result.any(move => move.handle == listed.handle and @home(move.handle) == move.to)
   }
 
+  // The shifts fit the allowance, and the moves are charged for all of them.
+  claim @arena.shifted.sum() - (old @arena.shifted).sum() <= allowance
+  claim every node in 0..@node_count() { @has_charged(old self, result, node) }
+  claim every handle: Handle {
+    result.any(move => move.handle == handle) or @counts_shifts(old self, handle)
+  }
+
   // If a candidate had a gain with room, there's a move, and the first one gains at least as much.
   claim Allocator.end_period.calls.size == 1
   claim every Allocator.end_period returned candidates {
@@ -340,8 +433,7 @@ pub fn Allocator.rebalance(edit self, allowance: Size = 0) -> List<Move> {
   // A block that finds no room gets a second turn, since others may have left by then. Going on
   // until nothing moves would take quadratic time when two full nodes trade blocks.
   for turn in 0..2 {
-    // A move leaves every block as free to move as it was. Saying so makes the proof quicker.
-    invariant every handle: Handle { @can_move(handle) == (old self).can_move(handle) }
+    invariant @has_made(old self, made) and @arena.shifted == old @arena.shifted
 
     // Nothing changes before the first candidate's turn, so the room that ranked it is still there.
     invariant (old self).starts_with_best(made, ranked)
@@ -353,7 +445,7 @@ pub fn Allocator.rebalance(edit self, allowance: Size = 0) -> List<Move> {
     var refused = List<Candidate>()
     for at, candidate in waiting {
       // The same holds within a turn.
-      invariant every handle: Handle { @can_move(handle) == (old self).can_move(handle) }
+      invariant @has_made(old self, made) and @arena.shifted == old @arena.shifted
       invariant (old self).starts_with_best(made, ranked)
         or (turn == 0
           and at == 0
@@ -377,9 +469,26 @@ pub fn Allocator.rebalance(edit self, allowance: Size = 0) -> List<Move> {
   // Those that are still waiting get a third turn, in which a node may shift blocks to make room.
   var left = allowance, surveys = Map<Int, Survey>()
   for candidate in waiting {
+    invariant @has_made(old self, made)
+    invariant (old self).starts_with_best(made, ranked)
+    invariant @arena.shifted.sum() + left <= (old @arena.shifted).sum() + allowance
+
+    spec earlier = self
     stretches = @stretches_for(candidate, left, edit surveys)
     move = @move_if_worthwhile(candidate.slot, candidate.counts, stretches) else continue
     stretch = stretches[move.to] else panic("the block gains there, and the node had room")
+    prove every node: Int {
+      (old self).shifted_on(node) <= earlier.shifted_on(node) <= @shifted_on(node)
+    }
+
+    prove every handle: Handle {
+      if handle != move.handle
+          and earlier.stays_put(old self, handle)
+          and earlier.counts_shifts(old self, handle) {
+        @counts_shifts(old self, handle)
+      }
+    }
+
     left -= stretch.bytes()
     made.push(move)
 
@@ -479,6 +588,7 @@ pub fn Allocator.locate(self, handle: Handle, offset: Int = 0) -> Location fails
 // Describes each node's memory, in the order of the nodes.
 pub fn Allocator.stats(self) -> List<NodeStats> {
   claim result.size == @node_count()
+  claim every node, each in result { each.shifted == @shifted_on(node) }
   claim every size: Size {
     every node, each in result { @has_room(node, size) == (max(size, 1) <= each.longest_free) }
   } by {
@@ -571,6 +681,10 @@ fn Allocator.stretches_for(
   allowance: Size,
   edit surveys: Map<Int, Survey>,
 ) -> List<Stretch?> {
+  claim every entry in result {
+    if entry is some(stretch) { stretch.bytes() <= allowance }
+  }
+
   block = @record(candidate.slot)
   List.filled_by(@arena.pools.size, to => {
     saving = moves.estimated_saving(@machine, candidate.counts, block.node, to)
@@ -633,6 +747,26 @@ fn Allocator.move_if_worthwhile(
 
   claim if result is some(move) { move.handle.slot == slot }
 
+  claim every handle: Handle {
+    @honors_pin(old self, handle) and @keeps_pin(old self, handle)
+  }
+
+  claim every handle: Handle {
+    result?.handle == handle or (@stays_put(old self, handle) and @counts_shifts(old self, handle))
+  }
+
+  // It shifts only on the block's new node, by that node's stretch, and charges the move for that.
+  claim if result is some(move) {
+    bytes = @shifted_since(old self, move.to)
+    0 <= move.to < @node_count()
+      and @arena.shifted == (old @arena.shifted).with_item_at(move.to, @shifted_on(move.to))
+      and (bytes == 0
+        or (stretches.get(move.to) is some(some(stretch)) and bytes == stretch.bytes()))
+      and move.shift_cost * 64 == bytes * 2 * @cost(move.to, move.to)
+  } else {
+    identical(self, old self)
+  }
+
   source = @record(slot)
   plan = try plan_for(
     @machine,
@@ -680,6 +814,8 @@ fn Allocator.checked_node(self, node: Int) -> u8 fails Refusal {
 }
 
 fn Allocator.check_distinct(self, nodes: [Int]) fails Refusal {
+  claim if succeeds { placement.are_distinct(nodes) }
+
   var is_listed = [false; max_nodes]
   for node in nodes {
     if replace(edit is_listed[@checked_node(node)], true) { fail :repeated_node(node) }
@@ -698,14 +834,51 @@ fn Allocator.slot_with_range(self, handle: Handle, offset: Int, count: Size) -> 
 }
 
 // A request that's refused shifts nothing, so this first checks that it will get a handle.
-fn Allocator.shift_for_request(edit self, home: Home) fails Refusal {
+fn Allocator.shift_for_request(edit self, homes: [Home]) fails Refusal {
+  claim succeeds == @slots.can_issue()
+  claim if fails { fails :no_handles_left and identical(self, old self) }
+  claim identical(self, Allocator { ..old self, arena: @arena })
+    and @arena.has_only_shifted(old @arena)
+  claim every handle: Handle {
+    @live_size(handle) == (old self).live_size(handle)
+      and @keeps(old self, handle)
+      and @keeps_bytes(old self, handle)
+      and @stays_put(old self, handle)
+      and @keeps_pin(old self, handle)
+      and @honors_pin(old self, handle)
+      and @counts_shifts(old self, handle)
+  }
+
+  claim every node: Int { @shifted_since(old self, node) >= 0 }
+  claim if placement.are_on_different_nodes(homes) {
+    every node: Int {
+      @shifted_since(old self, node) == 0 or any home in homes {
+        home.node == node and @shifted_since(old self, node) == home.stretch.bytes()
+      }
+    }
+  }
+
   if not @slots.can_issue() { fail :no_handles_left }
-  @arena.shift(u8(home.node), home.stretch)
+  for done, home in homes {
+    invariant @arena.has_only_shifted(old @arena)
+    invariant every node: Int { @arena.shifted_on(node) >= (old self).shifted_on(node) }
+    invariant if placement.are_on_different_nodes(homes) {
+      every node: Int {
+        @arena.shifted_on(node) == (old self).shifted_on(node) or any at in 0..done {
+          homes[at].node == node
+            and @arena.shifted_on(node) - (old self).shifted_on(node) == homes[at].stretch.bytes()
+        }
+      }
+    }
+
+    @arena.shift(u8(home.node), home.stretch)
+  }
 }
 
 inline fn Allocator.add_block(edit self, kind: Kind, node: u8, size: Size) -> Handle fails Refusal {
   proved require kind is not :absent
 
+  claim succeeds == (old @slots).can_issue()
   claim if fails {
     fails :no_handles_left and not @has_handles_left() and identical(self, old self)
   }
@@ -718,12 +891,52 @@ inline fn Allocator.add_block(edit self, kind: Kind, node: u8, size: Size) -> Ha
       and block.node == node
   }
 
-  claim every handle: Handle { @keeps(old self, handle) }
-  claim every handle: Handle { @keeps_bytes(old self, handle) }
-  claim every handle: Handle { @stays_put(old self, handle) }
+  claim @arena.shifted == old @arena.shifted
+  claim every handle: Handle { @is_untouched(old self, handle) }
 
   handle = new_handle(edit @slots, edit @arena, edit @ledger)
   @arena.reserve(Holder.slot(handle.slot), kind, node, size)
+  handle
+}
+
+fn Allocator.add_striped(
+  edit self,
+  size: Size,
+  stripe_size: StripeSize,
+  sizes: [Size],
+  homes: [Home],
+) -> Handle fails Refusal {
+  proved require are_long_enough(sizes, size, stripe_size)
+
+  claim succeeds == (old @slots).can_issue()
+  claim if fails {
+    identical(self, old self)
+  } else {
+    @is_new(old self, result, size) and not @has_pin(result)
+  }
+
+  claim identical(@machine, old @machine) and @arena.shifted == old @arena.shifted
+  claim every handle: Handle { @is_untouched(old self, handle) }
+
+  handle = new_handle(edit @slots, edit @arena, edit @ledger)
+  whole = Striped.reserve(edit @arena, size, stripe_size, sizes, homes)
+  @lane_slots = proof_only(with_lanes(@lane_slots, whole.lanes, handle.slot))
+  @striped_blocks[handle.slot] = whole
+  prove every other: Handle {
+    if (old self).live_size(other) is not none {
+      other.slot != handle.slot and @slots.has(other) and every offset: Int {
+        @place_of(other, offset) == (old self).place_of(other, offset)
+          and (old @arena).block_of(@place_of(other, offset).0) is not none
+      }
+    }
+  }
+
+  prove every holder: Holder {
+    if (old @arena).block_of(holder) is not none {
+      @arena.keeps(old @arena, holder) and @arena.start_of(holder) == (old @arena).start_of(holder)
+    }
+  }
+
   handle
 }
 
@@ -828,22 +1041,10 @@ pub spec fn Allocator.has_room(self, node: Int, size: Size) -> Bool {
   @arena.has_room(node, lines_for(size))
 }
 
-// The node has room, or there's a quote for making it that fits the allowance.
-pub spec fn Allocator.can_have_room(self, node: Int, size: Size, allowance: Size) -> Bool {
-  @has_room(node, size)
-    or (allowance > 0 and @quote_room(size, node) returns quote and quote.bytes <= allowance)
-}
-
-pub spec fn Allocator.is_nearest_with_room(
-  self,
-  home: Int,
-  preferred: Int,
-  size: Size,
-  allowance: Size,
-) -> Bool {
-  if @can_have_room(preferred, size, allowance) { return home == preferred }
-  @can_have_room(home, size, allowance) and every other in 0..@node_count() {
-    if @can_have_room(other, size, allowance) { @cost(preferred, home) <= @cost(preferred, other) }
+pub spec fn Allocator.is_nearest_with_room(self, home: Int, preferred: Int, size: Size) -> Bool {
+  if @has_room(preferred, size) { return home == preferred }
+  @has_room(home, size) and every other in 0..@node_count() {
+    if @has_room(other, size) { @cost(preferred, home) <= @cost(preferred, other) }
   }
 }
 
@@ -896,6 +1097,57 @@ pub spec fn Allocator.stays_put(self, before: Allocator, handle: Handle) -> Bool
   before.live_size(handle) is none
     or @live_size(handle) is none
     or every offset: Int { @node_at(handle, offset) == before.node_at(handle, offset) }
+}
+
+pub spec fn Allocator.has_pin(self, handle: Handle) -> Bool {
+  if @live_record(handle) is some(record) { return record.kind.is_pinned() }
+  @live_striped(handle) is some(whole) and whole.has_pin(@arena)
+}
+
+// If the block was live and still is, it has neither gained a pin nor lost one.
+pub spec fn Allocator.keeps_pin(self, before: Allocator, handle: Handle) -> Bool {
+  before.live_size(handle) is none
+    or @live_size(handle) is none
+    or @has_pin(handle) == before.has_pin(handle)
+}
+
+// If the block was pinned and is still live, each of its bytes is at the same address.
+pub spec fn Allocator.honors_pin(self, before: Allocator, handle: Handle) -> Bool {
+  not before.has_pin(handle) or @live_size(handle) is none or every offset: Int {
+    @address_at(handle, offset) == before.address_at(handle, offset)
+  }
+}
+
+pub spec fn Allocator.shifted_on(self, node: Int) -> Int { @arena.shifted_on(node) }
+
+pub spec fn Allocator.shifted_since(self, before: Allocator, node: Int) -> Int {
+  @shifted_on(node) - before.shifted_on(node)
+}
+
+// If the block was live and still is, a byte has a new address only if its node's total has grown.
+pub spec fn Allocator.counts_shifts(self, before: Allocator, handle: Handle) -> Bool {
+  before.live_size(handle) is none or @live_size(handle) is none or every offset: Int {
+    @address_at(handle, offset) == before.address_at(handle, offset)
+      or (before.node_at(handle, offset) is some(node) and @shifted_since(before, node) > 0)
+  }
+}
+
+// Between them, the moves to a node are charged twice its own cost for each line that it shifted.
+pub spec fn Allocator.has_charged(self, before: Allocator, made: [Move], node: Int) -> Bool {
+  @shifted_since(before, node) >= 0
+    and made.sum(move => if move.to == node { move.shift_cost } else { 0 }) * 64
+      == @shifted_since(before, node) * 2 * @cost(node, node)
+}
+
+// If the block was live, nothing about it has changed.
+spec fn Allocator.is_untouched(self, before: Allocator, handle: Handle) -> Bool {
+  @keeps(before, handle)
+    and @keeps_bytes(before, handle)
+    and @stays_put(before, handle)
+    and @keeps_pin(before, handle)
+    and (before.live_size(handle) is none or every offset: Int {
+      @address_at(handle, offset) == before.address_at(handle, offset)
+    })
 }
 
 // No move of the slot's block to a node with room gains more than this. One gains just as much,

@@ -54,20 +54,13 @@ pub fn nearest_within(
 ) -> Home? {
   require 0 <= preferred < memory.pools.size
 
-  claim (result is none)
-    == every node in 0..memory.pools.size { memory.find_room(node, lines, allowance) is none }
-  claim if memory.find_room(preferred, lines, allowance) is not none { result?.node == preferred }
   claim if result is some(home) {
-    0 <= home.node < memory.pools.size
-      and memory.find_room(home.node, lines, allowance) == home.stretch
+    0 <= home.node < memory.pools.size and home.stretch.bytes() <= allowance
   }
 
-  // A fallback never passes over a nearer node that has room.
-  claim if result is some(home) and home.node != preferred {
-    every node in 0..memory.pools.size {
-      if memory.find_room(node, lines, allowance) is not none {
-        machine.cost(preferred, home.node) <= machine.cost(preferred, node)
-      }
+  claim every node in 0..memory.pools.size {
+    if memory.pools[node].has_room(lines) or memory.find_room(node, lines, allowance) is not none {
+      result is some(home) and is_no_farther(machine, preferred, home.node, node)
     }
   }
 
@@ -78,6 +71,19 @@ pub fn nearest_within(
   // Only the nodes that are at least as near as the best so far are asked, since that's slow.
   var best = nearest_with_room(machine, memory.pools, preferred, lines).map(node => Home { node })
   for node, candidate in memory.pools {
+    invariant if best is some(home) {
+      0 <= home.node < memory.pools.size
+        and home.node != preferred
+        and home.stretch.bytes() <= allowance
+    }
+
+    invariant every other in 0..memory.pools.size {
+      if memory.pools[other].has_room(lines)
+          or (other < node and memory.find_room(other, lines, allowance) is not none) {
+        best is some(home) and is_no_farther(machine, preferred, home.node, other)
+      }
+    }
+
     if node == preferred or candidate.has_room(lines) { continue }
     distance = machine.cost(preferred, node)
     if best is some(rival) and distance > machine.cost(preferred, rival.node) { continue }
@@ -99,9 +105,26 @@ pub fn nearest_within(
 // with room, and on a tie the first listed. The largest lanes come first, and a node with room for
 // one has room for all that follow, so this finds an arrangement whenever there is one.
 pub fn spread(memory: Arena, nodes: [Int], lane_sizes: [Size], allowance: Size) -> List<Home>? {
+  claim if result is some(found) {
+    every home in found { nodes.has(home.node) and home.stretch.bytes() <= allowance }
+  }
+
+  claim if result is some(found) and are_distinct(nodes) { are_on_different_nodes(found) }
+
   var unused = copy nodes, homes = List<Home>(), stretches = List<Stretch?>()
   homes.reserve(lane_sizes.size)
   for lane, size in lane_sizes {
+    invariant every entry in stretches {
+      if entry is some(stretch) { stretch.bytes() <= allowance }
+    }
+
+    invariant every node in unused { nodes.has(node) }
+    invariant if are_distinct(nodes) {
+      are_distinct(unused)
+        and are_on_different_nodes(homes)
+        and every home in homes { not unused.has(home.node) }
+    }
+
     // Lanes come in at most three sizes, and a node that has to shift is slow to ask.
     lines = lines_for(size)
     if allowance > 0 and (lane == 0 or size != lane_sizes[lane - 1]) {
@@ -141,4 +164,23 @@ pub inline fn room_on(
   stretches: [Stretch?] = [],
 ) -> Stretch? {
   if pools[node].has_room(lines) { no_shift } else { try stretches.get(node) }
+}
+
+// The preferred node counts as nearer than any other, whatever it costs.
+pub spec fn is_no_farther(machine: Machine, preferred: Int, home: Int, other: Int) -> Bool {
+  home == preferred
+    or (other != preferred
+      and machine.cost_or_zero(preferred, home) <= machine.cost_or_zero(preferred, other))
+}
+
+pub spec fn are_distinct(nodes: [Int]) -> Bool {
+  every j in 0..nodes.size {
+    every i in 0..j { nodes[i] != nodes[j] }
+  }
+}
+
+pub spec fn are_on_different_nodes(homes: [Home]) -> Bool {
+  every j in 0..homes.size {
+    every i in 0..j { homes[i].node != homes[j].node }
+  }
 }

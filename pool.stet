@@ -140,7 +140,7 @@ inline fn Pool.reserve_from(
 pub fn Pool.release(edit self, edit map: Neighbors, holder: Holder, run: Run) -> RunId {
   proved require @agrees_with(map) and @held.get(holder) == run
 
-  claim @capacity == old @capacity
+  claim @capacity == old @capacity and @free.get(result) is some(gap) and gap.run.lines >= run.lines
   claim every each: Holder {
     @held.get(each) == if each == holder { none } else { (old @held).get(each) }
   }
@@ -170,6 +170,14 @@ pub fn Pool.release(edit self, edit map: Neighbors, holder: Holder, run: Run) ->
 // the next that's reserved.
 pub fn Pool.slide(edit self, edit map: Neighbors, holder: Holder, run: Run) -> (Run, Holder) {
   proved require @agrees_with(map) and @held.get(holder) == run
+
+  claim result.0.lines == run.lines and @capacity == old @capacity
+  claim every each: Holder {
+    @held.get(each) == if each == holder { result.0 } else { (old @held).get(each) }
+  }
+
+  claim @agrees_with(map)
+  claim @leaves_others_alone(old map, map)
 
   joined = @release(edit map, holder, run)
   next = @free.gap(joined).after

@@ -173,12 +173,13 @@ pub spec fn Region.start_of(self, block: Block) -> Int {
   (@bases.get(block.node) else 0) + block.start * line_size
 }
 
+pub spec fn Region.has_same_layout(self, other: Region) -> Bool {
+  @bases == other.bases and @capacities == other.capacities
+}
+
 // No byte has changed outside the block's own lines.
 pub spec fn Region.changes_only(self, before: Region, block: Block) -> Bool {
-  @bases == before.bases
-    and @capacities == before.capacities
-    and @bytes.size == before.bytes.size
-    and every address, byte in @bytes {
-      byte == before.bytes[address] or 0 <= address - @start_of(block) < block.lines * line_size
-    }
+  @has_same_layout(before) and @bytes.size == before.bytes.size and every address, byte in @bytes {
+    byte == before.bytes[address] or 0 <= address - @start_of(block) < block.lines * line_size
+  }
 }

@@ -34,6 +34,7 @@ pub fn Striped.reserve(
     and result.changes_only_lanes(old memory, memory)
   claim every lane in result.lanes { (old memory).block_of(lane) is none }
   claim every offset: Int { result.byte_of(memory, offset) == 0 }
+  claim not result.has_pin(memory)
 
   var lanes = List<Holder>()
   for at, lane_size in lane_sizes {
@@ -41,6 +42,7 @@ pub fn Striped.reserve(
     invariant every i, lane in lanes {
       lane.kind is :lane
         and memory.block_of(lane)?.size() == lane_sizes[i]
+        and memory.block_of(lane)?.kind == :bound
         and (old memory).block_of(lane) is none
     }
 
@@ -74,10 +76,35 @@ pub fn Striped.release(self, edit memory: Arena) {
 pub fn Striped.set_pinned(self, edit memory: Arena, is_pinned: Bool) {
   proved require @is_in(memory)
 
-  for lane in @lanes { memory.set_pinned(lane, is_pinned) }
+  claim every lane in @lanes {
+    memory.block_of(lane) == (old memory).block_of(lane)?.with_pin(is_pinned)
+  }
+
+  claim every lane in @lanes {
+    every offset: Int {
+      memory.byte_of(lane, offset) == (old memory).byte_of(lane, offset)
+    }
+  }
+
+  claim @changes_only_lanes(old memory, memory)
+
+  for done, lane in @lanes {
+    invariant every at, each in @lanes {
+      memory.block_of(each)
+        == if at < done {
+          (old memory).block_of(each)?.with_pin(is_pinned)
+        } else {
+          (old memory).block_of(each)
+        }
+    }
+
+    memory.set_pinned(lane, is_pinned)
+  }
 }
 
 pub fn Striped.is_pinned(self, memory: Arena) -> Bool {
+  claim result == @has_pin(memory)
+
   @lanes.all(lane => memory.record(lane).kind.is_pinned())
 }
 
@@ -89,6 +116,12 @@ pub fn Striped.write(self, edit memory: Arena, offset: Int, bytes: [u8]) {
   proved require @is_in(memory) and offset >= 0
 
   claim @is_in(memory) and @changes_only_lanes(old memory, memory)
+  claim every lane in @lanes {
+    memory.block_of(lane) is some(block)
+      and (old memory).block_of(lane) is some(was)
+      and block.is_same_place(was)
+  }
+
   claim every byte: Int {
     @byte_of(memory, byte)
       == if offset <= byte < offset + bytes.size {
@@ -152,6 +185,12 @@ pub spec fn Striped.offset_at(self, offset: Int) -> Int {
 pub spec fn Striped.is_in(self, memory: Arena) -> Bool {
   every at, lane in @lanes {
     memory.block_of(lane) is some(block) and block.size() == @lane_sizes[at]
+  }
+}
+
+pub spec fn Striped.has_pin(self, memory: Arena) -> Bool {
+  every lane in @lanes {
+    memory.block_of(lane) is some(block) and block.kind.is_pinned()
   }
 }
 

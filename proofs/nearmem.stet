@@ -40,6 +40,31 @@ pub proof fn all_comes_back(memory: Allocator, node: Int, size: Size) {
   empty_nodes_have_room(memory.arena, node, lines_for(size))
 }
 
+// What a rebalance keeps true from one move to the next.
+spec fn Allocator.has_made(self, before: Allocator, made: [Move]) -> Bool {
+  identical(@slots, before.slots)
+    and identical(@machine, before.machine)
+    and (every move in made {
+      move.saving > move.copy_cost + move.shift_cost and move.from != move.to
+    })
+    and (every move in made { @has_true_cost(move) and before.can_move(move.handle) })
+    and (every listed in made {
+      made.any(move => move.handle == listed.handle and @home(move.handle) == move.to)
+    })
+    and (every node in 0..@node_count() { @has_charged(before, made, node) })
+    and (every handle: Handle {
+      @can_move(handle) == before.can_move(handle) and @keeps(before, handle)
+    })
+    and (every handle: Handle { @keeps_bytes(before, handle) })
+    and (every handle: Handle { @keeps_pin(before, handle) and @honors_pin(before, handle) })
+    and every handle: Handle {
+      made.any(move => move.handle == handle)
+        or (@home(handle) == before.home(handle)
+          and @stays_put(before, handle)
+          and @counts_shifts(before, handle))
+    }
+}
+
 spec fn with_lanes(
   owners: SpecMap<Holder, u32>,
   lanes: [Holder],
