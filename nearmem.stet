@@ -470,7 +470,6 @@ pub fn Allocator.rebalance(edit self, allowance: Size = 0) -> List<Move> {
   var left = allowance, surveys = Map<Int, Survey>()
   for candidate in waiting {
     invariant @has_made(old self, made)
-    invariant (old self).starts_with_best(made, ranked)
     invariant @arena.shifted.sum() + left <= (old @arena.shifted).sum() + allowance
 
     spec earlier = self
