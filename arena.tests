@@ -7,3 +7,18 @@ test "a steady turnover of lanes needs no more holders" {
     arena.release(lane)
   }
 }
+
+test "a node counts each pinned block once, until it's unpinned or released" {
+  var arena = Arena.new([100, 100])
+  lanes = [arena.add_lane(), arena.add_lane()]
+  for lane in lanes {
+    arena.reserve(lane, :bound, 1, 400)
+    for _ in 0..2 { arena.set_pinned(lane, true) }
+  }
+
+  expect arena.pin_counts == [0, 2]
+  for _ in 0..2 { arena.set_pinned(lanes[0], false) }
+  expect arena.pin_counts == [0, 1]
+  for lane in lanes { arena.release(lane) }
+  expect arena.pin_counts == [0, 0]
+}

@@ -92,6 +92,18 @@ test "a preferred request takes the nearest node within its allowance, and then 
   expect nodes.drawing().join(" ") == after.join(" ")
 }
 
+test "equally near fallbacks go by bytes shifted, then by pressure, and then by number" {
+  (before, home) = each(
+    (["X", ".A.B.", "CCCCC.."], 2),
+    (["X", ".A.BB", ".C.D."], 2),
+    (["X", ".A.B.", ".C.DD"], 1),
+    (["X", ".A.BB", ".C.DD"], 1),
+  )
+
+  var nodes = drawn(before)
+  expect nodes.memory.locate(nodes.memory.allocate_preferred(128, 0, allowance: 64)).node == home
+}
+
 test "a striped request has its allowance on each node, and shifts nothing unless all of it fits" {
   var nodes = drawn([".A.E", ".BB."])
   expect nodes.memory.allocate_striped(256, [0, 1], stripe_size: 64, allowance: 64) fails :no_room
@@ -112,6 +124,12 @@ test "a striped request goes by pressure and not by shifts, and shifts only on t
   var nodes = drawn(["..AAA", "", ".B.C.", ".DDD."])
   nodes.blocks['S'] = nodes.memory.allocate_striped(128, [0, 1, 3, 2], allowance: 1000)
   expect nodes.drawing() == ["..AAA", "", "BSSC.", ".DDD."]
+}
+
+test "each part of a striped block shifts only what its own size needs" {
+  var nodes = drawn([".A.B..", ".C.D.EEE"])
+  nodes.blocks['S'] = nodes.memory.allocate_striped(384, [0, 1], stripe_size: 256, allowance: 128)
+  expect nodes.drawing() == ["ABSSSS", "CSSD.EEE"] and nodes.shifted() == [128, 64]
 }
 
 fn Drawn.report(edit self, letter: u8, worker: Int, uses: Size) {
