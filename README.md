@@ -37,8 +37,13 @@ demo/main.stet is a longer example. Build it with `stet build demo/main.stet -o 
 | `free(handle)` | Ends a block. Its handle then fails with `:stale_handle`. |
 | `store(handle, offset, bytes)`, `load(handle, offset, edit out)`, `contents(handle)` | Write and read a block, which starts as zeros. They don't count as uses. |
 | `report_use(handle, worker, uses = 1)` | Says that a worker on that node used that many lines of the block. |
-| `rebalance()` | Makes the worthwhile moves, and returns each with its saving and copying cost. |
-| `locate(handle, offset = 0)`, `size_of(handle)`, `stats()` | Say where a byte is, how large a block is, and how full each node is. |
+| `rebalance()` | Makes the worthwhile moves, and returns each with its saving, its copying cost and the cost of any shifts made for it. |
+| `make_room(size, node)` | Shifts blocks within that node, if it has to, until it has room. Returns the bytes shifted and their cost, or fails with `:no_room`. |
+| `quote_room(size, node)` | Gives the same answer, and changes nothing. |
+| `pin(handle)`, `unpin(handle)`, `is_pinned(handle)` | A pinned block neither shifts nor moves. Pins don't nest. |
+| `locate(handle, offset = 0)`, `size_of(handle)`, `stats()` | Say where a byte is, how large a block is, how full each node is, and how many bytes it has shifted. |
+
+Each `allocate_` call and `rebalance` also takes an `allowance`, which is 0 by default, as in `allocate_bound(size, node, allowance: 32 << 20)`. It's the most bytes that a request may shift on each node, or that a rebalance may shift in all. Another call's shifts can change the address of any block, even a bound one, so pin a block before you give its address to a device.
 
 Calls fail with a `Refusal`, and `Allocator.new` with a `BadMachine`. A machine has 1 to 256 nodes, each under 256 GiB, and costs from 0 to 65,535. The region is real memory, so asking for more than the host can give ends the program. Use a handle only with the allocator that it came from, since another may take it for one of its own blocks.
 
@@ -47,7 +52,9 @@ Calls fail with a `Refusal`, and `Allocator.new` with a `BadMachine`. A machine 
 - **A move's saving** is how much less the block's counted uses would have cost at the new node. Counts halve at each rebalance, so recent use matters most.
 - **Its copying cost** is what a worker on the new node pays to read each line from the old one and write it locally.
 - **Blocks take turns** in order of their best *gain*, which is saving less copying cost, on a node that has room when the rebalance starts. A gain on a full node still earns a turn, since room may open up, but in the order it only settles ties. NOTES.md has the whole rule.
- 24 bytes.** They're exact for up to four nodes and 32 bits. Beyond that some uses are forgotten or rounded off, and the estimate assumes the worst of those. So among five or more users, the main one may need 60% of the uses to draw a block, and one that they share about evenly tends to stay put.
+- **A shift** changes a block's address within its node. To make room, the blocks between two free runs slide down together. They're those of the stretch with the fewest lines in use that has enough free lines and no pinned block. Each line costs twice what the node's workers pay to use it.
+- **With an allowance,** a request counts a node as having room if making it there fits. A rebalance gives a third turn to the blocks that are still waiting, and shifts for a move that repays both its copy and its shifts.
+- **A block's counters take 24 bytes.** They're exact for up to four nodes and 32 bits. Beyond that some uses are forgotten or rounded off, and the estimate assumes the worst of those. So among five or more users, the main one may need 60% of the uses to draw a block, and one that they share about evenly tends to stay put.
 
 ## What's proved
 These hold for every call that returns, and for striped blocks too unless they say otherwise.
@@ -56,7 +63,7 @@ These hold for every call that returns, and for striped blocks too unless they s
 - `Allocator.new` accepts exactly the machines that are within the limits above, with whole lines and a cost for each pair of nodes. It starts with no blocks.
 
 **Contents**
-- `load` and `contents` return what was last stored in each byte, and zero where nothing was. No other call changes a block's bytes, including a whole `rebalance` and a store to another block.
+- `load` and `contents` return what was last stored in each byte, and zero where nothing was. No other call changes a block's bytes, including a whole `rebalance`, a shift and a store to another block.
 - No two bytes of live blocks are at the same address.
 - `store` and `load` succeed exactly when the handle is live and the range is inside its block.
 
@@ -65,30 +72,40 @@ These hold for every call that returns, and for striped blocks too unless they s
 - A call that's refused changes nothing.
 
 **Placement.** Room here goes by where the live blocks really are. The first two need a handle to be left, of the 2^32.
-- A bound request succeeds exactly when its node has room. The block is on that node, and no later call changes its node.
-- A preferred request gets its own node if that has room, and otherwise no node with room is nearer than the one it gets. If its node exists, it's refused only when no node has room.
+- A bound request succeeds exactly when its node has room, or a quote that fits an allowance of a line or more. The block is on that node, and no later call changes its node.
+- A preferred request gets its own node if that has room, and otherwise no node with room is nearer than the one it gets. If its node exists, it's refused only when no node has room. A node with such a quote counts as having room.
 - No memory is lost. No call makes a block without returning its handle. A node has room wherever no live block is, so once all are freed it has room for its whole size. The `longest_free` in `stats` is true.
+
+**Shifts and pins**
+- A shift changes no block's node, handle or contents.
+- A block is pinned from `pin` until `unpin` or `free`, a new one isn't, and `is_pinned` says which. No call changes the address of any byte of a pinned block. For shifts, that rests on a check of each block before it slides.
+- A request adds no more than its allowance to any node's total of bytes shifted. A bound or preferred one adds only to the node that it gets, and a striped one only to nodes that it lists. A rebalance adds no more than its allowance to all the totals together. That a shift stops at the size that was planned is checked on every call.
+- A byte's address changes only if its block is in a rebalance's list of moves, or its node's total grows. That the total grows by exactly the lines whose addresses changed is only tested.
+- `make_room` succeeds exactly when `quote_room` does, and gives the same answer. It adds those bytes to its node's total and to no other, their cost is right for your table, and they're 0 if the node had room. That it leaves room is checked on every call.
+- Finding the stretch is only tested, so the claims would allow a search that finds none, or a dear one.
 
 **Moves**
 - Only a rebalance changes the node that a byte is on, and only for a preferred block.
-- Every move that a rebalance returns is of a live, preferred block, and has an estimated saving above its copying cost. That cost is right for the block's size and your table. A block that's in the list ends up where a move of it says, and any other keeps its node.
+- Every move that a rebalance returns is of a live, preferred block that isn't pinned, and has an estimated saving above its copying cost plus the cost of its shifts. The copying cost is right for the block's size and your table, and the moves to each node are charged for exactly what that node shifted. A block that's in the list ends up where a move of it says, and any other keeps its node.
 - An estimate that's above zero is never above the saving by *true counts*, which have a counter of any size for each node and are halved, rounding down, only by a rebalance. Unless the counters have lost track (NOTES.md), it falls short only by what the uses that they say they've forgotten could be worth at the highest cost allowed, so it's exact if they've forgotten none. This is proved of one block's counters, through any reports and halvings, and of a move that's made from them. How little they forget is only tested, and so is that the queues and their sums bring each report and halving to the right block's counters.
-- When a block's move is planned, neither the quick test nor the search overlooks one with a better estimate.
-- If any block that a rebalance gives a turn has a worthwhile move with room at the start, the rebalance makes a move, and its first gains as much as any of those. That the ledger of counters passes on every block with uses on record, with the right counts, is only tested, so the claims would allow one that passes on none. The ties, the second turn and the order of later moves are only tested too.
+- When a block's move is planned, neither the quick test nor the search overlooks one with a better estimate, less the cost of its shifts. That a third turn offers it every node that could make room is only tested.
+- If any block that a rebalance gives a turn has a worthwhile move with room at the start, the rebalance makes a move, and its first gains as much as any of those. That the ledger of counters passes on every block with uses on record, with the right counts, is only tested, so the claims would allow one that passes on none. The ties, the second and third turns and the order of later moves are only tested too.
 
 ## What's checked at run time
 Nothing is proved about panics. Indexes and arithmetic that aren't proved safe are checked as they run, and so are these, which end the program if they fail:
 - A pool isn't given back a run that's already free. It's also proved that no call does that.
 - A pool's search finds the run that its `longest_free` promises, and no two long free runs have the same number. The proofs about room rest on these two checks.
+- Each block that's about to slide is on the right node, isn't pinned, and fits in what's left of the planned shift. Afterward, the node has the room that it was shifted for.
 
 ## What's only tested
 - Which nodes a striped block gets, that it takes no more of them than it needs, and that it's refused only when it can't fit.
 - That a block's address is in its own node's part of the region.
-- The choice by pressure, the `used` and `size` in `stats`, and that a block gets the shortest run that fits.
+- Which stretch slides, where its blocks end up, that they keep their counts, and that a striped request shifts only on the nodes that it gets.
+- The choice by bytes shifted and by pressure, the `used` and `size` in `stats`, and that a block gets the shortest run that fits.
 - That the counters are exact for four users and follow a main user, that a new block doesn't inherit a freed one's uses, and that no block moves twice in a rebalance.
-- That the bookkeeping stays small. tests/bookkeeping.tests measures it for each block, and under steady work.
+- That the bookkeeping stays small. tests/bookkeeping.tests measures it for each block, pinned or not, and under steady work.
 
-tests/model.tests checks the rules against a slow model, and tests/true_counts.tests judges moves by true counts. tests/plain.tests compares every answer with a plain version's, down to addresses and the order of moves. tests/turns.tests has worked cases of that order. test/hot.sh gives one block hundreds of millions of reports. test/farm.sh compares a digest of the answers on the load below with a recorded one. That came from the untuned allocator, in the commit that added the script, patched by hand to halve its counters and order its turns as NOTES.md now says.
+tests/model.tests checks the rules against a slow model, and tests/true_counts.tests judges moves by true counts. tests/plain.tests compares every answer with a plain version's, down to addresses, shifts and the order of moves. tests/turns.tests has worked cases of that order, and tests/shifts.tests and tests/pins.tests of shifts and pins. test/shift.sh shifts on nodes of half a million holes. test/hot.sh gives one block hundreds of millions of reports. test/farm.sh compares a digest of the answers on the load below with a recorded one. That came from the untuned allocator, in the commit that added the script, patched by hand to halve its counters and order its turns as NOTES.md now says.
 
 ## Speed
 `stet build bench/farm/main.stet -o tmp/farm` builds a busy farm machine: eight nodes of 256 MiB, with 64 jobs that hold a million blocks. These times are for its 30 periods, on a shared virtual machine with four cores, where runs vary by a tenth or more. They include the caller's own work, which is about a third of the total now.
@@ -112,3 +129,23 @@ Most of the time is cache misses. Among only 1,000 blocks, freeing one and alloc
 - Reports are queued, and counted in batches on all cores. So a rebalance uses threads, and now and then a `report_use` or a `free` counts a batch, which takes milliseconds with a million blocks. The answers don't depend on the number of cores.
 - A block that isn't striped has about 57 bytes of bookkeeping, with its counters and its share of the queues. Reports of 255 uses or more can add 8 bytes to that share, and the sums of very busy blocks a few more.
 - A rebalance only looks at blocks that have uses on record. A quick test rules out most of those, and its time for each of the rest grows with the number of nodes.
+
+### What shifts buy, and what they cost
+`tmp/farm 30 1 1 32` gives each of the farm's requests of 1 MiB or more an allowance of 32 MiB. The load draws other numbers once a request ends differently, so the two runs don't make the same requests. The times are medians of seven runs.
+
+| | No allowance | 32 MiB |
+|-|-:|-:|
+| Large bound requests refused, though their node had enough free bytes | 55 of 96 | 22 of 93 |
+| Large preferred requests that missed their node, though it had enough free bytes | 442 of 892 | 200 of 915 |
+| Node 0 at the end: free bytes, and its longest run | 40 MiB, 102 KiB | under 1 MiB, 14 KiB |
+| The most free bytes on a node that ends with no run of 1 MiB | 40 MiB | 4 MiB |
+| Bytes shifted | 0 | 7,666 MiB |
+| Refusals of any size | 27,781 | 39,191 |
+| Time to free and replace blocks, and to end and start jobs | 3.9 s | 6.9 s |
+| Time in all | 14.0 s | 15.9 s |
+
+The other phases do the same work in both runs, but happened to be a second quicker in the second, so reckon on 3 s for the shifts. The misses that are left would need more than 32 MiB. Refusals rise because the busiest nodes now fill up, and small bound requests had lived on their holes.
+
+- A call with no allowance never looks for a stretch. Those calls run about 3% more instructions than before shifts were added, and the farm's time is the same within the noise.
+- To find a stretch, a call sorts the node's free runs, which takes about 1 ms for 90,000. If the node has a pinned block, it may also read every block's record. That's only for a node that has enough free bytes and no room, but it suits large requests better than a stream of small ones.
+- A third turn keeps that work for each node until a block leaves the node. So it fills half a million holes in 0.25 s (bench/shift/main.stet), but its time can be quadratic if two nodes take turns to make room for each other's blocks. A case built for that, with 20,000 moves among 140,000 holes, took 9 s.
