@@ -144,7 +144,7 @@ Most of the time is cache misses. Among only 1,000 blocks, freeing one and alloc
 | Time to free and replace blocks, and to end and start jobs | 3.9 s | 6.9 s |
 | Time in all | 14.0 s | 15.9 s |
 
-The other phases do the same work in both runs, but happened to be a second quicker in the second, so reckon on 3 s for the shifts. The misses that are left would need more than 32 MiB. Refusals rise because the busiest nodes now fill up, and small bound requests had lived on their holes.
+The other phases do the same work in both runs, but happened to be a second quicker in the second, so reckon on 3 s for the shifts. The misses that are left would need more than 32 MiB. Refusals rise, probably because the two busiest nodes now end 99% and 98% full, and small bound requests had lived on their holes.
 
 - A call with no allowance never looks for a stretch. Those calls run about 3% more instructions than before shifts were added, and the farm's time is the same within the noise.
 - To find a stretch, a call sorts the node's free runs, which takes about 1 ms for 90,000. If the node has a pinned block, it may also read every block's record. That's only for a node that has enough free bytes and no room, but it suits large requests better than a stream of small ones.
