@@ -1,7 +1,9 @@
 # Notes
 
 ## Open questions
-None.
+- Should a pinned block that can't grow where it is get a refusal of its own? The ticket on growing
+  doesn't mention pins, and rule 10 forbids the shift. For now it's refused for lack of room, even if
+  it could grow once it's unpinned.
 
 ## Rules that must always hold
 1. A bound block never leaves its node.
@@ -10,8 +12,9 @@ None.
    having room if making room there fits the allowance.
 3. A block moves only when its estimated saving exceeds its copying cost, plus the cost of the shifts
    made for it.
-4. A block's handle and contents stay the same until I free it, whatever moves or is allocated. No
-   two blocks share a byte, and a freed block's handle never works again.
+4. A block's handle and contents stay the same until I free it, whatever moves or is allocated.
+   Growing it only adds to them. No two blocks share a byte, and a freed block's handle never works
+   again.
 5. No memory is lost. What I free can be used again, and a call that is refused changes nothing.
 6. A block's counters take the same few bytes, however many nodes use it and however often.
 7. Small counters may cost me a good move, but what they forget never talks me into a bad one. That's
@@ -23,7 +26,10 @@ None.
 9. A shift never changes a block's node, handle or contents.
 10. A pinned block's addresses never change.
 11. No request shifts more than its allowance on any node, and no rebalance more than its allowance
-    on all nodes together. A call that's refused shifts nothing.
+    on all nodes together. A call that's refused shifts nothing. `grow` isn't a request, and takes
+    no allowance.
+12. A grown block keeps its handle, its node and its old bytes, and its new bytes read as zeros.
+13. Growing a block never changes another block's addresses or contents.
 
 ## Other rules that a user would notice
 - A block takes whole 64-byte lines, and so does each node's part of a striped block. An empty block
@@ -56,8 +62,8 @@ None.
   the allowance. Ties go by pressure, and then to the lowest node. The turn is given in full even if
   too little is left to shift a line.
 - No block is evicted to make room, so two full nodes don't trade blocks, however much both would gain.
-- Only `make_room` and calls with an allowance shift blocks, so a node can have enough free bytes and
-  still no room.
+- Only `make_room` and calls with an allowance shift blocks to make room, so a node can have enough
+  free bytes and still no room. `grow` shifts no block but its own.
 - Making room shifts nothing if the node has room. Otherwise it looks at each stretch from the start
   of one free run to the end of a later one, with enough free lines and no pinned block, and takes the
   one with the fewest lines in use, or on a tie the lowest. Its blocks slide down to its start, in
@@ -68,6 +74,16 @@ None.
   twice what its node's workers pay to use it.
 - Pins don't nest, and a pin holds every part of a striped block. A pinned block's uses are still
   counted and halved, and it can be freed. New blocks are unpinned.
+- Only `grow` changes a block's size. The block keeps its kind, its pin and its counts, and from then
+  on everything goes by the new size, including the cost of moving it.
+- A block grows where it is if its lines and the free ones directly after it hold the new size.
+  Otherwise, unless it's pinned, it shifts to the start of a shortest free run on its node that does.
+  Its own lines count as free for that, joined with any free ones on either side. Failing both, it's
+  refused for lack of room, even if it's preferred and another node has room.
+- The bytes that `grow` shifts are the lines that the block had before, or 0 if it grew where it is.
+  They cost what any shift does, and add to the node's total.
+- `grow` refuses a freed handle, then a striped block whatever the size, and then a size that's below
+  the present one. Asking for the present size succeeds, and changes nothing.
 - A handle is only for its own allocator. Another may take it for one of its own blocks.
 - A saving assumes that the counted uses happen once more. Counts halve at each rebalance, so steady
   use is worth just under two periods, and a block that needs longer to repay its copy stays put.
