@@ -148,12 +148,55 @@ pub fn Region.copy_block(edit self, from: Block, edit to: Block) {
   }
 }
 
+// Carries a block's bytes over to its larger record, whose lines may overlap the old ones. That may
+// have larger parts, so each written one is cleared wherever the old record hid its bytes.
+pub fn Region.grow_block(edit self, from: Block, edit to: Block) {
+  require to.size() >= from.size() and to.node == from.node
+
+  to.written = merged_parts(from, to)
+  if to.written == 0 { return }
+  start = @address_of(to)
+  if to.start != from.start { @bytes.copy_items(@address_of(from), start, from.size()) }
+
+  edit own = @bytes[start..start + to.size()]
+  bits = part_bits(from)
+  for part in 0..part_count(from) {
+    if is_written_at(to, part << bits) and not is_written_at(from, part << bits) {
+      own[part << bits..min((part + 1) << bits, from.size())].fill(0)
+    }
+  }
+
+  // The new bytes can begin in a written part, but any later part is still unwritten.
+  last = (from.size() - 1) >> part_bits(to)
+  if is_written(to, last) {
+    own[from.size()..min((last + 1) << part_bits(to), own.size)].fill(0)
+  }
+}
+
+// The parts of a grown block that have in them a part that was written before.
+fn merged_parts(from: Block, to: Block) -> u8 {
+  var written: u8 = 0
+  for part in 0..part_count(from) {
+    offset = part << part_bits(from)
+    if is_written_at(from, offset) { written |= u8(1) << (offset >> part_bits(to)) }
+  }
+
+  written
+}
+
+fn part_count(block: Block) -> Int { ((block.size() - 1) >> part_bits(block)) + 1 }
+
 // Each of a block's parts has 2 to the power of this many bytes.
 fn part_bits(block: Block) -> Int {
   (max(block.size().ceil_div(most_parts), least_part_size) - 1).bit_width()
 }
 
 fn is_written(block: Block, part: Int) -> Bool { (block.written >> part) & 1 == 1 }
+
+fn is_written_at(block: Block, offset: Int) -> Bool {
+  if block.lines <= least_part_lines { return block.written != 0 }
+  is_written(block, offset >> part_bits(block))
+}
 
 // What a read of a block gives at an offset.
 pub spec fn Region.byte_of(self, block: Block, offset: Int) -> u8 {
