@@ -136,6 +136,22 @@ pub fn Arena.move(edit self, slot: u32, node: u8) {
   proof writing_keeps_others(before, holder, @region)
 }
 
+// Makes a block larger. Returns false, and changes nothing, if there's no room.
+pub fn Arena.grow(edit self, holder: Holder, size: Size) -> Bool {
+  proved require @block_of(holder) is not none
+
+  source = @record(holder)
+  lines = lines_for(size)
+  edit pool = @pools[source.node]
+  (_, after) = pool.free_around(@neighbors, holder)
+  if lines > source.lines + after { return false }
+
+  run = pool.extend(edit @neighbors, holder, source.run(), u32(lines))
+  @records[Int(holder.kind)][holder.id] = Block.new(source.kind, source.node, run, size)
+  @region.grow_block(source, edit @records[Int(holder.kind)][holder.id])
+  true
+}
+
 pub fn Arena.set_pinned(edit self, holder: Holder, is_pinned: Bool) {
   proved require @block_of(holder) is not none
 

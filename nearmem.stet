@@ -37,6 +37,8 @@ pub type Refusal =
   | stale_handle
   | out_of_bounds
   | no_handles_left
+  | striped_block
+  | smaller_size
 
 Refusal is Shown {
   fn text(self) -> Text {
@@ -49,6 +51,8 @@ Refusal is Shown {
       :stale_handle => "the block has been freed"
       :out_of_bounds => "those bytes aren't all inside the block"
       :no_handles_left => "all 2^32 handles are in use"
+      :striped_block => "a striped block can't grow"
+      :smaller_size => "the block is already larger than that"
     }
   }
 }
@@ -60,7 +64,8 @@ pub data Location { node: Int, address: Int }
 // total that it has ever shifted.
 pub data NodeStats { size: Int, used: Int, longest_free: Int, shifted: Int = 0 }
 
-// What it takes to make room. The bytes are whole lines, and the cost is in the machine's units.
+// What it takes to make room, or to grow a block. The bytes are whole lines, and the cost is in the
+// machine's units.
 pub data Shift { bytes: Int, cost: Int }
 
 // A move that a rebalance made. The saving is what the block's recent uses would have saved at its
@@ -311,6 +316,16 @@ pub fn Allocator.free(edit self, handle: Handle) fails Refusal {
 
   @ledger.reset(slot)
   @slots.revoke(handle)
+}
+
+// Adds zeros to the end of a block until it has `size` bytes, if the lines after it are free.
+pub fn Allocator.grow(edit self, handle: Handle, size: Size) -> Shift fails Refusal {
+  slot = @live_slot(handle)
+  if @is_striped(slot) { fail :striped_block }
+  block = @record(slot)
+  if size < block.size() { fail :smaller_size }
+  if size > block.size() and not @arena.grow(Holder.slot(slot), size) { fail :no_room }
+  Shift { bytes: 0, cost: 0 }
 }
 
 // Shifts blocks within `node`, if it has to, so that it has room for a block of that size. They're

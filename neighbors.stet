@@ -62,6 +62,25 @@ pub inline fn Neighbors.prefetch(self, holder: Holder) {
   @entries[Int(holder.kind)].prefetch(holder.id)
 }
 
+// Returns what's before a holder's run and what's after it. It looks through the waiting changes
+// and doesn't make them, so that a call can ask before it knows whether it will be refused.
+pub fn Neighbors.around(self, holder: Holder) -> (Holder, Holder) {
+  entry = @entries[Int(holder.kind)][holder.id]
+  (
+    last_change(@waiting_before, holder, entry.before()),
+    last_change(@waiting_after, holder, entry.after()),
+  )
+}
+
+fn last_change(changes: [Change], holder: Holder, otherwise: Holder) -> Holder {
+  var neighbor = otherwise
+  for change in changes {
+    if change.holder == holder { neighbor = change.neighbor }
+  }
+
+  neighbor
+}
+
 // Notes that a holder has given up its run, and returns what was before that and what was after it.
 pub inline fn Neighbors.vacate(edit self, holder: Holder) -> (Holder, Holder) {
   claim result == (@before_of(holder), @after_of(holder)) and @says_the_same(old self)

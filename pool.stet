@@ -135,6 +135,46 @@ inline fn Pool.reserve_from(
   Run { ..run, lines }
 }
 
+// Returns the free lines directly before a reserved run, and those directly after it.
+pub fn Pool.free_around(self, map: Neighbors, holder: Holder) -> (u32, u32) {
+  (before, after) = map.around(holder)
+  (@free_lines_of(before), @free_lines_of(after))
+}
+
+fn Pool.free_lines_of(self, holder: Holder) -> u32 {
+  if holder.kind is :pool { @free.gap(holder.id).run.lines } else { 0 }
+}
+
+// Lengthens a reserved run to that many lines. The free run after it has to have enough.
+pub fn Pool.extend(edit self, edit map: Neighbors, holder: Holder, run: Run, lines: u32) -> Run {
+  require lines >= run.lines
+  proved require @agrees_with(map) and @held.get(holder) == run
+
+  if lines == run.lines { return run }
+  (_, after) = map.around(holder)
+  if after.kind is not :pool { panic("the run has free lines after it") }
+
+  found = @free.unfile(after.id)
+  (longer, added) = (Run { ..run, lines }, lines - run.lines)
+  @held = proof_only(@held.with_entry(holder, longer))
+  @owners = proof_only(given_to(@owners, holder, longer))
+  if found.run.lines == added {
+    @numbers.spare.push(found.run.number)
+    map.set_after(holder, found.after)
+    map.set_before(found.after, holder)
+  } else {
+    rest = Run { ..found.run, start: longer.end(), lines: found.run.lines - added }
+    filed = Holder.pool(@free.file(Gap { ..found, run: rest }))
+    @owners = proof_only(given_to(@owners, filed, rest))
+    map.set_after(holder, filed)
+    map.set_before(found.after, filed)
+  }
+
+  if found.run.lines == @longest_free { @longest_free = @free.longest() }
+  @used += added
+  longer
+}
+
 // Frees a reserved run, joins it to the free runs on either side, and returns what they make. It
 // panics if the holder has no run, since a second release would let two blocks have the same lines.
 pub fn Pool.release(edit self, edit map: Neighbors, holder: Holder, run: Run) -> RunId {

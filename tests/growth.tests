@@ -1,0 +1,124 @@
+// Worked cases of growing a block. A line costs 20 to shift, and 30 to move.
+
+import nearmem { Allocator, Move, Node, Shift }
+import ./drawings { Drawn, drawn }
+
+const in_place = Shift { bytes: 0, cost: 0 }
+
+fn one_node(size: Size) -> Allocator { Allocator.new([Node { size, costs: [10] }]) }
+
+fn Drawn.grow(edit self, letter: u8, size: Size) -> Shift { @memory.grow(@block(letter), size) }
+
+fn Drawn.contents(self, letter: u8) -> List<u8> { @memory.contents(@block(letter)) }
+
+fn padded(values: [u8], size: Size) -> List<u8> { values + List.filled(size - values.size, u8(0)) }
+
+// Draws `AA..B`, where A holds the values 1 to 100.
+fn hundred_bytes() -> Drawn {
+  var node = drawn(["....B"])
+  node.blocks['A'] = node.memory.allocate_preferred(100, 0)
+  node.memory.store(node.block('A'), 0, List.filled_by(100, at => u8(at + 1)))
+  node
+}
+
+test "a block grows where it is, within its own lines or into the free ones after it" {
+  (size, after) = each((100, "AA..B"), (128, "AA..B"), (129, "AAA.B"), (256, "AAAAB"))
+  var node = hundred_bytes()
+  expect node.grow('A', size) == in_place
+  expect node.drawing() == [after] and node.shifted() == [0]
+  expect node.contents('A') == padded(List.filled_by(100, at => u8(at + 1)), size)
+}
+
+test "a block that has no room keeps its size" {
+  var node = hundred_bytes()
+  expect node.grow('A', each(257, (1 << 38) + 192, 1 << 56)) fails :no_room
+  expect node.drawing() == ["AA..B"] and node.contents('A') == List.filled_by(100, at => u8(at + 1))
+}
+
+test "a block never grows onto another node" {
+  var nodes = drawn(["AB", "...."])
+  expect nodes.grow(each('A', 'B'), 128) fails :no_room
+  expect nodes.drawing() == ["AB", "...."] and nodes.shifted() == [0, 0]
+}
+
+test "a block needs no room for a second copy of itself" {
+  var memory = one_node(1 << 20)
+  block = memory.allocate_preferred(600 << 10, 0)
+  expect memory.grow(block, 601 << 10) == in_place and memory.size_of(block) == 601 << 10
+}
+
+test "the new bytes are zeros, whatever an earlier block left there" {
+  var memory = one_node(1 << 20)
+  earlier = memory.allocate_preferred(1 << 20, 0)
+  memory.store(earlier, 0, List.filled(1 << 20, u8(255)))
+  memory.free(earlier)
+
+  block = memory.allocate_preferred(5000, 0)
+  memory.store(block, 4999, [7])
+  expect memory.store(block, 5000, [8]) fails :out_of_bounds
+  for size in [5001, 70_000, 1 << 20] {
+    expect memory.grow(block, size) == in_place
+    expect memory.contents(block) == padded(List.filled(4999, u8(0)) + [7], size)
+  }
+
+  memory.store(block, 5000, [8])
+  expect memory.contents(block)[4998..5002] == [0, 7, 8, 0]
+}
+
+test "a grown block keeps its counts, and its move is priced by its new size" {
+  uses = each(6, 7)
+  var nodes = drawn(["X.", ".."])
+  nodes.memory.report_use(nodes.block('X'), 1, uses)
+  expect nodes.grow('X', 128) == in_place
+  move = Move { handle: nodes.block('X'), from: 0, to: 1, saving: 70, copy_cost: 60 }
+  expect nodes.memory.rebalance() == if uses == 7 { [move] } else { [] }
+  expect nodes.drawing() == if uses == 7 { ["..", "XX"] } else { ["XX", ".."] }
+}
+
+test "a bound block is still bound once it has grown" {
+  var nodes = drawn(["..", ".."])
+  nodes.blocks['X'] = nodes.memory.allocate_bound(64, 0)
+  nodes.memory.report_use(nodes.block('X'), 1, 1000)
+  expect nodes.grow('X', 128) == in_place
+  expect nodes.memory.rebalance().is_empty() and nodes.drawing() == ["XX", ".."]
+}
+
+test "a striped block, a smaller size and a freed handle each get their own refusal" {
+  var nodes = drawn(["AA...", "...."])
+  nodes.blocks['S'] = nodes.memory.allocate_striped(128, [0, 1], stripe_size: 64)
+  for size in [256, 128, 64] { expect nodes.grow('S', size) fails :striped_block }
+  expect nodes.grow('A', 127) fails :smaller_size
+  expect nodes.drawing() == ["AAS..", "S..."]
+  expect nodes.contents('A').size == 128 and nodes.contents('S').size == 128
+
+  freed = nodes.block('A')
+  nodes.free('A')
+  expect nodes.memory.grow(freed, 64) fails :stale_handle
+  expect nodes.drawing() == ["..S..", "S..."] and nodes.shifted() == [0, 0]
+}
+
+test "a pinned block grows where it is, and stays pinned" {
+  var node = drawn([".A.."])
+  node.memory.pin(node.block('A'))
+  expect node.grow('A', 128) == in_place and node.memory.is_pinned(node.block('A'))
+  expect node.memory.make_room(128, 0) fails :no_room
+  expect node.drawing() == [".AA."]
+}
+
+test "an empty block grows a line at a time until it fills a node of 64 MiB" {
+  set_time_limit(120s)
+  var memory = one_node(64 << 20), line = [u8(0); 64]
+  block = memory.allocate_preferred(0, 0)
+  for number in 0..1 << 20 {
+    expect memory.grow(block, (number + 1) * 64) == in_place
+    line[..8].copy_from(u64(number + 1).le_bytes())
+    memory.store(block, number * 64, line)
+  }
+
+  expect memory.stats()[0].used == 64 << 20 and memory.stats()[0].shifted == 0
+  bytes = memory.contents(block)
+  for number in 0..1 << 20 {
+    line[..8].copy_from(u64(number + 1).le_bytes())
+    expect bytes[number * 64..(number + 1) * 64] == line
+  }
+}
