@@ -136,20 +136,32 @@ pub fn Arena.move(edit self, slot: u32, node: u8) {
   proof writing_keeps_others(before, holder, @region)
 }
 
-// Makes a block larger. Returns false, and changes nothing, if there's no room.
-pub fn Arena.grow(edit self, holder: Holder, size: Size) -> Bool {
+// Makes a block larger, where it is or else by shifting it, and returns the lines that it shifted.
+// Returns none, and changes nothing, if there's no room.
+pub fn Arena.grow(edit self, holder: Holder, size: Size) -> u32? {
   proved require @block_of(holder) is not none
 
   source = @record(holder)
   lines = lines_for(size)
   edit pool = @pools[source.node]
-  (_, after) = pool.free_around(@neighbors, holder)
-  if lines > source.lines + after { return false }
+  (before, after) = pool.free_around(@neighbors, holder)
+  is_in_place = lines <= source.lines + after
+  has_run = lines <= before + source.lines + after or pool.has_room(lines)
+  if not is_in_place and (source.kind.is_pinned() or not has_run) { return none }
 
-  run = pool.extend(edit @neighbors, holder, source.run(), u32(lines))
+  run = if is_in_place {
+    pool.extend(edit @neighbors, holder, source.run(), u32(lines))
+  } else {
+    // Its own lines count as free. Releasing them leaves its bytes as they are.
+    _ = pool.release(edit @neighbors, holder, source.run())
+    pool.reserve(edit @neighbors, holder, u32(lines))
+  }
+
+  shifted_lines: u32 = if is_in_place { 0 } else { source.lines }
   @records[Int(holder.kind)][holder.id] = Block.new(source.kind, source.node, run, size)
+  @shifted[source.node] += Int(shifted_lines) * line_size
   @region.grow_block(source, edit @records[Int(holder.kind)][holder.id])
-  true
+  shifted_lines
 }
 
 pub fn Arena.set_pinned(edit self, holder: Holder, is_pinned: Bool) {

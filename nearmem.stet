@@ -318,14 +318,15 @@ pub fn Allocator.free(edit self, handle: Handle) fails Refusal {
   @slots.revoke(handle)
 }
 
-// Adds zeros to the end of a block until it has `size` bytes, if the lines after it are free.
+// Adds zeros to the end of a block until it has `size` bytes. If the lines after it aren't
+// free, it shifts to the shortest run on its node that holds it, unless it's pinned.
 pub fn Allocator.grow(edit self, handle: Handle, size: Size) -> Shift fails Refusal {
   slot = @live_slot(handle)
   if @is_striped(slot) { fail :striped_block }
   block = @record(slot)
   if size < block.size() { fail :smaller_size }
-  if size > block.size() and not @arena.grow(Holder.slot(slot), size) { fail :no_room }
-  Shift { bytes: 0, cost: 0 }
+  if size == block.size() { return Shift { bytes: 0, cost: 0 } }
+  @price_of(@arena.grow(Holder.slot(slot), size) else fail :no_room, block.node)
 }
 
 // Shifts blocks within `node`, if it has to, so that it has room for a block of that size. They're
@@ -351,12 +352,12 @@ pub fn Allocator.make_room(edit self, size: Size, node: Int) -> Shift fails Refu
   @arena.shift(u8(node), stretch)
   if not @arena.pools[node].has_room(lines_for(size)) { panic("the stretch had enough free lines") }
   proof pools_know_their_room(@arena, lines_for(size))
-  @price_of(stretch, node)
+  @price_of(stretch.lines, node)
 }
 
 // Gives the answer that `make_room` would, and changes nothing.
 pub fn Allocator.quote_room(self, size: Size, node: Int) -> Shift fails Refusal {
-  @price_of(@stretch_for(size, node), node)
+  @price_of(@stretch_for(size, node).lines, node)
 }
 
 // Keeps each of a block's bytes at its address until it's unpinned or freed. Pins don't nest.
@@ -808,8 +809,8 @@ fn Allocator.stretch_for(self, size: Size, node: Int) -> Stretch fails Refusal {
     else fail :no_room
 }
 
-fn Allocator.price_of(self, stretch: Stretch, node: Int) -> Shift {
-  Shift { bytes: stretch.bytes(), cost: moves.shift_cost(@machine, stretch.lines, node) }
+fn Allocator.price_of(self, lines: u32, node: Int) -> Shift {
+  Shift { bytes: Int(lines) * line_size, cost: moves.shift_cost(@machine, lines, node) }
 }
 
 fn Allocator.set_pinned(edit self, handle: Handle, is_pinned: Bool) fails Refusal {

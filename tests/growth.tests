@@ -35,6 +35,49 @@ test "a block that has no room keeps its size" {
   expect node.drawing() == ["AA..B"] and node.contents('A') == List.filled_by(100, at => u8(at + 1))
 }
 
+test "otherwise it shifts to the shortest run that holds it" {
+  (size, after) = each((128, ".B...CAA"), (192, ".BAAAC.."))
+  var node = drawn(["AB...C.."])
+  expect node.grow('A', size) == Shift { bytes: 64, cost: 20 }
+  expect node.drawing() == [after] and node.shifted() == [64]
+}
+
+test "no other block shifts to make room for it" {
+  var node = drawn(["AB...C.."])
+  expect node.grow('A', 193) fails :no_room
+  expect node.drawing() == ["AB...C.."] and node.shifted() == [0]
+}
+
+test "a bound block can shift over its own lines, but only if it can't grow where it is" {
+  (size, after, bytes, cost) = each((192, ".AAAB", 0, 0), (256, "AAAAB", 128, 40))
+  var node = drawn(["C...B"])
+  values = List.filled_by(128, at => u8(at))
+  node.blocks['A'] = node.memory.allocate_bound(128, 0)
+  node.memory.store(node.block('A'), 0, values)
+  node.free('C')
+  expect node.drawing() == [".AA.B"]
+
+  expect node.grow('A', size) == Shift { bytes, cost }
+  expect node.drawing() == [after] and node.shifted() == [bytes]
+  expect node.contents('A') == padded(values, size)
+}
+
+test "its own lines, with the free ones around them, are taken only if they're the shortest run" {
+  (before, after) =
+    each(("..A.B...", "....BAAA"), (".A.B....", "AAAB...."), ("...B.A..", "...B.AAA"))
+
+  var node = drawn([before])
+  _ = node.grow('A', 192)
+  expect node.drawing() == [after]
+}
+
+test "a block that shifts as it grows keeps its counts" {
+  var nodes = drawn([".X", ".."])
+  nodes.memory.report_use(nodes.block('X'), 1, 7)
+  expect nodes.grow('X', 128).bytes == 64
+  expect nodes.memory.rebalance().map(move => (move.saving, move.copy_cost)) == [(70, 60)]
+}
+
 test "a block never grows onto another node" {
   var nodes = drawn(["AB", "...."])
   expect nodes.grow(each('A', 'B'), 128) fails :no_room
@@ -103,6 +146,16 @@ test "a pinned block grows where it is, and stays pinned" {
   expect node.grow('A', 128) == in_place and node.memory.is_pinned(node.block('A'))
   expect node.memory.make_room(128, 0) fails :no_room
   expect node.drawing() == [".AA."]
+}
+
+test "a pinned block never shifts to grow" {
+  before = each(".AB", "AB..")
+  var node = drawn([before])
+  node.memory.pin(node.block('A'))
+  expect node.grow('A', 128) fails :no_room
+  expect node.drawing() == [before] and node.shifted() == [0]
+  node.memory.unpin(node.block('A'))
+  expect node.grow('A', 128) == Shift { bytes: 64, cost: 20 }
 }
 
 test "an empty block grows a line at a time until it fills a node of 64 MiB" {
