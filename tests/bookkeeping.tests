@@ -43,7 +43,7 @@ test "a pin takes no memory" {
   expect footprint(memory) == unpinned
 }
 
-type Work = bound | preferred | striped | refused | small_report | large_report
+type Work = bound | preferred | striped | grown | refused | small_report | large_report
 
 fn work_once(edit memory: Allocator, work: Work, turn: Int) {
   size = 64 * (1 + turn % 4)
@@ -51,6 +51,11 @@ fn work_once(edit memory: Allocator, work: Work, turn: Int) {
     :bound => memory.free(memory.allocate_bound(size, turn % 2))
     :preferred => memory.free(memory.allocate_preferred(size, turn % 2))
     :striped => memory.free(memory.allocate_striped(size, [0, 1], stripe_size: 64))
+    :grown => {
+      blocks = [memory.allocate_bound(size, 0), memory.allocate_bound(64, 0)]
+      for larger in [size + 64, size + 128, 1024 - size - 64] { _ = memory.grow(blocks[0], larger) }
+      for block in blocks { memory.free(block) }
+    }
     :refused => expect memory.allocate_striped(1 << 20, [0, 1]) fails :no_room
     :small_report | :large_report => {
       block = memory.allocate_preferred(size, 0)

@@ -1,7 +1,7 @@
 // Runs the allocator beside a plain version, which has a flag for each line and a counter for each
 // node, and searches for everything. It's told where a block was put, and judges that choice.
 
-import nearmem { Allocator, Handle, Move, Node }
+import nearmem { Allocator, Handle, Move, Node, Shift }
 import random { Rng }
 
 type Block { handle: Handle, bytes: List<u8>, lines: List<Int>, can_move: Bool, uses: List<Int> }
@@ -27,6 +27,13 @@ fn Model.has_room(self, node: Int, size: Int) -> Bool {
   }
 
   false
+}
+
+// The free lines in a row on a node, from this one on.
+fn Model.free_from(self, node: Int, start: Int) -> Int {
+  var end = start
+  while @node_of_line.get(end) == node and not @is_taken[end] { end += 1 }
+  end - start
 }
 
 fn Model.lines_used(self, node: Int) -> Int {
@@ -151,6 +158,35 @@ fn try_rebalance(edit memory: Allocator, edit model: Model) {
   for edit block in model.blocks { block.uses = block.uses.map(uses => uses / 2) }
 }
 
+// A block that has to shift may take any of the shortest runs that hold it.
+fn try_grow(edit memory: Allocator, edit model: Model, at: Int, size: Int) {
+  block = model.blocks[at]
+  (node, needed) = (model.home(block), line_count(size))
+  for line in block.lines { model.is_taken[line] = false }
+  if not model.has_room(node, size) {
+    expect memory.grow(block.handle, size) fails :no_room
+    for line in block.lines { model.is_taken[line] = true }
+    return
+  }
+
+  shift = memory.grow(block.handle, size)
+  start = memory.locate(block.handle).address / 64
+  if model.free_from(node, block.lines[0]) >= needed {
+    expect shift == Shift { bytes: 0, cost: 0 } and start == block.lines[0]
+  } else {
+    runs = List.filled_by(model.is_taken.size, line => {
+      if line > 0 and model.free_from(node, line - 1) > 0 { 0 } else { model.free_from(node, line) }
+    })
+
+    expect runs.filter(length => length >= needed).min() == runs[start]
+    expect shift.bytes == block.lines.size * 64
+    expect shift.cost == block.lines.size * 2 * model.costs[node][node]
+  }
+
+  model.blocks[at].lines = model.take_lines(memory, block.handle, size)
+  model.blocks[at].bytes.grow_to(size, 0)
+}
+
 fn try_block(edit memory: Allocator, edit model: Model, edit rng: Rng) {
   at = rng.below(model.blocks.size)
   edit block = model.blocks[at]
@@ -216,6 +252,29 @@ test "it agrees with a plain version on a small, crowded machine" (seed: u32) {
 
   for block in model.blocks { memory.free(block.handle) }
   expect memory.stats().all(node => node.used == 0 and node.longest_free == node.size)
+}
+
+test "blocks grow as a plain version says, and disturb no other" (seed: u32) {
+  set_time_limit(120s)
+  var rng = random.new(seed)
+  var (memory, model) = random_machine(edit rng, [rng.below(40), rng.below(40)])
+  for _ in 0..100 {
+    match if model.blocks.is_empty() { 0 } else { rng.below(8) } {
+      0 | 1 => try_preferred(edit memory, edit model, rng.below(130), rng.below(2))
+      2 | 3 => {
+        at = rng.below(model.blocks.size)
+        try_grow(edit memory, edit model, at, model.blocks[at].bytes.size + rng.below(150))
+      }
+      4 => try_rebalance(edit memory, edit model)
+      else => try_block(edit memory, edit model, edit rng)
+    }
+
+    for number, node in memory.stats() { expect node.used == model.lines_used(number) * 64 }
+    for block in model.blocks {
+      expect memory.contents(block.handle) == block.bytes
+      expect memory.locate(block.handle).address / 64 == block.lines[0]
+    }
+  }
 }
 
 // Only node 0 has blocks, so a node that has no room for one could never hold it.

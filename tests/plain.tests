@@ -78,6 +78,28 @@ fn PlainPool.slide(edit self, address: Int, lines: Int) -> Int {
   @reserve_from(joined, lines)
 }
 
+// Takes more lines from the start of the free run after a block, if that has enough.
+fn PlainPool.extend(edit self, address: Int, added: Int) -> Bool {
+  if added == 0 { return true }
+  at = @runs.find_where(run => @base + run.start * 64 == address) else panic("it was reserved")
+  next = @runs.get(at + 1) else return false
+  if next.freed_at is none or next.lines < added { return false }
+  @runs[at].lines += added
+  if next.lines == added {
+    @spare_numbers.push(@runs.remove(at + 1).number)
+  } else {
+    @clock += 1
+    @runs[at + 1] = Run {
+      ..next,
+      start: next.start + added,
+      lines: next.lines - added,
+      freed_at: @clock,
+    }
+  }
+
+  true
+}
+
 data Counter { node: Int, count: Int }
 
 // Counts and rounds are in units of `unit` uses. These tests are too short for them to lose track.
@@ -145,6 +167,7 @@ type Block {
   lanes: List<Location>,
   stripe: Int,
   can_move: Bool,
+  is_striped: Bool = false,
   is_pinned: Bool = false,
   counts: Counts = Counts {},
 }
@@ -272,6 +295,24 @@ fn PlainAllocator.spread(
   List.filled_by(homes.size, lane => @reserve(homes[lane], dealt[lane]))
 }
 
+// To see whether a block can shift, it frees the block in a copy of its pool.
+fn PlainAllocator.grow(edit self, slot: Int, size: Int) -> Shift? {
+  edit block = @blocks[slot] else panic("it's live")
+  (home, lines) = (block.lanes[0], line_count(block.bytes.size))
+  var pool = copy @pools[home.node], shifted = 0
+  if not pool.extend(home.address, line_count(size) - lines) {
+    pool.release(home.address)
+    if block.is_pinned or pool.longest_free() < line_count(size) { return none }
+    block.lanes[0].address = pool.reserve(line_count(size))
+    shifted = lines
+  }
+
+  pool.shifted += shifted * 64
+  @pools[home.node] = pool
+  block.bytes.grow_to(size, 0)
+  Shift { bytes: shifted * 64, cost: shifted * 2 * @costs[home.node][home.node] }
+}
+
 fn PlainAllocator.add(edit self, take block: Block) {
   if @vacant_slots.pop() is some(slot) { @blocks[slot] = block } else { @blocks.push(block) }
 }
@@ -388,7 +429,8 @@ fn Pair.allocate_striped(edit self) {
   }
 
   handle = @real.allocate_striped(size, nodes, stripe, allowance)
-  @plain.add(Block { handle, bytes: List.filled(size, u8(0)), lanes, stripe, can_move: false })
+  bytes = List.filled(size, u8(0))
+  @plain.add(Block { handle, bytes, lanes, stripe, can_move: false, is_striped: true })
 }
 
 fn Pair.rebalance(edit self) {
@@ -427,6 +469,21 @@ fn Pair.free(edit self, slot: Int) {
   @plain.vacant_slots.push(slot)
 }
 
+fn Pair.grow(edit self, slot: Int) {
+  block = @plain.blocks[slot] else return
+  size =
+    max(block.bytes.size + if @rng.below(4) == 0 { @rng.below(70) - 5 } else { @pick_size() }, 0)
+  if block.is_striped {
+    expect @real.grow(block.handle, size) fails :striped_block
+  } else if size < block.bytes.size {
+    expect @real.grow(block.handle, size) fails :smaller_size
+  } else if @plain.grow(slot, size) is some(shift) {
+    expect @real.grow(block.handle, size) == shift
+  } else {
+    expect @real.grow(block.handle, size) fails :no_room
+  }
+}
+
 fn Pair.use_block(edit self, slot: Int) {
   edit block = @plain.blocks[slot] else return
   (offset, size) = pick_range(edit @rng, block.bytes.size)
@@ -459,11 +516,12 @@ fn Pair.use_block(edit self, slot: Int) {
 }
 
 fn Pair.step(edit self) {
-  match @rng.below(25) {
+  match @rng.below(28) {
     0 => @allocate_striped()
     1 => @rebalance()
     2..=6 => @allocate(can_move: @rng.below(4) > 0)
     7 => @make_room()
+    8..=10 => if not @plain.blocks.is_empty() { @grow(@rng.below(@plain.blocks.size)) }
     else => if not @plain.blocks.is_empty() { @use_block(@rng.below(@plain.blocks.size)) }
   }
 }
