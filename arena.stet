@@ -7,7 +7,7 @@ import ./block { Block, Kind }
 import ./free_runs { Run }
 import ./machine { line_size, lines_for }
 import ./neighbors { Holder, Neighbors, wall }
-import ./pool { Pool, longest_free_is_true, reserved_runs_are_apart }
+import ./pool { Pool, longest_free_is_true, reserved_runs_are_apart, room_to_grow_is_true }
 import ./region { Region }
 import ./survey { Stretch, Survey, no_shift }
 
@@ -141,8 +141,36 @@ pub fn Arena.move(edit self, slot: u32, node: u8) {
 pub fn Arena.grow(edit self, holder: Holder, size: Size) -> u32? {
   proved require @block_of(holder) is not none
 
+  spec stays = (old self).can_grow_in_place(holder, lines_for(size))
+
+  claim (result is not none) == (stays or (old self).can_grow_by_shift(holder, lines_for(size)))
+  claim if result is none { identical(self, old self) }
+  claim if result is some(shifted_lines) {
+    @block_of(holder) is some(block)
+      and (old self).block_of(holder) is some(was)
+      and block.kind == was.kind
+      and block.node == was.node
+      and block.size() == size
+      and (if stays {
+        block.start == was.start and shifted_lines == 0
+      } else {
+        shifted_lines == was.lines
+      })
+      and @shifted == (old @shifted).with_item_at(
+        was.node,
+        (old @shifted)[was.node] + shifted_lines * line_size,
+      )
+  }
+
+  claim every offset: Int {
+    @byte_of(holder, offset) == (old self).byte_of(holder, offset)
+  }
+
+  claim @keeps_all_but(old self, holder)
+
   source = @record(holder)
   lines = lines_for(size)
+  proof room_to_grow_is_true(@pools[source.node], holder, source.run(), lines)
   edit pool = @pools[source.node]
   (before, after) = pool.free_around(@neighbors, holder)
   is_in_place = lines <= source.lines + after
@@ -160,7 +188,9 @@ pub fn Arena.grow(edit self, holder: Holder, size: Size) -> u32? {
   shifted_lines: u32 = if is_in_place { 0 } else { source.lines }
   @records[Int(holder.kind)][holder.id] = Block.new(source.kind, source.node, run, size)
   @shifted[source.node] += Int(shifted_lines) * line_size
+  spec placed = self
   @region.grow_block(source, edit @records[Int(holder.kind)][holder.id])
+  proof writing_keeps_others(placed, holder, @region)
   shifted_lines
 }
 
@@ -385,6 +415,26 @@ pub spec fn Arena.has_room(self, node: Int, lines: Int) -> Bool {
 spec fn Arena.is_free(self, node: Int, start: Int, lines: Int) -> Bool {
   start + lines <= (@pools.get(node)?.capacity else 0) and every holder: Holder {
     if @block_of(holder) is some(block) and block.node == node {
+      block.start + block.lines <= start or start + lines <= block.start
+    }
+  }
+}
+
+// That many lines, from where the block starts, are inside its node, and no other block has any.
+pub spec fn Arena.can_grow_in_place(self, holder: Holder, lines: Int) -> Bool {
+  @block_of(holder) is some(block) and @is_free_for(holder, block.node, block.start, lines)
+}
+
+// The same goes for a stretch somewhere on its node, and the block isn't pinned.
+pub spec fn Arena.can_grow_by_shift(self, holder: Holder, lines: Int) -> Bool {
+  @block_of(holder) is some(block)
+    and not block.kind.is_pinned()
+    and any start: u32 { @is_free_for(holder, block.node, start, lines) }
+}
+
+spec fn Arena.is_free_for(self, holder: Holder, node: Int, start: Int, lines: Int) -> Bool {
+  start + lines <= (@pools.get(node)?.capacity else 0) and every other: Holder {
+    if other != holder and @block_of(other) is some(block) and block.node == node {
       block.start + block.lines <= start or start + lines <= block.start
     }
   }

@@ -123,8 +123,9 @@ pub type Allocator {
   claim every pub method except [store, free] {
     every handle: Handle { @keeps_bytes(old self, handle) }
   }
-  // A bound block never leaves its node. Only `free` ends a block, and it has a claim of its own.
-  claim every pub method except [free] {
+  // A bound block never leaves its node. Only `free` ends a block and only `grow` changes its size,
+  // and they have claims of their own.
+  claim every pub method except [free, grow] {
     every handle: Handle { @keeps(old self, handle) }
   }
   // Nothing but a rebalance takes a byte to another node.
@@ -147,6 +148,7 @@ pub type Allocator {
     allocate_bound,
     allocate_preferred,
     allocate_striped,
+    grow,
     make_room,
     rebalance,
   ] {
@@ -321,6 +323,52 @@ pub fn Allocator.free(edit self, handle: Handle) fails Refusal {
 // Adds zeros to the end of a block until it has `size` bytes. If the lines after it aren't
 // free, it shifts to the shortest run on its node that holds it, unless it's pinned.
 pub fn Allocator.grow(edit self, handle: Handle, size: Size) -> Shift fails Refusal {
+  spec stays = (old self).can_grow_in_place(handle, size)
+
+  claim if (old self).live_size(handle) is some(present) {
+    if (old self).home(handle) is none {
+      fails :striped_block
+    } else if size < present {
+      fails :smaller_size
+    } else if size == present {
+      succeeds and identical(self, old self)
+    } else if stays or (old self).can_grow_by_shift(handle, size) {
+      succeeds
+    } else {
+      fails :no_room
+    }
+  } else {
+    fails :stale_handle
+  }
+
+  // It keeps its handle, its node, its kind and its old bytes, and its new bytes read as zeros.
+  claim if succeeds { @live_size(handle) == size }
+  claim @home(handle) == (old self).home(handle)
+    and @bound_node(handle) == (old self).bound_node(handle)
+    and @can_move(handle) == (old self).can_move(handle)
+  claim if succeeds and (old self).live_size(handle) is some(present) {
+    every at in 0..size {
+      @byte_at(handle, at) == if at < present { (old self).byte_at(handle, at) } else { 0 }
+    }
+  }
+
+  claim every other: Handle { other == handle or @is_untouched(old self, other) }
+
+  // It shifts only if it has to, and then by the lines that it had.
+  claim if succeeds and (old self).live_size(handle) is some(present) {
+    result.bytes == if stays { 0 } else { max(1, (present + 63) / 64) * 64 }
+  }
+
+  claim if stays { @address_at(handle, 0) == (old self).address_at(handle, 0) }
+  claim if succeeds and @home(handle) is some(node) {
+    result.cost * 64 == result.bytes * 2 * @cost(node, node)
+  }
+
+  claim every each: Int {
+    @shifted_since(old self, each)
+      == if succeeds and @home(handle) == each { result.bytes } else { 0 }
+  }
+
   slot = @live_slot(handle)
   if @is_striped(slot) { fail :striped_block }
   block = @record(slot)
@@ -1056,6 +1104,15 @@ pub spec fn Allocator.has_room(self, node: Int, size: Size) -> Bool {
   @arena.has_room(node, lines_for(size))
 }
 
+// So do these two. The block's own lines count as free.
+pub spec fn Allocator.can_grow_in_place(self, handle: Handle, size: Size) -> Bool {
+  @arena.can_grow_in_place(Holder.slot(handle.slot), lines_for(size))
+}
+
+pub spec fn Allocator.can_grow_by_shift(self, handle: Handle, size: Size) -> Bool {
+  @arena.can_grow_by_shift(Holder.slot(handle.slot), lines_for(size))
+}
+
 pub spec fn Allocator.is_nearest_with_room(self, home: Int, preferred: Int, size: Size) -> Bool {
   if @has_room(preferred, size) { return home == preferred }
   @has_room(home, size) and every other in 0..@node_count() {
@@ -1155,7 +1212,7 @@ pub spec fn Allocator.has_charged(self, before: Allocator, made: [Move], node: I
 }
 
 // If the block was live, nothing about it has changed.
-spec fn Allocator.is_untouched(self, before: Allocator, handle: Handle) -> Bool {
+pub spec fn Allocator.is_untouched(self, before: Allocator, handle: Handle) -> Bool {
   @keeps(before, handle)
     and @keeps_bytes(before, handle)
     and @stays_put(before, handle)

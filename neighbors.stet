@@ -65,6 +65,8 @@ pub inline fn Neighbors.prefetch(self, holder: Holder) {
 // Returns what's before a holder's run and what's after it. It looks through the waiting changes
 // and doesn't make them, so that a call can ask before it knows whether it will be refused.
 pub fn Neighbors.around(self, holder: Holder) -> (Holder, Holder) {
+  claim result == (@before_of(holder), @after_of(holder))
+
   entry = @entries[Int(holder.kind)][holder.id]
   (
     last_change(@waiting_before, holder, entry.before()),
@@ -73,8 +75,12 @@ pub fn Neighbors.around(self, holder: Holder) -> (Holder, Holder) {
 }
 
 fn last_change(changes: [Change], holder: Holder, otherwise: Holder) -> Holder {
+  claim result == latest(changes, holder, otherwise)
+
   var neighbor = otherwise
-  for change in changes {
+  for done, change in changes {
+    invariant neighbor == latest(changes[..done], holder, otherwise)
+
     if change.holder == holder { neighbor = change.neighbor }
   }
 

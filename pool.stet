@@ -137,6 +137,12 @@ inline fn Pool.reserve_from(
 
 // Returns the free lines directly before a reserved run, and those directly after it.
 pub fn Pool.free_around(self, map: Neighbors, holder: Holder) -> (u32, u32) {
+  proved require @agrees_with(map) and @held.has(holder)
+
+  claim @held.get(holder) is some(run)
+    and result.0 == @free_run_at(run.start - 1)
+    and result.1 == @free_run_at(end_of(run))
+
   (before, after) = map.around(holder)
   (@free_lines_of(before), @free_lines_of(after))
 }
@@ -150,11 +156,21 @@ pub fn Pool.extend(edit self, edit map: Neighbors, holder: Holder, run: Run, lin
   require lines >= run.lines
   proved require @agrees_with(map) and @held.get(holder) == run
 
+  claim result == Run { ..run, lines } and @capacity == old @capacity
+  claim every each: Holder {
+    @held.get(each) == if each == holder { result } else { (old @held).get(each) }
+  }
+
+  claim @agrees_with(map)
+  claim @leaves_others_alone(old map, map)
+
   if lines == run.lines { return run }
   (_, after) = map.around(holder)
   if after.kind is not :pool { panic("the run has free lines after it") }
 
   found = @free.unfile(after.id)
+  proof others_lie_around(old self, holder, run)
+  proof others_lie_around(old self, after, found.run)
   (longer, added) = (Run { ..run, lines }, lines - run.lines)
   @held = proof_only(@held.with_entry(holder, longer))
   @owners = proof_only(given_to(@owners, holder, longer))
@@ -244,6 +260,19 @@ pub spec fn Pool.is_free(self, start: Int, lines: Int) -> Bool {
   start + lines <= @capacity and every holder: Holder {
     if @held.get(holder) is some(run) { is_outside(run, start, lines) }
   }
+}
+
+// The same, but the holder's own lines count as free.
+pub spec fn Pool.is_free_for(self, holder: Holder, start: Int, lines: Int) -> Bool {
+  start + lines <= @capacity and every other: Holder {
+    if other != holder and @held.get(other) is some(run) { is_outside(run, start, lines) }
+  }
+}
+
+// The length of the free run that has this line, or 0 if none has.
+pub spec fn Pool.free_run_at(self, line: Int) -> Int {
+  owner = owner_at(@owners, line)
+  if owner.kind is :pool and @free.get(owner.id) is some(gap) { gap.run.lines } else { 0 }
 }
 
 pub spec fn is_outside(run: Run, start: Int, lines: Int) -> Bool {

@@ -153,35 +153,96 @@ pub fn Region.copy_block(edit self, from: Block, edit to: Block) {
 pub fn Region.grow_block(edit self, from: Block, edit to: Block) {
   require to.size() >= from.size() and to.node == from.node
 
+  claim to.is_same_place(old to) and @changes_only(old self, to)
+  claim every offset: Int { @byte_of(to, offset) == (old self).byte_of(from, offset) }
+
   to.written = merged_parts(from, to)
   if to.written == 0 { return }
   start = @address_of(to)
   if to.start != from.start { @bytes.copy_items(@address_of(from), start, from.size()) }
-
   edit own = @bytes[start..start + to.size()]
-  bits = part_bits(from)
-  for part in 0..part_count(from) {
-    if is_written_at(to, part << bits) and not is_written_at(from, part << bits) {
-      own[part << bits..min((part + 1) << bits, from.size())].fill(0)
-    }
-  }
-
-  // The new bytes can begin in a written part, but any later part is still unwritten.
-  last = (from.size() - 1) >> part_bits(to)
-  if is_written(to, last) {
-    own[from.size()..min((last + 1) << part_bits(to), own.size)].fill(0)
-  }
+  clear_unwritten_parts(edit own, from, to)
+  clear_new_bytes(edit own, from, to)
 }
 
 // The parts of a grown block that have in them a part that was written before.
 fn merged_parts(from: Block, to: Block) -> u8 {
+  proved require to.size() >= from.size()
+
+  claim every at in 0..from.size() {
+    if is_open(from, at) { has_bit(result, at >> part_bits(to)) }
+  }
+
+  claim every part in 0..most_parts {
+    if has_bit(result, part) { part <= (from.size() - 1) >> part_bits(to) }
+  }
+
+  proof parts_nest(from, to)
   var written: u8 = 0
   for part in 0..part_count(from) {
+    invariant every at in 0..from.size() {
+      if at >> part_bits(from) < part and is_open(from, at) {
+        has_bit(written, at >> part_bits(to))
+      }
+    }
+
+    invariant every each in 0..most_parts {
+      if has_bit(written, each) { each <= (from.size() - 1) >> part_bits(to) }
+    }
+
     offset = part << part_bits(from)
     if is_written_at(from, offset) { written |= u8(1) << (offset >> part_bits(to)) }
   }
 
   written
+}
+
+// Clears the old parts that weren't written, if they've merged with one that was.
+fn clear_unwritten_parts(edit own: [u8], from: Block, to: Block) {
+  proved require own.size == to.size() >= from.size()
+
+  claim every at, byte in own {
+    byte
+      == if at < from.size() and is_open(to, at) and not is_open(from, at) {
+        0
+      } else {
+        (old own)[at]
+      }
+  }
+
+  proof parts_nest(from, to)
+  bits = part_bits(from)
+  for part in 0..part_count(from) {
+    invariant every at, byte in own {
+      byte
+        == if at >> bits < part and at < from.size() and is_open(to, at) and not is_open(from, at) {
+          0
+        } else {
+          (old own)[at]
+        }
+    }
+
+    if is_written_at(to, part << bits) and not is_written_at(from, part << bits) {
+      own[part << bits..min((part + 1) << bits, from.size())].fill(0)
+    }
+  }
+}
+
+// The new bytes can begin in a written part, but any later part is still unwritten.
+fn clear_new_bytes(edit own: [u8], from: Block, to: Block) {
+  proved require own.size == to.size() >= from.size()
+
+  claim every at, byte in own {
+    if at < from.size() {
+      byte == (old own)[at]
+    } else if at >> part_bits(to) <= (from.size() - 1) >> part_bits(to) and is_open(to, at) {
+      byte == 0
+    }
+  }
+
+  bits = part_bits(to)
+  last = (from.size() - 1) >> bits
+  if is_written_at(to, last << bits) { own[from.size()..min((last + 1) << bits, own.size)].fill(0) }
 }
 
 fn part_count(block: Block) -> Int { ((block.size() - 1) >> part_bits(block)) + 1 }
@@ -225,4 +286,15 @@ pub spec fn Region.changes_only(self, before: Region, block: Block) -> Bool {
   @has_same_layout(before) and @bytes.size == before.bytes.size and every address, byte in @bytes {
     byte == before.bytes[address] or 0 <= address - @start_of(block) < block.lines * line_size
   }
+}
+
+// Each of a block's parts lies within one part of a larger block.
+proof fn parts_nest(from: Block, to: Block) {
+  spec narrow = part_bits(from)
+  spec wide = part_bits(to)
+
+  require from.size() <= to.size()
+
+  claim 9 <= narrow <= wide <= 36 and to.size() <= most_parts << wide
+  claim every at in 0..from.size() { ((at >> narrow) << narrow) >> wide == at >> wide }
 }

@@ -119,3 +119,60 @@ proof fn free_lines_are_one_run(pool: Pool, start: Int, lines: Int) {
     prove pool.held.has(pool.owners[end_of(gap.run)])
   }
 }
+
+// A reserved run can be longer where it is, or anywhere, exactly when the free runs say so.
+pub proof fn room_to_grow_is_true(pool: Pool, holder: Holder, run: Run, lines: Int) {
+  spec before = pool.free_run_at(run.start - 1)
+  spec after = pool.free_run_at(end_of(run))
+
+  require pool.held.get(holder) == run, lines > 0
+
+  claim pool.is_free_for(holder, run.start, lines) == (lines <= run.lines + after)
+  claim (any start: u32 { pool.is_free_for(holder, start, lines) })
+    == (lines <= before + run.lines + after or lines <= pool.longest_free)
+
+  joined_lines_are_free(pool, holder, run)
+  longest_free_is_true(pool, lines)
+
+  // A stretch is either among those lines, or clear of the run and so free for anyone.
+  prove every start: u32 {
+    if pool.is_free_for(holder, start, lines) {
+      lines <= before + run.lines + after or pool.is_free(start, lines)
+    }
+  }
+
+  prove every start: u32 {
+    if pool.is_free(start, lines) { pool.is_free_for(holder, start, lines) }
+  }
+
+  if lines <= before + run.lines + after {
+    prove pool.is_free_for(holder, run.start - before, lines)
+  }
+}
+
+// A reserved run and the free ones beside it reach to another reserved run, or to the pool's end.
+proof fn joined_lines_are_free(pool: Pool, holder: Holder, run: Run) {
+  spec start = run.start - pool.free_run_at(run.start - 1)
+  spec end = end_of(run) + pool.free_run_at(end_of(run))
+  spec first = owner_at(pool.owners, start - 1)
+  spec last = owner_at(pool.owners, end)
+
+  require pool.held.get(holder) == run
+
+  claim start >= 0 and pool.is_free_for(holder, start, end - start)
+  claim start == 0
+    or (first != holder and pool.held.get(first) is some(beside) and end_of(beside) == start)
+  claim end == pool.capacity
+    or (last != holder and pool.held.get(last) is some(beside) and beside.start == end)
+
+  others_lie_around(pool, holder, run)
+  before = owner_at(pool.owners, run.start - 1)
+  if before.kind is :pool and pool.free.get(before.id) is some(gap) {
+    others_lie_around(pool, before, gap.run)
+  }
+
+  after = owner_at(pool.owners, end_of(run))
+  if after.kind is :pool and pool.free.get(after.id) is some(gap) {
+    others_lie_around(pool, after, gap.run)
+  }
+}
