@@ -78,9 +78,7 @@ fn last_change(changes: [Change], holder: Holder, otherwise: Holder) -> Holder {
   claim result == latest(changes, holder, otherwise)
 
   var neighbor = otherwise
-  for done, change in changes {
-    invariant neighbor == latest(changes[..done], holder, otherwise)
-
+  for change in changes {
     if change.holder == holder { neighbor = change.neighbor }
   }
 

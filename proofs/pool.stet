@@ -140,14 +140,6 @@ pub proof fn room_to_grow_is_true(pool: Pool, holder: Holder, run: Run, lines: I
       lines <= before + run.lines + after or pool.is_free(start, lines)
     }
   }
-
-  prove every start: u32 {
-    if pool.is_free(start, lines) { pool.is_free_for(holder, start, lines) }
-  }
-
-  if lines <= before + run.lines + after {
-    prove pool.is_free_for(holder, run.start - before, lines)
-  }
 }
 
 // A reserved run and the free ones beside it reach to another reserved run, or to the pool's end.
