@@ -34,13 +34,14 @@ demo/main.stet is a longer example. Build it with `stet build demo/main.stet -o 
 | `allocate_bound(size, node)` | Returns a block that stays on that node, or fails with `:no_room`. |
 | `allocate_preferred(size, node)` | Uses that node, or else the nearest with room. Only these blocks move. |
 | `allocate_striped(size, nodes, stripe_size = 4096)` | Deals one block's bytes to those nodes, a stripe at a time. |
+| `grow(handle, size)` | Adds zeros to the end of a block, which keeps its handle, node and counts. Returns the bytes shifted and their cost. It fails with `:no_room`, `:striped_block` or `:smaller_size`. |
 | `free(handle)` | Ends a block. Its handle then fails with `:stale_handle`. |
 | `store(handle, offset, bytes)`, `load(handle, offset, edit out)`, `contents(handle)` | Write and read a block, which starts as zeros. They don't count as uses. |
 | `report_use(handle, worker, uses = 1)` | Says that a worker on that node used that many lines of the block. |
 | `rebalance()` | Makes the worthwhile moves, and returns each with its saving, its copying cost and the cost of any shifts made for it. |
 | `make_room(size, node)` | Shifts blocks within that node, if it has to, until it has room. Returns the bytes shifted and their cost, or fails with `:no_room`. |
 | `quote_room(size, node)` | Gives the same answer, and changes nothing. |
-| `pin(handle)`, `unpin(handle)`, `is_pinned(handle)` | A pinned block neither shifts nor moves. Pins don't nest. |
+| `pin(handle)`, `unpin(handle)`, `is_pinned(handle)` | A pinned block neither shifts nor moves, so it can only grow where it is. Pins don't nest. |
 | `locate(handle, offset = 0)`, `size_of(handle)`, `stats()` | Say where a byte is, how large a block is, how full each node is, and how many bytes it has shifted. |
 
 Each `allocate_` call and `rebalance` also takes an `allowance`, which is 0 by default, as in `allocate_bound(size, node, allowance: 32 << 20)`. It's the most bytes that a request may shift on each node, or that a rebalance may shift in all. Another call's shifts can change the address of any block, even a bound one, so pin a block before you give its address to a device.
@@ -53,6 +54,7 @@ Calls fail with a `Refusal`, and `Allocator.new` with a `BadMachine`. A machine 
 - **Its copying cost** is what a worker on the new node pays to read each line from the old one and write it locally.
 - **Blocks take turns** in order of their best *gain*, which is saving less copying cost, on a node that has room when the rebalance starts. A gain on a full node still earns a turn, since room may open up, but in the order it only settles ties. NOTES.md has the whole rule.
 - **A shift** changes a block's address within its node. To make room, the blocks between two free runs slide down together. They're those of the stretch with the fewest lines in use that has enough free lines and no pinned block. Each line costs twice what the node's workers pay to use it.
+- **A block grows** where it is, if the lines after it are free. Otherwise it shifts to the start of the shortest free run on its node that holds it, counting its own lines as free. It never shifts another block, or goes to another node.
 - **With an allowance,** a request counts a node as having room if making it there fits. A rebalance gives a third turn to the blocks that are still waiting, and shifts for a move that repays both its copy and its shifts.
 - **A block's counters take 24 bytes.** They're exact for up to four nodes and 32 bits. Beyond that some uses are forgotten or rounded off, and the estimate assumes the worst of those. So among five or more users, the main one may need 60% of the uses to draw a block, and one that they share about evenly tends to stay put.
 
@@ -68,7 +70,8 @@ These hold for every call that returns, and for striped blocks too unless they s
 - `store` and `load` succeed exactly when the handle is live and the range is inside its block.
 
 **Handles**
-- Nothing but its own `free` stops a handle from working, or changes its block's size. After that, every call refuses it for good.
+- Nothing but its own `free` stops a handle from working. After that, every call refuses it for good.
+- Nothing but its own `grow` changes a block's size.
 - A call that's refused changes nothing.
 
 **Placement.** Room here goes by where the live blocks really are. The first two need a handle to be left, of the 2^32.
@@ -84,6 +87,13 @@ These hold for every call that returns, and for striped blocks too unless they s
 - `make_room` succeeds exactly when `quote_room` does, and gives the same answer. It adds those bytes to its node's total and to no other, their cost is right for your table, and they're 0 if the node had room. That it leaves room is checked on every call.
 - Finding the stretch is only tested, so the claims would allow a search that finds none, or a dear one.
 
+**Growing.** Room here also goes by where the live blocks really are.
+- A grown block has the size that was asked for. It keeps its handle, its node, its kind, its pin and its old bytes, and its new bytes read as zeros.
+- Growing a block changes no other block's addresses or contents.
+- A block can grow exactly when no other is in the way where it is, or it isn't pinned and its node has room once its own lines count as free. Otherwise it fails with `:no_room`. A freed handle, a striped block and a smaller size each get their own refusal, and the present size changes nothing.
+- A block that can grow where it is stays there, and shifts 0 bytes. Any other is charged for the lines that it had, at the right cost for your table. Those bytes add to its node's total and to no other.
+- Which run it shifts to is only tested, and so is that it keeps its counts.
+
 **Moves**
 - Only a rebalance changes the node that a byte is on, and only for a preferred block.
 - Every move that a rebalance returns is of a live, preferred block that isn't pinned, and has an estimated saving above its copying cost plus the cost of its shifts. The copying cost is right for the block's size and your table, and the moves to each node are charged for exactly what that node shifted. A block that's in the list ends up where a move of it says, and any other keeps its node.
@@ -95,6 +105,7 @@ These hold for every call that returns, and for striped blocks too unless they s
 Nothing is proved about panics. Indexes and arithmetic that aren't proved safe are checked as they run, and so are these, which end the program if they fail:
 - A pool isn't given back a run that's already free. It's also proved that no call does that.
 - A pool's search finds the run that its `longest_free` promises, and no two long free runs have the same number. The proofs about room rest on these two checks.
+- A block that grows where it is has enough free lines after it, and one that shifts to grow has a run that holds it.
 - Each block that's about to slide is on the right node, isn't pinned, and fits in what's left of the planned shift. Afterward, the node has the room that it was shifted for.
 
 ## What's only tested
@@ -105,7 +116,7 @@ Nothing is proved about panics. Indexes and arithmetic that aren't proved safe a
 - That the counters are exact for four users and follow a main user, that a new block doesn't inherit a freed one's uses, and that no block moves twice in a rebalance.
 - That the bookkeeping stays small. tests/bookkeeping.tests measures it for each block, pinned or not, and under steady work.
 
-tests/model.tests checks the rules against a slow model, and tests/true_counts.tests judges moves by true counts. tests/plain.tests compares every answer with a plain version's, down to addresses, shifts and the order of moves. tests/turns.tests has worked cases of that order, and tests/shifts.tests and tests/pins.tests of shifts and pins. test/shift.sh shifts on nodes of half a million holes. test/hot.sh gives one block hundreds of millions of reports. test/farm.sh compares a digest of the answers on the load below with a recorded one. That came from the untuned allocator, in the commit that added the script, patched by hand to halve its counters and order its turns as NOTES.md now says.
+tests/model.tests checks the rules against a slow model, and tests/true_counts.tests judges moves by true counts. tests/plain.tests compares every answer with a plain version's, down to addresses, shifts and the order of moves. tests/turns.tests has worked cases of that order, and tests/shifts.tests, tests/pins.tests and tests/growth.tests of shifts, pins and growing. test/shift.sh shifts on nodes of half a million holes, and test/grow.sh grows a block a million times. test/hot.sh gives one block hundreds of millions of reports. test/farm.sh compares a digest of the answers on the load below with a recorded one. That came from the untuned allocator, in the commit that added the script, patched by hand to halve its counters and order its turns as NOTES.md now says.
 
 ## Speed
 `stet build bench/farm/main.stet -o tmp/farm` builds a busy farm machine: eight nodes of 256 MiB, with 64 jobs that hold a million blocks. These times are for its 30 periods, on a shared virtual machine with four cores, where runs vary by a tenth or more. They include the caller's own work, which is about a third of the total now.
@@ -126,6 +137,7 @@ The table was measured before turns went by the gain that has room. That order m
 Most of the time is cache misses. Among only 1,000 blocks, freeing one and allocating another takes about 95 ns. bench/main.stet times that, and other single kinds of work.
 
 - A block is cleared when it's first written to, a part at a time, and not when it's allocated.
+- Growing a block where it is copies nothing, and clears only within the parts that have been written to. Growing one to 64 MiB a line at a time, with a load and a store for each, takes about 0.12 s (bench/grow/main.stet).
 - Reports are queued, and counted in batches on all cores. So a rebalance uses threads, and now and then a `report_use` or a `free` counts a batch, which takes milliseconds with a million blocks. The answers don't depend on the number of cores.
 - A block that isn't striped has about 57 bytes of bookkeeping, with its counters and its share of the queues. Reports of 255 uses or more can add 8 bytes to that share, and the sums of very busy blocks a few more.
 - A rebalance only looks at blocks that have uses on record. A quick test rules out most of those, and its time for each of the rest grows with the number of nodes.
