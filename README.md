@@ -59,7 +59,7 @@ Calls fail with a `Refusal`, and `Allocator.new` with a `BadMachine`. A machine 
 - **A block's counters take 24 bytes.** They're exact for up to four nodes and 32 bits. Beyond that some uses are forgotten or rounded off, and the estimate assumes the worst of those. So among five or more users, the main one may need 60% of the uses to draw a block, and one that they share about evenly tends to stay put.
 
 ## What's proved
-These hold for every call that returns, and for striped blocks too unless they say otherwise.
+These hold for every call that returns, and for striped blocks too unless they say otherwise. Room goes by where the live blocks really are, and not by the allocator's own lists of free lines. Nothing is proved about how long a call takes.
 
 **Machines**
 - `Allocator.new` accepts exactly the machines that are within the limits above, with whole lines and a cost for each pair of nodes. It starts with no blocks.
@@ -74,9 +74,9 @@ These hold for every call that returns, and for striped blocks too unless they s
 - Nothing but its own `grow` changes a block's size.
 - A call that's refused changes nothing.
 
-**Placement.** Room here goes by where the live blocks really are. The first two need a handle to be left, of the 2^32.
-- A bound request succeeds exactly when its node has room, or a quote that fits an allowance of a line or more. The block is on that node, and no later call changes its node.
-- A preferred request gets its own node if that has room, and otherwise no node with room is nearer than the one it gets. If its node exists, it's refused only when no node has room. A node with such a quote counts as having room.
+**Placement.** The first two assume that the 2^32 handles haven't run out. In them, a node also counts as having room if the request's allowance is at least 64 bytes, and covers what `quote_room` gives for that node.
+- A bound request succeeds exactly when its node has room. The block is on that node, and no later call changes its node.
+- A preferred request gets its own node if that has room, and otherwise no node with room is nearer than the one it gets. If its node exists, it's refused only when no node has room.
 - No memory is lost. No call makes a block without returning its handle. A node has room wherever no live block is, so once all are freed it has room for its whole size. The `longest_free` in `stats` is true.
 
 **Shifts and pins**
@@ -85,21 +85,25 @@ These hold for every call that returns, and for striped blocks too unless they s
 - A request adds no more than its allowance to any node's total of bytes shifted. A bound or preferred one adds only to the node that it gets, and a striped one only to nodes that it lists. A rebalance adds no more than its allowance to all the totals together. That a shift stops at the size that was planned is checked on every call.
 - A byte's address changes only if its block is in a rebalance's list of moves, or its node's total grows. That the total grows by exactly the lines whose addresses changed is only tested.
 - `make_room` succeeds exactly when `quote_room` does, and gives the same answer. It adds those bytes to its node's total and to no other, their cost is right for your table, and they're 0 if the node had room. That it leaves room is checked on every call.
-- Finding the stretch is only tested, so the claims would allow a search that finds none, or a dear one.
+- Finding the blocks to shift is only tested, here and wherever an allowance is used. So it isn't proved that room is made whenever it could be, or in the cheapest way.
 
-**Growing.** Room here also goes by where the live blocks really are.
+**Growing**
 - A grown block has the size that was asked for. It keeps its handle, its node, its kind, its pin and its old bytes, and its new bytes read as zeros.
 - Growing a block changes no other block's addresses or contents.
-- A block can grow exactly when no other is in the way where it is, or it isn't pinned and its node has room once its own lines count as free. Otherwise it fails with `:no_room`. A freed handle, a striped block and a smaller size each get their own refusal, and the present size changes nothing.
+- A freed handle, a striped block and a smaller size each get their own refusal. Any other block's present size is accepted, and changes nothing.
+- A larger size is accepted exactly when it fits where the block is, or the block isn't pinned and its node has room once its own lines count as free. Otherwise the call fails with `:no_room`.
 - A block that can grow where it is stays there, and shifts 0 bytes. Any other is charged for the lines that it had, at the right cost for your table. Those bytes add to its node's total and to no other.
 - Which run it shifts to is only tested, and so is that it keeps its counts.
 
 **Moves**
 - Only a rebalance changes the node that a byte is on, and only for a preferred block.
-- Every move that a rebalance returns is of a live, preferred block that isn't pinned, and has an estimated saving above its copying cost plus the cost of its shifts. The copying cost is right for the block's size and your table, and the moves to each node are charged for exactly what that node shifted. A block that's in the list ends up where a move of it says, and any other keeps its node.
-- An estimate that's above zero is never above the saving by *true counts*, which have a counter of any size for each node and are halved, rounding down, only by a rebalance. Unless the counters have lost track (NOTES.md), it falls short only by what the uses that they say they've forgotten could be worth at the highest cost allowed, so it's exact if they've forgotten none. This is proved of one block's counters, through any reports and halvings, and of a move that's made from them. How little they forget is only tested, and so is that the queues and their sums bring each report and halving to the right block's counters.
-- When a block's move is planned, neither the quick test nor the search overlooks one with a better estimate, less the cost of its shifts. That a third turn offers it every node that could make room is only tested.
-- If any block that a rebalance gives a turn has a worthwhile move with room at the start, the rebalance makes a move, and its first gains as much as any of those. That the ledger of counters passes on every block with uses on record, with the right counts, is only tested, so the claims would allow one that passes on none. The ties, the second and third turns and the order of later moves are only tested too.
+- Every move that a rebalance returns is of a live, preferred block that isn't pinned. Its estimated saving is above its copying cost plus the cost of its shifts.
+- The copying cost is right for the block's size and your table. The moves to a node are charged for exactly what that node shifted.
+- A block that's in the list of moves ends up on a node that the list gives for it. Any other keeps its node.
+- A move's estimated saving is never above its saving by *true counts*, which forget nothing, and are only halved, rounding down, at each rebalance. If the block's counters say that they've forgotten and rounded off nothing, the two are equal, up to the largest Int. Otherwise the proof allows an estimate that's far too low, so how close it stays is only tested, and so is how little they forget.
+- Of the nodes that are found to have room, a block's move is planned to the one with the best gain, less the cost of any shifts. It's planned to stay only if none is above zero.
+- If any block that gets a turn has a worthwhile move with room at the start, the rebalance makes a move, and its first gains as much as any of those. That it goes on to make any others is only tested. So are their order, the ties, and the second and third turns.
+- The last three rules take a block's counters as given. It's only tested that each report and halving reaches the right block's counters, that a rebalance judges each block by its own, and that every block with a worthwhile move gets a turn.
 
 ## What's checked at run time
 Nothing is proved about panics. Indexes and arithmetic that aren't proved safe are checked as they run, and so are these, which end the program if they fail:
