@@ -1,9 +1,7 @@
 # Notes
 
 ## Open questions
-- Should a pinned block that can't grow where it is get a refusal of its own? The ticket on growing
-  doesn't mention pins, and rule 10 forbids the shift. For now it's refused for lack of room, even if
-  it could grow once it's unpinned.
+None.
 
 ## Rules that must always hold
 1. A bound block never leaves its node.
@@ -30,6 +28,11 @@
     no allowance.
 12. A grown block keeps its handle, its node and its old bytes, and its new bytes read as zeros.
 13. Growing a block never changes another block's addresses or contents.
+14. A block that can't grow is refused for being pinned exactly when the same call would succeed were
+    it unpinned. That refusal changes nothing.
+15. Reports on bound or striped blocks never change any answer.
+16. The time to make room on a node depends on that node as it is now, and not on its past or on
+    other nodes' blocks.
 
 ## Other rules that a user would notice
 - A block takes whole 64-byte lines, and so does each node's part of a striped block. An empty block
@@ -77,20 +80,23 @@
 - Only `grow` changes a block's size. The block keeps its kind, its pin and its counts, and from then
   on everything goes by the new size, including the cost of moving it.
 - A block grows where it is if its lines and the free ones directly after it hold the new size.
-  Otherwise, unless it's pinned, it shifts to the start of a shortest free run on its node that does.
-  Its own lines count as free for that, joined with any free ones on either side. Failing both, it's
-  refused for lack of room, even if it's preferred and another node has room.
+  Otherwise it shifts to the start of a shortest free run on its node that does, or is refused if
+  it's pinned. Its own lines count as free for that, joined with any free ones on either side. With
+  no such run it's refused for lack of room, even if it's pinned, or is preferred and another node
+  has room.
 - The bytes that `grow` shifts are the lines that the block had before, or 0 if it grew where it is.
   They cost what any shift does, and add to the node's total.
 - `grow` refuses a freed handle, then a striped block whatever the size, and then a size that's below
-  the present one. Asking for the present size succeeds, and changes nothing.
+  the present one, before it looks at room or a pin. Asking for the present size succeeds, and
+  changes nothing.
 - A handle is only for its own allocator. Another may take it for one of its own blocks.
 - A saving assumes that the counted uses happen once more. Counts halve at each rebalance, so steady
   use is worth just under two periods, and a block that needs longer to repay its copy stays put.
 - A missed move is better than a bad one (rule 7), and the counters keep their size. So a block that
   five or more nodes share about evenly may stay far from all of them. With 16 nodes in a row, a
   million uses by each of the last five don't move a block off node 0.
-- Uses of a bound or striped block are accepted, and ignored.
+- Uses of a bound or striped block are accepted, and ignored. A freed handle or an unknown worker is
+  still refused.
 - A block keeps its counts when it moves.
 - A halving rounds each node's count down, but rounds forgotten uses up, and only drops the last of
   them when no counter is odd. Forgotten uses can only lower a saving, and never add to it.
