@@ -11,6 +11,9 @@ import ./pool { Pool, longest_free_is_true, reserved_runs_are_apart, room_to_gro
 import ./region { Region }
 import ./survey { Stretch, Survey, no_shift }
 
+// Why a block can't grow. It's `pinned` only if a shift would have let it.
+pub type Obstacle = no_room | pinned
+
 pub type Arena {
   pub readonly pools: List<Pool>,
   region: Region,
@@ -137,29 +140,31 @@ pub fn Arena.move(edit self, slot: u32, node: u8) {
 }
 
 // Makes a block larger, where it is or else by shifting it, and returns the lines that it shifted.
-// Returns none, and changes nothing, if there's no room.
-pub fn Arena.grow(edit self, holder: Holder, size: Size) -> u32? {
+pub fn Arena.grow(edit self, holder: Holder, size: Size) -> u32 fails Obstacle {
   proved require @block_of(holder) is not none
 
   spec stays = (old self).can_grow_in_place(holder, lines_for(size))
 
-  claim (result is not none) == (stays or (old self).can_grow_by_shift(holder, lines_for(size)))
-  claim if result is none { identical(self, old self) }
-  claim if result is some(shifted_lines) {
+  claim if stays {
+    succeeds
+  } else if not (old self).can_grow_on_node(holder, lines_for(size)) {
+    fails :no_room
+  } else if (old self).block_of(holder) is some(was) and was.kind.is_pinned() {
+    fails :pinned
+  } else {
+    succeeds
+  }
+
+  claim if fails { identical(self, old self) }
+  claim if succeeds {
     @block_of(holder) is some(block)
       and (old self).block_of(holder) is some(was)
       and block.kind == was.kind
       and block.node == was.node
       and block.size() == size
-      and (if stays {
-        block.start == was.start and shifted_lines == 0
-      } else {
-        shifted_lines == was.lines
-      })
-      and @shifted == (old @shifted).with_item_at(
-        was.node,
-        (old @shifted)[was.node] + shifted_lines * line_size,
-      )
+      and (if stays { block.start == was.start and result == 0 } else { result == was.lines })
+      and @shifted
+        == (old @shifted).with_item_at(was.node, (old @shifted)[was.node] + result * line_size)
   }
 
   claim every offset: Int {
@@ -175,7 +180,8 @@ pub fn Arena.grow(edit self, holder: Holder, size: Size) -> u32? {
   (before, after) = pool.free_around(@neighbors, holder)
   is_in_place = lines <= source.lines + after
   has_run = lines <= before + source.lines + after or pool.has_room(lines)
-  if not is_in_place and (source.kind.is_pinned() or not has_run) { return none }
+  if not has_run { fail :no_room }
+  if not is_in_place and source.kind.is_pinned() { fail :pinned }
 
   run = if is_in_place {
     pool.extend(edit @neighbors, holder, source.run(), u32(lines))
@@ -425,10 +431,9 @@ pub spec fn Arena.can_grow_in_place(self, holder: Holder, lines: Int) -> Bool {
   @block_of(holder) is some(block) and @is_free_for(holder, block.node, block.start, lines)
 }
 
-// The same goes for a stretch somewhere on its node, and the block isn't pinned.
-pub spec fn Arena.can_grow_by_shift(self, holder: Holder, lines: Int) -> Bool {
+// The same goes for a stretch somewhere on its node.
+pub spec fn Arena.can_grow_on_node(self, holder: Holder, lines: Int) -> Bool {
   @block_of(holder) is some(block)
-    and not block.kind.is_pinned()
     and any start: u32 { @is_free_for(holder, block.node, start, lines) }
 }
 

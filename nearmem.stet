@@ -39,6 +39,7 @@ pub type Refusal =
   | no_handles_left
   | striped_block
   | smaller_size
+  | pinned_block
 
 Refusal is Shown {
   fn text(self) -> Text {
@@ -53,6 +54,7 @@ Refusal is Shown {
       :no_handles_left => "all 2^32 handles are in use"
       :striped_block => "a striped block can't grow"
       :smaller_size => "the block is already larger than that"
+      :pinned_block => "the block is pinned, and would have to shift to grow"
     }
   }
 }
@@ -321,7 +323,8 @@ pub fn Allocator.free(edit self, handle: Handle) fails Refusal {
 }
 
 // Adds zeros to the end of a block until it has `size` bytes. If the lines after it aren't
-// free, it shifts to the shortest run on its node that holds it, unless it's pinned.
+// free, it shifts to the shortest run on its node that holds it. A pinned block that would have
+// shifted fails with `:pinned_block`, so that refusal means that unpinning it would help.
 pub fn Allocator.grow(edit self, handle: Handle, size: Size) -> Shift fails Refusal {
   spec stays = (old self).can_grow_in_place(handle, size)
 
@@ -334,6 +337,8 @@ pub fn Allocator.grow(edit self, handle: Handle, size: Size) -> Shift fails Refu
       succeeds and identical(self, old self)
     } else if stays or (old self).can_grow_by_shift(handle, size) {
       succeeds
+    } else if (old self).can_grow_on_node(handle, size) {
+      (old self).has_pin(handle) and fails :pinned_block
     } else {
       fails :no_room
     }
@@ -374,7 +379,14 @@ pub fn Allocator.grow(edit self, handle: Handle, size: Size) -> Shift fails Refu
   block = @record(slot)
   if size < block.size() { fail :smaller_size }
   if size == block.size() { return Shift { bytes: 0, cost: 0 } }
-  @price_of(@arena.grow(Holder.slot(slot), size) else fail :no_room, block.node)
+  lines = @arena.grow(Holder.slot(slot), size) catch obstacle {
+    fail match obstacle {
+      :no_room => Refusal.no_room
+      :pinned => Refusal.pinned_block
+    }
+  }
+
+  @price_of(lines, block.node)
 }
 
 // Shifts blocks within `node`, if it has to, so that it has room for a block of that size. They're
@@ -1104,13 +1116,17 @@ pub spec fn Allocator.has_room(self, node: Int, size: Size) -> Bool {
   @arena.has_room(node, lines_for(size))
 }
 
-// So do these two. The block's own lines count as free.
+// So do these three. The block's own lines count as free.
 pub spec fn Allocator.can_grow_in_place(self, handle: Handle, size: Size) -> Bool {
   @arena.can_grow_in_place(Holder.slot(handle.slot), lines_for(size))
 }
 
+pub spec fn Allocator.can_grow_on_node(self, handle: Handle, size: Size) -> Bool {
+  @arena.can_grow_on_node(Holder.slot(handle.slot), lines_for(size))
+}
+
 pub spec fn Allocator.can_grow_by_shift(self, handle: Handle, size: Size) -> Bool {
-  @arena.can_grow_by_shift(Holder.slot(handle.slot), lines_for(size))
+  @can_grow_on_node(handle, size) and not @has_pin(handle)
 }
 
 pub spec fn Allocator.is_nearest_with_room(self, home: Int, preferred: Int, size: Size) -> Bool {

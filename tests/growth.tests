@@ -148,14 +148,37 @@ test "a pinned block grows where it is, and stays pinned" {
   expect node.drawing() == [".AA."]
 }
 
-test "a pinned block never shifts to grow" {
-  before = each(".AB", "AB..")
+test "a pinned block grows up to the next block" {
+  var node = drawn(["A.B"])
+  node.memory.pin(node.block('A'))
+  expect node.grow('A', 128) == in_place and node.memory.is_pinned(node.block('A'))
+  expect node.drawing() == ["AAB"]
+}
+
+test "a pinned block never shifts to grow, and its refusal says whether unpinning would help" {
+  (before, after) = each((".AB", "AAB"), ("AB..", ".BAA"))
   var node = drawn([before])
   node.memory.pin(node.block('A'))
-  expect node.grow('A', 128) fails :no_room
+  expect node.grow('A', 128) fails :pinned_block
+  expect node.grow('A', 129) fails :no_room
   expect node.drawing() == [before] and node.shifted() == [0]
+  expect node.memory.is_pinned(node.block('A')) and node.contents('A').size == 64
   node.memory.unpin(node.block('A'))
   expect node.grow('A', 128) == Shift { bytes: 64, cost: 20 }
+  expect node.drawing() == [after]
+}
+
+test "the other refusals come before the one for a pin" {
+  var nodes = drawn([".AB", "...", "..."])
+  nodes.blocks['S'] = nodes.memory.allocate_striped(128, [1, 2], stripe_size: 64)
+  for letter in "AS".bytes { nodes.memory.pin(nodes.block(letter)) }
+  expect nodes.grow('S', 256) fails :striped_block
+  expect nodes.grow('A', 63) fails :smaller_size
+  expect nodes.grow('A', 64) == in_place
+
+  freed = nodes.block('A')
+  nodes.free('A')
+  expect nodes.memory.grow(freed, 128) fails :stale_handle
 }
 
 test "an empty block grows a line at a time until it fills a node of 64 MiB" {

@@ -313,6 +313,12 @@ fn PlainAllocator.grow(edit self, slot: Int, size: Int) -> Shift? {
   Shift { bytes: shifted * 64, cost: shifted * 2 * @costs[home.node][home.node] }
 }
 
+fn PlainAllocator.would_grow_unpinned(self, slot: Int, size: Int) -> Bool {
+  var trial = copy self
+  if edit trial.blocks[slot] is some(block) { block.is_pinned = false }
+  trial.grow(slot, size) is not none
+}
+
 fn PlainAllocator.add(edit self, take block: Block) {
   if @vacant_slots.pop() is some(slot) { @blocks[slot] = block } else { @blocks.push(block) }
 }
@@ -479,6 +485,8 @@ fn Pair.grow(edit self, slot: Int) {
     expect @real.grow(block.handle, size) fails :smaller_size
   } else if @plain.grow(slot, size) is some(shift) {
     expect @real.grow(block.handle, size) == shift
+  } else if @plain.would_grow_unpinned(slot, size) {
+    expect @real.grow(block.handle, size) fails :pinned_block
   } else {
     expect @real.grow(block.handle, size) fails :no_room
   }
