@@ -23,6 +23,10 @@ const queue_limit = 1 << 14
 const reset_mark: u8 = 0
 const large_mark: u8 = 255
 
+// A reset has no node, so that field says whether the reports after it are counted or ignored.
+const to_count: u8 = 0
+const to_ignore: u8 = 1
+
 // A page records its sums early if it has this many, so that they take a bounded amount of memory.
 const sums_limit = 1 << 12
 
@@ -69,7 +73,19 @@ pub inline fn Ledger.record(edit self, slot: u32, node: u8, uses: Size) {
 }
 
 // Forgets the uses so far, so that the slot's next block doesn't inherit them.
-pub fn Ledger.reset(edit self, slot: u32) { @enqueue(slot, 0, reset_mark) }
+pub fn Ledger.reset(edit self, slot: u32) { @enqueue(slot, to_count, reset_mark) }
+
+// Drops a slot's reports until its next reset, so that they take no room from other slots' sums.
+// Looking up a block's kind for each report would miss the cache, and take twice as long.
+pub fn Ledger.ignore(edit self, slot: u32) {
+  // A new block usually takes the slot that was just freed, and one entry then does for both.
+  edit queue = @pages[slot / page_size].queue
+  if queue.last() == Entry { index: u16(slot % page_size), node: to_count, uses: reset_mark } {
+    queue[queue.size - 1].node = to_ignore
+  } else {
+    @enqueue(slot, to_ignore, reset_mark)
+  }
+}
 
 inline fn Ledger.enqueue(edit self, slot: u32, node: u8, uses: u8) {
   edit queue = @pages[slot / page_size].queue
@@ -84,11 +100,11 @@ fn Page.settle(edit self) {
   for at, entry in @queue {
     if @queue.get(at + 32) is some(later) { @usages.prefetch(later.index) }
     if entry.uses == reset_mark {
-      if @usages[entry.index].unit() > 1 {
+      if @usages[entry.index].unit() > 1 and not @usages[entry.index].is_ignored() {
         @sums.remove_range((entry.index, 0), (entry.index + 1, 0))
       }
 
-      @usages[entry.index] = Usage.new()
+      @usages[entry.index] = if entry.node == to_ignore { Usage.ignored() } else { Usage.new() }
       @active[entry.index / 64] &= ~(u64(1) << (entry.index % 64))
       continue
     }
@@ -99,6 +115,7 @@ fn Page.settle(edit self) {
       large_done += 1
     }
 
+    if @usages[entry.index].is_ignored() { continue }
     if @usages[entry.index].unit() > 1 {
       add_to_sum(edit @sums, edit @usages, entry.index, entry.node, uses)
     } else {

@@ -59,3 +59,17 @@ test "a page with more sums than it may keep still counts every use, once" {
   expect ledger.end_period<[u32; 4]>((_, usage) => usage.counts)
     == List.filled_by(sums_limit, slot => [u32(1 << 31), u32(2 * slot), u32(slot), u32(slot)])
 }
+
+test "a slot's reports are dropped from when it's ignored until it's reset, and no other's are" {
+  var ledger = Ledger.new()
+  for _ in 0..2 { ledger.add_slot() }
+  for slot in each([0, 1], [1, 0]) { ledger.reset(u32(slot)) }
+  ledger.ignore(0)
+  for slot in 0..2 { ledger.record(u32(slot), 0, 1000 + slot) }
+  expect ledger.end_period<(u32, u32)>((slot, usage) => (slot, usage.counts[0])) == [(1, 1001)]
+
+  ledger.record(0, 0, 7)
+  ledger.reset(0)
+  ledger.record(0, 0, 5)
+  expect ledger.end_period<u32>((_, usage) => usage.counts[0]) == [5, 500]
+}

@@ -970,6 +970,7 @@ inline fn Allocator.add_block(edit self, kind: Kind, node: u8, size: Size) -> Ha
   claim every handle: Handle { @is_untouched(old self, handle) }
 
   handle = new_handle(edit @slots, edit @arena, edit @ledger)
+  if kind is :bound { @ledger.ignore(handle.slot) }
   @arena.reserve(Holder.slot(handle.slot), kind, node, size)
   handle
 }
@@ -994,6 +995,7 @@ fn Allocator.add_striped(
   claim every handle: Handle { @is_untouched(old self, handle) }
 
   handle = new_handle(edit @slots, edit @arena, edit @ledger)
+  @ledger.ignore(handle.slot)
   whole = Striped.reserve(edit @arena, size, stripe_size, sizes, homes)
   @lane_slots = proof_only(with_lanes(@lane_slots, whole.lanes, handle.slot))
   @striped_blocks[handle.slot] = whole

@@ -37,6 +37,12 @@ pub fn Usage.new() -> Usage {
   Usage {}
 }
 
+// Stands in for the counters of a block that can never move. Real ones never have this value, since
+// those that have lost track keep no rounds.
+pub fn Usage.ignored() -> Usage { Usage { scale_and_rounds: u32.max_value() } }
+
+pub fn Usage.is_ignored(self) -> Bool { @scale_and_rounds == u32.max_value() }
+
 pub fn Usage.forgotten_rounds(self) -> u32 { @scale_and_rounds % rounds_limit }
 
 fn Usage.scale(self) -> u32 { @scale_and_rounds / rounds_limit }
