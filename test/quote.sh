@@ -1,0 +1,10 @@
+#!/bin/sh
+# Makes room on nodes whose past or whose neighbors could slow them. The benchmark fails if they do.
+set -e
+folder=$(mktemp -d)
+trap 'rm -r "$folder"' EXIT
+stet build bench/quote/main.stet -o "$folder/quote"
+"$folder/quote" > "$folder/report"
+diff - "$folder/report" <<END
+after many holes: 1048576 bytes for 327680
+END
