@@ -1,7 +1,8 @@
 // Checks that the time to make room on a node depends only on that node as it is now (rule 16).
 // It fails if any work is too slow. Times go to standard error.
 
-import nearmem { Allocator, Node }
+import nearmem { Allocator, Handle, Node }
+import random { Rng }
 
 const mib = 1 << 20
 
@@ -40,4 +41,68 @@ fn after_many_holes() {
   time_quotes("after many holes", memory, 1000)
 }
 
-fn main() { after_many_holes() }
+type Call = quote | make_room | bound | preferred | striped
+
+// Draws `.B.` at the start of node 0, which has to be empty, and makes room for two lines.
+fn shift_once(edit memory: Allocator, call: Call) {
+  var blocks = List.filled_by(3, _ => memory.allocate_bound(64, 0))
+  blocks.push(memory.allocate_bound(memory.stats()[0].longest_free, 0))
+  for at in [2, 0] { memory.free(blocks.remove(at)) }
+  match call {
+    :quote => _ = memory.quote_room(128, 0)
+    :make_room => _ = memory.make_room(128, 0)
+    :bound => blocks.push(memory.allocate_bound(128, 0, allowance: 64))
+    :preferred => blocks.push(memory.allocate_preferred(128, 0, allowance: 64))
+    :striped => blocks.push(memory.allocate_striped(128, [0], allowance: 64))
+  }
+
+  for block in blocks { memory.free(block) }
+}
+
+fn time_shifts(name: Str, edit memory: Allocator, call: Call, limit: Duration) -> Duration {
+  start = Clock.monotonic()
+  for _ in 0..2000 {
+    shift_once(edit memory, call)
+    if Clock.monotonic() - start > limit { fail TooSlow { name: "{call} {name}", limit } }
+  }
+
+  Clock.monotonic() - start
+}
+
+// Each kind of call has to take about as long as it does on a new machine.
+fn compare_with_new(name: Str, edit memory: Allocator) {
+  var fresh = flat(2, mib)
+  for call in Call.all {
+    usual = time_shifts("on a new machine", edit fresh, call, 10s)
+    taken = time_shifts(name, edit memory, call, usual * 5 + 100ms)
+    Log.line("{call} {name}: {taken}, against {usual}")
+  }
+
+  Console.print("{name}: {memory.stats()[0].shifted / 64} lines shifted")
+}
+
+// Returns a million blocks of every kind, in no order. Some are pinned.
+fn start_job(edit memory: Allocator, edit rng: Rng, node: Int) -> List<Handle> {
+  var job = List.filled_by(1_000_000, _ => {
+    size = rng.below(200)
+    block = match rng.below(3) {
+      0 => memory.allocate_bound(size, node)
+      1 => memory.allocate_preferred(size, node)
+      else => memory.allocate_striped(size, [node])
+    }
+
+    if rng.below(4) == 0 { memory.pin(block) }
+    block
+  })
+
+  rng.shuffle(edit job)
+  job
+}
+
+fn main() {
+  after_many_holes()
+
+  var memory = flat(2, 256 * mib), rng = random.new(1)
+  for block in start_job(edit memory, edit rng, 0) { memory.free(block) }
+  compare_with_new("after a job", edit memory)
+}
