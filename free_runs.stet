@@ -175,11 +175,28 @@ pub fn FreeRuns.longest(self) -> u32 {
 // The run has to be filed.
 pub fn FreeRuns.gap(self, id: RunId) -> Gap { @records[id].gap }
 
-// Returns all the runs, in no particular order.
+// Returns all the runs, in no particular order. Its time goes with how many there are now.
 pub fn FreeRuns.all(self) -> List<Gap> {
+  // Reading every record is quicker than following the lists, unless most of them are spare.
+  if @spare_records.size > @records.size / 4 * 3 { return @all_listed() }
   var gaps = @records.map(record => record.gap)
   for id in @spare_records { gaps[id].run.lines = 0 }
   gaps.retain(gap => gap.run.lines > 0)
+  gaps
+}
+
+fn FreeRuns.all_listed(self) -> List<Gap> {
+  var gaps = @long_runs.iter().map((_, id) => @gap(id)), from: u32 = 0
+  while @short_lengths.first_from(from) is some(length) {
+    var id = @short_lists[length]
+    while id != no_run {
+      gaps.push(@gap(id))
+      id = @records[id].next
+    }
+
+    from = length + 1
+  }
+
   gaps
 }
 

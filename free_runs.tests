@@ -1,3 +1,5 @@
+import random
+
 fn gap_of(lines: u32, number: u32) -> Gap { Gap { run: Run { start: 0, lines, number } } }
 
 test "a steady turnover needs no more records" {
@@ -16,4 +18,18 @@ test "a list keeps its other runs, whichever one is taken out" {
   }
 
   expect runs.longest() == 0 and runs.best_fit(1) is none
+}
+
+test "it gives all the runs that are filed, however many records are spare" (seed: u32) {
+  var rng = random.new(seed), runs = FreeRuns.new()
+  var gaps = List.filled_by(40, number => {
+    gap_of(u32([1, 64, short_limit - 2][rng.below(3)] + rng.below(4)), u32(number))
+  })
+
+  var ids = gaps.map(gap => runs.file(gap))
+  while not ids.is_empty() {
+    at = rng.below(ids.size)
+    expect runs.unfile(ids.remove(at)) == gaps.remove(at)
+    expect runs.all().sorted_by(gap => gap.run.number) == gaps
+  }
 }
