@@ -7,5 +7,7 @@ stet build bench/quote/main.stet -o "$folder/quote"
 "$folder/quote" > "$folder/report"
 diff - "$folder/report" <<END
 after many holes: 1048576 bytes for 327680
+with no pin: 64 bytes for 20
+with one pin: 1048576 bytes for 327680
 after a job: 8000 lines shifted
 END

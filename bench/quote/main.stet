@@ -41,6 +41,17 @@ fn after_many_holes() {
   time_quotes("after many holes", memory, 1000)
 }
 
+// Node 0 has three blocks, and the other nodes have eight million.
+fn beside_busy_nodes() {
+  var memory = flat(8, 128 * mib)
+  for number in 0..8_000_000 { _ = memory.allocate_bound(64, 1 + number % 7) }
+  blocks = [mib, 64, mib, mib, mib, 124 * mib - 64].map(size => memory.allocate_bound(size, 0))
+  for at in [0, 2, 4] { memory.free(blocks[at]) }
+  time_quotes("with no pin", memory, 2000)
+  memory.pin(blocks[1])
+  time_quotes("with one pin", memory, 2000)
+}
+
 type Call = quote | make_room | bound | preferred | striped
 
 // Draws `.B.` at the start of node 0, which has to be empty, and makes room for two lines.
@@ -101,6 +112,7 @@ fn start_job(edit memory: Allocator, edit rng: Rng, node: Int) -> List<Handle> {
 
 fn main() {
   after_many_holes()
+  beside_busy_nodes()
 
   var memory = flat(2, 256 * mib), rng = random.new(1)
   for block in start_job(edit memory, edit rng, 0) { memory.free(block) }
