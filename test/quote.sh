@@ -10,4 +10,5 @@ after many holes: 1048576 bytes for 327680
 with no pin: 64 bytes for 20
 with one pin: 1048576 bytes for 327680
 after a job: 8000 lines shifted
+beside a job: 8000 lines shifted
 END

@@ -54,10 +54,14 @@ fn beside_busy_nodes() {
 
 type Call = quote | make_room | bound | preferred | striped
 
-// Draws `.B.` at the start of node 0, which has to be empty, and makes room for two lines.
+// Draws `.B.` at the start of node 0, which has to be empty, and makes room for two lines. The rest
+// of the node goes to pinned blocks of each kind.
 fn shift_once(edit memory: Allocator, call: Call) {
   var blocks = List.filled_by(3, _ => memory.allocate_bound(64, 0))
+  blocks.push(memory.allocate_preferred(64, 0))
+  blocks.push(memory.allocate_striped(64, [0]))
   blocks.push(memory.allocate_bound(memory.stats()[0].longest_free, 0))
+  for block in blocks[3..] { memory.pin(block) }
   for at in [2, 0] { memory.free(blocks.remove(at)) }
   match call {
     :quote => _ = memory.quote_room(128, 0)
@@ -117,4 +121,8 @@ fn main() {
   var memory = flat(2, 256 * mib), rng = random.new(1)
   for block in start_job(edit memory, edit rng, 0) { memory.free(block) }
   compare_with_new("after a job", edit memory)
+
+  memory = flat(2, 256 * mib)
+  _ = start_job(edit memory, edit rng, 1)
+  compare_with_new("beside a job", edit memory)
 }
