@@ -9,7 +9,7 @@ import ./machine { line_size, lines_for }
 import ./neighbors { Holder, Neighbors, wall }
 import ./pool { Pool, longest_free_is_true, reserved_runs_are_apart, room_to_grow_is_true }
 import ./region { Region }
-import ./survey { Stretch, Survey, no_shift }
+import ./survey { Pins, Stretch, Survey, no_shift }
 
 // Why a block can't grow. It's `pinned` only if a shift would have let it.
 pub type Obstacle = no_room | pinned
@@ -20,7 +20,7 @@ pub type Arena {
   neighbors: Neighbors = Neighbors.new(),
   records: [List<Block>; 2] = [[], [Block.absent()]],  // For slots and lanes. Lane 0 is the wall.
   spare_lanes: List<u32> = [],
-  pin_counts: List<Size>,           // For each node.
+  pins: List<Pins>,                 // For each node.
   pub readonly shifted: List<Int>,  // The bytes that each node has shifted.
 }
   claim @region.capacities.size == @pools.size
@@ -53,7 +53,7 @@ pub fn Arena.new(capacities: [u32]) -> Arena {
   Arena {
     pools: capacities.map(lines => Pool.new(lines)),
     region: Region.new(capacities),
-    pin_counts: List.filled(capacities.size, 0),
+    pins: capacities.map(_ => Pins.new()),
     shifted: List.filled(capacities.size, 0),
   }
 }
@@ -111,7 +111,7 @@ pub inline fn Arena.release(edit self, holder: Holder) {
 
   block = replace(edit @records[Int(holder.kind)][holder.id], Block.absent())
   _ = @pools[block.node].release(edit @neighbors, holder, block.run())
-  if block.kind.is_pinned() { @pin_counts[block.node] -= 1 }
+  if block.kind.is_pinned() { _ = @pins[block.node].remove(block.start) }
   if holder.kind is :lane { @spare_lanes.push(holder.id) }
 }
 
@@ -211,7 +211,9 @@ pub fn Arena.set_pinned(edit self, holder: Holder, is_pinned: Bool) {
   claim @keeps_all_but(old self, holder)
 
   edit block = @records[Int(holder.kind)][holder.id]
-  @pin_counts[block.node] += Int(is_pinned) - Int(block.kind.is_pinned())
+  if is_pinned == block.kind.is_pinned() { return }
+  edit pins = @pins[block.node]
+  _ = if is_pinned { pins.add(block.start) } else { pins.remove(block.start) }
   block.set_pinned(is_pinned)
 }
 
@@ -254,18 +256,7 @@ inline fn Arena.find_room_by(
   if stretch.bytes() <= allowance { stretch } else { none }
 }
 
-// A pin is only kept in its block's record, so this reads them all if the node has any.
-fn Arena.survey(self, node: Int) -> Survey {
-  var pins = List<u32>()
-  for blocks in @records {
-    for block in blocks {
-      if pins.size == @pin_counts[node] { break }
-      if block.kind.is_pinned() and block.node == node { pins.push(block.start) }
-    }
-  }
-
-  Survey.new(@pools[node].gaps(), pins)
-}
+fn Arena.survey(self, node: Int) -> Survey { Survey.new(@pools[node].gaps(), @pins[node]) }
 
 // Slides a stretch's blocks down to its start, in order.
 pub inline fn Arena.shift(edit self, node: u8, stretch: Stretch) {

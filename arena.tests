@@ -8,7 +8,9 @@ test "a steady turnover of lanes needs no more holders" {
   }
 }
 
-test "a node counts each pinned block once, until it's unpinned or released" {
+fn Arena.pinned_lines(self) -> List<List<u32>> { @pins.map(pins => pins.keys()) }
+
+test "a node lists each pinned block once, until it's unpinned or released" {
   var arena = Arena.new([100, 100])
   lanes = [arena.add_lane(), arena.add_lane()]
   for lane in lanes {
@@ -16,9 +18,9 @@ test "a node counts each pinned block once, until it's unpinned or released" {
     for _ in 0..2 { arena.set_pinned(lane, true) }
   }
 
-  expect arena.pin_counts == [0, 2]
+  expect arena.pinned_lines() == [[], [0, 7]]
   for _ in 0..2 { arena.set_pinned(lanes[0], false) }
-  expect arena.pin_counts == [0, 1]
+  expect arena.pinned_lines() == [[], [7]]
   for lane in lanes { arena.release(lane) }
-  expect arena.pin_counts == [0, 0]
+  expect arena.pinned_lines() == [[], []]
 }

@@ -3,6 +3,7 @@
 // That needs the node's free runs in the order of their addresses. A pool doesn't keep them so,
 // since every request would pay for it, and they're only sorted when a call may shift.
 
+import sorted { SortedSet }
 import ./free_runs { Gap }
 import ./machine { line_size }
 import ./neighbors { Holder, wall }
@@ -14,19 +15,32 @@ pub fn Stretch.bytes(self) -> Size { Int(@lines) * line_size }
 
 pub const no_shift = Stretch { start: 0, first: wall, lines: 0 }
 
-type Hole { start: u32, lines: u32, after: Holder }
+// The first line of each of a node's pinned blocks.
+pub type Pins = SortedSet<u32>
 
-// Both lists are in the order of their addresses. A pin is the first line of a pinned block.
+// Two holes can be joined only if they have the same next pin.
+type Hole { start: u32, lines: u32, after: Holder, next_pin: u32 = 0 }
+
+fn next_pin(pins: Pins, line: u32) -> u32 {
+  for pin in pins.iter().at_least(line) { return pin }
+  u32.max_value()
+}
+
 pub type Survey {
-  holes: List<Hole>,
-  pins: List<u32>,
+  holes: List<Hole>,                        // In the order of their addresses.
   last_found: Map<Size, Stretch?> = Map(),  // By the lines that were asked for.
 }
 
-pub fn Survey.new(gaps: [Gap], pins: [u32]) -> Survey {
+pub fn Survey.new(gaps: [Gap], pins: Pins) -> Survey {
   var holes = gaps.map(gap => Hole { start: gap.run.start, lines: gap.run.lines, after: gap.after })
   holes.sort_by_int(hole => hole.start)
-  Survey { holes, pins: pins.sorted() }
+  var pin: u32 = 0
+  for edit hole in holes {
+    if pin <= hole.start { pin = next_pin(pins, hole.start) }
+    hole.next_pin = pin
+  }
+
+  Survey { holes }
 }
 
 // Of the stretches that have enough free lines and no pin, returns the one with the fewest lines in
@@ -60,13 +74,9 @@ fn Survey.search(self, lines: Size, floor: Stretch) -> Stretch? {
 
   var best: Stretch? = none
   var first = @holes.partition_point(hole => hole.start < floor.start), free = 0
-  var pins_passed = @pins.partition_point(pin => pin < floor.start)
   for at in first..@holes.size {
     last = @holes[at]
-    while pins_passed < @pins.size and @pins[pins_passed] < last.start {
-      pins_passed += 1
-      (first, free) = (at, 0)
-    }
+    if last.next_pin != @holes[first].next_pin { (first, free) = (at, 0) }
 
     // Each hole starts one stretch that's worth trying, which ends as soon as it has enough.
     free += last.lines

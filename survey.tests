@@ -4,17 +4,17 @@ import ./free_runs { Run }
 type Line = free | used | pinned
 
 fn survey_of(lines: [Line]) -> Survey {
-  var gaps = List<Gap>(), pins = List<u32>(), start: u32 = 0
+  var gaps = List<Gap>(), pins = Pins.new(), start: u32 = 0
   for run in lines.chunks_by(line => line) {
     if run[0] is :free {
       gaps.push(Gap { run: Run { start, lines: u32(run.size), number: 0 } })
     }
 
-    if run[0] is :pinned { pins.push(start) }
+    if run[0] is :pinned { _ = pins.add(start) }
     start += u32(run.size)
   }
 
-  Survey.new(gaps.reversed(), pins.reversed())
+  Survey.new(gaps.reversed(), pins)
 }
 
 // Returns the lines in use and the start of the best stretch, by walking on from each free run.

@@ -35,11 +35,14 @@ test "a block takes 53 bytes besides the queues, however many nodes use it and h
   expect footprint_with(2048, nodes) - footprint_with(1024, nodes) == 1024 * 53
 }
 
-test "a pin takes no memory" {
-  var memory = flat(2, 1024)
-  blocks = [memory.allocate_preferred(64, 0), memory.allocate_striped(128, [0, 1], stripe_size: 64)]
+test "a pin takes a few bytes on each of its block's nodes, until it's unpinned" {
+  var memory = flat(2, 64 * 8192)
+  blocks = List.filled_by(4096, _ => memory.allocate_preferred(64, 0))
+    + List.filled_by(4096, _ => memory.allocate_striped(128, [0, 1], stripe_size: 64))
   unpinned = footprint(memory)
   for block in blocks { memory.pin(block) }
+  expect footprint(memory) - unpinned <= 3 * 4096 * 9
+  for block in blocks { memory.unpin(block) }
   expect footprint(memory) == unpinned
 }
 
