@@ -8,6 +8,7 @@ const kib = 1 << 10
 const mib = 1 << 20
 
 data TooSlow { name: Text, taken: Duration }
+data WrongMove { at: Int }
 
 type Load { memory: Allocator, blocks: List<Handle> = [] }
 
@@ -62,6 +63,29 @@ fn one_way(allowance: Size) {
   _ = load.rebalance("one way, within {allowance / mib} MiB", allowance)
 }
 
+// Two jobs swap sockets, and each node makes room for the other's blocks.
+fn swap_sockets() {
+  var load = Load.new(20_000 * 24 * 64), holes = List<Handle>()
+  for node, drawing in ["XXXXBB.BB.BB.BB.BB.BB.BB", "YYBBBB.BB.BB.BB.BB.BB.BB"] {
+    for number in 0..20_000 {
+      for run in drawing.bytes.chunks_by(letter => letter) {
+        match run[0] {
+          'B' => load.blocks.push(load.memory.allocate_bound(run.size * 64, node))
+          '.' => holes.push(load.memory.allocate_bound(64, node))
+          else => load.add_mover(run.size * 64, node, 10_000_000 - 200 * number - 100 * node)
+        }
+      }
+    }
+  }
+
+  for hole in holes { load.memory.free(hole) }
+  for at, move in load.rebalance("swapping sockets", 1024 * mib) {
+    lines = if at % 2 == 1 { 0 } else if at < 4 { 6 } else { 4 }
+    if move.from != at % 2 or move.shift_cost != lines * 20 { fail WrongMove { at } }
+  }
+}
+
 fn main() {
   for allowance in [256 * mib, 32 * mib] { one_way(allowance) }
+  swap_sockets()
 }
