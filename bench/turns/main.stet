@@ -1,16 +1,17 @@
-// Times rebalances whose third turn makes room many times, and fails if one takes 5 s. Times go to
-// standard error. Standard output has a digest of the moves and of where every block ends up.
+// Times rebalances whose third turn makes room many times, and fails if one is too slow. Times go
+// to standard error. Standard output has a digest of the moves and of where every block ends up.
 
 import nearmem { Allocator, Handle, Move, Node }
-import random
+import random { Rng }
 
 const kib = 1 << 10
 const mib = 1 << 20
+const time_limit = 5s
 
-data TooSlow { name: Text, taken: Duration }
+data TooSlow { name: Text, taken: Duration, limit: Duration }
 data WrongMove { at: Int }
 
-type Load { memory: Allocator, blocks: List<Handle> = [] }
+type Load { memory: Allocator, blocks: List<Handle> = [], taken: Duration = 0s }
 
 fn Load.new(node_size: Size) -> Load {
   Load {
@@ -28,11 +29,16 @@ fn Load.add_mover(edit self, size: Size, node: Int, uses: Size) {
   @blocks.push(block)
 }
 
-fn Load.rebalance(edit self, name: Str, allowance: Size) -> List<Move> {
+fn Load.rebalance(
+  edit self,
+  name: Str,
+  allowance: Size,
+  limit: Duration = time_limit,
+) -> List<Move> {
   start = Clock.monotonic()
   moves = @memory.rebalance(allowance)
-  taken = Clock.monotonic() - start
-  Log.line("{name}: {taken.ms()} ms")
+  @taken = Clock.monotonic() - start
+  Log.line("{name}: {@taken.ms()} ms")
 
   answers = moves.map(move => @memory.locate(move.handle).address + move.shift_cost)
     + @blocks.map(block => @memory.locate(block).address)
@@ -43,7 +49,7 @@ fn Load.rebalance(edit self, name: Str, allowance: Size) -> List<Move> {
 
   shifted = @memory.stats().map(node => node.shifted)
   Console.print("{name}: {moves.size} moves, {shifted} shifted, digest {digest}")
-  if taken >= 5s { fail TooSlow { name, taken } }
+  if @taken >= limit { fail TooSlow { name, taken: @taken, limit } }
   moves
 }
 
@@ -85,7 +91,68 @@ fn swap_sockets() {
   }
 }
 
+// How a load is drawn. Sizes are the most lines that a hole, a bound block or a mover may have.
+data Shape { hole: Size, bound: Size, mover: Size, is_two_way: Bool, has_pins: Bool, order: Order }
+
+// Which movers have most uses, and so go first. Those with `few` repay a copy but hardly a shift.
+type Order = random | large_first | small_first | few
+
+fn Shape.draw(edit rng: Rng) -> Shape {
+  Shape {
+    hole: [1, 8][rng.below(2)],
+    bound: [2, 8][rng.below(2)],
+    mover: [20, 100, 500][rng.below(3)],
+    is_two_way: rng.below(3) > 0,
+    has_pins: rng.below(2) == 0,
+    order: Order.all[rng.below(Order.all.size)],
+  }
+}
+
+// Movers take about a sixth of a node, among holes that none of them fits. Node 1's are the
+// smaller, so the room that they leave is never enough by itself for one of node 0's.
+fn Shape.load(self, edit rng: Rng, node_size: Size) -> Load {
+  var load = Load.new(node_size), holes = List<Handle>()
+  for node in 0..2 {
+    while load.memory.stats()[node].longest_free >= 64 * kib {
+      if (node == 0 or @is_two_way) and rng.below(@mover) == 0 {
+        lines = @hole + 1 + (1 - node) * @mover / 2 + rng.below(@mover / 2)
+        load.add_mover(64 * lines, node, match @order {
+          :random => 1 + rng.below(100_000)
+          :large_first => 100 * lines
+          :small_first => 100_000
+          :few => 3 * lines + rng.below(lines)
+        })
+      }
+
+      block = load.memory.allocate_bound(64 * (1 + rng.below(@bound)), node)
+      if @has_pins and rng.below(1000) == 0 { load.memory.pin(block) }
+      load.blocks.push(block)
+      holes.push(load.memory.allocate_bound(64 * (1 + rng.below(@hole)), node))
+    }
+
+    _ = load.memory.allocate_bound(load.memory.stats()[node].longest_free, node)
+  }
+
+  for hole in holes { load.memory.free(hole) }
+  load
+}
+
+// Four times the load should take about four times as long, where a quadratic search takes 16.
+fn drawn_loads() {
+  var rng = random.new(1)
+  for number in 0..16 {
+    shape = Shape.draw(edit rng)
+    var limit = time_limit
+    for size in [16, 64] {
+      var load = shape.load(edit rng, size * mib)
+      _ = load.rebalance("shape {number}, on {size} MiB", 1024 * mib, limit)
+      limit = load.taken * 8 + 500ms
+    }
+  }
+}
+
 fn main() {
   for allowance in [256 * mib, 32 * mib] { one_way(allowance) }
   swap_sockets()
+  drawn_loads()
 }
