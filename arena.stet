@@ -3,13 +3,14 @@
 
 part proofs/arena
 
+import ./atlas { Atlas }
 import ./block { Block, Kind }
 import ./free_runs { Run }
 import ./machine { line_size, lines_for }
 import ./neighbors { Holder, Neighbors, wall }
 import ./pool { Pool, longest_free_is_true, reserved_runs_are_apart, room_to_grow_is_true }
 import ./region { Region }
-import ./survey { Pins, Stretch, Survey, no_shift }
+import ./survey { Hole, Pins, Stretch, best_stretch, holes_of, next_pin, no_shift }
 
 // Why a block can't grow. It's `pinned` only if a shift would have let it.
 pub type Obstacle = no_room | pinned
@@ -221,16 +222,18 @@ pub fn Arena.set_pinned(edit self, holder: Holder, is_pinned: Bool) {
 pub inline fn Arena.find_room(self, node: Int, lines: Size, allowance: Size) -> Stretch? {
   claim if result is some(stretch) { stretch.bytes() <= allowance }
 
-  @find_room_by(node, lines, allowance, () => @survey(node).best_stretch(lines))
+  @find_room_by(node, lines, allowance, () => best_stretch(@holes(node), lines))
 }
 
-// The same, for a caller that keeps each node's survey, and tells it of any change.
+// The same, for a caller that keeps an atlas of each node, and tells it of any change. `sizes`
+// are all those that it will ask for, as `Atlas.new` takes them.
 pub fn Arena.find_room_again(
   self,
   node: Int,
   lines: Size,
   allowance: Size,
-  edit surveys: Map<Int, Survey>,
+  edit atlases: Map<Int, Atlas>,
+  sizes: [Size],
 ) -> Stretch? {
   claim if result is some(stretch) { stretch.bytes() <= allowance }
 
@@ -238,7 +241,7 @@ pub fn Arena.find_room_again(
     node,
     lines,
     allowance,
-    () => surveys.get_or_insert_by(node, () => @survey(node)).best_stretch_again(lines),
+    () => atlases.get_or_insert_by(node, () => @atlas(node, sizes)).best_stretch(lines),
   )
 }
 
@@ -256,7 +259,18 @@ inline fn Arena.find_room_by(
   if stretch.bytes() <= allowance { stretch } else { none }
 }
 
-fn Arena.survey(self, node: Int) -> Survey { Survey.new(@pools[node].gaps(), @pins[node]) }
+fn Arena.holes(self, node: Int) -> List<Hole> { holes_of(@pools[node].gaps(), @pins[node]) }
+
+fn Arena.atlas(self, node: Int, sizes: [Size]) -> Atlas {
+  Atlas.new(@holes(node), @pools[node].capacity, sizes)
+}
+
+// The hole that there would be if a block left its node.
+pub fn Arena.hole_left_by(self, holder: Holder) -> Hole {
+  block = @record(holder)
+  gap = @pools[block.node].gap_left_by(@neighbors, holder, block.run())
+  Hole.of(gap, next_pin(@pins[block.node], block.start))
+}
 
 // Slides a stretch's blocks down to its start, in order.
 pub inline fn Arena.shift(edit self, node: u8, stretch: Stretch) {

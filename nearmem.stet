@@ -8,6 +8,7 @@ pub module
 part proofs/nearmem
 
 import ./arena { Arena, addresses_differ, empty_nodes_have_room, pools_know_their_room }
+import ./atlas { Atlas }
 import ./block { Block, Kind }
 import ./ledger { Ledger }
 import ./machine { Machine, line_size, lines_for, max_node_size, max_nodes }
@@ -18,7 +19,7 @@ import ./pool { Pool }
 import ./slots { Slots }
 import ./striped { Striped, are_long_enough, places_differ }
 import ./stripes { StripeSize }
-import ./survey { Stretch, Survey, no_shift }
+import ./survey { Stretch, no_shift }
 import ./usage { TrueCounts, Usage }
 
 pub type Node = machine.Node
@@ -543,13 +544,15 @@ pub fn Allocator.rebalance(edit self, allowance: Size = 0) -> List<Move> {
   if allowance == 0 { return made }
 
   // Those that are still waiting get a third turn, in which a node may shift blocks to make room.
-  var left = allowance, surveys = Map<Int, Survey>()
+  sizes = @sizes_of(waiting)
+  var left = allowance, atlases = Map<Int, Atlas>()
   for candidate in waiting {
     invariant @has_made(old self, made)
     invariant @arena.shifted.sum() + left <= (old @arena.shifted).sum() + allowance
 
     spec earlier = self
-    stretches = @stretches_for(candidate, left, edit surveys)
+    stretches = @stretches_for(candidate, left, edit atlases, sizes)
+    vacated = @arena.hole_left_by(Holder.slot(candidate.slot))
     move = @move_if_worthwhile(candidate.slot, candidate.counts, stretches) else continue
     stretch = stretches[move.to] else panic("the block gains there, and the node had room")
     prove every node: Int {
@@ -567,13 +570,13 @@ pub fn Allocator.rebalance(edit self, allowance: Size = 0) -> List<Move> {
     left -= stretch.bytes()
     made.push(move)
 
-    // The block lies just after those that shifted for it. Its old node has to be surveyed again.
+    // The block lies just after those that shifted for it.
     run = @record(candidate.slot).run()
-    if edit surveys.get(move.to) is some(target) {
+    if edit atlases.get(move.to) is some(target) {
       target.fill(run.start - stretch.lines, run.end())
     }
 
-    _ = surveys.swap_remove(move.from)
+    if edit atlases.get(move.from) is some(source) { source.open(vacated) }
   }
 
   made
@@ -749,12 +752,18 @@ fn plan_for(
   moves.best_plan(costs, pools, counts, record.node, record.lines, room_on)
 }
 
+// The different sizes that these blocks have, in lines, from least to most.
+fn Allocator.sizes_of(self, candidates: [Candidate]) -> List<Size> {
+  Set.of(candidates.map(candidate => Size(@record(candidate.slot).lines))).keys().sorted()
+}
+
 // For each node, what it would shift to make room for a block that would gain there.
 fn Allocator.stretches_for(
   self,
   candidate: Candidate,
   allowance: Size,
-  edit surveys: Map<Int, Survey>,
+  edit atlases: Map<Int, Atlas>,
+  sizes: [Size],
 ) -> List<Stretch?> {
   claim every entry in result {
     if entry is some(stretch) { stretch.bytes() <= allowance }
@@ -764,7 +773,7 @@ fn Allocator.stretches_for(
   List.filled_by(@arena.pools.size, to => {
     saving = moves.estimated_saving(@machine, candidate.counts, block.node, to)
     if saving <= moves.copy_cost(@machine, block.lines, block.node, to) { return none }
-    @arena.find_room_again(to, block.lines, allowance, edit surveys)
+    @arena.find_room_again(to, block.lines, allowance, edit atlases, sizes)
   })
 }
 

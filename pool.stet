@@ -151,6 +151,15 @@ fn Pool.free_lines_of(self, holder: Holder) -> u32 {
   if holder.kind is :pool { @free.gap(holder.id).run.lines } else { 0 }
 }
 
+// The free run that `release` would make.
+pub fn Pool.gap_left_by(self, map: Neighbors, holder: Holder, run: Run) -> Gap {
+  (before, after) = map.around(holder)
+  var gap = Gap { run, before, after }
+  if after.kind is :pool { gap = spanning(gap, @free.gap(after.id)) }
+  if before.kind is :pool { gap = spanning(@free.gap(before.id), gap) }
+  gap
+}
+
 // Lengthens a reserved run to that many lines. The free run after it has to have enough.
 pub fn Pool.extend(edit self, edit map: Neighbors, holder: Holder, run: Run, lines: u32) -> Run {
   require lines >= run.lines
@@ -241,9 +250,13 @@ pub fn Pool.slide(edit self, edit map: Neighbors, holder: Holder, run: Run) -> (
 }
 
 inline fn join(edit numbers: RunNumbers, first: Gap, second: Gap) -> Gap {
+  numbers.spare.push(second.run.number)
+  spanning(first, second)
+}
+
+inline fn spanning(first: Gap, second: Gap) -> Gap {
   require first.run.end() == second.run.start
 
-  numbers.spare.push(second.run.number)
   run = Run { ..first.run, lines: first.run.lines + second.run.lines }
   Gap { run, before: first.before, after: second.after }
 }

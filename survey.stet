@@ -19,73 +19,74 @@ pub const no_shift = Stretch { start: 0, first: wall, lines: 0 }
 pub type Pins = SortedSet<u32>
 
 // Two holes can be joined only if they have the same next pin.
-type Hole { start: u32, lines: u32, after: Holder, next_pin: u32 = 0 }
+pub data Hole { start: u32, lines: u32, after: Holder, next_pin: u32 }
 
-fn next_pin(pins: Pins, line: u32) -> u32 {
+pub fn Hole.of(gap: Gap, next_pin: u32) -> Hole {
+  Hole { start: gap.run.start, lines: gap.run.lines, after: gap.after, next_pin }
+}
+
+pub fn Hole.end(self) -> u32 { @start + @lines }
+
+// If there's none, it gives a line that no block can have.
+pub fn next_pin(pins: Pins, line: u32) -> u32 {
   for pin in pins.iter().at_least(line) { return pin }
   u32.max_value()
 }
 
-pub type Survey {
-  holes: List<Hole>,                        // In the order of their addresses.
-  last_found: Map<Size, Stretch?> = Map(),  // By the lines that were asked for.
-}
-
-pub fn Survey.new(gaps: [Gap], pins: Pins) -> Survey {
-  var holes = gaps.map(gap => Hole { start: gap.run.start, lines: gap.run.lines, after: gap.after })
+// Returns a node's holes in the order of their addresses.
+pub fn holes_of(gaps: [Gap], pins: Pins) -> List<Hole> {
+  var holes = gaps.map(gap => Hole.of(gap, next_pin: 0)), pin: u32 = 0
   holes.sort_by_int(hole => hole.start)
-  var pin: u32 = 0
   for edit hole in holes {
     if pin <= hole.start { pin = next_pin(pins, hole.start) }
     hole.next_pin = pin
   }
 
-  Survey { holes }
+  holes
+}
+
+// Stretches are ranked by the lines that they have in use, and then by where they start.
+pub type Rank = u64
+
+pub const no_stretch: Rank = u64.max_value()
+
+// `hole_at` gives the hole that starts at a line.
+pub fn stretch_of(rank: Rank, hole_at: fn(u32) -> Hole) -> Stretch? {
+  if rank == no_stretch { return none }
+  start = u32.wrap(rank)
+  Stretch { start, first: hole_at(start).after, lines: u32(rank >> 32) }
 }
 
 // Of the stretches that have enough free lines and no pin, returns the one with the fewest lines in
 // use, and on a tie the lowest.
-pub fn Survey.best_stretch(self, lines: Size) -> Stretch? { @search(lines, floor: no_shift) }
-
-// Gives the same answer, for a caller that asks many times. Filling holes never makes a stretch
-// better, so the search can go on from its last answer for as long as it finds others as good.
-pub fn Survey.best_stretch_again(edit self, lines: Size) -> Stretch? {
-  floor = try @last_found.get_or_insert(lines, no_shift)
-  var best = @search(lines, floor)
-  if floor.start > 0 and best?.lines != floor.lines { best = @best_stretch(lines) }
-  @last_found[lines] = best
-  best
+pub fn best_stretch(holes: [Hole], lines: Size) -> Stretch? {
+  var best = [no_stretch]
+  rank_stretches(holes, holes.size, lines, edit best)
+  stretch_of(best[0], start => holes[holes.partition_point(hole => hole.start < start)])
 }
 
-// Notes that these lines are now all in use. They don't start in the middle of a hole.
-pub fn Survey.fill(edit self, start: u32, end: u32) {
-  // An empty hole stays in the list, since taking it out would move all the later ones.
-  for edit hole in @holes[@holes.partition_point(hole => hole.start < start)..] {
-    if hole.start >= end { break }
-    filled = min(hole.lines, end - hole.start)
-    hole.start += filled
-    hole.lines -= filled
-  }
-}
+// Searches for several sizes at once. It sets `best[n]` to the lowest rank of a stretch that starts
+// at one of the first `starts` holes, and has no pin and at least `least + n` free lines.
+pub fn rank_stretches(holes: [Hole], starts: Size, least: Size, edit best: [Rank]) {
+  require least > 0 and best.size > 0
 
-// Starts where the floor does, and stops at a stretch that's as good.
-fn Survey.search(self, lines: Size, floor: Stretch) -> Stretch? {
-  require lines > 0
+  best.fill(no_stretch)
+  var first = 0, free = 0
+  for at, last in holes {
+    if last.next_pin != holes[first].next_pin { (first, free) = (at, 0) }
 
-  var best: Stretch? = none
-  var first = @holes.partition_point(hole => hole.start < floor.start), free = 0
-  for at in first..@holes.size {
-    last = @holes[at]
-    if last.next_pin != @holes[first].next_pin { (first, free) = (at, 0) }
-
-    // Each hole starts one stretch that's worth trying, which ends as soon as it has enough.
+    // A stretch from the first hole has enough once it ends here, and more with each later hole.
     free += last.lines
-    while free >= lines {
-      hole = @holes[first]
-      used = u32(Int(last.start) + last.lines - hole.start - free)
-      if hole.lines > 0 and (best is not some(rival) or used < rival.lines) {
-        best = Stretch { start: hole.start, first: hole.after, lines: used }
-        if used <= floor.lines { return best }
+    while free >= least and first < starts {
+      hole = holes[first]
+      var passed = free - last.lines  // The free lines before the hole that it ends with.
+      for end in holes[at..] {
+        if end.next_pin != hole.next_pin { break }
+        rank = (u64(Int(end.start) - hole.start - passed) << 32) + u64(hole.start)
+        if rank >= best[best.size - 1] { break }
+        passed += end.lines
+        n = min(passed - least, best.size - 1)
+        best[n] = min(best[n], rank)
       }
 
       free -= hole.lines
@@ -93,5 +94,6 @@ fn Survey.search(self, lines: Size, floor: Stretch) -> Stretch? {
     }
   }
 
-  best
+  // A stretch also does for any smaller size.
+  for n in reverse 1..best.size { best[n - 1] = min(best[n - 1], best[n]) }
 }

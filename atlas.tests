@@ -1,9 +1,10 @@
-import random
-import ./free_runs { Run }
+import random { Rng }
+import ./free_runs { Gap, Run }
+import ./survey { Pins, best_stretch, holes_of }
 
 type Line = free | used | pinned
 
-fn survey_of(lines: [Line]) -> Survey {
+fn holes_in(lines: [Line]) -> List<Hole> {
   var gaps = List<Gap>(), pins = Pins.new(), start: u32 = 0
   for run in lines.chunks_by(line => line) {
     if run[0] is :free {
@@ -14,7 +15,7 @@ fn survey_of(lines: [Line]) -> Survey {
     start += u32(run.size)
   }
 
-  Survey.new(gaps.reversed(), pins)
+  holes_of(gaps.reversed(), pins)
 }
 
 // Returns the lines in use and the start of the best stretch, by walking on from each free run.
@@ -36,24 +37,37 @@ fn plain_stretch(lines: [Line], wanted: Int) -> (Int, Int)? {
   options.min()
 }
 
-test "a survey that's kept while its holes are filled goes on finding the best stretch" (
-  seed: u32,
-) {
+test "an atlas goes on finding the best stretch while holes are filled and opened" (seed: u32) {
+  set_time_limit(120s)
   var rng = random.new(seed)
-  var lines = List<Line>.filled_by(rng.below(150), _ => {
-    if rng.below(30) == 0 { :pinned } else if rng.below(2) == 0 { :free } else { :used }
+  (size, pin_odds, free_odds) =
+    ([150, 1000][rng.below(2)], [30, 1000][rng.below(2)], 2 + rng.below(3))
+  var lines = List<Line>.filled_by(1 + rng.below(size), _ => {
+    if rng.below(pin_odds) == 0 {
+      :pinned
+    } else if rng.below(free_odds) == 0 {
+      :free
+    } else {
+      :used
+    }
   })
 
-  var survey = survey_of(lines)
-  for _ in 0..30 {
-    wanted = 1 + rng.below(7)
-    found = survey.best_stretch_again(wanted)
-    expect found == survey_of(lines).best_stretch(wanted)
+  asked = List<Size>.filled_by(60, _ => 1 + rng.below(if rng.below(4) == 0 { 100 } else { 7 }))
+  var atlas = Atlas.new(holes_in(lines), u32(lines.size), Set.of(asked).keys().sorted())
+  for wanted in asked {
+    found = atlas.best_stretch(wanted)
+    expect found == best_stretch(holes_in(lines), wanted)
     expect found.map(best => (Int(best.lines), Int(best.start))) == plain_stretch(lines, wanted)
     if found is some(best) and rng.below(2) == 0 {
       end = best.start + best.lines + u32(wanted)
       lines[best.start..end].fill(:used)
-      survey.fill(best.start, end)
+      atlas.fill(best.start, end)
+    }
+
+    at = rng.below(lines.size)
+    if lines[at] is :used {
+      lines[at] = :free
+      atlas.open(holes_in(lines).first_where(hole => hole.end() > at) else panic("it's free"))
     }
   }
 }
