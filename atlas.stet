@@ -111,6 +111,8 @@ fn Zone.confirm_lowest(edit self, holes: Holes, now: Int, band: Band, at: Int) -
   }
 
   lower = Int(@halves[1].floors[at] < @halves[0].floors[at])
+
+  // allow(may-not-terminate): each level has half the lines, so there are at most 32.
   is_confirmed = @halves[lower].confirm_lowest(holes, now, band, at)
   (left, right) = (@halves[0].floors[..], @halves[1].floors[..])
   for n, edit floor in @floors { floor = min(left[n], right[n]) }
@@ -144,6 +146,8 @@ fn Zone.search(edit self, holes: Holes, band: Band) -> Bool {
 }
 
 fn Zone.drop_floors(edit self, opened: Hole) {
+  claim terminates
+
   if opened.end() <= @start or opened.start > @reach { return }
   @floors.fill(0)
   for edit half in @halves { half.drop_floors(opened) }
