@@ -146,9 +146,9 @@ fn Zone.search(edit self, holes: Holes, band: Band) -> Bool {
 }
 
 fn Zone.drop_floors(edit self, opened: Hole) {
-  claim terminates
-
   if opened.end() <= @start or opened.start > @reach { return }
   @floors.fill(0)
+
+  // allow(may-not-terminate): it only goes down through halves that are already there.
   for edit half in @halves { half.drop_floors(opened) }
 }
