@@ -34,10 +34,10 @@ demo/main.stet is a longer example. Build it with `stet build demo/main.stet -o 
 | `allocate_bound(size, node)` | Returns a block that stays on that node, or fails with `:no_room`. |
 | `allocate_preferred(size, node)` | Uses that node, or else the nearest with room. Only these blocks move. |
 | `allocate_striped(size, nodes, stripe_size = 4096)` | Deals one block's bytes to those nodes, a stripe at a time. |
-| `grow(handle, size)` | Adds zeros to the end of a block, which keeps its handle, node and counts. Returns the bytes shifted and their cost. It fails with `:no_room`, `:striped_block` or `:smaller_size`. |
+| `grow(handle, size)` | Adds zeros to the end of a block, which keeps its handle, node and counts. Returns the bytes shifted and their cost. It fails with `:no_room`, `:striped_block` or `:smaller_size`, or with `:pinned_block` if it would succeed once the block is unpinned. |
 | `free(handle)` | Ends a block. Its handle then fails with `:stale_handle`. |
 | `store(handle, offset, bytes)`, `load(handle, offset, edit out)`, `contents(handle)` | Write and read a block, which starts as zeros. They don't count as uses. |
-| `report_use(handle, worker, uses = 1)` | Says that a worker on that node used that many lines of the block. |
+| `report_use(handle, worker, uses = 1)` | Says that a worker on that node used that many lines of the block. That changes no answer if the block is bound or striped. |
 | `rebalance()` | Makes the worthwhile moves, and returns each with its saving, its copying cost and the cost of any shifts made for it. |
 | `make_room(size, node)` | Shifts blocks within that node, if it has to, until it has room. Returns the bytes shifted and their cost, or fails with `:no_room`. |
 | `quote_room(size, node)` | Gives the same answer, and changes nothing. |
@@ -91,7 +91,8 @@ These hold for every call that returns, and for striped blocks too unless they s
 - A grown block has the size that was asked for. It keeps its handle, its node, its kind, its pin and its old bytes, and its new bytes read as zeros.
 - Growing a block changes no other block's addresses or contents.
 - A freed handle, a striped block and a smaller size each get their own refusal. Any other block's present size is accepted, and changes nothing.
-- A larger size is accepted exactly when it fits where the block is, or the block isn't pinned and its node has room once its own lines count as free. Otherwise the call fails with `:no_room`.
+- A larger size is accepted exactly when it fits where the block is, or the block isn't pinned and its node has room once its own lines count as free.
+- Otherwise the call fails with `:pinned_block` exactly when it would succeed after an `unpin`, and else with `:no_room`.
 - A block that can grow where it is stays there, and shifts 0 bytes. Any other is charged for the lines that it had, at the right cost for your table. Those bytes add to its node's total and to no other.
 - Which run it shifts to is only tested, and so is that it keeps its counts.
 
@@ -118,6 +119,8 @@ Nothing is proved about panics. Indexes and arithmetic that aren't proved safe a
 - Which stretch slides, where its blocks end up, that they keep their counts, and that a striped request shifts only on the nodes that it gets.
 - The choice by bytes shifted and by pressure, the `used` and `size` in `stats`, and that a block gets the shortest run that fits.
 - That the counters are exact for four users and follow a main user, that a new block doesn't inherit a freed one's uses, and that no block moves twice in a rebalance.
+- That reports on bound and striped blocks change no answer. tests/ignored_uses.tests compares two allocators that differ only in those.
+- That the time to make room doesn't depend on a node's past or on other nodes' blocks (test/quote.sh), and that a third turn's time grows in step with its load (test/turns.sh).
 - That the bookkeeping stays small. tests/bookkeeping.tests measures it for each block, pinned or not, and under steady work.
 
 tests/model.tests checks the rules against a slow model, and tests/true_counts.tests judges moves by true counts. tests/plain.tests compares every answer with a plain version's, down to addresses, shifts and the order of moves. tests/turns.tests has worked cases of that order, and tests/shifts.tests, tests/pins.tests and tests/growth.tests of shifts, pins and growing. test/shift.sh shifts on nodes of half a million holes, and test/grow.sh grows a block a million times. test/hot.sh gives one block hundreds of millions of reports. test/farm.sh compares a digest of the answers on the load below with a recorded one. That came from the untuned allocator, in the commit that added the script, patched by hand to halve its counters and order its turns as NOTES.md now says.
@@ -142,8 +145,9 @@ Most of the time is cache misses. Among only 1,000 blocks, freeing one and alloc
 
 - A block is cleared when it's first written to, a part at a time, and not when it's allocated.
 - Growing a block where it is copies nothing, and clears only within the parts that have been written to. Growing one to 64 MiB a line at a time, with a load and a store for each, takes about 0.12 s (bench/grow/main.stet).
-- Reports are queued, and counted in batches on all cores. So a rebalance uses threads, and now and then a `report_use` or a `free` counts a batch, which takes milliseconds with a million blocks. The answers don't depend on the number of cores.
+- Reports are queued, and counted in batches on all cores. So a rebalance uses threads, and now and then a `report_use`, a `free` or a bound or striped request counts a batch, which takes milliseconds with a million blocks. The answers don't depend on the number of cores.
 - A block that isn't striped has about 57 bytes of bookkeeping, with its counters and its share of the queues. Reports of 255 uses or more can add 8 bytes to that share, and the sums of very busy blocks a few more.
+- A pin takes about 8 bytes more, on each of its block's nodes. Pinning or unpinning takes about 90 ns among a few hundred pins, and 450 ns among a million.
 - A rebalance only looks at blocks that have uses on record. A quick test rules out most of those, and its time for each of the rest grows with the number of nodes.
 
 ### What shifts buy, and what they cost
@@ -163,5 +167,11 @@ Most of the time is cache misses. Among only 1,000 blocks, freeing one and alloc
 The other phases do the same work in both runs, but happened to be a second quicker in the second, so reckon on 3 s for the shifts. The misses that are left would need more than 32 MiB. Refusals rise, probably because the two busiest nodes now end 99% and 98% full, and small bound requests had lived on their holes.
 
 - A call with no allowance never looks for a stretch. Those calls run about 3% more instructions than before shifts were added, and the farm's time is the same within the noise.
-- To find a stretch, a call sorts the node's free runs, which takes about 1 ms for 90,000. If the node has a pinned block, it may also read every block's record. That's only for a node that has enough free bytes and no room, but it suits large requests better than a stream of small ones.
-- A third turn keeps that work for each node until a block leaves the node. So it fills half a million holes in 0.25 s (bench/shift/main.stet), but its time can be quadratic if two nodes take turns to make room for each other's blocks. A case built for that, with 20,000 moves among 140,000 holes, took 9 s.
+- To find a stretch, a request or a quote sorts the free runs that the node has now, which takes about 1 ms for 90,000. That's only for a node that has enough free bytes and no room, but it suits large requests better than a stream of small ones.
+- A third turn sorts each node's free runs once, and keeps bounds on what each part of the node could offer. After a move it searches only the parts that could hold the best stretch, whether blocks come or go. The table is from bench/turns/main.stet, and the first load needs about 20 MiB while it runs.
+- It still reads all of a node's free runs once for each size that's waiting, though up to 64 sizes that are close together share a reading. So many different large sizes are slow among very many holes. A thousand blocks of up to 256 KiB took 2.3 s among 466,000 holes, and 10 s among two million holes of one line.
+
+| A rebalance with an allowance | Time | Eight times the load |
+|-|-:|-:|
+| 7,700 blocks of 1 to 32 KiB move to a node of 256 MiB with 466,000 holes | 1.2 s | 12 s |
+| Two nodes of 29 MiB make room for each other's blocks, in 40,000 moves | 0.06 s | 0.7 s |
