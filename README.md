@@ -49,7 +49,7 @@ Each `allocate_` call and `rebalance` also takes an `allowance`, which is 0 by d
 Calls fail with a `Refusal`, and `Allocator.new` with a `BadMachine`. A machine has 1 to 256 nodes, each under 256 GiB, and costs from 0 to 65,535. The region is real memory, so asking for more than the host can give ends the program. Use a handle only with the allocator that it came from, since another may take it for one of its own blocks.
 
 ## How it decides
-- **Room** is one unbroken run of free lines. **Pressure** is the fraction of a node that's in use, and it decides between nodes that are equally good.
+- **Room** is one unbroken run of free lines, so a node can have enough free bytes and still no room. No block is evicted to make room, so two full nodes never trade blocks. **Pressure** is the fraction of a node that's in use, and it decides between nodes that are equally good.
 - **A move's saving** is how much less the block's counted uses would have cost at the new node. Counts halve at each rebalance, so recent use matters most.
 - **Its copying cost** is what a worker on the new node pays to read each line from the old one and write it locally.
 - **Blocks take turns** in order of their best *gain*, which is saving less copying cost, on a node that has room when the rebalance starts. A gain on a full node still earns a turn, since room may open up, but in the order it only settles ties. NOTES.md has the whole rule.

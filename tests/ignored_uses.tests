@@ -1,4 +1,4 @@
-// Checks that reports on bound and striped blocks change no answer (rule 15). Blocks can only
+// Checks that reports on bound and striped blocks change no answer (rule 10). Blocks can only
 // affect each other's counts once they have billions of uses, and so share the room for sums.
 
 import nearmem { Allocator, Handle, Move, Node }

@@ -1,4 +1,4 @@
-// Judges each move by true counts (rule 7). Those have a counter of any size for every node, forget
+// Judges each move by true counts (rule 3). Those have a counter of any size for every node, forget
 // nothing, and are only halved by a rebalance.
 
 import nearmem { Allocator, Handle, Move, Node }

@@ -1,4 +1,4 @@
-// Checks that the time to make room on a node depends only on that node as it is now (rule 16).
+// Checks that the time to make room on a node depends only on that node as it is now (rule 11).
 // It fails if any work is too slow. Times go to standard error.
 
 import nearmem { Allocator, Handle, Node }
