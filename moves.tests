@@ -1,14 +1,9 @@
 import random
 import ./machine { Node }
 import ./neighbors { Neighbors }
+import ./tests/machines { flat_nodes }
 
-// Every other node is equally far away.
-fn flat(count: Size) -> Machine {
-  Machine.new(List.filled_by(count, worker => Node {
-    size: 6400,
-    costs: List.filled_by(count, home => if home == worker { 10 } else { 20 }),
-  }))
-}
+fn flat_machine(count: Size) -> Machine { Machine.new(flat_nodes(List.filled(count, 6400))) }
 
 fn pools_of(machine: Machine) -> List<Pool> { machine.capacities.map(lines => Pool.new(lines)) }
 
@@ -24,13 +19,13 @@ fn plan_for(machine: Machine, reports: [(Int, Int)]) -> Plan? {
 }
 
 test "a saving has to exceed the copying cost, and not just equal it" {
-  expect plan_for(flat(2), [(1, 6)]) is none
-  expect plan_for(flat(2), [(1, 7)]) == Plan { to: 1, saving: 70, copy_cost: 60 }
+  expect plan_for(flat_machine(2), [(1, 6)]) is none
+  expect plan_for(flat_machine(2), [(1, 7)]) == Plan { to: 1, saving: 70, copy_cost: 60 }
 }
 
 test "use at home counts against a move" {
-  expect plan_for(flat(2), [(1, 1000), (0, 994)]) is none
-  expect plan_for(flat(2), [(1, 1000), (0, 993)])?.saving == 70
+  expect plan_for(flat_machine(2), [(1, 1000), (0, 994)]) is none
+  expect plan_for(flat_machine(2), [(1, 1000), (0, 993)])?.saving == 70
 }
 
 test "the best home can be between the users, where nobody works" {
@@ -45,7 +40,7 @@ test "the best home can be between the users, where nobody works" {
 }
 
 test "of two moves that are equally good, the one to the emptier node is chosen" {
-  machine = flat(3)
+  machine = flat_machine(3)
   var pools = pools_of(machine)
   usage = usage_of([(1, 100), (2, 100)])
   expect best_plan(machine, pools, usage, 0, 2, _ => no_shift)?.to == 1
@@ -61,11 +56,11 @@ fn crowd(share: Int) -> List<(Int, Int)> {
 }
 
 test "among more users than counters, a block moves to one who makes half of the uses" {
-  expect plan_for(flat(8), crowd(7))?.to == 5
+  expect plan_for(flat_machine(8), crowd(7))?.to == 5
 }
 
 test "a slight lead isn't acted on, since the forgotten uses could have been at home" {
-  expect plan_for(flat(8), crowd(3)) is none
+  expect plan_for(flat_machine(8), crowd(3)) is none
 }
 
 test "an estimate is never above the exact saving, and equals it for four users" (seed: u32) {
@@ -106,5 +101,5 @@ test "the quick test never rules out a block that's worth moving" (seed: u32) {
 }
 
 test "the quick test rules out a block whose uses can't repay a copy" {
-  expect not might_pay(flat(8), usage_of([(0, 1000), (1, 6)]), 0, 2)
+  expect not might_pay(flat_machine(8), usage_of([(0, 1000), (1, 6)]), 0, 2)
 }

@@ -2,17 +2,11 @@
 // field, including any that's added later, but leaves out the spare capacity of a list.
 
 import bytes
-import nearmem { Allocator, Node }
+import nearmem { Allocator }
+import ./machines { flat_allocator }
 
 // A queue holds up to 16,384 reports or frees. Each takes 4 bytes, and a large report takes 8 more.
 const queue_length = 1 << 14
-
-fn flat(count: Size, node_size: Size) -> Allocator {
-  Allocator.new(List.filled_by(count, worker => Node {
-    size: node_size,
-    costs: List.filled_by(count, home => if home == worker { 10 } else { 20 }),
-  }))
-}
 
 fn footprint(memory: Allocator) -> Int {
   bytes.memory_size(memory) else panic("an allocator can be measured")
@@ -20,7 +14,7 @@ fn footprint(memory: Allocator) -> Int {
 
 // The measure rounds a list up as the heap does, so the counts here are powers of two.
 fn footprint_with(blocks: Size, nodes: Size) -> Int {
-  var memory = flat(nodes, 64 * 4096)
+  var memory = flat_allocator(List.filled(nodes, 64 * 4096))
   for _ in 0..blocks {
     block = memory.allocate_preferred(64, 0)
     for worker in 0..nodes { memory.report_use(block, worker, 4 << (nodes - worker)) }
@@ -36,7 +30,7 @@ test "a block takes 53 bytes besides the queues, however many nodes use it and h
 }
 
 test "a pin takes a few bytes on each of its block's nodes, until it's unpinned" {
-  var memory = flat(2, 64 * 8192)
+  var memory = flat_allocator([64 * 8192; 2])
   blocks = List.filled_by(4096, _ => memory.allocate_preferred(64, 0))
     + List.filled_by(4096, _ => memory.allocate_striped(128, [0, 1], stripe_size: 64))
   unpinned = footprint(memory)
@@ -70,7 +64,7 @@ fn work_once(edit memory: Allocator, work: Work, turn: Int) {
 
 test "steady work takes no more than one queue, and nothing once a rebalance has emptied it" {
   work = each(Work.all)
-  var memory = flat(2, 1024)
+  var memory = flat_allocator([1024; 2])
 
   // A slot's generation needs a wider table after 254 blocks.
   for turn in 0..300 { work_once(edit memory, work, turn) }
@@ -89,7 +83,7 @@ test "steady work takes no more than one queue, and nothing once a rebalance has
 }
 
 test "blocks that go back and forth take no more memory" {
-  var memory = flat(2, 1024), settled = 0
+  var memory = flat_allocator([1024; 2]), settled = 0
   blocks = List.filled_by(4, _ => memory.allocate_preferred(64, 0))
   for period in 1..=1000 {
     for block in blocks { memory.report_use(block, period % 2, 100) }

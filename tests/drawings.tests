@@ -1,19 +1,15 @@
 // Builds and reads back machines whose nodes are drawn with a letter for each line of a block, and
 // a dot for each free line.
 
-import nearmem { Allocator, Handle, Node }
+import nearmem { Allocator, Handle, Node, Shift }
+import ./machines { flat_nodes }
 
 pub data Drawn { memory: Allocator, blocks: Map<u8, Handle> }
 
-// A use costs 10 on the worker's own node, and 20 on any other.
-pub fn flat_nodes(drawing: [Str]) -> List<Node> {
-  List.filled_by(drawing.size, worker => Node {
-    size: drawing[worker].size * 64,
-    costs: List.filled_by(drawing.size, home => if home == worker { 10 } else { 20 }),
-  })
-}
+// A flat machine with nodes of the sizes that are drawn.
+pub fn nodes_for(drawing: [Str]) -> List<Node> { flat_nodes(drawing.map(node => node.size * 64)) }
 
-pub fn drawn(drawing: [Str]) -> Drawn { drawn_on(flat_nodes(drawing), drawing) }
+pub fn drawn(drawing: [Str]) -> Drawn { drawn_on(nodes_for(drawing), drawing) }
 
 // Fills each node in order with preferred blocks, and then frees those at the dots.
 pub fn drawn_on(nodes: [Node], drawing: [Str]) -> Drawn {
@@ -33,6 +29,14 @@ pub fn Drawn.block(self, letter: u8) -> Handle { @blocks.get(letter) else panic(
 
 pub fn Drawn.free(edit self, letter: u8) {
   @memory.free(@blocks.swap_remove(letter) else panic("it was drawn"))
+}
+
+pub fn Drawn.grow(edit self, letter: u8, size: Size) -> Shift { @memory.grow(@block(letter), size) }
+
+pub fn Drawn.contents(self, letter: u8) -> List<u8> { @memory.contents(@block(letter)) }
+
+pub fn Drawn.report(edit self, letter: u8, worker: Int, uses: Size) {
+  @memory.report_use(@block(letter), worker, uses)
 }
 
 pub fn Drawn.drawing(self) -> List<Text> {

@@ -1,15 +1,10 @@
 // Worked cases of growing a block. A line costs 20 to shift, and 30 to move.
 
-import nearmem { Allocator, Move, Node, Shift }
+import nearmem { Move, Shift }
 import ./drawings { Drawn, drawn }
+import ./machines { flat_allocator }
 
 const in_place = Shift { bytes: 0, cost: 0 }
-
-fn one_node(size: Size) -> Allocator { Allocator.new([Node { size, costs: [10] }]) }
-
-fn Drawn.grow(edit self, letter: u8, size: Size) -> Shift { @memory.grow(@block(letter), size) }
-
-fn Drawn.contents(self, letter: u8) -> List<u8> { @memory.contents(@block(letter)) }
 
 fn padded(values: [u8], size: Size) -> List<u8> { values + List.filled(size - values.size, u8(0)) }
 
@@ -85,13 +80,13 @@ test "a block never grows onto another node" {
 }
 
 test "a block needs no room for a second copy of itself" {
-  var memory = one_node(1 << 20)
+  var memory = flat_allocator([1 << 20])
   block = memory.allocate_preferred(600 << 10, 0)
   expect memory.grow(block, 601 << 10) == in_place and memory.size_of(block) == 601 << 10
 }
 
 test "the new bytes are zeros, whatever an earlier block left there" {
-  var memory = one_node(1 << 20)
+  var memory = flat_allocator([1 << 20])
   earlier = memory.allocate_preferred(1 << 20, 0)
   memory.store(earlier, 0, List.filled(1 << 20, u8(255)))
   memory.free(earlier)
@@ -183,7 +178,7 @@ test "the other refusals come before the one for a pin" {
 
 test "an empty block grows a line at a time until it fills a node of 64 MiB" {
   set_time_limit(120s)
-  var memory = one_node(64 << 20), line = [u8(0); 64]
+  var memory = flat_allocator([64 << 20]), line = [u8(0); 64]
   block = memory.allocate_preferred(0, 0)
   for number in 0..1 << 20 {
     expect memory.grow(block, (number + 1) * 64) == in_place

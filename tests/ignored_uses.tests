@@ -1,17 +1,12 @@
 // Checks that reports on bound and striped blocks change no answer (rule 10). Blocks can only
 // affect each other's counts once they have billions of uses, and so share the room for sums.
 
-import nearmem { Allocator, Handle, Move, Node }
+import nearmem { Allocator, Handle, Move }
 import random { Rng }
+import ./machines { flat_allocator }
 
 const billions = 5_000_000_000
-
-fn eight_nodes() -> Allocator {
-  Allocator.new(List.filled_by(8, worker => Node {
-    size: 1 << 20,
-    costs: List.filled_by(8, home => if home == worker { 10 } else { 20 }),
-  }))
-}
+const node_sizes = [1 << 20; 8]
 
 fn Allocator.allocate_fixed(edit self, is_striped: Bool) -> Handle {
   if is_striped { @allocate_striped(128, [0, 1], stripe_size: 64) } else { @allocate_bound(64, 0) }
@@ -20,7 +15,7 @@ fn Allocator.allocate_fixed(edit self, is_striped: Bool) -> Handle {
 test "reports on bound or striped blocks don't stop a close move" {
   set_time_limit(120s)
   is_striped = each(false, true)
-  var memory = eight_nodes()
+  var memory = flat_allocator(node_sizes)
   block = memory.allocate_preferred(4096, 0)
   others = List.filled_by(512, _ => memory.allocate_fixed(is_striped))
   for worker in 0..2 { memory.report_use(block, worker, billions) }
@@ -37,7 +32,7 @@ test "reports on bound or striped blocks don't stop a close move" {
 }
 
 test "a report on a bound or striped block still needs a known worker and a live handle" {
-  var memory = eight_nodes()
+  var memory = flat_allocator(node_sizes)
   block = memory.allocate_fixed(is_striped: each(false, true))
   expect memory.report_use(block, 8) fails :no_such_node(8)
   memory.free(block)
@@ -79,7 +74,12 @@ fn Twins.report(edit self, block: Held, worker: Int, uses: Size) {
 // Blocks are replaced while their reports are still queued, so a slot changes kind among those.
 test "every answer is the same without the reports on bound and striped blocks" (seed: u32) {
   set_time_limit(120s)
-  var twins = Twins { quiet: eight_nodes(), noisy: eight_nodes(), rng: random.new(seed) }
+  var twins = Twins {
+    quiet: flat_allocator(node_sizes),
+    noisy: flat_allocator(node_sizes),
+    rng: random.new(seed),
+  }
+
   var blocks = List.filled_by(700, at => twins.add_block(is_preferred: at % 10 == 0))
   for _ in 0..2 {
     for _ in 0..2000 {

@@ -1,10 +1,7 @@
 // Checks what a pin does to its own block.
 
-import nearmem { Allocator, Handle, Move, Node }
-
-fn two_nodes() -> Allocator {
-  Allocator.new([Node { size: 64, costs: [10, 20] }, Node { size: 64, costs: [20, 10] }])
-}
+import nearmem { Allocator, Handle, Move }
+import ./machines { flat_allocator }
 
 type Request = bound | preferred | striped
 
@@ -17,7 +14,7 @@ fn Allocator.allocate(edit self, request: Request) -> Handle {
 }
 
 test "any block can be pinned, and pins don't nest" {
-  var memory = two_nodes()
+  var memory = flat_allocator([64, 64])
   block = memory.allocate(each(Request.all))
   expect not memory.is_pinned(block)
   for _ in 0..2 {
@@ -32,7 +29,7 @@ test "any block can be pinned, and pins don't nest" {
 }
 
 test "a pinned block can be freed, and leaves no pin to the next one" {
-  var memory = two_nodes()
+  var memory = flat_allocator([64, 64])
   first = memory.allocate(each(Request.all))
   memory.pin(first)
   memory.free(first)
@@ -46,7 +43,7 @@ test "a pinned block can be freed, and leaves no pin to the next one" {
 }
 
 test "a pinned block doesn't move, but its uses are counted and halved" {
-  var memory = two_nodes()
+  var memory = flat_allocator([64, 64])
   block = memory.allocate(:preferred)
   memory.pin(block)
   memory.report_use(block, 1, 1000)
@@ -56,7 +53,7 @@ test "a pinned block doesn't move, but its uses are counted and halved" {
 }
 
 test "a bound block is still bound once it's unpinned" {
-  var memory = two_nodes()
+  var memory = flat_allocator([64, 64])
   block = memory.allocate(:bound)
   memory.pin(block)
   memory.unpin(block)

@@ -1,7 +1,7 @@
 // Worked cases of making room. A line costs 20 to shift, and 30 to move.
 
 import nearmem { Move, Shift }
-import ./drawings { Drawn, drawn, drawn_on, flat_nodes }
+import ./drawings { drawn, drawn_on, nodes_for }
 
 test "making room slides the stretch with the fewest lines in use, and a quote only prices it" {
   (size, after, bytes, cost) = each(
@@ -85,7 +85,7 @@ test "a preferred request takes the nearest node within its allowance, and then 
     (192, ["AAADD", ".BB.", ".C.EEE", ".."]),
   )
 
-  var machine = flat_nodes(before)
+  var machine = nodes_for(before)
   machine[0].costs[3] = 30
   var nodes = drawn_on(machine, before)
   nodes.blocks['D'] = nodes.memory.allocate_preferred(128, 0, allowance)
@@ -130,10 +130,6 @@ test "each part of a striped block shifts only what its own size needs" {
   var nodes = drawn([".A.B..", ".C.D.EEE"])
   nodes.blocks['S'] = nodes.memory.allocate_striped(384, [0, 1], stripe_size: 256, allowance: 128)
   expect nodes.drawing() == ["ABSSSS", "CSSD.EEE"] and nodes.shifted() == [128, 64]
-}
-
-fn Drawn.report(edit self, letter: u8, worker: Int, uses: Size) {
-  @memory.report_use(@block(letter), worker, uses)
 }
 
 test "a rebalance shifts for a move that repays its copy and its shifts" {

@@ -3,6 +3,7 @@
 
 import nearmem { Allocator, Handle, Move, Node }
 import random
+import ./machines { flat_allocator, flat_costs }
 
 // One block of one line, which starts on node 0, on a machine where every node has room for it.
 type Watched { memory: Allocator, block: Handle, costs: List<List<Int>>, uses: List<i128> }
@@ -11,10 +12,6 @@ fn Watched.new(costs: [List<Int>]) -> Watched {
   var memory = Allocator.new(costs.map(row => Node { size: 64, costs: row }))
   block = memory.allocate_preferred(64, 0)
   Watched { memory, block, costs, uses: List.filled(costs.size, i128(0)) }
-}
-
-fn flat(count: Size) -> List<List<Int>> {
-  List.filled_by(count, worker => List.filled_by(count, home => 10 + 10 * Int(home != worker)))
 }
 
 fn Watched.report(edit self, worker: Int, uses: Size) {
@@ -37,7 +34,7 @@ fn Watched.rebalance(edit self) -> Int? {
 }
 
 test "a report past 32 bits isn't outweighed by smaller ones that come after it" {
-  var watched = Watched.new(flat(2))
+  var watched = Watched.new(flat_costs(2))
   watched.report(0, 1 << 40)
   watched.report(1, (1 << 31) - 1)
   watched.report(1, 1000)
@@ -45,7 +42,7 @@ test "a report past 32 bits isn't outweighed by smaller ones that come after it"
 }
 
 test "a block with more than 32 bits of uses still follows its main user" {
-  var watched = Watched.new(flat(8))
+  var watched = Watched.new(flat_costs(8))
   for worker in 0..8 { watched.report(worker, 1 << 38) }
   watched.report(5, each(1 << 42, 1 << 56))
   for _ in 0..1000 { watched.report(0, 1) }
@@ -53,7 +50,7 @@ test "a block with more than 32 bits of uses still follows its main user" {
 }
 
 test "small reports at home aren't lost among large ones" {
-  var watched = Watched.new(flat(2))
+  var watched = Watched.new(flat_costs(2))
   watched.report(0, 1 << 40)
   watched.report(1, (1 << 40) + 2048)
   for _ in 0..3000 { watched.report(0, 1) }
@@ -61,7 +58,7 @@ test "small reports at home aren't lost among large ones" {
 }
 
 test "no move is a bad one, however large the reports are" (seed: u32) {
-  var rng = random.new(seed), watched = Watched.new(flat(2 + rng.below(3)))
+  var rng = random.new(seed), watched = Watched.new(flat_costs(2 + rng.below(3)))
   for _ in 0..200 {
     watched.report(rng.below(watched.uses.size), rng.below(1 << rng.below(57)))
     if rng.below(4) == 0 { _ = watched.rebalance() }
@@ -69,7 +66,7 @@ test "no move is a bad one, however large the reports are" (seed: u32) {
 }
 
 test "uses that were forgotten still count against a move after a halving" {
-  var watched = Watched.new(flat(6))
+  var watched = Watched.new(flat_costs(6))
   for worker in [0, 2, 3, 4, 5] { watched.report(worker, 1) }
   watched.report(0, 1)
   expect watched.rebalance() is none
@@ -94,7 +91,7 @@ test "no move is a bad one, however many nodes share the block" (seed: u32) {
 }
 
 test "a saving past 32 bits of uses is given in full, to a part in a million" {
-  var watched = Watched.new(flat(2))
+  var watched = Watched.new(flat_costs(2))
   watched.report(1, 1 << 40)
   [move] = watched.memory.rebalance() else panic("the block moves")
   expect 0 <= (10 << 40) - move.saving <= 10 << 20
@@ -111,9 +108,7 @@ test "more use from afar doesn't stop a costly move that less use would repay" {
 }
 
 test "the last room goes to the block with more use, also past 32 bits" {
-  var memory =
-    Allocator.new([Node { size: 128, costs: [10, 20] }, Node { size: 64, costs: [20, 10] }])
-
+  var memory = flat_allocator([128, 64])
   (warm, hot) = (memory.allocate_preferred(64, 0), memory.allocate_preferred(64, 0))
   memory.report_use(warm, 1, 3 << 30)
   memory.report_use(hot, 1, 1 << 40)
@@ -154,7 +149,7 @@ test "with four users, a block makes its best move and tells its saving, at any 
 }
 
 test "small reports from afar don't count against a move there" {
-  var watched = Watched.new(flat(2))
+  var watched = Watched.new(flat_costs(2))
   watched.report(0, 1 << 40)
   watched.report(1, (1 << 40) + (1 << 20))
   for _ in 0..each(0, 5000) { watched.report(1, 1) }
@@ -163,7 +158,7 @@ test "small reports from afar don't count against a move there" {
 
 test "with four users, it makes no difference how many reports the uses come in" (seed: u32) {
   set_time_limit(120s)
-  var rng = random.new(seed), watched = Watched.new(flat(2 + rng.below(3)))
+  var rng = random.new(seed), watched = Watched.new(flat_costs(2 + rng.below(3)))
   for _ in 0..3 {
     for _ in 0..rng.below(4) {
       watched.report(rng.below(watched.uses.size), rng.below(1 << (30 + rng.below(27))))

@@ -1,13 +1,7 @@
 // Checks the order in which a rebalance gives blocks their turns, on machines that are nearly full.
 
-import nearmem { Allocator, Handle, Move, Node }
-
-fn flat(sizes: [Int], remote_cost: Int = 20) -> Allocator {
-  Allocator.new(List.filled_by(sizes.size, worker => Node {
-    size: sizes[worker],
-    costs: List.filled_by(sizes.size, home => if home == worker { 10 } else { remote_cost }),
-  }))
-}
+import nearmem { Allocator, Handle, Move }
+import ./machines { flat_allocator }
 
 // Allocates a preferred block, and reports each node's uses of it.
 fn Allocator.used_block(edit self, node: Int, uses: [Size], size: Size = 64) -> Handle {
@@ -21,7 +15,7 @@ fn moved(handle: Handle, from: Int, to: Int, saving: Int) -> Move {
 }
 
 test "a gain on a full node doesn't win a block the last room elsewhere" {
-  var memory = flat([128, 64, 64])
+  var memory = flat_allocator([128, 64, 64])
   _ = memory.used_block(0, uses: [0, 10_000, 10])
   b = memory.used_block(0, uses: [0, 0, 1000])
   _ = memory.allocate_bound(64, 1)
@@ -29,7 +23,7 @@ test "a gain on a full node doesn't win a block the last room elsewhere" {
 }
 
 test "a block that has to settle for a small gain goes after one with a larger gain" {
-  var memory = flat([128, 64, 128])
+  var memory = flat_allocator([128, 64, 128])
   a = memory.used_block(0, uses: [0, 10_000, 10])
   b = memory.used_block(0, uses: [0, 0, 1000])
   _ = memory.allocate_bound(64, 1)
@@ -37,7 +31,7 @@ test "a block that has to settle for a small gain goes after one with a larger g
 }
 
 test "at its turn, a block takes a node that was full at the start" {
-  var memory = flat([128, 64, 128])
+  var memory = flat_allocator([128, 64, 128])
   a = memory.used_block(0, uses: [0, 10_000, 10])
   b = memory.used_block(0, uses: [0, 0, 1000])
   c = memory.used_block(1, uses: [0, 0, 2000])
@@ -49,7 +43,7 @@ test "at its turn, a block takes a node that was full at the start" {
 }
 
 test "blocks whose gains are all on full nodes come last, and the larger gain goes first" {
-  var memory = flat([128, 64, 64])
+  var memory = flat_allocator([128, 64, 64])
   _ = memory.used_block(0, uses: [0, 1000, 0])
   b = memory.used_block(0, uses: [0, 5000, 0])
   c = memory.used_block(1, uses: [0, 0, 10])
@@ -57,7 +51,7 @@ test "blocks whose gains are all on full nodes come last, and the larger gain go
 }
 
 test "a gain on a full node settles a tie" {
-  var memory = flat([128, 64, 64])
+  var memory = flat_allocator([128, 64, 64])
   _ = memory.used_block(0, uses: [0, 0, 1000])
   b = memory.used_block(0, uses: [0, 5000, 1000])
   _ = memory.allocate_bound(64, 1)
@@ -65,7 +59,7 @@ test "a gain on a full node settles a tie" {
 }
 
 test "a block that finds no room takes what's left by its second turn" {
-  var memory = flat([64, 64, 64, 64])
+  var memory = flat_allocator([64, 64, 64, 64])
   a = memory.used_block(0, uses: [0, 3000, 0, 0])
   b = memory.used_block(1, uses: [0, 0, 2000, 0])
   c = memory.used_block(2, uses: [0, 0, 0, 1000])
@@ -77,7 +71,7 @@ test "a block that finds no room takes what's left by its second turn" {
 }
 
 test "free bytes that aren't together don't win a block the first turn" {
-  var memory = flat([192, 192, 128])
+  var memory = flat_allocator([192, 192, 128])
   _ = memory.used_block(0, uses: [0, 10_000, 10], size: 128)
   b = memory.used_block(0, uses: [0, 0, 1000])
   bound = List.filled_by(3, _ => memory.allocate_bound(64, 1))
@@ -86,7 +80,7 @@ test "free bytes that aren't together don't win a block the first turn" {
 }
 
 test "a gain on a node that's too small doesn't settle a tie, which goes to the lowest slot" {
-  var memory = flat([128, 0, 64])
+  var memory = flat_allocator([128, 0, 64])
   freed = memory.allocate_preferred(64, 0)
   _ = memory.used_block(0, uses: [0, 5000, 1000])
   memory.free(freed)
@@ -95,7 +89,7 @@ test "a gain on a node that's too small doesn't settle a tie, which goes to the 
 }
 
 test "a block keeps its turn when the room that earned it has been taken" {
-  var memory = flat([192, 64, 64])
+  var memory = flat_allocator([192, 64, 64])
   a = memory.used_block(0, uses: [0, 3000, 0])
   b = memory.used_block(0, uses: [0, 2000, 10])
   _ = memory.used_block(0, uses: [0, 0, 1000])
@@ -103,7 +97,7 @@ test "a block keeps its turn when the room that earned it has been taken" {
 }
 
 test "the larger gain goes first, even if both are too large for an Int" {
-  var memory = flat([128, 64, 64], remote_cost: 65_535)
+  var memory = flat_allocator([128, 64, 64], remote_cost: 65_535)
   _ = memory.used_block(0, uses: [0, each(0, 1 << 56), 1 << 50])
   b = memory.used_block(0, uses: [0, 0, 1 << 51])
   _ = memory.allocate_bound(64, 1)
@@ -112,7 +106,7 @@ test "the larger gain goes first, even if both are too large for an Int" {
 }
 
 test "the larger gain on a full node settles a tie, even if both are too large for an Int" {
-  var memory = flat([128, 64, 64], remote_cost: 65_535)
+  var memory = flat_allocator([128, 64, 64], remote_cost: 65_535)
   _ = memory.used_block(0, uses: [0, 1 << 50, 0])
   b = memory.used_block(0, uses: [0, 1 << 51, 0])
   c = memory.used_block(1, uses: [0, 0, 10])

@@ -1,16 +1,9 @@
 // Reports hundreds of millions of uses of one block, one at a time, and prints where it ends up.
 
-import nearmem { Allocator, Node }
-
-fn machine() -> Allocator {
-  Allocator.new(List.filled_by(8, worker => Node {
-    size: 64,
-    costs: List.filled_by(8, home => if home == worker { 10 } else { 20 }),
-  }))
-}
+import /tests/machines { flat_allocator }
 
 fn home_with_one_user() -> Int {
-  var memory = machine()
+  var memory = flat_allocator([64; 8])
   block = memory.allocate_preferred(64, 0)
   memory.report_use(block, 7, 1 << 32)
   for _ in 0..1 << 28 { memory.report_use(block, 7) }
@@ -19,7 +12,7 @@ fn home_with_one_user() -> Int {
 }
 
 fn home_after_sharing() -> Int {
-  var memory = machine()
+  var memory = flat_allocator([64; 8])
   block = memory.allocate_preferred(64, 0)
   for worker in 0..5 { memory.report_use(block, worker, 70_000_000) }
   for _ in 0..3 {

@@ -1,19 +1,13 @@
 // Checks that the time to make room on a node depends only on that node as it is now (rule 11).
 // It fails if any work is too slow. Times go to standard error.
 
-import nearmem { Allocator, Handle, Node }
+import nearmem { Allocator, Handle }
 import random { Rng }
+import /tests/machines { flat_allocator }
 
 const mib = 1 << 20
 
 data TooSlow { name: Text, limit: Duration }
-
-fn flat(count: Size, size: Size) -> Allocator {
-  Allocator.new(List.filled_by(count, worker => Node {
-    size,
-    costs: List.filled_by(count, home => if home == worker { 10 } else { 20 }),
-  }))
-}
 
 // Asks that many times for 2 MiB on node 0, and gives up as soon as it has taken 0.1 s.
 fn time_quotes(name: Str, memory: Allocator, count: Size) {
@@ -29,7 +23,7 @@ fn time_quotes(name: Str, memory: Allocator, count: Size) {
 
 // The node had four million holes, and now has two.
 fn after_many_holes() {
-  var memory = flat(1, 512 * mib)
+  var memory = flat_allocator([512 * mib])
   job = List.filled_by(511 * mib / 64, _ => memory.allocate_bound(64, 0))
   for _ in 0..mib / 64 { _ = memory.allocate_bound(64, 0) }
   for first in 0..2 {
@@ -43,7 +37,7 @@ fn after_many_holes() {
 
 // Node 0 has three blocks, and the other nodes have eight million.
 fn beside_busy_nodes() {
-  var memory = flat(8, 128 * mib)
+  var memory = flat_allocator([128 * mib; 8])
   for number in 0..8_000_000 { _ = memory.allocate_bound(64, 1 + number % 7) }
   blocks = [mib, 64, mib, mib, mib, 124 * mib - 64].map(size => memory.allocate_bound(size, 0))
   for at in [0, 2, 4] { memory.free(blocks[at]) }
@@ -86,7 +80,7 @@ fn time_shifts(name: Str, edit memory: Allocator, call: Call, limit: Duration) -
 
 // Each kind of call has to take about as long as it does on a new machine.
 fn compare_with_new(name: Str, edit memory: Allocator) {
-  var fresh = flat(2, mib)
+  var fresh = flat_allocator([mib; 2])
   for call in Call.all {
     usual = time_shifts("on a new machine", edit fresh, call, 10s)
     taken = time_shifts(name, edit memory, call, usual * 5 + 100ms)
@@ -118,11 +112,11 @@ fn main() {
   after_many_holes()
   beside_busy_nodes()
 
-  var memory = flat(2, 256 * mib), rng = random.new(1)
+  var memory = flat_allocator([256 * mib; 2]), rng = random.new(1)
   for block in start_job(edit memory, edit rng, 0) { memory.free(block) }
   compare_with_new("after a job", edit memory)
 
-  memory = flat(2, 256 * mib)
+  memory = flat_allocator([256 * mib; 2])
   _ = start_job(edit memory, edit rng, 1)
   compare_with_new("beside a job", edit memory)
 }

@@ -1,8 +1,9 @@
 // Times shifts on nodes whose free memory is all in holes of one line, and checks that no block was
 // damaged. The argument is the number of holes in a node. Times go to standard error.
 
-import nearmem { Allocator, Handle, Node, Refusal }
+import nearmem { Allocator, Handle, Refusal }
 import random
+import /tests/machines { flat_allocator }
 
 const unlimited = 1 << 56
 
@@ -15,14 +16,8 @@ type Load { memory: Allocator, blocks: List<Handle> = [] }
 data Layout { sizes: List<Int>, hole: Int, uses: Size }
 
 fn Load.new(layouts: [Layout]) -> Load {
-  var load = Load {
-    memory: Allocator.new(List.filled_by(2, node => Node {
-      size: 64 * layouts[node].sizes.sum(lines => lines + layouts[node].hole),
-      costs: if node == 0 { [10, 20] } else { [20, 10] },
-    })),
-  }
-
-  var holes = List<Handle>()
+  node_sizes = layouts.map(layout => 64 * layout.sizes.sum(lines => lines + layout.hole))
+  var load = Load { memory: flat_allocator(node_sizes) }, holes = List<Handle>()
   for node, layout in layouts {
     for lines in layout.sizes {
       block = load.memory.allocate_preferred(64 * lines, node)

@@ -1,8 +1,9 @@
 // Times rebalances whose third turn makes room many times, and fails if one is too slow. Times go
 // to standard error. Standard output has a digest of the moves and of where every block ends up.
 
-import nearmem { Allocator, Handle, Move, Node }
+import nearmem { Allocator, Handle, Move }
 import random { Rng }
+import /tests/machines { flat_allocator }
 
 const kib = 1 << 10
 const mib = 1 << 20
@@ -13,14 +14,7 @@ data WrongMove { at: Int }
 
 type Load { memory: Allocator, blocks: List<Handle> = [], taken: Duration = 0s }
 
-fn Load.new(node_size: Size) -> Load {
-  Load {
-    memory: Allocator.new([
-      Node { size: node_size, costs: [10, 20] },
-      Node { size: node_size, costs: [20, 10] },
-    ]),
-  }
-}
+fn Load.new(node_size: Size) -> Load { Load { memory: flat_allocator([node_size, node_size]) } }
 
 // Adds a preferred block that the other node's workers use.
 fn Load.add_mover(edit self, size: Size, node: Int, uses: Size) {
