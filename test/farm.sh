@@ -3,13 +3,11 @@
 # once it has the same `halved_rounds` and the order of turns that NOTES.md gives. That allocator is
 # in the commit that added this script. Its answers were copied here, and it isn't run.
 # The second run mixes the kinds of work, and has heavier use, so that far more blocks move.
-set -e
-folder=$(mktemp -d)
-trap 'rm -r "$folder"' EXIT
-stet build bench/farm/main.stet -o "$folder/farm"
-"$folder/farm" > "$folder/report"
-"$folder/farm" 4 50 20 >> "$folder/report"
-diff - "$folder/report" <<END
+. test/common.sh
+build bench/farm/main.stet
+"$program" > "$report"
+"$program" 4 50 20 >> "$report"
+expect_report <<END
 large blocks: 230
 percent full: [84, 68, 86, 79, 82, 64, 95, 79]
 72627 moves, 27781 refusals, digest 14089414510146686534

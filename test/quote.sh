@@ -1,11 +1,9 @@
 #!/bin/sh
 # Makes room on nodes whose past or whose neighbors could slow them. The benchmark fails if they do.
-set -e
-folder=$(mktemp -d)
-trap 'rm -r "$folder"' EXIT
-stet build bench/quote/main.stet -o "$folder/quote"
-"$folder/quote" > "$folder/report"
-diff - "$folder/report" <<END
+. test/common.sh
+build bench/quote/main.stet
+"$program" > "$report"
+expect_report <<END
 after many holes: 1048576 bytes for 327680
 with no pin: 64 bytes for 20
 with one pin: 1048576 bytes for 327680
