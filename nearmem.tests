@@ -128,6 +128,14 @@ test "a striped request that's refused takes nothing" {
   expect memory.used() == [0, 0, 0]
 }
 
+test "a striped request with several faults is refused for its nodes, and then for its stripes" {
+  var memory = row([64, 64])
+  expect memory.allocate_striped(1 << 20, [0, 0, 9], stripe_size: 0) fails :repeated_node(0)
+  expect memory.allocate_striped(1 << 20, [9, 0, 0], stripe_size: 0) fails :no_such_node(9)
+  expect memory.allocate_striped(1 << 20, [], stripe_size: 0) fails :no_nodes
+  expect memory.allocate_striped(1 << 20, [0, 1], stripe_size: 0) fails :bad_stripe_size(0)
+}
+
 test "a block follows its worker, with the same handle and contents" {
   var memory = row([256, 256])
   block = memory.allocate_preferred(5, 0)

@@ -39,6 +39,18 @@ test "a report on a bound or striped block still needs a known worker and a live
   expect memory.report_use(block, 0) fails :stale_handle
 }
 
+test "a preferred block that takes a bound one's place is judged by its own uses alone" {
+  uses = each(3, 4)
+  var memory = flat_allocator([64, 64])
+  bound = memory.allocate_bound(64, 0)
+  memory.report_use(bound, 1, 1000)
+  memory.free(bound)
+  block = memory.allocate_preferred(64, 0)
+  memory.report_use(block, 1, uses)
+  move = Move { handle: block, from: 0, to: 1, saving: 40, copy_cost: 30 }
+  expect memory.rebalance() == if uses == 4 { [move] } else { [] }
+}
+
 data Held { handle: Handle, is_preferred: Bool }
 
 // Two allocators that get the same calls, except that `quiet` only hears of preferred blocks' uses.

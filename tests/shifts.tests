@@ -52,6 +52,26 @@ test "a pin holds every part of a striped block" {
   expect nodes.drawing() == ["S..", "S.."]
 }
 
+test "a freed block's pin doesn't hold the block that takes its lines" {
+  var node = drawn([".APPB."])
+  node.memory.pin(node.block('P'))
+  expect node.memory.quote_room(128, 0) fails :no_room
+  node.free('P')
+  node.blocks['N'] = node.memory.allocate_bound(128, 0)
+  expect node.drawing() == [".ANNB."]
+  expect node.memory.quote_room(128, 0) == Shift { bytes: 256, cost: 80 }
+}
+
+test "a block that has grown while pinned stops a stretch until it's unpinned" {
+  var node = drawn([".A...B."])
+  node.memory.pin(node.block('A'))
+  expect node.grow('A', 128) == Shift { bytes: 0, cost: 0 } and node.drawing() == [".AA..B."]
+  expect node.memory.quote_room(192, 0) == Shift { bytes: 64, cost: 20 }
+  expect node.memory.quote_room(256, 0) fails :no_room
+  node.memory.unpin(node.block('A'))
+  expect node.memory.quote_room(256, 0) == Shift { bytes: 192, cost: 60 }
+}
+
 test "a shifted block keeps its counts" {
   var nodes = drawn([".A.", "."])
   nodes.memory.report_use(nodes.block('A'), 1, 1000)
@@ -89,6 +109,15 @@ test "a preferred request takes the nearest node within its allowance, and then 
   machine[0].costs[3] = 30
   var nodes = drawn_on(machine, before)
   nodes.blocks['D'] = nodes.memory.allocate_preferred(128, 0, allowance)
+  expect nodes.drawing().join(" ") == after.join(" ")
+}
+
+test "an allowance that can't shift a line leaves a preferred request to go by pressure" {
+  (allowance, after) =
+    each((0, [".A.", "B..", "CNN."]), (63, [".A.", "B..", "CNN."]), (64, ["ANN", "B..", "C..."]))
+
+  var nodes = drawn([".A.", "B..", "C..."])
+  nodes.blocks['N'] = nodes.memory.allocate_preferred(128, 0, allowance)
   expect nodes.drawing().join(" ") == after.join(" ")
 }
 
@@ -185,4 +214,29 @@ test "an allowance that can't shift a line still gives a third turn" {
   for at, letter in "ABCD".bytes { nodes.report(letter, worker: at + 1, uses: 1000 - at) }
   _ = nodes.memory.rebalance(allowance)
   expect nodes.drawing().join("") == after
+}
+
+// X's move leaves room on node 0 for Y, and Y's leaves room on node 1 for Z. Each needs a shift
+// too.
+test "a third turn uses the lines that its own moves have freed" {
+  (allowance, is_pinned, count, after) = each(
+    (256, false, 3, ["ABYYYY.....", "CXXDEZZZZZ"]),
+    (255, false, 2, ["ABYYYYZZZZZ", "CXXD....E."]),
+    (256, true, 2, ["ABYYYYZZZZZ", "CXXD....E."]),
+  )
+
+  var nodes = drawn(["XXA.B.ZZZZZ", ".C.DYYYYE."])
+  nodes.report('X', worker: 1, uses: 3000)
+  nodes.report('Y', worker: 0, uses: 2000)
+  nodes.report('Z', worker: 1, uses: 1000)
+  if is_pinned { nodes.memory.pin(nodes.block('E')) }
+  (x, y, z) = (nodes.block('X'), nodes.block('Y'), nodes.block('Z'))
+  all = [
+    Move { handle: x, from: 0, to: 1, saving: 30_000, copy_cost: 60, shift_cost: 20 },
+    Move { handle: y, from: 1, to: 0, saving: 20_000, copy_cost: 120, shift_cost: 40 },
+    Move { handle: z, from: 0, to: 1, saving: 10_000, copy_cost: 150, shift_cost: 20 },
+  ]
+
+  expect nodes.memory.rebalance(allowance) == all[..count]
+  expect nodes.drawing().join(" ") == after.join(" ")
 }
