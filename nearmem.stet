@@ -5,7 +5,7 @@
 
 pub module
 
-part allocator/terms, proofs/nearmem
+part allocator/lookups, allocator/requests, allocator/terms, proofs/nearmem
 
 import ./arena { Arena, addresses_differ, empty_nodes_have_room, pools_know_their_room }
 import ./atlas { Atlas }
@@ -890,165 +890,4 @@ fn Allocator.set_pinned(edit self, handle: Handle, is_pinned: Bool) fails Refusa
   } else {
     @arena.set_pinned(Holder.slot(slot), is_pinned)
   }
-}
-
-fn Allocator.checked_node(self, node: Int) -> u8 fails Refusal {
-  if not 0 <= node < @arena.pools.size { fail :no_such_node(node) }
-  u8(node)
-}
-
-fn Allocator.check_distinct(self, nodes: [Int]) fails Refusal {
-  claim if succeeds { placement.are_distinct(nodes) }
-
-  var is_listed = [false; max_nodes]
-  for node in nodes {
-    if replace(edit is_listed[@checked_node(node)], true) { fail :repeated_node(node) }
-  }
-}
-
-fn Allocator.live_slot(self, handle: Handle) -> u32 fails Refusal {
-  if not @slots.is_live(handle) { fail :stale_handle }
-  handle.slot
-}
-
-fn Allocator.slot_with_range(self, handle: Handle, offset: Int, count: Size) -> u32 fails Refusal {
-  slot = @live_slot(handle)
-  if not 0 <= offset <= @size_at(slot) - count { fail :out_of_bounds }
-  slot
-}
-
-// A request that's refused shifts nothing, so this first checks that it will get a handle.
-fn Allocator.shift_for_request(edit self, homes: [Home]) fails Refusal {
-  claim succeeds == @slots.can_issue()
-  claim if fails { fails :no_handles_left and identical(self, old self) }
-  claim identical(self, Allocator { ..old self, arena: @arena })
-    and @arena.has_only_shifted(old @arena)
-  claim every handle: Handle {
-    @live_size(handle) == (old self).live_size(handle)
-      and @keeps(old self, handle)
-      and @keeps_bytes(old self, handle)
-      and @stays_put(old self, handle)
-      and @keeps_pin(old self, handle)
-      and @honors_pin(old self, handle)
-      and @counts_shifts(old self, handle)
-  }
-
-  claim every node: Int { @shifted_since(old self, node) >= 0 }
-  claim if placement.are_on_different_nodes(homes) {
-    every node: Int {
-      @shifted_since(old self, node) == 0 or any home in homes {
-        home.node == node and @shifted_since(old self, node) == home.stretch.bytes()
-      }
-    }
-  }
-
-  if not @slots.can_issue() { fail :no_handles_left }
-  for done, home in homes {
-    invariant @arena.has_only_shifted(old @arena)
-    invariant every node: Int { @arena.shifted_on(node) >= (old self).shifted_on(node) }
-    invariant if placement.are_on_different_nodes(homes) {
-      every node: Int {
-        @arena.shifted_on(node) == (old self).shifted_on(node) or any at in 0..done {
-          homes[at].node == node
-            and @arena.shifted_on(node) - (old self).shifted_on(node) == homes[at].stretch.bytes()
-        }
-      }
-    }
-
-    @arena.shift(u8(home.node), home.stretch)
-  }
-}
-
-inline fn Allocator.add_block(edit self, kind: Kind, node: u8, size: Size) -> Handle fails Refusal {
-  proved require kind is not :absent
-
-  claim succeeds == (old @slots).can_issue()
-  claim if fails {
-    fails :no_handles_left and not @has_handles_left() and identical(self, old self)
-  }
-
-  claim identical(@machine, old @machine)
-  claim if succeeds {
-    @is_new(old self, result, size)
-      and @live_record(result) is some(block)
-      and block.kind == kind
-      and block.node == node
-  }
-
-  claim @arena.shifted == old @arena.shifted
-  claim every handle: Handle { @is_untouched(old self, handle) }
-
-  handle = new_handle(edit @slots, edit @arena, edit @ledger)
-  if kind is :bound { @ledger.ignore(handle.slot) }
-  @arena.reserve(Holder.slot(handle.slot), kind, node, size)
-  handle
-}
-
-fn Allocator.add_striped(
-  edit self,
-  size: Size,
-  stripe_size: StripeSize,
-  sizes: [Size],
-  homes: [Home],
-) -> Handle fails Refusal {
-  proved require are_long_enough(sizes, size, stripe_size)
-
-  claim succeeds == (old @slots).can_issue()
-  claim if fails {
-    identical(self, old self)
-  } else {
-    @is_new(old self, result, size) and not @has_pin(result)
-  }
-
-  claim identical(@machine, old @machine) and @arena.shifted == old @arena.shifted
-  claim every handle: Handle { @is_untouched(old self, handle) }
-
-  handle = new_handle(edit @slots, edit @arena, edit @ledger)
-  @ledger.ignore(handle.slot)
-  whole = Striped.reserve(edit @arena, size, stripe_size, sizes, homes)
-  @lane_slots = proof_only(with_lanes(@lane_slots, whole.lanes, handle.slot))
-  @striped_blocks[handle.slot] = whole
-  prove every other: Handle {
-    if (old self).live_size(other) is not none {
-      other.slot != handle.slot and @slots.has(other) and every offset: Int {
-        @place_of(other, offset) == (old self).place_of(other, offset)
-          and (old @arena).block_of(@place_of(other, offset).0) is not none
-      }
-    }
-  }
-
-  prove every holder: Holder {
-    if (old @arena).block_of(holder) is not none {
-      @arena.keeps(old @arena, holder) and @arena.start_of(holder) == (old @arena).start_of(holder)
-    }
-  }
-
-  handle
-}
-
-fn new_handle(edit issuer: Slots, edit memory: Arena, edit counts: Ledger) -> Handle fails Refusal {
-  handle = issuer.issue() else fail :no_handles_left
-  if handle.slot == memory.slot_count() {
-    counts.add_slot()
-    memory.add_slot()
-  }
-
-  handle
-}
-
-inline fn Allocator.record(self, slot: u32) -> Block { @arena.record(Holder.slot(slot)) }
-
-// The slot has to be live.
-inline fn Allocator.is_striped(self, slot: u32) -> Bool { @record(slot).kind is :absent }
-
-inline fn Allocator.size_at(self, slot: u32) -> Size {
-  if @is_striped(slot) { @striped_at(slot).size } else { @record(slot).size() }
-}
-
-fn Allocator.striped_at(self, slot: u32) -> read Striped {
-  @striped_blocks.get(slot) else panic("a striped block has lanes")
-}
-
-fn Allocator.location_in(self, holder: Holder, offset: Int) -> Location {
-  Location { node: @arena.record(holder).node, address: @arena.address_of(holder) + offset }
 }
