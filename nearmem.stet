@@ -5,11 +5,12 @@
 
 pub module
 
-part allocator/lookups, allocator/requests, allocator/terms, proofs/nearmem
+part allocator/lookups, allocator/requests, allocator/terms, allocator/turns, proofs/nearmem
 
 import ./arena { Arena, addresses_differ, empty_nodes_have_room, pools_know_their_room }
 import ./atlas { Atlas }
 import ./block { Block, Kind }
+import ./candidates { Candidate, candidate_for, gain_on, goes_before, is_best_with_room, plan_for }
 import ./ledger { Ledger }
 import ./machine { Machine, line_size, lines_for, max_node_size, max_nodes }
 import ./moves { Plan }
@@ -81,14 +82,6 @@ pub data Move {
   saving: Int,
   copy_cost: Int,
   shift_cost: Int = 0,
-}
-
-// A block that's worth moving, with the counts that it had at the end of the period.
-type Candidate {
-  slot: u32,
-  counts: Usage,
-  gain_with_room: i128,  // Its best on a node that had room then, or 0 if it had none.
-  gain_anywhere: i128,   // Its best on a node that's large enough, full or not.
 }
 
 pub type Allocator {
@@ -680,198 +673,6 @@ pub fn Allocator.stats(self) -> List<NodeStats> {
     shifted: @arena.shifted[node],
   })
 }
-
-// Returns the blocks that would move if the other nodes were empty, and halves the ledger's counts.
-// They're in the order of their turns.
-fn Allocator.end_period(edit self) -> List<Candidate> {
-  claim every each in result {
-    is_best_with_room(each.gain_with_room, @machine, @arena, each.slot, each.counts)
-  }
-
-  claim result.sorted(goes_before)
-
-  var candidates =
-    @ledger.end_period((slot, counts) => candidate_for(@machine, @arena, slot, counts))
-
-  // The sort is stable, so ties stay in the order of their slots.
-  candidates.sort_with(goes_before)
-  candidates
-}
-
-fn candidate_for(costs: Machine, memory: Arena, slot: u32, counts: Usage) -> Candidate? {
-  claim if result is some(found) { found.slot == slot and identical(found.counts, counts) }
-  claim is_best_with_room(result?.gain_with_room else 0, costs, memory, slot, counts)
-
-  (record, pools) = (memory.record(Holder.slot(slot)), memory.pools[..])
-  best = try plan_for(costs, pools, record, counts, to => if pools[to].capacity >= record.lines {
-    no_shift
-  } else {
-    none
-  })
-
-  with_room: Plan? = if pools[best.to].has_room(record.lines) {
-    best
-  } else {
-    plan_for(costs, pools, record, counts, to => placement.room_on(pools, to, record.lines))
-  }
-
-  prove if with_room is some(plan) {
-    gain_on(costs, memory, slot, counts, plan.to) == plan.saving - plan.copy_cost
-  }
-
-  Candidate {
-    slot,
-    counts,
-    gain_with_room: with_room?.net_saving() else 0,
-    gain_anywhere: best.net_saving(),
-  }
-}
-
-fn goes_before(one: Candidate, other: Candidate) -> Bool {
-  (one.gain_with_room, one.gain_anywhere) > (other.gain_with_room, other.gain_anywhere)
-}
-
-fn plan_for(
-  costs: Machine,
-  pools: [Pool],
-  record: Block,
-  counts: Usage,
-  room_on: fn(Size) -> Stretch?,
-) -> Plan? {
-  // The quick test and the search together overlook no better move.
-  claim every to in 0..min(pools.size, costs.capacities.size) {
-    if record.kind is :movable and to != record.node and room_on(to) is some(stretch) {
-      moves.gain(costs, counts, record.lines, record.node, to)
-          - moves.cost_to_shift(costs, stretch.lines, to)
-        <= if result is some(plan) { plan.saving - plan.copy_cost - plan.shift_cost } else { 0 }
-    }
-  }
-
-  if record.kind is not :movable { return none }
-  if not moves.might_pay(costs, counts, record.node, record.lines) { return none }
-  moves.best_plan(costs, pools, counts, record.node, record.lines, room_on)
-}
-
-// The different sizes that these blocks have, in lines, from least to most.
-fn Allocator.sizes_of(self, candidates: [Candidate]) -> List<Size> {
-  Set.of(candidates.map(candidate => Size(@record(candidate.slot).lines))).keys().sorted()
-}
-
-// For each node, what it would shift to make room for a block that would gain there.
-fn Allocator.stretches_for(
-  self,
-  candidate: Candidate,
-  allowance: Size,
-  edit atlases: Map<Int, Atlas>,
-  sizes: [Size],
-) -> List<Stretch?> {
-  claim every entry in result {
-    if entry is some(stretch) { stretch.bytes() <= allowance }
-  }
-
-  block = @record(candidate.slot)
-  List.filled_by(@arena.pools.size, to => {
-    saving = moves.estimated_saving(@machine, candidate.counts, block.node, to)
-    if saving <= moves.copy_cost(@machine, block.lines, block.node, to) { return none }
-    @arena.find_room_again(to, block.lines, allowance, edit atlases, sizes)
-  })
-}
-
-// A node that has no room may make it by its entry in `stretches`, if it has one.
-fn Allocator.move_if_worthwhile(
-  edit self,
-  slot: u32,
-  counts: Usage,
-  stretches: [Stretch?] = [],
-) -> Move? {
-  claim if result is some(move) {
-    move.saving > move.copy_cost + move.shift_cost
-      and move.from != move.to
-      and (old self).home(move.handle) == move.from
-      and @home(move.handle) == move.to
-      and @can_move(move.handle)
-  }
-
-  claim every handle: Handle {
-    result?.handle == handle or @home(handle) == (old self).home(handle)
-  }
-
-  claim every handle: Handle {
-    @can_move(handle) == (old self).can_move(handle) and @keeps(old self, handle)
-  }
-
-  claim every handle: Handle { @keeps_bytes(old self, handle) }
-  claim every handle: Handle { @can_move(handle) or @stays_put(old self, handle) }
-  claim identical(@slots, old @slots) and identical(@machine, old @machine)
-  claim if result is some(move) { @has_true_cost(move) }
-  claim if result is some(move) {
-    move.saving
-      == min(moves.estimated_saving(@machine, counts, move.from, move.to), Int.max_value())
-  }
-
-  // The saving is no more than true counts would give, as long as these counters cover them.
-  claim if result is some(move) {
-    every truth: TrueCounts {
-      if truth.uses.size == @node_count() and counts.covers(truth) {
-        move.saving <= truth.saving(@machine.savings(move.from, move.to))
-      }
-    }
-  }
-
-  // If nothing may shift, it's the best move that has room.
-  claim if stretches.is_empty() {
-    is_best_with_room(
-      if result is some(move) { gain_on(@machine, old @arena, slot, counts, move.to) } else { 0 },
-      @machine,
-      old @arena,
-      slot,
-      counts,
-    )
-  }
-
-  claim if result is some(move) { move.handle.slot == slot }
-
-  claim every handle: Handle {
-    @honors_pin(old self, handle) and @keeps_pin(old self, handle)
-  }
-
-  claim every handle: Handle {
-    result?.handle == handle or (@stays_put(old self, handle) and @counts_shifts(old self, handle))
-  }
-
-  // It shifts only on the block's new node, by that node's stretch, and charges the move for that.
-  claim if result is some(move) {
-    bytes = @shifted_since(old self, move.to)
-    0 <= move.to < @node_count()
-      and @arena.shifted == (old @arena.shifted).with_item_at(move.to, @shifted_on(move.to))
-      and (bytes == 0
-        or (stretches.get(move.to) is some(some(stretch)) and bytes == stretch.bytes()))
-      and move.shift_cost * 64 == bytes * 2 * @cost(move.to, move.to)
-  } else {
-    identical(self, old self)
-  }
-
-  source = @record(slot)
-  plan = try plan_for(
-    @machine,
-    @arena.pools,
-    source,
-    counts,
-    to => placement.room_on(@arena.pools, to, source.lines, stretches),
-  )
-  @arena.shift(u8(plan.to), plan.stretch)
-  @arena.move(slot, u8(plan.to))
-  Move {
-    handle: @slots.handle_of(slot),
-    from: source.node,
-    to: plan.to,
-    saving: capped(plan.saving),
-    copy_cost: plan.copy_cost,
-    shift_cost: plan.shift_cost,
-  }
-}
-
-fn capped(saving: i128) -> Int { Int(min(saving, Int.max_value())) }
 
 fn Allocator.stretch_for(self, size: Size, node: Int) -> Stretch fails Refusal {
   @arena.find_room(@checked_node(node), lines_for(size), allowance: max_node_size)

@@ -196,32 +196,6 @@ pub spec fn Allocator.is_untouched(self, before: Allocator, handle: Handle) -> B
     })
 }
 
-// No move of the slot's block to a node with room gains more than this. One gains just as much,
-// unless it's 0.
-spec fn is_best_with_room(
-  gain: Int,
-  costs: Machine,
-  memory: Arena,
-  slot: u32,
-  counts: Usage,
-) -> Bool {
-  gain >= 0
-    and (every to in 0..memory.pools.size { gain_on(costs, memory, slot, counts, to) <= gain })
-    and (gain == 0
-      or any to in 0..memory.pools.size { gain_on(costs, memory, slot, counts, to) == gain })
-}
-
-// What the slot's block would gain on a node, or 0 if it can't move there now.
-spec fn gain_on(costs: Machine, memory: Arena, slot: u32, counts: Usage, to: Int) -> Int {
-  record = memory.block_of(Holder.slot(slot)) else return 0
-  target = memory.pools.get(to) else return 0
-  if record.kind is not :movable or to == record.node or record.lines > target.longest_free {
-    return 0
-  }
-
-  moves.gain(costs, counts, record.lines, record.node, to)
-}
-
 // If any candidate has a gain with room, the first candidate moves first, and gains no less.
 spec fn Allocator.starts_with_best(self, made: [Move], candidates: [Candidate]) -> Bool {
   every other in candidates {
