@@ -123,7 +123,7 @@ pub fn Arena.move(edit self, slot: u32, node: u8) {
   proved require @block_of(moved) is not none
 
   claim @block_of(moved) is some(block)
-    and block.kind is :movable
+    and block.kind is :preferred
     and block.node == node
     and block.size() == (old self).block_of(moved)?.size()
   claim every offset: Int { @byte_of(moved, offset) == (old self).byte_of(moved, offset) }
@@ -134,7 +134,7 @@ pub fn Arena.move(edit self, slot: u32, node: u8) {
 
   // A holder has one run at a time. Releasing the old one leaves its bytes as they are.
   @release(holder)
-  @reserve(holder, :movable, node, source.size())
+  @reserve(holder, :preferred, node, source.size())
   spec before = self
   @region.copy_block(source, edit @records[0][slot])
   proof writing_keeps_others(before, holder, @region)
@@ -298,7 +298,7 @@ fn Arena.slide_all(edit self, node: u8, stretch: Stretch) {
     decreases left
 
     block = @record(next)
-    if block.kind is not (:bound | :movable) or block.node != node or block.lines > left {
+    if block.kind is not (:bound | :preferred) or block.node != node or block.lines > left {
       panic("a stretch is made of whole blocks of its node, and none is pinned")
     }
 

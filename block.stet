@@ -5,16 +5,16 @@ import ./machine { line_size }
 
 // A holder's block is absent if it has been freed, or if it's striped and so is held by its lanes.
 // A pin is part of the kind, since the record has no byte to spare.
-pub type Kind = bound | movable | pinned_bound | pinned_movable | absent
+pub type Kind = bound | preferred | pinned_bound | pinned_preferred | absent
 
-pub fn Kind.is_pinned(self) -> Bool { self is :pinned_bound | :pinned_movable }
+pub fn Kind.is_pinned(self) -> Bool { self is :pinned_bound | :pinned_preferred }
 
 pub table with_pin(kind: Kind, is_pinned: Bool) -> Kind {
-  :bound or :pinned_bound     | false => :bound
-  :bound or :pinned_bound     | true  => :pinned_bound
-  :movable or :pinned_movable | false => :movable
-  :movable or :pinned_movable | true  => :pinned_movable
-  :absent                     | _     => :absent
+  :bound or :pinned_bound         | false => :bound
+  :bound or :pinned_bound         | true  => :pinned_bound
+  :preferred or :pinned_preferred | false => :preferred
+  :preferred or :pinned_preferred | true  => :pinned_preferred
+  :absent                         | _     => :absent
 }
 
 pub type Block {

@@ -60,14 +60,14 @@ pub fn plan_for(
 ) -> Plan? {
   // The quick test and the search together overlook no better move.
   claim every to in 0..min(pools.size, costs.capacities.size) {
-    if record.kind is :movable and to != record.node and room_on(to) is some(stretch) {
+    if record.kind is :preferred and to != record.node and room_on(to) is some(stretch) {
       moves.gain(costs, counts, record.lines, record.node, to)
           - moves.cost_to_shift(costs, stretch.lines, to)
         <= if result is some(plan) { plan.saving - plan.copy_cost - plan.shift_cost } else { 0 }
     }
   }
 
-  if record.kind is not :movable { return none }
+  if record.kind is not :preferred { return none }
   if not moves.might_pay(costs, counts, record.node, record.lines) { return none }
   moves.best_plan(costs, pools, counts, record.node, record.lines, room_on)
 }
@@ -91,7 +91,7 @@ pub spec fn is_best_with_room(
 pub spec fn gain_on(costs: Machine, memory: Arena, slot: u32, counts: Usage, to: Int) -> Int {
   record = memory.block_of(Holder.slot(slot)) else return 0
   target = memory.pools.get(to) else return 0
-  if record.kind is not :movable or to == record.node or record.lines > target.longest_free {
+  if record.kind is not :preferred or to == record.node or record.lines > target.longest_free {
     return 0
   }
 

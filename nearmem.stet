@@ -269,7 +269,7 @@ pub fn Allocator.allocate_preferred(edit self, size: Size, node: Int, allowance:
     chosen.node
   }
 
-  @add_block(:movable, u8(home), size)
+  @add_block(:preferred, u8(home), size)
 }
 
 // Returns a block of zeros whose bytes are dealt to `nodes` in turn, a stripe at a time, starting

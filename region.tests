@@ -15,8 +15,8 @@ test "what an earlier block left is never seen, before a move or after it" {
   var region = Region.new([1000])
   region.bytes.fill(0xee)
   lines = u32(lines_for(size))
-  var first = Block.new(:movable, 0, Run { start: 0, lines, number: 1 }, size)
-  var second = Block.new(:movable, 0, Run { start: lines, lines, number: 2 }, size)
+  var first = Block.new(:preferred, 0, Run { start: 0, lines, number: 1 }, size)
+  var second = Block.new(:preferred, 0, Run { start: lines, lines, number: 2 }, size)
   var expected = List.filled(size, u8(0))
   expect region.contents(first) == expected
 
@@ -30,7 +30,7 @@ test "what an earlier block left is never seen, before a move or after it" {
 }
 
 fn block_at(start: u32, size: Size) -> Block {
-  Block.new(:movable, 0, Run { start, lines: u32(lines_for(size)), number: 1 }, size)
+  Block.new(:preferred, 0, Run { start, lines: u32(lines_for(size)), number: 1 }, size)
 }
 
 fn dirty_region() -> Region {

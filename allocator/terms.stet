@@ -106,7 +106,7 @@ pub spec fn Allocator.has_true_cost(self, move: Move) -> Bool {
 }
 
 pub spec fn Allocator.can_move(self, handle: Handle) -> Bool {
-  @live_record(handle) is some(record) and record.kind is :movable
+  @live_record(handle) is some(record) and record.kind is :preferred
 }
 
 pub spec fn Allocator.was_freed(self, handle: Handle) -> Bool {
