@@ -442,7 +442,7 @@ pub fn Allocator.is_pinned(self, handle: Handle) -> Bool fails Refusal {
 
   slot = @live_slot(handle)
   if @is_striped(slot) {
-    @striped_at(slot).is_pinned(@arena)
+    @striped_blocks[slot].is_pinned(@arena)
   } else {
     @record(slot).kind.is_pinned()
   }
@@ -594,8 +594,7 @@ pub fn Allocator.store(edit self, handle: Handle, offset: Int, bytes: [u8]) fail
 
   slot = @slot_with_range(handle, offset, bytes.size)
   if @is_striped(slot) {
-    whole = @striped_blocks.get(slot) else panic("a striped block has lanes")
-    whole.write(edit @arena, offset, bytes)
+    @striped_blocks[slot].write(edit @arena, offset, bytes)
   } else {
     @arena.write(Holder.slot(slot), offset, bytes)
   }
@@ -613,7 +612,7 @@ pub fn Allocator.load(self, handle: Handle, offset: Int, edit out: [u8]) fails R
 
   slot = @slot_with_range(handle, offset, out.size)
   if @is_striped(slot) {
-    @striped_at(slot).read(@arena, offset, edit out)
+    @striped_blocks[slot].read(@arena, offset, edit out)
   } else {
     @arena.read(Holder.slot(slot), offset, edit out)
   }
@@ -651,7 +650,7 @@ pub fn Allocator.locate(self, handle: Handle, offset: Int = 0) -> Location fails
 
   slot = @slot_with_range(handle, offset, if offset == 0 { 0 } else { 1 })
   if not @is_striped(slot) { return @location_in(Holder.slot(slot), offset) }
-  whole = @striped_at(slot)
+  whole = @striped_blocks[slot]
   at = whole.position(offset)
   @location_in(whole.lanes[at.lane], at.offset)
 }
@@ -686,8 +685,7 @@ fn Allocator.price_of(self, lines: u32, node: Int) -> Shift {
 fn Allocator.set_pinned(edit self, handle: Handle, is_pinned: Bool) fails Refusal {
   slot = @live_slot(handle)
   if @is_striped(slot) {
-    whole = @striped_blocks.get(slot) else panic("a striped block has lanes")
-    whole.set_pinned(edit @arena, is_pinned)
+    @striped_blocks[slot].set_pinned(edit @arena, is_pinned)
   } else {
     @arena.set_pinned(Holder.slot(slot), is_pinned)
   }

@@ -29,15 +29,19 @@ fn Allocator.slot_with_range(self, handle: Handle, offset: Int, count: Size) -> 
 
 inline fn Allocator.record(self, slot: u32) -> Block { @arena.record(Holder.slot(slot)) }
 
-// The slot has to be live.
-inline fn Allocator.is_striped(self, slot: u32) -> Bool { @record(slot).kind is :absent }
+// A live block has either a record or lanes, and the record is quicker to look for.
+inline fn Allocator.is_striped(self, slot: u32) -> Bool {
+  proved require @slots.is_taken(slot)
 
-inline fn Allocator.size_at(self, slot: u32) -> Size {
-  if @is_striped(slot) { @striped_at(slot).size } else { @record(slot).size() }
+  claim result == @striped_blocks.has(slot)
+
+  @record(slot).kind is :absent
 }
 
-fn Allocator.striped_at(self, slot: u32) -> read Striped {
-  @striped_blocks.get(slot) else panic("a striped block has lanes")
+inline fn Allocator.size_at(self, slot: u32) -> Size {
+  proved require @slots.is_taken(slot)
+
+  if @is_striped(slot) { @striped_blocks[slot].size } else { @record(slot).size() }
 }
 
 fn Allocator.location_in(self, holder: Holder, offset: Int) -> Location {
