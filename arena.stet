@@ -7,7 +7,7 @@ import ./atlas { Atlas }
 import ./block { Block, Kind }
 import ./free_runs { Run }
 import ./machine { line_size, lines_for }
-import ./neighbors { Holder, Neighbors, wall }
+import ./neighbors { Holder, HolderKind, Neighbors, wall }
 import ./pool { Pool, longest_free_is_true, reserved_runs_are_apart, room_to_grow_is_true }
 import ./region { Region }
 import ./survey { Hole, Pins, Stretch, best_stretch, holes_of, next_pin, no_shift }
@@ -15,11 +15,21 @@ import ./survey { Hole, Pins, Stretch, best_stretch, holes_of, next_pin, no_shif
 // Why a block can't grow. It's `pinned` only if a shift would have let it.
 pub type Obstacle = no_room | pinned
 
+// A record for each holder that can have a block. Lane 0 is the wall. The lists are in an array, by
+// the kind of holder, so that choosing one takes no branch.
+type Records { lists: [List<Block>; 2] = [[], [Block.absent()]] }
+
+inline fn Records.slots(self) -> edit List<Block> { @lists[Int(HolderKind.slot)] }
+
+inline fn Records.lanes(self) -> edit List<Block> { @lists[Int(HolderKind.lane)] }
+
+inline fn Records.of(self, holder: Holder) -> edit Block { @lists[Int(holder.kind)][holder.id] }
+
 pub type Arena {
   pub readonly pools: List<Pool>,
   region: Region,
   neighbors: Neighbors = Neighbors.new(),
-  records: [List<Block>; 2] = [[], [Block.absent()]],  // For slots and lanes. Lane 0 is the wall.
+  records: Records = Records {},
   spare_lanes: List<u32> = [],
   pins: List<Pins>,                 // For each node.
   pub readonly shifted: List<Int>,  // The bytes that each node has shifted.
@@ -39,9 +49,9 @@ pub type Arena {
     }
   }
   claim @shifted.size == @pools.size
-  claim @records[1].size > 0
+  claim @records.lanes().size > 0
   claim every id in @spare_lanes {
-    0 < id < @records[1].size and @records[1][id].kind is :absent
+    0 < id < @records.lanes().size and @records.lanes()[id].kind is :absent
   }
   claim every j in 0..@spare_lanes.size {
     every i in 0..j { @spare_lanes[i] != @spare_lanes[j] }
@@ -59,14 +69,14 @@ pub fn Arena.new(capacities: [u32]) -> Arena {
   }
 }
 
-pub fn Arena.slot_count(self) -> Size { @records[0].size }
+pub fn Arena.slot_count(self) -> Size { @records.slots().size }
 
 pub fn Arena.add_slot(edit self) {
   claim @slot_count() == (old self).slot_count() + 1 and identical(@pools, old @pools)
   claim every holder: Holder { @keeps(old self, holder) }
 
   @neighbors.add_slot()
-  @records[0].push(Block.absent())
+  @records.slots().push(Block.absent())
 }
 
 // Returns a holder that has no block.
@@ -77,15 +87,15 @@ pub fn Arena.add_lane(edit self) -> Holder {
   if @spare_lanes.pop() is some(id) { return Holder { kind: :lane, id } }
 
   // The map has an entry for each record, at the same index.
-  @records[1].push(Block.absent())
+  @records.lanes().push(Block.absent())
   _ = @neighbors.add_lane()
-  Holder { kind: :lane, id: u32(@records[1].size - 1) }
+  Holder { kind: :lane, id: u32(@records.lanes().size - 1) }
 }
 
 pub inline fn Arena.record(self, holder: Holder) -> Block {
   claim @block_of(holder) == if result.kind is :absent { none } else { result }
 
-  @records[Int(holder.kind)][holder.id]
+  @records.of(holder)
 }
 
 // Gives a holder a block of zeros. The node has to have room.
@@ -100,7 +110,7 @@ pub inline fn Arena.reserve(edit self, holder: Holder, kind: Kind, node: u8, siz
   claim @keeps_all_but(old self, holder) and identical(@region, old @region)
 
   run = @pools[node].reserve(edit @neighbors, holder, u32(lines_for(size)))
-  @records[Int(holder.kind)][holder.id] = Block.new(kind, node, run, size)
+  @records.of(holder) = Block.new(kind, node, run, size)
 }
 
 // A lane's holder is given up with its block.
@@ -110,7 +120,7 @@ pub inline fn Arena.release(edit self, holder: Holder) {
   claim @block_of(holder) is none
   claim @keeps_all_but(old self, holder) and identical(@region, old @region)
 
-  block = replace(edit @records[Int(holder.kind)][holder.id], Block.absent())
+  block = replace(edit @records.of(holder), Block.absent())
   _ = @pools[block.node].release(edit @neighbors, holder, block.run())
   if block.kind.is_pinned() { _ = @pins[block.node].remove(block.start) }
   if holder.kind is :lane { @spare_lanes.push(holder.id) }
@@ -136,7 +146,7 @@ pub fn Arena.move(edit self, slot: u32, node: u8) {
   @release(holder)
   @reserve(holder, :preferred, node, source.size())
   spec before = self
-  @region.copy_block(source, edit @records[0][slot])
+  @region.copy_block(source, edit @records.of(holder))
   proof writing_keeps_others(before, holder, @region)
 }
 
@@ -193,10 +203,10 @@ pub fn Arena.grow(edit self, holder: Holder, size: Size) -> u32 fails Obstacle {
   }
 
   shifted_lines: u32 = if is_in_place { 0 } else { source.lines }
-  @records[Int(holder.kind)][holder.id] = Block.new(source.kind, source.node, run, size)
+  @records.of(holder) = Block.new(source.kind, source.node, run, size)
   @shifted[source.node] += Int(shifted_lines) * line_size
   spec placed = self
-  @region.grow_block(source, edit @records[Int(holder.kind)][holder.id])
+  @region.grow_block(source, edit @records.of(holder))
   proof writing_keeps_others(placed, holder, @region)
   shifted_lines
 }
@@ -211,7 +221,7 @@ pub fn Arena.set_pinned(edit self, holder: Holder, is_pinned: Bool) {
 
   claim @keeps_all_but(old self, holder)
 
-  edit block = @records[Int(holder.kind)][holder.id]
+  edit block = @records.of(holder)
   if is_pinned == block.kind.is_pinned() { return }
   edit pins = @pins[block.node]
   _ = if is_pinned { pins.add(block.start) } else { pins.remove(block.start) }
@@ -320,10 +330,10 @@ fn Arena.slide(edit self, holder: Holder) -> Holder {
 
   source = @record(holder)
   (run, next) = @pools[source.node].slide(edit @neighbors, holder, source.run())
-  @records[Int(holder.kind)][holder.id] = Block.new(source.kind, source.node, run, source.size())
+  @records.of(holder) = Block.new(source.kind, source.node, run, source.size())
   @shifted[source.node] += Int(source.lines) * line_size
   spec before = self
-  @region.copy_block(source, edit @records[Int(holder.kind)][holder.id])
+  @region.copy_block(source, edit @records.of(holder))
   proof writing_keeps_others(before, holder, @region)
   next
 }
@@ -345,7 +355,7 @@ pub inline fn Arena.write(edit self, holder: Holder, offset: Int, bytes: [u8]) {
 
   claim @keeps_all_but(old self, holder)
 
-  @region.write(edit @records[Int(holder.kind)][holder.id], offset, bytes)
+  @region.write(edit @records.of(holder), offset, bytes)
   proof writing_keeps_others(old self, holder, @region)
 }
 
@@ -361,7 +371,7 @@ pub fn Arena.address_of(self, holder: Holder) -> Int { @region.address_of(@recor
 
 // Starts to fetch what's needed to release a slot's block, so that the cache misses overlap.
 pub inline fn Arena.prefetch(self, slot: u32) {
-  @records[0].prefetch(slot)
+  @records.slots().prefetch(slot)
   @neighbors.prefetch(Holder.slot(slot))
 }
 
@@ -415,7 +425,7 @@ pub spec fn Arena.has_only_shifted(self, before: Arena) -> Bool {
 pub spec fn Arena.shifted_on(self, node: Int) -> Int { @shifted.get(node) else 0 }
 
 pub spec fn Arena.has_same_shape(self, other: Arena) -> Bool {
-  @records[0].size == other.records[0].size and @region.has_same_layout(other.region)
+  @records.slots().size == other.records.slots().size and @region.has_same_layout(other.region)
 }
 
 // Some unbroken stretch of that many lines is inside the node, and no block has any of them.
@@ -450,9 +460,9 @@ spec fn Arena.is_free_for(self, holder: Holder, node: Int, start: Int, lines: In
   }
 }
 
-spec fn block_in(records: [List<Block>; 2], holder: Holder) -> Block? {
+spec fn block_in(records: Records, holder: Holder) -> Block? {
   if holder.kind is :pool { return none }
-  block = try records[Int(holder.kind)].get(holder.id)
+  block = try records.lists[Int(holder.kind)].get(holder.id)
   if block.kind is :absent { none } else { block }
 }
 
