@@ -11,7 +11,7 @@
 import masks
 import parallel
 import sorted { SortedMap }
-import ./usage { Usage }
+import ./usage { OptionalUsage, Usage }
 
 const page_size = 1 << 14
 
@@ -38,28 +38,29 @@ type Entry { index: u16, node: u8, uses: u8 }
 // Uses that aren't in the counters yet, by index and node.
 type Sums = SortedMap<(u16, u8), Size>
 
-type Page {
-  queue: List<Entry> = [],
-  large_uses: List<Size> = [],
+// What a page has counted so far.
+type Tallies {
+  usages: List<OptionalUsage> = [],  // A slot whose reports are ignored has none.
   sums: Sums = Sums.new(),
-  usages: List<Usage> = [],
   active: [u64; page_size / 64] = [0; page_size / 64],  // A slot whose bit is clear is idle.
 }
+
+type Page { queue: List<Entry> = [], large_uses: List<Size> = [], tallies: Tallies = Tallies {} }
 
 pub type Ledger { pages: List<Page> = [] }
 
 pub fn Ledger.new() -> Ledger { Ledger {} }
 
 pub fn Ledger.add_slot(edit self) {
-  if @pages.is_empty() or @pages[@pages.size - 1].usages.size == page_size { @add_page() }
-  @pages[@pages.size - 1].usages.push(Usage.new())
+  if @pages.is_empty() or @pages[@pages.size - 1].tallies.usages.size == page_size { @add_page() }
+  @pages[@pages.size - 1].tallies.usages.push(OptionalUsage.of(Usage.new()))
 }
 
 // Only the first page starts small. Growing all of them would leave holes in the heap.
 fn Ledger.add_page(edit self) {
   var page = Page {}
   if not @pages.is_empty() {
-    page.usages.reserve_exact(page_size)
+    page.tallies.usages.reserve_exact(page_size)
     page.queue.reserve_exact(queue_limit)
   }
 
@@ -98,14 +99,9 @@ fn Ledger.settle(edit self) { @pages.parallel_each((_, edit page) => page.settle
 fn Page.settle(edit self) {
   var large_done = 0
   for at, entry in @queue {
-    if @queue.get(at + 32) is some(later) { @usages.prefetch(later.index) }
+    if @queue.get(at + 32) is some(later) { @tallies.usages.prefetch(later.index) }
     if entry.uses == reset_mark {
-      if @usages[entry.index].unit() > 1 and not @usages[entry.index].is_ignored() {
-        @sums.remove_range((entry.index, 0), (entry.index + 1, 0))
-      }
-
-      @usages[entry.index] = if entry.node == to_ignore { Usage.ignored() } else { Usage.new() }
-      @active[entry.index / 64] &= ~(u64(1) << (entry.index % 64))
+      @tallies.start_over(entry.index, if entry.node == to_ignore { none } else { Usage.new() })
       continue
     }
 
@@ -115,30 +111,44 @@ fn Page.settle(edit self) {
       large_done += 1
     }
 
-    if @usages[entry.index].is_ignored() { continue }
-    if @usages[entry.index].unit() > 1 {
-      add_to_sum(edit @sums, edit @usages, entry.index, entry.node, uses)
-    } else {
-      @usages[entry.index].record(entry.node, uses)
-    }
-
-    @active[entry.index / 64] |= u64(1) << (entry.index % 64)
+    @tallies.count(entry.index, entry.node, uses)
   }
 
   @queue.clear()
   @large_uses.clear()
 }
 
-fn add_to_sum(edit sums: Sums, edit usages: [Usage], index: u16, node: u8, uses: Size) {
-  edit sum = sums.get_or_insert((index, node), 0)
-  if sum + uses >= full_sum { usages[index].record(node, full_sum) }
-  sum = (sum + uses) % full_sum
-  if sums.size == sums_limit { record_sums(edit sums, edit usages) }
+inline fn Tallies.start_over(edit self, index: u16, fresh: Usage?) {
+  if @usages[index].get() is some(usage) and is_summed(usage) {
+    @sums.remove_range((index, 0), (index + 1, 0))
+  }
+
+  @usages[index] = OptionalUsage.of(fresh)
+  @active[index / 64] &= ~(u64(1) << (index % 64))
 }
 
-fn record_sums(edit sums: Sums, edit usages: [Usage]) {
-  for ((index, node), sum) in sums.pairs() { usages[index].record(node, sum) }
-  sums.clear()
+inline fn Tallies.count(edit self, index: u16, node: u8, uses: Size) {
+  edit usage = @usages[index].get() else return
+  if is_summed(usage) { @add_to_sum(index, node, uses) } else { usage.record(node, uses) }
+  @active[index / 64] |= u64(1) << (index % 64)
+}
+
+fn is_summed(usage: Usage) -> Bool { usage.unit() > 1 }
+
+fn Tallies.add_to_sum(edit self, index: u16, node: u8, uses: Size) {
+  edit sum = @sums.get_or_insert((index, node), 0)
+  if sum + uses >= full_sum { counted(edit @usages, index).record(node, full_sum) }
+  sum = (sum + uses) % full_sum
+  if @sums.size == sums_limit { @record_sums() }
+}
+
+fn Tallies.record_sums(edit self) {
+  for ((index, node), sum) in @sums.pairs() { counted(edit @usages, index).record(node, sum) }
+  @sums.clear()
+}
+
+inline fn counted(usages: [OptionalUsage], index: Int) -> edit Usage {
+  usages[index].get() else panic("a slot that's ignored has no sums, and is idle")
 }
 
 // Shows `review` each slot that has uses on record, and returns what it gave, in the slots' order.
@@ -159,13 +169,13 @@ pub fn Ledger.end_period<T: Plain>(edit self, review: pure fn(u32, Usage) -> T?)
     edit page = pages[number]
     page.settle()
     found[number] =
-      page.end_period((index, counts) => review(u32(number * page_size + index), counts))
+      page.tallies.end_period((index, counts) => review(u32(number * page_size + index), counts))
   })
 
   found.flatten()
 }
 
-fn Page.end_period<T: Plain>(edit self, review: pure fn(Int, Usage) -> T?) -> List<T> {
+fn Tallies.end_period<T: Plain>(edit self, review: pure fn(Int, Usage) -> T?) -> List<T> {
   claim every item in result {
     any index: Int {
       any counts: Usage {
@@ -174,14 +184,14 @@ fn Page.end_period<T: Plain>(edit self, review: pure fn(Int, Usage) -> T?) -> Li
     }
   }
 
-  record_sums(edit @sums, edit @usages)
+  @record_sums()
   var found = List<T>()
   for word in 0..@active.size {
     var left = @active[word]
     while left != 0 {
       bit = masks.first_set_bit(left)
       left = masks.clear_first_set_bit(left)
-      edit counts = @usages[word * 64 + bit]
+      edit counts = counted(edit @usages, word * 64 + bit)
       if review(word * 64 + bit, counts) is some(item) { found.push(item) }
       counts.halve()
       @active[word] &= ~(u64(counts.is_idle()) << bit)

@@ -53,7 +53,7 @@ test "a page with more sums than it may keep still counts every use, once" {
   for node in [1, 2, 1, 3] {
     for slot in 1..sums_limit { ledger.record(u32(slot), u8(node), 2 * slot) }
     ledger.settle()
-    expect ledger.pages[0].sums.size < sums_limit
+    expect ledger.pages[0].tallies.sums.size < sums_limit
   }
 
   expect ledger.end_period<[u32; 4]>((_, usage) => usage.counts)

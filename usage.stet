@@ -37,12 +37,6 @@ pub fn Usage.new() -> Usage {
   Usage {}
 }
 
-// Stands in for the counters of a block that can never move. Real ones never have this value, since
-// those that have lost track keep no rounds.
-pub fn Usage.ignored() -> Usage { Usage { scale_and_rounds: u32.max_value() } }
-
-pub fn Usage.is_ignored(self) -> Bool { @scale_and_rounds == u32.max_value() }
-
 pub fn Usage.forgotten_rounds(self) -> u32 { @scale_and_rounds % rounds_limit }
 
 fn Usage.scale(self) -> u32 { @scale_and_rounds / rounds_limit }
@@ -196,6 +190,21 @@ fn Usage.all_bits(self) -> u32 {
   var bits = @scale_and_rounds
   for count in @counts { bits |= count }
   bits
+}
+
+// Does the job of a `Usage?`, which would take 28 bytes.
+pub type OptionalUsage { usage: Usage }
+
+// Real counters never have this `scale_and_rounds`, since those that have lost track keep no
+// rounds.
+const no_usage = u32.max_value()
+
+pub inline fn OptionalUsage.of(usage: Usage?) -> OptionalUsage {
+  OptionalUsage { usage: usage else Usage { scale_and_rounds: no_usage } }
+}
+
+pub inline fn OptionalUsage.get(self) -> edit Usage? {
+  if @usage.scale_and_rounds == no_usage { none } else { @usage }
 }
 
 // What counters of any size would say, with one for each of the machine's nodes.

@@ -67,3 +67,11 @@ test "counters that have lost track stay at 0" {
     usage.halve()
   }
 }
+
+test "optional counters take no more bytes, and even those that have lost track aren't none" {
+  sizes =
+    [1024, 2048].map(count => bytes.memory_size(List.filled(count, OptionalUsage.of(none))) else 0)
+  expect sizes[1] - sizes[0] == 1024 * 24
+  usage: Usage? = each(none, Usage.new(), Usage { scale_and_rounds: lost_scale * rounds_limit })
+  expect OptionalUsage.of(usage).get() == usage
+}
