@@ -18,22 +18,26 @@ const page_size = 1 << 14
 // A longer queue is quicker to settle, for each report, but takes more memory.
 const queue_limit = 1 << 14
 
-// Two values of an entry's `uses` aren't counts. One starts the slot's counters over, and the other
-// stands for the next of the page's `large_uses`.
-const reset_mark: u8 = 0
-const large_mark: u8 = 255
-
-// A reset has no node, so that field says whether the reports after it are counted or ignored.
-const to_count: u8 = 0
-const to_ignore: u8 = 1
-
 // A page records its sums early if it has this many, so that they take a bounded amount of memory.
 const sums_limit = 1 << 12
 
 // This is the largest Size. It's a power of two, so it's recorded with nothing to round off.
 const full_sum = 1 << 56
 
-type Entry { index: u16, node: u8, uses: u8 }
+// A report of up to 255 uses is all in its entry, and a large one's uses are the next of its page's
+// `large_uses`. The other two kinds start a slot over, with new counters or with none.
+type EntryKind = report | large_report | reset | ignore
+
+// This takes 4 bytes, since the kind fits in the two bits that a slot's index in its page leaves.
+type Entry { kind_and_index: u16, node: u8, uses: u8 }
+
+inline fn Entry.new(kind: EntryKind, slot: u32, node: u8 = 0, uses: u8 = 0) -> Entry {
+  Entry { kind_and_index: u16(Int(kind) * page_size + slot % page_size), node, uses }
+}
+
+inline fn Entry.kind(self) -> EntryKind { EntryKind.all[@kind_and_index / page_size] }
+
+inline fn Entry.index(self) -> u16 { @kind_and_index % page_size }
 
 // Uses that aren't in the counters yet, by index and node.
 type Sums = SortedMap<(u16, u8), Size>
@@ -69,28 +73,34 @@ fn Ledger.add_page(edit self) {
 
 pub inline fn Ledger.record(edit self, slot: u32, node: u8, uses: Size) {
   if uses == 0 { return }
-  if uses >= large_mark { @pages[slot / page_size].large_uses.push(uses) }
-  @enqueue(slot, node, u8(min(uses, large_mark)))
+  entry = if u8.of(uses) is some(few) {
+    Entry.new(:report, slot, node, few)
+  } else {
+    @pages[slot / page_size].large_uses.push(uses)
+    Entry.new(:large_report, slot, node)
+  }
+
+  @enqueue(slot, entry)
 }
 
 // Forgets the uses so far, so that the slot's next block doesn't inherit them.
-pub fn Ledger.reset(edit self, slot: u32) { @enqueue(slot, to_count, reset_mark) }
+pub fn Ledger.reset(edit self, slot: u32) { @enqueue(slot, Entry.new(:reset, slot)) }
 
 // Drops a slot's reports until its next reset, so that they take no room from other slots' sums.
 // Looking up a block's kind for each report would miss the cache, and take twice as long.
 pub fn Ledger.ignore(edit self, slot: u32) {
   // A new block usually takes the slot that was just freed, and one entry then does for both.
   edit queue = @pages[slot / page_size].queue
-  if queue.last() == Entry { index: u16(slot % page_size), node: to_count, uses: reset_mark } {
-    queue[queue.size - 1].node = to_ignore
+  if queue.last() == Entry.new(:reset, slot) {
+    queue[queue.size - 1] = Entry.new(:ignore, slot)
   } else {
-    @enqueue(slot, to_ignore, reset_mark)
+    @enqueue(slot, Entry.new(:ignore, slot))
   }
 }
 
-inline fn Ledger.enqueue(edit self, slot: u32, node: u8, uses: u8) {
+inline fn Ledger.enqueue(edit self, slot: u32, entry: Entry) {
   edit queue = @pages[slot / page_size].queue
-  queue.push(Entry { index: u16(slot % page_size), node, uses })
+  queue.push(entry)
   if queue.size == queue_limit { @settle() }
 }
 
@@ -99,19 +109,16 @@ fn Ledger.settle(edit self) { @pages.parallel_each((_, edit page) => page.settle
 fn Page.settle(edit self) {
   var large_done = 0
   for at, entry in @queue {
-    if @queue.get(at + 32) is some(later) { @tallies.usages.prefetch(later.index) }
-    if entry.uses == reset_mark {
-      @tallies.start_over(entry.index, if entry.node == to_ignore { none } else { Usage.new() })
-      continue
+    if @queue.get(at + 32) is some(later) { @tallies.usages.prefetch(later.index()) }
+    match entry.kind() {
+      :report => @tallies.count(entry.index(), entry.node, entry.uses)
+      :large_report => {
+        @tallies.count(entry.index(), entry.node, @large_uses[large_done])
+        large_done += 1
+      }
+      :reset => @tallies.start_over(entry.index(), Usage.new())
+      :ignore => @tallies.start_over(entry.index(), none)
     }
-
-    var uses: Size = entry.uses
-    if uses == large_mark {
-      uses = @large_uses[large_done]
-      large_done += 1
-    }
-
-    @tallies.count(entry.index, entry.node, uses)
   }
 
   @queue.clear()

@@ -1,3 +1,4 @@
+import bytes
 import random
 
 fn count_now(edit counts: Usage, edit sum: Int, node: u8, uses: Size) {
@@ -6,6 +7,14 @@ fn count_now(edit counts: Usage, edit sum: Int, node: u8, uses: Size) {
     counts.record(node, 1 << 56)
     sum -= 1 << 56
   }
+}
+
+test "an entry keeps its kind and its slot's index apart, in 4 bytes" {
+  (kind, index) = (each(EntryKind.all), each(0, 1, page_size - 1))
+  entry = Entry.new(kind, u32(3 * page_size + index))
+  expect entry.kind() == kind and entry.index() == index
+  sizes = [1024, 2048].map(count => bytes.memory_size(List.filled(count, entry)) else 0)
+  expect sizes[1] - sizes[0] == 1024 * 4
 }
 
 test "queued reports and resets give the counts that they would have given on the spot" {
