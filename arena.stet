@@ -10,7 +10,7 @@ import ./machine { line_size, lines_for }
 import ./neighbors { Holder, HolderKind, Neighbors, wall }
 import ./pool { Pool, longest_free_is_true, reserved_runs_are_apart, room_to_grow_is_true }
 import ./region { Region }
-import ./survey { Hole, Pins, Stretch, best_stretch, holes_of, next_pin, no_shift }
+import ./stretch_search { Hole, Pins, Stretch, best_stretch, holes_of, next_pin, no_shift }
 
 // Why a block can't grow. It's `pinned` only if a shift would have let it.
 pub type Obstacle = no_room | pinned

@@ -6,13 +6,25 @@
 // its floor is the lowest. Freeing lines can, so that drops the floors of the zones near them.
 
 import sorted { SortedMap }
-import ./survey { Hole, Rank, Stretch, rank_stretches, stretch_of }
+import ./stretch_search { Hole, Rank, Stretch, lowest_rank, rank_stretches }
 
 // Sizes that are searched for together, from `least` to `most` lines.
 type Band { least: Size, most: Size }
 
 // A wider band would take longer to search again, when only one of its sizes is wanted.
 const widest_band = 64
+
+// A search takes a step for each hole's worth of its band. So two sizes that are more than this
+// many average holes apart are quicker in separate bands.
+const most_holes_between_sizes = 4
+
+// A zone is halved if it has more holes than this, and is also longer than this many of its band's
+// least size. A search reads a stretch's worth past its zone, so a shorter one would save little.
+const most_holes_in_zone = 32
+const most_stretches_in_zone = 16
+
+// No stretch ranks below this, so it's a true floor for a zone that has yet to be searched.
+const unknown_floor = lowest_rank
 
 // A zone has the holes whose last lines are in it, since filling part of one doesn't change that.
 type Zone {
@@ -43,13 +55,11 @@ pub fn Atlas.new(holes: [Hole], capacity: u32, sizes: [Size]) -> Atlas {
   }
 }
 
-// A search takes a step for each hole's worth of its band, so sizes that are far apart are quicker
-// in separate ones.
 fn bands_for(sizes: [Size], mean_hole: Size) -> List<Band> {
   var bands = List<Band>()
   for size in sizes {
     if edit bands.last() is some(band)
-        and size - band.most <= 4 * mean_hole
+        and size - band.most <= most_holes_between_sizes * mean_hole
         and size - band.least < widest_band {
       band.most = size
     } else {
@@ -60,7 +70,7 @@ fn bands_for(sizes: [Size], mean_hole: Size) -> List<Band> {
   bands
 }
 
-// Gives the answer that `survey.best_stretch` would for all of the holes.
+// Gives the answer that `stretch_search.best_stretch` would for all of the holes.
 pub fn Atlas.best_stretch(edit self, lines: Size) -> Stretch? {
   edit chart = @charts[@charts.partition_point(chart => chart.band.most < lines)]
   for hole in @opened[chart.opened_count..] { chart.whole.drop_floors(hole) }
@@ -69,7 +79,7 @@ pub fn Atlas.best_stretch(edit self, lines: Size) -> Stretch? {
   at = lines - chart.band.least
   while not chart.whole.confirm_lowest(@holes, @changes, chart.band, at) {}
   rank = chart.whole.floors[at]
-  stretch_of(rank, start => @hole_from(start) else panic("a stretch starts at a hole"))
+  rank.stretch(start => @hole_from(start) else panic("a stretch starts at a hole"))
 }
 
 // Notes that these lines are now all in use. They don't start in the middle of a hole.
@@ -94,7 +104,7 @@ pub fn Atlas.open(edit self, hole: Hole) {
 fn Atlas.hole_from(self, line: u32) -> Hole? { @holes.iter().at_least(line).next()?.value }
 
 fn Zone.new(start: u32, end: u32, band: Band) -> Zone {
-  Zone { start, end, floors: List.filled(band.most - band.least + 1, Rank(0)) }
+  Zone { start, end, floors: List.filled(band.most - band.least + 1, unknown_floor) }
 }
 
 // Brings up to date the part of a zone that has the lowest floor for one size. Returns true if that
@@ -120,12 +130,13 @@ fn Zone.confirm_lowest(edit self, holes: Holes, now: Int, band: Band, at: Int) -
   is_confirmed and @floors[at] == @halves[lower].floors[at]
 }
 
-// Works out the floors from the holes. Returns false instead if the zone is better halved. A search
-// reads a stretch's worth past its zone, so one that's only a few stretches long never is.
+// Works out the floors from the holes. Returns false instead if the zone is better halved.
 fn Zone.search(edit self, holes: Holes, band: Band) -> Bool {
   onward = holes.iter().at_least(@start)
   own = onward.less_than(@end).count()
-  if own > 32 and @end - @start > 16 * band.least { return false }
+  if own > most_holes_in_zone and @end - @start > most_stretches_in_zone * band.least {
+    return false
+  }
 
   // A stretch from the zone's last hole goes on until it has enough, or else up to the next pin.
   var near = List<Hole>(), missing: Int = band.most
@@ -147,7 +158,7 @@ fn Zone.search(edit self, holes: Holes, band: Band) -> Bool {
 
 fn Zone.drop_floors(edit self, opened: Hole) {
   if opened.end() <= @start or opened.start > @reach { return }
-  @floors.fill(0)
+  @floors.fill(unknown_floor)
 
   // allow(may-not-terminate): it only goes down through halves that are already there.
   for edit half in @halves { half.drop_floors(opened) }

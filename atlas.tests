@@ -1,6 +1,6 @@
 import random { Rng }
 import ./free_runs { Gap, Run }
-import ./survey { Pins, best_stretch, holes_of }
+import ./stretch_search { Pins, best_stretch, holes_of }
 
 type Line = free | used | pinned
 

@@ -7,7 +7,7 @@ import ./moves { Plan }
 import ./neighbors { Holder }
 import ./placement
 import ./pool { Pool }
-import ./survey { Stretch, no_shift }
+import ./stretch_search { Stretch, no_shift }
 import ./usage { Usage }
 
 // A block that's worth moving, with the counts that it had at the end of the period.

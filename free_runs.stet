@@ -5,7 +5,7 @@ import sorted { SortedMap }
 import ./lengths { Lengths, short_limit }
 import ./neighbors { Holder, wall }
 
-// A stretch of lines that's either all free or all one block's. Two free runs are never adjacent.
+// Lines in a row that are either all free or all one block's. Two free runs are never adjacent.
 pub data Run {
   start: u32,
   lines: u32,
@@ -14,7 +14,8 @@ pub data Run {
 
 pub fn Run.end(self) -> u32 { @start + @lines }
 
-// A free run, with its neighbors in memory.
+// A free run as its pool files it, with its neighbors in memory. A block's run is a bare Run, since
+// neighbors.stet keeps what's beside that.
 pub data Gap { run: Run, before: Holder = wall, after: Holder = wall }
 
 // An index into FreeRuns.records.

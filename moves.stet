@@ -2,7 +2,7 @@
 
 import ./machine { Machine, max_cost }
 import ./pool { Pool }
-import ./survey { Stretch, no_shift }
+import ./stretch_search { Stretch, no_shift }
 import ./usage { TrueCounts, Usage, counters, estimate_is_close, estimate_is_safe, nodes_per_round }
 
 // The largest report, at the largest cost, saves more than an Int can hold.

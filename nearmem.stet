@@ -20,7 +20,7 @@ import ./pool { Pool }
 import ./slots { Slots }
 import ./striped { Striped, are_long_enough, places_differ }
 import ./stripes { StripeSize }
-import ./survey { Stretch, no_shift }
+import ./stretch_search { Stretch, no_shift }
 import ./usage { TrueCounts, Usage }
 
 pub type Node = machine.Node

@@ -4,7 +4,7 @@
 import ./arena { Arena }
 import ./machine { Machine, lines_for }
 import ./pool { Pool }
-import ./survey { Stretch, no_shift }
+import ./stretch_search { Stretch, no_shift }
 
 // A node, and what it has to shift first.
 pub data Home { node: Int, stretch: Stretch = no_shift }

@@ -18,7 +18,11 @@ pub const no_shift = Stretch { start: 0, first: wall, lines: 0 }
 // The first line of each of a node's pinned blocks.
 pub type Pins = SortedSet<u32>
 
-// Two holes can be joined only if they have the same next pin.
+// A free run as the search sees it. Two holes can be joined only if they have the same next pin.
+//
+// A pool's Gap can't do this job, since every pin and unpin would have to update the gaps before
+// it. A search also copies and sorts all of a node's holes, so they leave out what only a pool
+// needs.
 pub data Hole { start: u32, lines: u32, after: Holder, next_pin: u32 }
 
 pub fn Hole.of(gap: Gap, next_pin: u32) -> Hole {
@@ -45,16 +49,30 @@ pub fn holes_of(gaps: [Gap], pins: Pins) -> List<Hole> {
   holes
 }
 
-// Stretches are ranked by the lines that they have in use, and then by where they start.
-pub type Rank = u64
+// Stretches are ranked by the lines that they have in use, and then by where they start. The lower
+// rank is the better. Both are packed in one number, so that one comparison is enough.
+pub type Rank { packed: u64 }
 
-pub const no_stretch: Rank = u64.max_value()
+Rank is Ordered
+
+const start_bits = 32
+
+fn Rank.new(lines: u32, start: u32) -> Rank {
+  Rank { packed: (u64(lines) << start_bits) + u64(start) }
+}
+
+fn Rank.lines(self) -> u32 { u32(@packed >> start_bits) }
+
+fn Rank.start(self) -> u32 { u32(@packed % (1 << start_bits)) }
+
+// Every stretch ranks between these two.
+pub const lowest_rank = Rank.new(lines: 0, start: 0)
+const no_stretch = Rank.new(lines: u32.max_value(), start: u32.max_value())
 
 // `hole_at` gives the hole that starts at a line.
-pub fn stretch_of(rank: Rank, hole_at: fn(u32) -> Hole) -> Stretch? {
-  if rank == no_stretch { return none }
-  start = u32.wrap(rank)
-  Stretch { start, first: hole_at(start).after, lines: u32(rank >> 32) }
+pub fn Rank.stretch(self, hole_at: fn(u32) -> Hole) -> Stretch? {
+  if self == no_stretch { return none }
+  Stretch { start: @start(), first: hole_at(@start()).after, lines: @lines() }
 }
 
 // Of the stretches that have enough free lines and no pin, returns the one with the fewest lines in
@@ -62,7 +80,7 @@ pub fn stretch_of(rank: Rank, hole_at: fn(u32) -> Hole) -> Stretch? {
 pub fn best_stretch(holes: [Hole], lines: Size) -> Stretch? {
   var best = [no_stretch]
   rank_stretches(holes, holes.size, lines, edit best)
-  stretch_of(best[0], start => holes[holes.partition_point(hole => hole.start < start)])
+  best[0].stretch(start => holes[holes.partition_point(hole => hole.start < start)])
 }
 
 // Searches for several sizes at once. It sets `best[n]` to the lowest rank of a stretch that starts
@@ -82,7 +100,7 @@ pub fn rank_stretches(holes: [Hole], starts: Size, least: Size, edit best: [Rank
       var passed = free - last.lines  // The free lines before the hole that it ends with.
       for end in holes[at..] {
         if end.next_pin != hole.next_pin { break }
-        rank = (u64(Int(end.start) - hole.start - passed) << 32) + u64(hole.start)
+        rank = Rank.new(lines: u32(Int(end.start) - hole.start - passed), start: hole.start)
         if rank >= best[best.size - 1] { break }
         passed += end.lines
         n = min(passed - least, best.size - 1)
