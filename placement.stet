@@ -9,8 +9,7 @@ import ./stretch_search { Stretch, no_shift }
 // A node, and what it has to shift first.
 pub data Home { node: Int, stretch: Stretch = no_shift }
 
-// Returns the preferred node if it has room, and otherwise the nearest one that has. Of those that
-// are equally near, it takes the one under least pressure, and then the lowest number.
+// Returns the preferred node if it has room, and otherwise the nearest one that has.
 pub fn nearest_with_room(machine: Machine, pools: [Pool], preferred: Int, lines: Size) -> Int? {
   require 0 <= preferred < pools.size
 
@@ -32,9 +31,9 @@ pub fn nearest_with_room(machine: Machine, pools: [Pool], preferred: Int, lines:
   var best: Int? = none
   for node, candidate in pools {
     if not candidate.has_room(lines) { continue }
-    if best is some(rival) {
-      further = Int(machine.cost(preferred, node)) - Int(machine.cost(preferred, rival))
-      if further > 0 or (further == 0 and not candidate.is_emptier_than(pools[rival])) { continue }
+    if best is some(rival)
+        and not is_better(machine, pools, preferred, Home { node }, Home { node: rival }) {
+      continue
     }
 
     best = node
@@ -43,8 +42,7 @@ pub fn nearest_with_room(machine: Machine, pools: [Pool], preferred: Int, lines:
   best
 }
 
-// The same, for a request with an allowance. Of the nodes that are equally near, it takes the one
-// that shifts least, and only then goes by pressure.
+// The same, for a request with an allowance.
 pub fn nearest_within(
   machine: Machine,
   memory: Arena,
@@ -85,20 +83,34 @@ pub fn nearest_within(
     }
 
     if node == preferred or candidate.has_room(lines) { continue }
-    distance = machine.cost(preferred, node)
-    if best is some(rival) and distance > machine.cost(preferred, rival.node) { continue }
-    stretch = memory.find_room(node, lines, allowance) else continue
-    if best is some(rival) and distance == machine.cost(preferred, rival.node) {
-      more = Int(stretch.lines) - rival.stretch.lines
-      if more > 0 or (more == 0 and not candidate.is_emptier_than(memory.pools[rival.node])) {
-        continue
-      }
+    if best is some(rival) and machine.cost(preferred, node) > machine.cost(preferred, rival.node) {
+      continue
     }
 
-    best = Home { node, stretch }
+    home = Home { node, stretch: memory.find_room(node, lines, allowance) else continue }
+    if best is some(rival) and not is_better(machine, memory.pools, preferred, home, rival) {
+      continue
+    }
+
+    best = home
   }
 
   best
+}
+
+// Fallbacks go by distance, then by the lines that they'd shift, and then by pressure. Neither is
+// better if all three tie, so the lowest node wins by being found first.
+inline fn is_better(
+  machine: Machine,
+  pools: [Pool],
+  preferred: Int,
+  home: Home,
+  rival: Home,
+) -> Bool {
+  further = Int(machine.cost(preferred, home.node)) - Int(machine.cost(preferred, rival.node))
+  if further != 0 { return further < 0 }
+  if home.stretch.lines != rival.stretch.lines { return home.stretch.lines < rival.stretch.lines }
+  pools[home.node].is_emptier_than(pools[rival.node])
 }
 
 // Gives each lane of a striped block a different one of `nodes`: that under least pressure of those
