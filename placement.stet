@@ -113,6 +113,9 @@ inline fn is_better(
   pools[home.node].is_emptier_than(pools[rival.node])
 }
 
+// A node that a lane might get, and what it would shift. That's none if it can't make room.
+type Offer { node: Int, stretch: Stretch? = none }
+
 // Gives each lane of a striped block a different one of `nodes`: that under least pressure of those
 // with room, and on a tie the first listed. The largest lanes come first, and a node with room for
 // one has room for all that follow, so this finds an arrangement whenever there is one.
@@ -123,45 +126,44 @@ pub fn spread(memory: Arena, nodes: [Int], lane_sizes: [Size], allowance: Size) 
 
   claim if result is some(found) and are_distinct(nodes) { are_on_different_nodes(found) }
 
-  var unused = copy nodes, homes = List<Home>(), stretches = List<Stretch?>()
+  var unused = nodes.map(node => Offer { node }), homes = List<Home>()
   homes.reserve(lane_sizes.size)
   for lane, size in lane_sizes {
-    invariant every entry in stretches {
-      if entry is some(stretch) { stretch.bytes() <= allowance }
+    invariant every offer in unused { nodes.has(offer.node) }
+    invariant every offer in unused {
+      if offer.stretch is some(stretch) { stretch.bytes() <= allowance }
     }
 
-    invariant every node in unused { nodes.has(node) }
     invariant if are_distinct(nodes) {
-      are_distinct(unused)
-        and are_on_different_nodes(homes)
-        and every home in homes { not unused.has(home.node) }
+      are_from_different_nodes(unused) and are_on_different_nodes(homes) and every home in homes {
+        every offer in unused { offer.node != home.node }
+      }
     }
 
     // Lanes come in at most three sizes, and a node that has to shift is slow to ask.
-    lines = lines_for(size)
-    if allowance > 0 and (lane == 0 or size != lane_sizes[lane - 1]) {
-      stretches = List.filled(memory.pools.size, none)
-      for node in unused { stretches[node] = memory.find_room(node, lines, allowance) }
+    if lane == 0 or size != lane_sizes[lane - 1] {
+      lines = lines_for(size)
+      for edit offer in unused {
+        offer.stretch = memory.find_room(offer.node, lines, allowance)
+      }
     }
 
-    node = unused.remove(try find_emptiest_with_room(memory.pools, unused, lines, stretches))
-    homes.push(Home { node, stretch: try room_on(memory.pools, node, lines, stretches) })
+    chosen = unused.remove(try find_emptiest_with_room(memory.pools, unused))
+    homes.push(Home { node: chosen.node, stretch: try chosen.stretch })
   }
 
   homes
 }
 
-// Returns a position in `nodes`.
-fn find_emptiest_with_room(
-  pools: [Pool],
-  nodes: [Int],
-  lines: Size,
-  stretches: [Stretch?],
-) -> Int? {
+// Returns a position in `offers`.
+fn find_emptiest_with_room(pools: [Pool], offers: [Offer]) -> Int? {
   var best: Int? = none
-  for at, node in nodes {
-    if room_on(pools, node, lines, stretches) is none { continue }
-    if best is some(rival) and not pools[node].is_emptier_than(pools[nodes[rival]]) { continue }
+  for at, offer in offers {
+    if offer.stretch is none { continue }
+    if best is some(rival) and not pools[offer.node].is_emptier_than(pools[offers[rival].node]) {
+      continue
+    }
+
     best = at
   }
 
@@ -194,5 +196,11 @@ pub spec fn are_distinct(nodes: [Int]) -> Bool {
 pub spec fn are_on_different_nodes(homes: [Home]) -> Bool {
   every j in 0..homes.size {
     every i in 0..j { homes[i].node != homes[j].node }
+  }
+}
+
+spec fn are_from_different_nodes(offers: [Offer]) -> Bool {
+  every j in 0..offers.size {
+    every i in 0..j { offers[i].node != offers[j].node }
   }
 }
