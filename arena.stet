@@ -3,7 +3,6 @@
 
 part proofs/arena
 
-import ./atlas { Atlas }
 import ./block { Block, Kind }
 import ./free_runs { Run }
 import ./machine { line_size, lines_for }
@@ -235,27 +234,9 @@ pub inline fn Arena.find_room(self, node: Int, lines: Size, allowance: Size) -> 
   @find_room_by(node, lines, allowance, () => best_stretch(@holes(node), lines))
 }
 
-// The same, for a caller that keeps an atlas of each node, and tells it of any change. `sizes`
-// are all those that it will ask for, as `Atlas.new` takes them.
-pub fn Arena.find_room_again(
-  self,
-  node: Int,
-  lines: Size,
-  allowance: Size,
-  edit atlases: Map<Int, Atlas>,
-  sizes: [Size],
-) -> Stretch? {
-  claim if result is some(stretch) { stretch.bytes() <= allowance }
-
-  @find_room_by(
-    node,
-    lines,
-    allowance,
-    () => atlases.get_or_insert_by(node, () => @atlas(node, sizes)).best_stretch(lines),
-  )
-}
-
-inline fn Arena.find_room_by(
+// The same, for a caller that has its own way to find the node's best stretch. `search` is only
+// called if the node has no room, and a shift might make it.
+pub inline fn Arena.find_room_by(
   self,
   node: Int,
   lines: Size,
@@ -269,11 +250,7 @@ inline fn Arena.find_room_by(
   if stretch.bytes() <= allowance { stretch } else { none }
 }
 
-fn Arena.holes(self, node: Int) -> List<Hole> { holes_of(@pools[node].gaps(), @pins[node]) }
-
-fn Arena.atlas(self, node: Int, sizes: [Size]) -> Atlas {
-  Atlas.new(@holes(node), @pools[node].capacity, sizes)
-}
+pub fn Arena.holes(self, node: Int) -> List<Hole> { holes_of(@pools[node].gaps(), @pins[node]) }
 
 // The hole that there would be if a block left its node.
 pub fn Arena.hole_left_by(self, holder: Holder) -> Hole {

@@ -5,7 +5,6 @@ import ./block { Block }
 import ./machine { Machine }
 import ./moves { Plan }
 import ./neighbors { Holder }
-import ./placement
 import ./pool { Pool }
 import ./stretch_search { Stretch, no_shift }
 import ./usage { Usage }
@@ -32,7 +31,7 @@ pub fn candidate_for(costs: Machine, memory: Arena, slot: u32, counts: Usage) ->
   with_room: Plan? = if pools[best.to].has_room(record.lines) {
     best
   } else {
-    plan_for(costs, pools, record, counts, to => placement.room_on(pools, to, record.lines))
+    plan_for(costs, pools, record, counts, to => room_in(pools[to], record.lines))
   }
 
   prove if with_room is some(plan) {
@@ -51,6 +50,12 @@ pub fn goes_before(one: Candidate, other: Candidate) -> Bool {
   (one.gain_with_room, one.gain_anywhere) > (other.gain_with_room, other.gain_anywhere)
 }
 
+// Room for a block on a node as it is, with no shift.
+pub inline fn room_in(pool: Pool, lines: Size) -> Stretch? {
+  if pool.has_room(lines) { no_shift } else { none }
+}
+
+// Returns a block's best move, if it may move at all. `room_on` is as `best_plan` takes it.
 pub fn plan_for(
   costs: Machine,
   pools: [Pool],

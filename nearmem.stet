@@ -8,15 +8,15 @@ pub module
 part allocator/lookups, allocator/requests, allocator/terms, allocator/turns, proofs/nearmem
 
 import ./arena { Arena, addresses_differ, empty_nodes_have_room, pools_know_their_room }
-import ./atlas { Atlas }
 import ./block { Block, Kind }
-import ./candidates { Candidate, candidate_for, gain_on, goes_before, is_best_with_room, plan_for }
+import ./candidates { Candidate, candidate_for, gain_on, goes_before, is_best_with_room }
 import ./ledger { Ledger }
 import ./machine { Machine, line_size, lines_for, max_node_size, max_nodes }
 import ./moves { Plan }
 import ./neighbors { Holder }
 import ./placement { Home }
 import ./pool { Pool }
+import ./shifter { Shifter }
 import ./slots { Slots }
 import ./striped { Striped, are_long_enough, places_differ }
 import ./stripes { StripeSize }
@@ -497,82 +497,16 @@ pub fn Allocator.rebalance(edit self, allowance: Size = 0) -> List<Move> {
     (old self).starts_with_best(result, candidates)
   }
 
-  var made = List<Move>(), waiting = @end_period()
-  spec ranked = waiting
+  var progress = Progress { start: proof_only(old self), waiting: @end_period() }
+  @give_turn(edit progress, allowance: 0)
 
   // A block that finds no room gets a second turn, since others may have left by then. Going on
   // until nothing moves would take quadratic time when two full nodes trade blocks.
-  for turn in 0..2 {
-    invariant @has_made(old self, made) and @arena.shifted == old @arena.shifted
-
-    // Nothing changes before the first candidate's turn, so the room that ranked it is still there.
-    invariant (old self).starts_with_best(made, ranked)
-      or (turn == 0
-        and made.is_empty()
-        and identical(waiting, ranked)
-        and identical(@arena, old @arena))
-
-    var refused = List<Candidate>()
-    for at, candidate in waiting {
-      // The same holds within a turn.
-      invariant @has_made(old self, made) and @arena.shifted == old @arena.shifted
-      invariant (old self).starts_with_best(made, ranked)
-        or (turn == 0
-          and at == 0
-          and made.is_empty()
-          and identical(waiting, ranked)
-          and identical(@arena, old @arena))
-
-      if waiting.get(at + 8) is some(later) { @arena.prefetch(later.slot) }
-      if @move_if_worthwhile(candidate.slot, candidate.counts) is some(move) {
-        made.push(move)
-      } else {
-        refused.push(candidate)
-      }
-    }
-
-    waiting = refused
-  }
-
-  if allowance == 0 { return made }
+  @give_turn(edit progress, allowance: 0)
 
   // Those that are still waiting get a third turn, in which a node may shift blocks to make room.
-  sizes = @sizes_of(waiting)
-  var left = allowance, atlases = Map<Int, Atlas>()
-  for candidate in waiting {
-    invariant @has_made(old self, made)
-    invariant @arena.shifted.sum() + left <= (old @arena.shifted).sum() + allowance
-
-    spec earlier = self
-    stretches = @stretches_for(candidate, left, edit atlases, sizes)
-    vacated = @arena.hole_left_by(Holder.slot(candidate.slot))
-    move = @move_if_worthwhile(candidate.slot, candidate.counts, stretches) else continue
-    stretch = stretches[move.to] else panic("the block gains there, and the node had room")
-    prove every node: Int {
-      (old self).shifted_on(node) <= earlier.shifted_on(node) <= @shifted_on(node)
-    }
-
-    prove every handle: Handle {
-      if handle != move.handle
-          and earlier.stays_put(old self, handle)
-          and earlier.counts_shifts(old self, handle) {
-        @counts_shifts(old self, handle)
-      }
-    }
-
-    left -= stretch.bytes()
-    made.push(move)
-
-    // The block lies just after those that shifted for it.
-    run = @record(candidate.slot).run()
-    if edit atlases.get(move.to) is some(target) {
-      target.fill(run.start - stretch.lines, run.end())
-    }
-
-    if edit atlases.get(move.from) is some(source) { source.open(vacated) }
-  }
-
-  made
+  if allowance > 0 { @give_turn(edit progress, allowance) }
+  progress.made
 }
 
 // Copies `bytes` into a block, starting at `offset`.

@@ -170,16 +170,6 @@ fn find_emptiest_with_room(pools: [Pool], offers: [Offer]) -> Int? {
   best
 }
 
-// What a node has to shift. One that has no room can make it by its entry in `stretches`, if any.
-pub inline fn room_on(
-  pools: [Pool],
-  node: Int,
-  lines: Size,
-  stretches: [Stretch?] = [],
-) -> Stretch? {
-  if pools[node].has_room(lines) { no_shift } else { try stretches.get(node) }
-}
-
 // The preferred node counts as nearer than any other, whatever it costs.
 pub spec fn is_no_farther(machine: Machine, preferred: Int, home: Int, other: Int) -> Bool {
   home == preferred

@@ -196,6 +196,13 @@ pub spec fn Allocator.is_untouched(self, before: Allocator, handle: Handle) -> B
     })
 }
 
+// Each candidate's gain goes by the room that there is now, and the first has the largest.
+spec fn Allocator.has_ranked(self, candidates: [Candidate]) -> Bool {
+  (every each in candidates {
+    is_best_with_room(each.gain_with_room, @machine, @arena, each.slot, each.counts)
+  }) and every each in candidates { each.gain_with_room <= candidates[0].gain_with_room }
+}
+
 // If any candidate has a gain with room, the first candidate moves first, and gains no less.
 spec fn Allocator.starts_with_best(self, made: [Move], candidates: [Candidate]) -> Bool {
   every other in candidates {

@@ -2,6 +2,13 @@
 
 part of nearmem
 
+// How far a rebalance has come.
+type Progress {
+  start: ProofOnly<Allocator>,  // The allocator before any move.
+  waiting: List<Candidate>,     // The blocks that haven't moved, in the order of their turns.
+  made: List<Move> = [],
+}
+
 // Returns the blocks that would move if the other nodes were empty, and halves the ledger's counts.
 // They're in the order of their turns.
 fn Allocator.end_period(edit self) -> List<Candidate> {
@@ -19,38 +26,56 @@ fn Allocator.end_period(edit self) -> List<Candidate> {
   candidates
 }
 
-// The different sizes that these blocks have, in lines, from least to most.
-fn Allocator.sizes_of(self, candidates: [Candidate]) -> List<Size> {
-  Set.of(candidates.map(candidate => Size(@record(candidate.slot).lines))).keys().sorted()
-}
+// Gives each waiting block a turn, and shifts at most `allowance` bytes for all of them together.
+fn Allocator.give_turn(edit self, edit progress: Progress, allowance: Size) {
+  proved require @has_made(progress.start, progress.made)
 
-// For each node, what it would shift to make room for a block that would gain there.
-fn Allocator.stretches_for(
-  self,
-  candidate: Candidate,
-  allowance: Size,
-  edit atlases: Map<Int, Atlas>,
-  sizes: [Size],
-) -> List<Stretch?> {
-  claim every entry in result {
-    if entry is some(stretch) { stretch.bytes() <= allowance }
+  claim identical(progress.start, old progress.start) and @has_made(progress.start, progress.made)
+  claim @arena.shifted.sum() <= (old @arena.shifted).sum() + allowance
+
+  // Earlier moves stay first. With none, the first candidate finds the room that it was ranked by.
+  claim if (old progress.made).size > 0 { progress.made.first() == (old progress.made).first() }
+  claim if allowance == 0
+      and (old progress.made).is_empty()
+      and (old self).has_ranked(old progress.waiting) {
+    (old self).starts_with_best(progress.made, old progress.waiting)
   }
 
-  block = @record(candidate.slot)
-  List.filled_by(@arena.pools.size, to => {
-    saving = moves.estimated_saving(@machine, candidate.counts, block.node, to)
-    if saving <= moves.copy_cost(@machine, block.lines, block.node, to) { return none }
-    @arena.find_room_again(to, block.lines, allowance, edit atlases, sizes)
-  })
+  var shifter = Shifter.new(@arena, progress.waiting, allowance), refused = 0
+  for at in 0..progress.waiting.size {
+    invariant @has_made(progress.start, progress.made)
+    invariant @arena.shifted.sum() + shifter.left <= (old @arena.shifted).sum() + allowance
+    invariant if (old progress.made).size > 0 {
+      progress.made.first() == (old progress.made).first()
+    }
+
+    invariant if allowance == 0
+        and (old progress.made).is_empty()
+        and (old self).has_ranked(old progress.waiting) {
+      (old self).starts_with_best(progress.made, old progress.waiting)
+        or (at == 0
+          and shifter.left == 0
+          and identical(progress, old progress)
+          and identical(@arena, old @arena))
+    }
+
+    if progress.waiting.get(at + 8) is some(later) { @arena.prefetch(later.slot) }
+    candidate = progress.waiting[at]
+    if @move_if_worthwhile(candidate, edit shifter) is some(move) {
+      progress.made.push(move)
+    } else {
+      progress.waiting[refused] = candidate
+      refused += 1
+    }
+  }
+
+  progress.waiting.truncate(refused)
 }
 
-// A node that has no room may make it by its entry in `stretches`, if it has one.
-fn Allocator.move_if_worthwhile(
-  edit self,
-  slot: u32,
-  counts: Usage,
-  stretches: [Stretch?] = [],
-) -> Move? {
+fn Allocator.move_if_worthwhile(edit self, candidate: Candidate, edit shifter: Shifter) -> Move? {
+  spec slot = candidate.slot
+  spec counts = candidate.counts
+
   claim if result is some(move) {
     move.saving > move.copy_cost + move.shift_cost
       and move.from != move.to
@@ -86,7 +111,7 @@ fn Allocator.move_if_worthwhile(
   }
 
   // If nothing may shift, it's the best move that has room.
-  claim if stretches.is_empty() {
+  claim if old shifter.left == 0 {
     is_best_with_room(
       if result is some(move) { gain_on(@machine, old @arena, slot, counts, move.to) } else { 0 },
       @machine,
@@ -106,31 +131,24 @@ fn Allocator.move_if_worthwhile(
     result?.handle == handle or (@stays_put(old self, handle) and @counts_shifts(old self, handle))
   }
 
-  // It shifts only on the block's new node, by that node's stretch, and charges the move for that.
+  // It shifts only on the block's new node, and charges both the move and the allowance for that.
   claim if result is some(move) {
     bytes = @shifted_since(old self, move.to)
     0 <= move.to < @node_count()
       and @arena.shifted == (old @arena.shifted).with_item_at(move.to, @shifted_on(move.to))
-      and (bytes == 0
-        or (stretches.get(move.to) is some(some(stretch)) and bytes == stretch.bytes()))
+      and bytes >= 0
+      and shifter.left == old shifter.left - bytes
       and move.shift_cost * 64 == bytes * 2 * @cost(move.to, move.to)
   } else {
-    identical(self, old self)
+    identical(self, old self) and shifter.left == old shifter.left
   }
 
-  source = @record(slot)
-  plan = try plan_for(
-    @machine,
-    @arena.pools,
-    source,
-    counts,
-    to => placement.room_on(@arena.pools, to, source.lines, stretches),
-  )
-  @arena.shift(u8(plan.to), plan.stretch)
-  @arena.move(slot, u8(plan.to))
+  plan = try shifter.plan(@machine, @arena, candidate)
+  from = @record(candidate.slot).node
+  shifter.move(edit @arena, candidate.slot, plan)
   Move {
-    handle: @slots.handle_of(slot),
-    from: source.node,
+    handle: @slots.handle_of(candidate.slot),
+    from,
     to: plan.to,
     saving: capped(plan.saving),
     copy_cost: plan.copy_cost,
