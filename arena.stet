@@ -4,7 +4,7 @@
 part proofs/arena
 
 import ./block { Block, Kind }
-import ./free_runs { Run }
+import ./free_runs { Run, RunId }
 import ./machine { line_size, lines_for }
 import ./neighbors { Holder, HolderKind, Neighbors, wall }
 import ./pool { Pool, longest_free_is_true, reserved_runs_are_apart, room_to_grow_is_true }
@@ -112,21 +112,22 @@ pub inline fn Arena.reserve(edit self, holder: Holder, kind: Kind, node: u8, siz
   @records.of(holder) = Block.new(kind, node, run, size)
 }
 
-// A lane's holder is given up with its block.
-pub inline fn Arena.release(edit self, holder: Holder) {
+// Returns the free run that the block's lines are now part of. A lane's holder is given up too.
+pub inline fn Arena.release(edit self, holder: Holder) -> ignorable RunId {
   proved require @block_of(holder) is not none
 
   claim @block_of(holder) is none
   claim @keeps_all_but(old self, holder) and identical(@region, old @region)
 
   block = replace(edit @records.of(holder), Block.absent())
-  _ = @pools[block.node].release(edit @neighbors, holder, block.run())
+  freed = @pools[block.node].release(edit @neighbors, holder, block.run())
   if block.kind.is_pinned() { _ = @pins[block.node].remove(block.start) }
   if holder.kind is :lane { @spare_lanes.push(holder.id) }
+  freed
 }
 
-// The node has to have room.
-pub fn Arena.move(edit self, slot: u32, node: u8) {
+// Takes a block to another node, which has to have room. Returns the free run that it leaves.
+pub fn Arena.move(edit self, slot: u32, node: u8) -> RunId {
   spec moved = Holder.slot(slot)
 
   proved require @block_of(moved) is not none
@@ -142,11 +143,12 @@ pub fn Arena.move(edit self, slot: u32, node: u8) {
   source = @record(holder)
 
   // A holder has one run at a time. Releasing the old one leaves its bytes as they are.
-  @release(holder)
+  vacated = @release(holder)
   @reserve(holder, :preferred, node, source.size())
   spec before = self
   @region.copy_block(source, edit @records.of(holder))
   proof writing_keeps_others(before, holder, @region)
+  vacated
 }
 
 // Makes a block larger, where it is or else by shifting it, and returns the lines that it shifted.
@@ -252,11 +254,9 @@ pub inline fn Arena.find_room_by(
 
 pub fn Arena.holes(self, node: Int) -> List<Hole> { holes_of(@pools[node].gaps(), @pins[node]) }
 
-// The hole that there would be if a block left its node.
-pub fn Arena.hole_left_by(self, holder: Holder) -> Hole {
-  block = @record(holder)
-  gap = @pools[block.node].gap_left_by(@neighbors, holder, block.run())
-  Hole.of(gap, next_pin(@pins[block.node], block.start))
+pub fn Arena.hole(self, node: Int, id: RunId) -> Hole {
+  gap = @pools[node].gap(id)
+  Hole.of(gap, next_pin(@pins[node], gap.run.start))
 }
 
 // Slides a stretch's blocks down to its start, in order.

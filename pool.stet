@@ -66,6 +66,8 @@ pub fn Pool.has_room(self, lines: Size) -> Bool { lines <= @longest_free }
 
 pub fn Pool.gaps(self) -> List<Gap> { @free.all() }
 
+pub fn Pool.gap(self, id: RunId) -> Gap { @free.gap(id) }
+
 // Compares pressure, which is the fraction of a pool that's in use.
 pub fn Pool.is_emptier_than(self, other: Pool) -> Bool {
   u64(@used) * u64(other.capacity) < u64(other.used) * u64(@capacity)
@@ -149,15 +151,6 @@ pub fn Pool.free_around(self, map: Neighbors, holder: Holder) -> (u32, u32) {
 
 fn Pool.free_lines_of(self, holder: Holder) -> u32 {
   if holder.kind is :pool { @free.gap(holder.id).run.lines } else { 0 }
-}
-
-// The free run that `release` would make.
-pub fn Pool.gap_left_by(self, map: Neighbors, holder: Holder, run: Run) -> Gap {
-  (before, after) = map.around(holder)
-  var gap = Gap { run, before, after }
-  if after.kind is :pool { gap = spanning(gap, @free.gap(after.id)) }
-  if before.kind is :pool { gap = spanning(@free.gap(before.id), gap) }
-  gap
 }
 
 // Lengthens a reserved run to that many lines. The free run after it has to have enough.
@@ -250,13 +243,9 @@ pub fn Pool.slide(edit self, edit map: Neighbors, holder: Holder, run: Run) -> (
 }
 
 inline fn join(edit numbers: RunNumbers, first: Gap, second: Gap) -> Gap {
-  numbers.spare.push(second.run.number)
-  spanning(first, second)
-}
-
-inline fn spanning(first: Gap, second: Gap) -> Gap {
   require first.run.end() == second.run.start
 
+  numbers.spare.push(second.run.number)
   run = Run { ..first.run, lines: first.run.lines + second.run.lines }
   Gap { run, before: first.before, after: second.after }
 }

@@ -61,18 +61,17 @@ fn Shifter.find_room(edit self, memory: Arena, node: Int, lines: Size) -> Stretc
 
 // Makes a planned move and its shifts, and charges those to the allowance.
 pub inline fn Shifter.move(edit self, edit memory: Arena, slot: u32, plan: Plan) {
-  holder = Holder.slot(slot)
-  if edit @atlases.get(memory.record(holder).node) is some(source) {
-    source.open(memory.hole_left_by(holder))
-  }
-
+  from = memory.record(Holder.slot(slot)).node
   memory.shift(u8(plan.to), plan.stretch)
-  memory.move(slot, u8(plan.to))
+  vacated = memory.move(slot, u8(plan.to))
   @left -= plan.stretch.bytes()
 
-  // The block lies just after those that shifted for it.
+  // Most turns never search, and so have no atlas to look up.
+  if @atlases.is_empty() { return }
+  if edit @atlases.get(from) is some(source) { source.open(memory.hole(from, vacated)) }
   if edit @atlases.get(plan.to) is some(target) {
-    run = memory.record(holder).run()
+    // The block lies just after those that shifted for it.
+    run = memory.record(Holder.slot(slot)).run()
     target.fill(run.start - plan.stretch.lines, run.end())
   }
 }
