@@ -89,7 +89,7 @@ pub fn rank_stretches(holes: [Hole], starts: Size, least: Size, edit best: [Rank
   require least > 0 and best.size > 0
 
   best.fill(no_stretch)
-  var first = 0, free = 0
+  var first = 0, free: u32 = 0
   for at, last in holes {
     if last.next_pin != holes[first].next_pin { (first, free) = (at, 0) }
 
@@ -100,10 +100,10 @@ pub fn rank_stretches(holes: [Hole], starts: Size, least: Size, edit best: [Rank
       var passed = free - last.lines  // The free lines before the hole that it ends with.
       for end in holes[at..] {
         if end.next_pin != hole.next_pin { break }
-        rank = Rank.new(lines: u32(Int(end.start) - hole.start - passed), start: hole.start)
+        rank = Rank.new(lines: end.start - hole.start - passed, start: hole.start)
         if rank >= best[best.size - 1] { break }
         passed += end.lines
-        n = min(passed - least, best.size - 1)
+        n = min(Int(passed) - least, best.size - 1)
         best[n] = min(best[n], rank)
       }
 

@@ -72,7 +72,7 @@ fn Allocator.give_turn(edit self, edit progress: Progress, allowance: Size) {
   progress.waiting.truncate(refused)
 }
 
-fn Allocator.move_if_worthwhile(edit self, candidate: Candidate, edit shifter: Shifter) -> Move? {
+inline fn Allocator.move_if_worthwhile(edit self, candidate: Candidate, edit shifter: Shifter) -> Move? {
   spec slot = candidate.slot
   spec counts = candidate.counts
 
