@@ -2,6 +2,9 @@
 //
 // One region of bytes is divided into nodes, numbered from 0. A block is reached through a handle,
 // and not an address, so that it can be moved.
+//
+// This file has the public calls and what they claim. Their helpers are in allocator/, and the
+// terms that the claims use are in allocator/terms.stet.
 
 pub module
 
@@ -12,15 +15,14 @@ import ./block { Block, Kind }
 import ./candidates { Candidate, candidate_for, gain_on, goes_before, is_best_with_room }
 import ./ledger { Ledger }
 import ./machine { Machine, line_size, lines_for, max_node_size, max_nodes }
-import ./moves { Plan }
+import ./moves
 import ./neighbors { Holder }
 import ./placement { Home }
-import ./pool { Pool }
 import ./shifter { Shifter }
 import ./slots { Slots }
+import ./stretch_search { Stretch }
 import ./striped { Striped, are_long_enough, places_differ }
 import ./stripes { StripeSize }
-import ./stretch_search { Stretch, no_shift }
 import ./usage { TrueCounts, Usage }
 
 pub type Node = machine.Node

@@ -61,6 +61,8 @@ fn Shifter.find_room(edit self, memory: Arena, node: Int, lines: Size) -> Stretc
 
 // Makes a planned move and its shifts, and charges those to the allowance.
 pub inline fn Shifter.move(edit self, edit memory: Arena, slot: u32, plan: Plan) {
+  proved require memory.block_of(Holder.slot(slot)) is not none
+
   from = memory.record(Holder.slot(slot)).node
   memory.shift(u8(plan.to), plan.stretch)
   vacated = memory.move(slot, u8(plan.to))

@@ -72,7 +72,12 @@ fn Allocator.give_turn(edit self, edit progress: Progress, allowance: Size) {
   progress.waiting.truncate(refused)
 }
 
-inline fn Allocator.move_if_worthwhile(edit self, candidate: Candidate, edit shifter: Shifter) -> Move? {
+// Makes the best move that the shifter has room for, unless none repays its costs.
+inline fn Allocator.move_if_worthwhile(
+  edit self,
+  candidate: Candidate,
+  edit shifter: Shifter,
+) -> Move? {
   spec slot = candidate.slot
   spec counts = candidate.counts
 
