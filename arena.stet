@@ -277,6 +277,7 @@ fn Arena.slide_all(edit self, node: u8, stretch: Stretch) {
 
   var next = stretch.first, left = stretch.lines
   while left > 0 {
+    // Blocks have only slid so far, and the total has grown by the lines that are no longer left.
     invariant @has_only_shifted(old self) and left <= stretch.lines
     invariant @shifted == (old @shifted).with_item_at(
       node,
